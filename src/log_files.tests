@@ -1,0 +1,16 @@
+fn messages(contents: [u8]) -> List<Text> { parse("log", contents).lines.map(line => line.message) }
+
+const stamp = "1970-01-01T00:00:01Z [1]"
+
+expect messages("\u{feff}{stamp} a\r\n\n \n{stamp} b") == ["a", "b"]
+expect messages("{stamp} cut sho\0\0\0{stamp} next boot\n") == ["cut sho", "next boot"]
+expect messages(concat([stamp, " a", [0xff], "b\n"])) == ["a\u{fffd}b"]
+
+test "lines that can't be read are skipped and listed" {
+  file = parse("log", "{stamp} a\n\nnonsense\n1970-01-01T00:00:01Z b\n{stamp} c\n")
+  expect file.lines.size == 2
+  expect file.skipped == [
+    Skipped { line_number: 3, problem: :no_calendar_time },
+    Skipped { line_number: 4, problem: :no_uptime },
+  ]
+}

@@ -1,0 +1,60 @@
+// The command: reads the options and the files, and prints the report.
+import cli
+import gzip
+import io
+import system
+import ./log_files { LogFile }
+
+// Splits system logs into boots, dates their lines and says how each boot ended.
+// Each line is TIME UPTIME MESSAGE, as in: 2027-01-05T10:00:00Z [12.345] eth0: link up
+data Options {
+  files: List<cli.FileOrDash>,  // plain or gzipped logs. With none, standard input is read
+}
+
+Options is cli.Cli { files as "FILE" }
+
+const gzip_magic: [u8; 2] = [0x1f, 0x8b]
+const max_skipped_shown = 5
+
+type Unreadable { message: Text }
+
+fn warn(message: Str) { Log.line("boots: {system.unquoted_line(message)}") }
+
+fn read_file(name: Str, path: Path?) -> LogFile {
+  contents = io.reader_or_stdin(path).read_all() catch e {
+    fail Unreadable { message: e.unquoted() }
+  }
+
+  if not contents.starts_with(gzip_magic) { return log_files.parse(name, contents) }
+  unpacked = gzip.decompress(contents) catch e { fail Unreadable { message: "{name}: {e}" } }
+  log_files.parse(name, unpacked)
+}
+
+fn read_files(files: [cli.FileOrDash]) -> List<LogFile> {
+  if files.is_empty() { return [read_file("-", none)] }
+  files.map(file => read_file(file.text(), file.path()))
+}
+
+fn warn_of_skipped_lines(file: LogFile) {
+  for skipped in file.skipped.first_items(max_skipped_shown) {
+    warn("{file.name}:{skipped.line_number}: skipped: {skipped.problem.message}")
+  }
+
+  if file.skipped.size > max_skipped_shown {
+    warn("{file.name}: skipped {file.skipped.size} lines in all")
+  }
+}
+
+fn main() -> u8 {
+  options = cli.read<Options>("boots") catch e { return cli.report(e) }
+  files = read_files(options.files) catch e {
+    warn(e.message)
+    return 2
+  }
+
+  for file in files { warn_of_skipped_lines(file) }
+  exit_code: u8 = if files.all(file => file.skipped.is_empty()) { 0 } else { 1 }
+
+  Console.print(files.sum(file => file.lines.size).with_noun("line", "lines"))
+  exit_code
+}
