@@ -3,7 +3,9 @@ import cli
 import gzip
 import io
 import system
+import ./boots
 import ./log_files { LogFile }
+import ./report
 
 // Splits system logs into boots, dates their lines and says how each boot ended.
 // Each line is TIME UPTIME MESSAGE, as in: 2027-01-05T10:00:00Z [12.345] eth0: link up
@@ -55,6 +57,7 @@ fn main() -> u8 {
   for file in files { warn_of_skipped_lines(file) }
   exit_code: u8 = if files.all(file => file.skipped.is_empty()) { 0 } else { 1 }
 
-  Console.print(files.sum(file => file.lines.size).with_noun("line", "lines"))
+  found = boots.split(files.flat_map(file => file.lines))
+  Console.print(report.boot_table(found).trim_end())
   exit_code
 }

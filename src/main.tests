@@ -10,7 +10,7 @@ test "a plain file, a gzipped one and standard input give the same report" with 
     write_file("log", one_line)
     write_file("log.gz", gzip.compress(one_line))
     expected = run_command("log")
-    expect expected == CommandResult { stdout: "1 line\n" }
+    expect expected.exit_code == 0 and expected.stdout.contains("hello")
     expect run_command("log.gz") == expected
     expect run_command("", input: one_line) == expected
     expect run_command("-", input: one_line) == expected
@@ -36,5 +36,17 @@ test "skipped lines are reported, and the rest is still used" with scenarios {
     expect warnings.size == 6
     expect warnings[0] == "boots: -:2: skipped: expected a time such as 2027-01-05T10:00:00Z"
     expect warnings[5] == "boots: -: skipped 7 lines in all"
+  })
+}
+
+test "each boot has a row" with scenarios {
+  input = """
+    1970-01-01T00:00:01Z [1] start
+    2027-01-05T10:00:00Z [90] the clock is set
+    1970-01-01T00:00:01Z [1] start
+    """
+  with_tool(() => {
+    expect run_command("", input: input).stdout.lines()
+      == ["BOOT    RAN  LAST MESSAGE", "   1  1m30s  the clock is set", "   2   1.0s  start"]
   })
 }

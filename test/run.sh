@@ -20,7 +20,7 @@ expect_text() {
 
 echo '2027-01-05T10:00:00Z [5] hello' | gzip > log.gz
 expect_exit 0 "$PROGRAM" log.gz
-expect_text out '1 line'
+expect_text out hello
 
 expect_exit 2 "$PROGRAM" missing
 expect_text err 'no such file or folder'

@@ -1,0 +1,38 @@
+import ./lines { Reading }
+import ./samples
+
+// Each row is an uptime and a message.
+fn boot_sizes(rows: [Str]) -> List<Int> {
+  log = rows.flat_map(row => samples.log_of(["1970-01-01T00:00:00Z {row}"]))
+  split(log).map(boot => boot.lines.size)
+}
+
+expect boot_sizes([]) == []
+expect boot_sizes(["0 a", "0 a", "9 b", "1 a", "2 b"]) == [3, 2]
+
+test "lines that are slightly out of order stay in their boot" {
+  expect boot_sizes(["100 a", "99 b", "101 c"]) == [3]
+  expect boot_sizes(["100 a", "98.999999 b"]) == [1, 1]
+  expect boot_sizes(["4 a", "3.8 b"]) == [2]
+  expect boot_sizes(["4 a", "3.799999 b"]) == [1, 1]
+}
+
+test "a boot that dies within a second is still its own boot" {
+  expect boot_sizes(["0 a", "0.3 b", "0 a", "0.3 b"]) == [2, 2]
+}
+
+test "the kernel's second banner starts a boot, even if the uptime didn't fall" {
+  arm: List<Str> = ["9 kernel: Booting Linux on physical CPU 0x0", "9 kernel: Linux version 6.1"]
+  expect boot_sizes(arm + arm + arm) == [2, 2, 2]
+  expect boot_sizes(["0 microcode: updated", "0 Linux version 6.1", "1 a"]) == [3]
+}
+
+test "the calendar makes no difference" (log: List<Line>, readings: List<Reading>) {
+  var changed = log
+  for index, reading in readings.first_items(log.size) { changed[index].calendar = reading }
+  expect split(changed).map(boot => boot.lines.size) == split(log).map(boot => boot.lines.size)
+}
+
+test "every line is in one boot, in order" (log: List<Line>) {
+  expect split(log).flat_map(boot => boot.lines) == log
+}

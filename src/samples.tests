@@ -1,0 +1,14 @@
+// Short ways for tests to write lines and boots.
+import time
+import ./boots { Boot }
+import ./lines { Line }
+
+pub fn at(timestamp: Str) -> Int {
+  (time.parse("{timestamp}Z") else panic("bad sample")).micros()
+}
+
+pub fn log_of(rows: [Str]) -> List<Line> {
+  rows.map(row => lines.parse(row) catch _ { panic("bad sample") })
+}
+
+pub fn boot_of(rows: [Str]) -> Boot { Boot { lines: log_of(rows) } }
