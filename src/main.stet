@@ -3,7 +3,8 @@ import cli
 import gzip
 import io
 import system
-import ./boots
+import ./endings
+import ./history
 import ./log_files { LogFile }
 import ./report
 
@@ -11,9 +12,15 @@ import ./report
 // Each line is TIME UPTIME MESSAGE, as in: 2027-01-05T10:00:00Z [12.345] eth0: link up
 data Options {
   files: List<cli.FileOrDash>,  // plain or gzipped logs. With none, standard input is read
+  crash: List<Phrase>,          // a boot that ends with TEXT in a message crashed
+  clean: List<Phrase>,          // a boot that ends with TEXT in a message shut down cleanly
 }
 
-Options is cli.Cli { files as "FILE" }
+type Phrase = Text where not it.is_empty(), "can't be empty"
+
+Options is cli.Cli {
+  files as "FILE", crash as "--crash TEXT", clean as "--clean TEXT"
+}
 
 const gzip_magic: [u8; 2] = [0x1f, 0x8b]
 const max_skipped_shown = 5
@@ -57,7 +64,12 @@ fn main() -> u8 {
   for file in files { warn_of_skipped_lines(file) }
   exit_code: u8 = if files.all(file => file.skipped.is_empty()) { 0 } else { 1 }
 
-  found = boots.split(files.flat_map(file => file.lines))
-  Console.print(report.boot_table(found).trim_end())
+  phrases = endings.Phrases { crash: options.crash, clean: options.clean }
+  entries = history.reconstruct(files.flat_map(file => file.lines), phrases)
+  io.with_stdout(add => add(report.summary(entries))) catch e {
+    warn("the output is incomplete: {e.unquoted()}")
+    return 3
+  }
+
   exit_code
 }

@@ -46,7 +46,18 @@ test "each boot has a row" with scenarios {
     1970-01-01T00:00:01Z [1] start
     """
   with_tool(() => {
-    expect run_command("", input: input).stdout.lines()
-      == ["BOOT    RAN  LAST MESSAGE", "   1  1m30s  the clock is set", "   2   1.0s  start"]
+    expect run_command("--crash clock", input: input).stdout.lines() == [
+      "BOOT    RAN  ENDING       LAST MESSAGE",
+      "   1  1m30s  crash        the clock is set",
+      "   2   1.0s  unexplained  start",
+      "",
+      "2 boots: 0 clean, 1 crash, 1 unexplained. The last one may still be running.",
+    ]
+  })
+}
+
+test "an empty log has no boots" with scenarios {
+  with_tool(() => {
+    expect run_command("") == CommandResult { stdout: "No boots.\n" }
   })
 }

@@ -1,6 +1,7 @@
 // Words the results.
 import unicode
-import ./boots { Boot }
+import ./endings
+import ./history { Entry }
 import ./lines { day, minute, second, year }
 
 const hour = 60 * minute
@@ -32,11 +33,31 @@ expect format_length(hour + 5 * minute) == "1h05m"
 expect format_length(3 * day + 4 * hour) == "3d04h"
 expect format_length(57 * year + 18 * day) == "57y018d"
 
-pub fn boot_table(boots: [Boot]) -> Text {
-  var rows: List<List<Text>> = [["BOOT", "RAN", "LAST MESSAGE"]]
-  for index, boot in boots {
-    rows.push(["{index + 1}", format_length(boot.uptime()), boot.last_line().message])
+fn boot_table(entries: [Entry]) -> Text {
+  var rows: List<List<Text>> = [["BOOT", "RAN", "ENDING", "LAST MESSAGE"]]
+  for index, entry in entries {
+    rows.push([
+      "{index + 1}",
+      format_length(entry.boot.uptime()),
+      entry.ending.kind.word,
+      entry.ending.last_message,
+    ])
   }
 
   unicode.format_table(rows, [:right, :right])
+}
+
+fn totals(entries: [Entry]) -> Text {
+  counts = endings.Kind.all.map(kind => {
+    "{entries.count(entry => entry.ending.kind == kind)} {kind.word}"
+  })
+
+  is_open = entries.last()?.ending.kind == some(:unexplained)
+  caveat = if is_open { " The last one may still be running." } else { "" }
+  "{entries.size.with_noun("boot", "boots")}: {counts.join(", ")}.{caveat}\n"
+}
+
+pub fn summary(entries: [Entry]) -> Text {
+  if entries.is_empty() { return "No boots.\n" }
+  "{boot_table(entries)}\n{totals(entries)}"
 }

@@ -1,0 +1,85 @@
+// Decides how a boot ended, from its last lines.
+import ./boots { Boot }
+import ./lines { minute }
+import ./messages
+
+// A boot that went on logging for longer than this survived whatever was said before. It has to
+// cover the 90 seconds that systemd waits for a service to stop.
+const closing_time = 2 * minute
+
+// The kernel can survive a fault, but not a panic.
+type Sign = panic | fault | shutdown
+
+const panic_phrases: List<Text> = ["Kernel panic"]
+
+const fault_phrases: List<Text> = [
+  "Oops:",
+  "Internal error: Oops",
+  "Unable to handle kernel",
+  "BUG: unable to handle",
+  "BUG: kernel NULL pointer",
+  "BUG: soft lockup",
+  "watchdog: BUG: soft lockup",
+  "watchdog: Watchdog detected hard LOCKUP",
+  "NMI watchdog: Watchdog detected hard LOCKUP",
+  "kernel BUG at",
+  "general protection fault",
+  "systemd[1]: Freezing execution",
+]
+
+// Only process 1 speaks for the machine. Each user's systemd reaches these targets at logout.
+const shutdown_phrases: List<Text> = [
+  "reboot: Restarting system",
+  "reboot: Power down",
+  "reboot: System halted",
+  "systemd-shutdown[1]:",
+  "systemd[1]: Shutting down",
+  "systemd[1]: Reached target Shutdown",
+  "systemd[1]: Reached target System Shutdown",
+  "systemd[1]: Reached target shutdown.target",
+  "System is rebooting",
+  "System is powering down",
+  "System is halting",
+  "The system is going down",
+  "procd: - shutdown -",
+  "init: Switching to runlevel: 0",
+  "init: Switching to runlevel: 6",
+]
+
+// The user's own phrases, which count anywhere in a message.
+pub data Phrases { crash: List<Text> = [], clean: List<Text> = [] }
+
+pub table Kind | word: Str {
+  clean        | "clean"
+  crash        | "crash"
+  unexplained  | "unexplained"
+}
+
+// `last_message` is the line that decided the ending, or the boot's last if none did. What follows
+// a panic is the same for every panic, so it would say less.
+pub data Ending { kind: Kind, last_message: Text }
+
+fn sign(message: Str, phrases: Phrases) -> Sign? {
+  if panic_phrases.any(phrase => messages.says(message, phrase)) { return :panic }
+  if phrases.crash.any(phrase => message.contains(phrase)) { return :fault }
+  if phrases.clean.any(phrase => message.contains(phrase)) { return :shutdown }
+  if fault_phrases.any(phrase => messages.says(message, phrase)) { return :fault }
+  if shutdown_phrases.any(phrase => messages.says(message, phrase)) { return :shutdown }
+  none
+}
+
+// A panic decides the ending, even if a reboot message follows it. Otherwise the last sign does.
+pub fn decide(boot: Boot, phrases: Phrases) -> Ending {
+  closing_from = boot.last_line().uptime - closing_time
+  var ending = Ending { kind: :unexplained, last_message: boot.last_line().message }
+  for line in boot.lines {
+    if line.uptime < closing_from { continue }
+    match sign(line.message, phrases) else continue {
+      :panic => return Ending { kind: :crash, last_message: line.message }
+      :fault => ending = Ending { kind: :crash, last_message: line.message }
+      :shutdown => ending = Ending { kind: :clean, last_message: line.message }
+    }
+  }
+
+  ending
+}

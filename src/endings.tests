@@ -1,0 +1,53 @@
+import ./samples
+
+// Each row is an uptime and a message.
+fn ending_of(rows: [Str], phrases: Phrases = Phrases {}) -> Ending {
+  log = rows.flat_map(row => samples.log_of(["1970-01-01T00:00:00Z {row}"]))
+  decide(Boot { lines: log }, phrases)
+}
+
+test "a shutdown message makes a clean ending" {
+  message = each(
+    "reboot: Power down",
+    "pi kernel: reboot: Restarting system",
+    "pi systemd[1]: Reached target shutdown.target - System Shutdown.",
+    "systemd-logind[310]: System is rebooting.",
+    "systemd-shutdown[1]: Syncing filesystems and block devices.",
+  )
+  expect ending_of(["1 a", "900 {message}", "901 b"])
+    == Ending { kind: :clean, last_message: message }
+}
+
+test "a panic is a crash, whatever surrounds it" {
+  message = "Kernel panic - not syncing: Attempted to kill init!"
+  expect ending_of(["5 System is rebooting", "6 {message}", "16 reboot: Restarting system"])
+    == Ending { kind: :crash, last_message: message }
+}
+
+test "of a fault and a shutdown, the later one decides" {
+  expect ending_of(["5 Oops: 17", "6 reboot: Power down"]).kind == :clean
+  expect ending_of(["5 System is rebooting", "6 Oops: 17"]).kind == :crash
+}
+
+test "a sign that the boot outlived explains nothing" {
+  message = each("Oops: 17", "System is rebooting")
+  expect ending_of(["5 {message}", "125 a"]).kind != :unexplained
+  expect ending_of(["5 {message}", "125.000001 a"])
+    == Ending { kind: :unexplained, last_message: "a" }
+}
+
+test "look-alikes explain nothing" {
+  message = each(
+    "systemd[812]: Reached target Shutdown.",
+    "sshd[7]: Invalid user Kernel panic from 192.0.2.1",
+    "Kernel command line: panic=10",
+  )
+  expect ending_of(["5 {message}"]).kind == :unexplained
+}
+
+test "the user's phrases count anywhere in a message" {
+  phrases = Phrases { crash: ["brownout"], clean: ["good night"] }
+  expect ending_of(["5 pmic: saw a brownout"], phrases).kind == :crash
+  expect ending_of(["5 app: says good night"], phrases).kind == :clean
+  expect ending_of(["5 Kernel panic, good night"], phrases).kind == :crash
+}
