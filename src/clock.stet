@@ -1,0 +1,66 @@
+// Finds the clock corrections within one boot, and dates its lines from them.
+import ./boots { Boot }
+import ./lines { Line, second }
+
+// Both ends are included.
+pub data Period { from: Int, to: Int }
+
+pub fn Period.has(self, time: Int) -> Bool { @from <= time <= @to }
+
+// The lines from one correction to the next, as positions in their boot. Both ends are included.
+pub data Stretch { first: Size, last: Size } where first <= last
+
+// When the boot began, if this line's clock was right. It changes only if the clock is changed.
+pub fn implied_start(line: Line) -> Int { line.calendar - line.uptime }
+
+// The two clocks may differ a little without a correction: by 2 seconds, since each may be rounded
+// to whole seconds, and by the drift of a cheap crystal, which is under 200 parts in a million.
+fn was_corrected(since: Line, line: Line) -> Bool {
+  allowance = 2 * second + (line.uptime - since.uptime).abs() / 5000
+  (implied_start(line) - implied_start(since)).abs() > allowance
+}
+
+pub fn stretches(boot: Boot) -> List<Stretch> {
+  var found = List<Stretch>(), first = 0
+  for index in 1..boot.lines.size {
+    if was_corrected(boot.lines[first], boot.lines[index]) {
+      found.push(Stretch { first, last: index - 1 })
+      first = index
+    }
+  }
+
+  found.push(Stretch { first, last: boot.lines.size - 1 })
+  found
+}
+
+// Returns the stretch that dates the boot. Each correction overrules the clock before it, unless it
+// leads to a time that can't be believed.
+pub fn find_anchor(boot: Boot, believable: Period) -> Stretch? {
+  stretches(boot).last_where(stretch => believable.has(boot.lines[stretch.first].calendar))
+}
+
+// How far the anchor's clock is ahead of the one that the boot's log began with, or none if the
+// anchor didn't follow a correction.
+pub fn correction(boot: Boot, anchor: Stretch) -> Int? {
+  if anchor.first == 0 { return none }
+  implied_start(boot.lines[anchor.first]) - implied_start(boot.first_line())
+}
+
+// Returns when a line was really written. Outside the anchor, it counts from the anchor's nearer
+// end, so that drift within the anchor doesn't add to the error.
+pub fn true_time(boot: Boot, anchor: Stretch, index: Size) -> Int {
+  require anchor.last < boot.lines.size, index < boot.lines.size
+
+  nearest = boot.lines[index.clamp(anchor.first, anchor.last)]
+  implied_start(nearest) + boot.lines[index].uptime
+}
+
+// From the boot's startup to its latest line.
+pub fn span(boot: Boot, anchor: Stretch) -> Period {
+  require anchor.last < boot.lines.size
+
+  from = implied_start(boot.lines[anchor.first])
+  var to = from
+  for index in 0..boot.lines.size { to = max(to, true_time(boot, anchor, index)) }
+  Period { from, to }
+}
