@@ -1,0 +1,35 @@
+import ./samples { at }
+
+// Each boot is the years that its clock showed. Returns those years that are believed.
+fn believed(years_shown: [List<Int>]) -> List<Int> {
+  found = years_shown.map(years => {
+    Boot { lines: years.flat_map(number => samples.log_of(["{number}-01-05T00:00:00Z [1] a"])) }
+  })
+
+  limits = Period { from: at("2001-01-01T00:00:00"), to: at("2028-01-01T00:00:00") }
+  period = believable_period(found, limits)
+  var years = years_shown.flat_map(shown => shown).sorted()
+  years.dedup()
+  years.filter(number => period.has(at("{number}-01-05T00:00:00")))
+}
+
+expect believed([]) == []
+expect believed([[1970], [2000]]) == []
+expect believed([[2025], [2026], [2027]]) == [2025, 2026, 2027]
+
+test "a date that's years before the rest isn't believed" {
+  expect believed([[2019], [1970, 2027]]) == [2027]
+  expect believed([[2027], [2019], [2019], [2019]]) == [2027]
+}
+
+test "nor is a correction to a date that another boot was corrected away from" {
+  expect believed([[1970, 2019], [1970, 2019, 2027]]) == [2027]
+}
+
+test "a computer that spent years on a shelf keeps its old dates" {
+  expect believed([[2010], [1970, 2019], [1970, 2027]]) == [2019, 2027]
+}
+
+test "a date in the far future doesn't make the present look old" {
+  expect believed([[1970, 2027, 2099], [2027]]) == [2027]
+}
