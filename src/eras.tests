@@ -1,12 +1,12 @@
 import ./samples { at }
 
 // Each boot is the years that its clock showed. Returns those years that are believed.
-fn believed(years_shown: [List<Int>]) -> List<Int> {
+fn believed(years_shown: [List<Int>], not_before: Int? = none) -> List<Int> {
   found = years_shown.map(years => {
     Boot { lines: years.flat_map(number => samples.log_of(["{number}-01-05T00:00:00Z [1] a"])) }
   })
 
-  limits = Period { from: at("2001-01-01T00:00:00"), to: at("2028-01-01T00:00:00") }
+  limits = Limits { not_before, not_after: at("2028-01-01T00:00:00") }
   period = believable_period(found, limits)
   var years = years_shown.flat_map(shown => shown).sorted()
   years.dedup()
@@ -32,4 +32,8 @@ test "a computer that spent years on a shelf keeps its old dates" {
 
 test "a date in the far future doesn't make the present look old" {
   expect believed([[1970, 2027, 2099], [2027]]) == [2027]
+}
+
+test "the user's limit replaces the guess" {
+  expect believed([[2010], [2019], [2027]], at("2015-01-01T00:00:00")) == [2019, 2027]
 }

@@ -1,16 +1,74 @@
 // Puts together all that can be worked out about each boot.
 import ./boots { Boot }
+import ./clock { Period, Stretch }
 import ./endings { Ending }
-import ./lines { Line }
+import ./eras
+import ./lines { Line, second, year }
+import ./timeline { Bounds, Proposal, Slot }
 
-pub data Entry { boot: Boot, ending: Ending }
+// A boot is dated by its own clock, or else has only bounds on its start. Its clock is contradicted
+// if it showed a believable time that doesn't fit between the other boots.
+pub type Dating = dated(anchor: Stretch) | never_set(Bounds) | contradicted(Bounds)
 
-pub fn reconstruct(take log: List<Line>, phrases: endings.Phrases) -> List<Entry> {
+pub data Entry { boot: Boot, dating: Dating, ending: Ending }
+
+pub data History { entries: List<Entry>, believable: Period }
+
+// The uptimes add up to so much that the bounds could leave the calendar.
+pub data TooLong {}
+
+pub const max_years = 1000
+
+// No computer restarts this fast, so boots that began this close together woke to a built-in date.
+const same_wake_time = 5 * second
+
+fn shares_wake_time(boot: Boot, sorted_wake_times: [Int]) -> Bool {
+  own = clock.implied_start(boot.first_line())
+  from = sorted_wake_times.partition_point(other => other < own - same_wake_time)
+  to = sorted_wake_times.partition_point(other => other <= own + same_wake_time)
+  to - from > 1
+}
+
+fn find_anchors(found: [Boot], believable: Period) -> List<Stretch?> {
+  wake_times = found.map(boot => clock.implied_start(boot.first_line())).sorted()
+  found.map(boot => {
+    anchor = try clock.find_anchor(boot, believable)
+    is_corrected = clock.correction(boot, anchor) is not none
+    if is_corrected or not shares_wake_time(boot, wake_times) { anchor } else { none }
+  })
+}
+
+fn propose(boot: Boot, anchor: Stretch?) -> Proposal {
+  stretch = anchor
+    else return Proposal { slot: Slot { length: boot.uptime(), start: none }, is_corrected: false }
+
+  span = clock.span(boot, stretch)
+  Proposal {
+    slot: Slot { length: span.to - span.from, start: span.from },
+    is_corrected: clock.correction(boot, stretch) is not none,
+  }
+}
+
+fn choose_dating(anchor: Stretch?, settled: Slot, bounds: Bounds) -> Dating {
+  stretch = anchor else return :never_set(bounds)
+  if settled.start is none { :contradicted(bounds) } else { :dated(stretch) }
+}
+
+pub fn reconstruct(take log: List<Line>, limits: eras.Limits, phrases: endings.Phrases) -> History {
+  found = boots.split(log)
+  if found.sum(boot => i128(boot.uptime())) > max_years * year { fail TooLong {} }
+
+  believable = eras.believable_period(found, limits)
+  anchors = find_anchors(found, believable)
+  slots = timeline.settle(List.filled_by(found.size, at => propose(found[at], anchors[at])))
+  bounds = timeline.bounds(slots)
+
   var entries = List<Entry>()
-  for boot in take boots.split(log) {
+  for index, boot in take found {
+    dating = choose_dating(anchors[index], slots[index], bounds[index])
     ending = endings.decide(boot, phrases)
-    entries.push(Entry { boot, ending })
+    entries.push(Entry { boot, dating, ending })
   }
 
-  entries
+  History { entries, believable }
 }

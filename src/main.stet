@@ -3,8 +3,11 @@ import cli
 import gzip
 import io
 import system
+import time
 import ./endings
+import ./eras
 import ./history
+import ./lines { day, year }
 import ./log_files { LogFile }
 import ./report
 
@@ -14,12 +17,22 @@ data Options {
   files: List<cli.FileOrDash>,  // plain or gzipped logs. With none, standard input is read
   crash: List<Phrase>,          // a boot that ends with TEXT in a message crashed
   clean: List<Phrase>,          // a boot that ends with TEXT in a message shut down cleanly
+  not_before: Limit?,           // distrust earlier clocks. The default is worked out from the logs
+  not_after: Limit?,            // distrust later clocks. The default is a year from today
 }
+  where not (not_before is some(from) and not_after is some(to) and from.is_after(to)),
+    "--not-before is later than --not-after"
+
+type Limit = time.Date where 1970 <= it.year <= 2999, "must be in the years 1970 to 2999"
 
 type Phrase = Text where not it.is_empty(), "can't be empty"
 
 Options is cli.Cli {
-  files as "FILE", crash as "--crash TEXT", clean as "--clean TEXT"
+  files as "FILE"
+  crash as "--crash TEXT"
+  clean as "--clean TEXT"
+  not_before as "--not-before DATE"
+  not_after as "--not-after DATE"
 }
 
 const gzip_magic: [u8; 2] = [0x1f, 0x8b]
@@ -54,6 +67,18 @@ fn warn_of_skipped_lines(file: LogFile) {
   }
 }
 
+fn clock_limits(not_before: Limit?, not_after: Limit?, today: time.Date) -> eras.Limits {
+  last_day = match not_after {
+    some(date) => date.start_of_day().micros()
+    none => today.start_of_day().micros() + year
+  }
+
+  eras.Limits {
+    not_before: not_before.map(date => date.start_of_day().micros()),
+    not_after: last_day + day - 1,
+  }
+}
+
 fn main() -> u8 {
   options = cli.read<Options>("boots") catch e { return cli.report(e) }
   files = read_files(options.files) catch e {
@@ -64,9 +89,14 @@ fn main() -> u8 {
   for file in files { warn_of_skipped_lines(file) }
   exit_code: u8 = if files.all(file => file.skipped.is_empty()) { 0 } else { 1 }
 
+  limits = clock_limits(options.not_before, options.not_after, time.date(Clock.now()))
   phrases = endings.Phrases { crash: options.crash, clean: options.clean }
-  entries = history.reconstruct(files.flat_map(file => file.lines), phrases)
-  io.with_stdout(add => add(report.summary(entries))) catch e {
+  past = history.reconstruct(files.flat_map(file => file.lines), limits, phrases) catch _ {
+    warn("the uptimes add up to more than {history.max_years} years")
+    return 2
+  }
+
+  io.with_stdout(add => add(report.summary(past))) catch e {
     warn("the output is incomplete: {e.unquoted()}")
     return 3
   }

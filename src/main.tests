@@ -1,5 +1,6 @@
 // These tests run the real main on a simulated machine.
 import server/scenarios { CommandResult, run_command, write_file }
+import ./samples { at }
 
 fn with_tool(scene: fn()) { scenarios.run(main, autostart: false, scene) }
 
@@ -39,21 +40,40 @@ test "skipped lines are reported, and the rest is still used" with scenarios {
   })
 }
 
+const four_boots = """
+  2027-01-05T09:00:00Z [600] reboot: Restarting system
+  1970-01-01T00:00:01Z [1] start
+  1970-01-01T00:00:20Z [20] brownout
+  1970-01-01T00:00:01Z [1.25] start
+  2027-01-05T10:00:00Z [90] the clock is set
+  2019-02-14T10:12:00Z [1] start
+  """
+
 test "each boot has a row" with scenarios {
-  input = """
-    1970-01-01T00:00:01Z [1] start
-    2027-01-05T10:00:00Z [90] the clock is set
-    1970-01-01T00:00:01Z [1] start
-    """
   with_tool(() => {
-    expect run_command("--crash clock", input: input).stdout.lines() == [
-      "BOOT    RAN  ENDING       LAST MESSAGE",
-      "   1  1m30s  crash        the clock is set",
-      "   2   1.0s  unexplained  start",
-      "",
-      "2 boots: 0 clean, 1 crash, 1 unexplained. The last one may still be running.",
-    ]
+    expect run_command("--crash brownout --not-after 2027-12-31", input: four_boots).stdout.lines()
+      == [
+        "BOOT  STARTED                                        RAN  CLOCK               ENDING       LAST MESSAGE",
+        "   1  2027-01-05T08:50:00Z                        10m00s  unconfirmed         clean        reboot: Restarting system",
+        "   2  2027-01-05T09:00:00Z..2027-01-05T09:58:10Z   20.0s  never set           crash        brownout",
+        "   3  2027-01-05T09:58:30Z                         1m30s  corrected +57y018d  unexplained  the clock is set",
+        "   4  2027-01-05T10:00:00Z..?                       1.0s  never set           unexplained  start",
+        "",
+        "4 boots: 1 clean, 1 crash, 2 unexplained. The last one may still be running.",
+        "Clocks that showed a date before 2027-01-05 or after 2027-12-31 weren't believed.",
+      ]
   })
+}
+
+test "by default, a clock is believed until a year from today" {
+  expect clock_limits(none, none, time.Date { year: 2027, month: 1, day: 6 })
+    == eras.Limits { not_after: at("2028-01-07T00:00:00") - 1 }
+}
+
+test "wrong options are refused" with scenarios {
+  options =
+    each("--not-before 2027-01-02 --not-after 2027-01-01", "--not-after 9999-01-01", "--crash=")
+  with_tool(() => { expect run_command(options).exit_code == 2 })
 }
 
 test "an empty log has no boots" with scenarios {

@@ -1,8 +1,11 @@
 // Words the results.
+import time
 import unicode
+import ./clock { Period }
 import ./endings
-import ./history { Entry }
+import ./history { Entry, History }
 import ./lines { day, minute, second, year }
+import ./timeline { Bounds }
 
 const hour = 60 * minute
 
@@ -33,18 +36,57 @@ expect format_length(hour + 5 * minute) == "1h05m"
 expect format_length(3 * day + 4 * hour) == "3d04h"
 expect format_length(57 * year + 18 * day) == "57y018d"
 
+fn to_moment(micros: Int) -> Moment {
+  Moment.checked_from_micros(micros) else panic("the dates and the total uptime are limited")
+}
+
+// Rounds down to the second.
+fn format_time(micros: Int) -> Text { "{time.format_ms(to_moment(micros)).cut('.').0}Z" }
+
+// Rounds outward, so that the bounds still hold.
+fn format_bounds(bounds: Bounds) -> Text {
+  earliest = bounds.earliest.map(start => format_time(start)) else "?"
+  latest = bounds.latest.map(start => format_time(start + second - 1)) else "?"
+  "{earliest}..{latest}"
+}
+
+expect format_bounds(Bounds {}) == "?..?"
+
+expect format_bounds(Bounds { earliest: -1, latest: 1 })
+  == "1969-12-31T23:59:59Z..1970-01-01T00:00:01Z"
+
+fn describe_start(entry: Entry) -> Text {
+  match entry.dating {
+    :dated(anchor) => format_time(clock.span(entry.boot, anchor).from)
+    :never_set(bounds) | :contradicted(bounds) => format_bounds(bounds)
+  }
+}
+
+fn describe_clock(entry: Entry) -> Text {
+  match entry.dating {
+    :dated(anchor) => {
+      change = clock.correction(entry.boot, anchor) else return "unconfirmed"
+      "corrected {if change < 0 { "-" } else { "+" }}{format_length(change.abs())}"
+    }
+    :never_set(_) => "never set"
+    :contradicted(_) => "contradicted"
+  }
+}
+
 fn boot_table(entries: [Entry]) -> Text {
-  var rows: List<List<Text>> = [["BOOT", "RAN", "ENDING", "LAST MESSAGE"]]
+  var rows: List<List<Text>> = [["BOOT", "STARTED", "RAN", "CLOCK", "ENDING", "LAST MESSAGE"]]
   for index, entry in entries {
     rows.push([
       "{index + 1}",
+      describe_start(entry),
       format_length(entry.boot.uptime()),
+      describe_clock(entry),
       entry.ending.kind.word,
       entry.ending.last_message,
     ])
   }
 
-  unicode.format_table(rows, [:right, :right])
+  unicode.format_table(rows, [:right, :left, :right])
 }
 
 fn totals(entries: [Entry]) -> Text {
@@ -57,7 +99,13 @@ fn totals(entries: [Entry]) -> Text {
   "{entries.size.with_noun("boot", "boots")}: {counts.join(", ")}.{caveat}\n"
 }
 
-pub fn summary(entries: [Entry]) -> Text {
-  if entries.is_empty() { return "No boots.\n" }
-  "{boot_table(entries)}\n{totals(entries)}"
+fn describe_belief(believable: Period) -> Text {
+  from = time.date(to_moment(believable.from))
+  to = time.date(to_moment(believable.to))
+  "Clocks that showed a date before {from} or after {to} weren't believed.\n"
+}
+
+pub fn summary(past: History) -> Text {
+  if past.entries.is_empty() { return "No boots.\n" }
+  "{boot_table(past.entries)}\n{totals(past.entries)}{describe_belief(past.believable)}"
 }

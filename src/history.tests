@@ -1,0 +1,41 @@
+import ./samples { at }
+
+fn datings(rows: [Str]) -> List<Dating> {
+  limits = eras.Limits { not_after: at("2028-01-01T00:00:00") }
+  history = reconstruct(samples.log_of(rows), limits, endings.Phrases {})
+  history.entries.map(entry => entry.dating)
+}
+
+test "boots that all wake to the same date never learned the time" {
+  expect datings([
+    "2026-11-03T17:16:42Z [1] a",
+    "2026-11-03T17:17:42Z [61] b",
+    "2026-11-03T17:16:42Z [3] a",
+  ]) == [:never_set(Bounds {}), :never_set(Bounds {})]
+}
+
+test "a restored time from before the last boot's end gives only bounds" {
+  expect datings([
+    "1970-01-01T00:00:01Z [1] a",
+    "2027-01-05T10:30:00Z [1800] b",
+    "2027-01-05T10:17:00Z [2] the time that was last saved is restored",
+  ])
+    == [
+      :dated(Stretch { first: 1, last: 1 }),
+      :contradicted(Bounds { earliest: at("2027-01-05T10:30:00") }),
+    ]
+}
+
+test "a clock with a battery is believed, even after a month of drift and a quick restart" {
+  expect datings([
+    "2026-12-01T00:00:01Z [1] a",
+    "2026-12-30T23:58:00Z [2592000] b",
+    "2026-12-30T23:58:11Z [1] a",
+  ]) == [:dated(Stretch { first: 0, last: 1 }), :dated(Stretch { first: 0, last: 0 })]
+}
+
+test "uptimes of over a thousand years in all are refused" {
+  boot: List<Str> = ["1970-01-01T00:00:00Z [0] a", "1970-01-01T00:00:00Z [999999999] b"]
+  expect datings(List.filled(31, boot).flat_map(rows => rows)).size == 31
+  expect datings(List.filled(32, boot).flat_map(rows => rows)) fails TooLong {}
+}
