@@ -15,10 +15,11 @@ import ./report
 // Each line is TIME UPTIME MESSAGE, as in: 2027-01-05T10:00:00Z [12.345] eth0: link up
 data Options {
   files: List<cli.FileOrDash>,  // plain or gzipped logs. With none, standard input is read
-  crash: List<Phrase>,          // a boot that ends with TEXT in a message crashed
-  clean: List<Phrase>,          // a boot that ends with TEXT in a message shut down cleanly
-  not_before: Limit?,           // distrust earlier clocks. The default is worked out from the logs
-  not_after: Limit?,            // distrust later clocks. The default is a year from today
+  lines: Bool,  // print every line with its boot and true time, in place of the list of boots
+  crash: List<Phrase>,  // a boot that ends with TEXT in a message crashed
+  clean: List<Phrase>,  // a boot that ends with TEXT in a message shut down cleanly
+  not_before: Limit?,  // distrust earlier clocks. The default is worked out from the logs
+  not_after: Limit?,  // distrust later clocks. The default is a year from today
 }
   where not (not_before is some(from) and not_after is some(to) and from.is_after(to)),
     "--not-before is later than --not-after"
@@ -96,7 +97,9 @@ fn main() -> u8 {
     return 2
   }
 
-  io.with_stdout(add => add(report.summary(past))) catch e {
+  io.with_stdout(add => {
+    if options.lines { report.dated_lines(past.entries, add) } else { add(report.summary(past)) }
+  }) catch e {
     warn("the output is incomplete: {e.unquoted()}")
     return 3
   }

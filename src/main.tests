@@ -65,6 +65,27 @@ test "each boot has a row" with scenarios {
   })
 }
 
+test "each line gets its true time, or bounds" with scenarios {
+  with_tool(() => {
+    expect run_command("--lines --not-after 2027-12-31", input: four_boots).stdout.lines() == [
+      "1 2027-01-05T09:00:00.000Z  [600.000000] reboot: Restarting system",
+      "2 2027-01-05T09:00:01Z..2027-01-05T09:58:11Z [1.000000] start",
+      "2 2027-01-05T09:00:20Z..2027-01-05T09:58:30Z [20.000000] brownout",
+      "3 2027-01-05T09:58:31.250Z* [1.250000] start",
+      "3 2027-01-05T10:00:00.000Z  [90.000000] the clock is set",
+      "4 2027-01-05T10:00:01Z..?   [1.000000] start",
+    ]
+  })
+}
+
+test "a log can't send escape codes to the terminal" with scenarios {
+  options = each("", "--lines")
+  with_tool(() => {
+    output = run_command(options, input: "2027-01-05T10:00:00Z [5] a\u{1b}[2Jb\n").stdout
+    expect output.contains("a\u{fffd}[2Jb")
+  })
+}
+
 test "by default, a clock is believed until a year from today" {
   expect clock_limits(none, none, time.Date { year: 2027, month: 1, day: 6 })
     == eras.Limits { not_after: at("2028-01-07T00:00:00") - 1 }

@@ -1,4 +1,5 @@
 // Words the results.
+import printf
 import time
 import unicode
 import ./clock { Period }
@@ -108,4 +109,27 @@ fn describe_belief(believable: Period) -> Text {
 pub fn summary(past: History) -> Text {
   if past.entries.is_empty() { return "No boots.\n" }
   "{boot_table(past.entries)}\n{totals(past.entries)}{describe_belief(past.believable)}"
+}
+
+// A star marks a time that was worked out, and isn't the one that the line was written with.
+fn describe_line_time(entry: Entry, index: Size) -> Text {
+  line = entry.boot.lines[index]
+  match entry.dating {
+    :dated(anchor) => {
+      written_at = clock.true_time(entry.boot, anchor, index)
+      "{time.format_ms(to_moment(written_at))}{if written_at == line.calendar { "" } else { "*" }}"
+    }
+    :never_set(bounds) | :contradicted(bounds) => format_bounds(bounds.after(line.uptime))
+  }
+}
+
+// Passes `add` each line of the log, with its boot's number and its true time.
+pub fn dated_lines<E>(entries: [Entry], add: fn([u8]) fails E) {
+  for position, entry in entries {
+    for index, line in entry.boot.lines {
+      when = describe_line_time(entry, index).pad_end("0000-00-00T00:00:00.000Z*".size)
+      message = printf.replace_control_chars(line.message.replace("\t", " "))
+      add("{position + 1} {when} [{lines.format_uptime(line.uptime)}] {message}\n")
+    }
+  }
 }

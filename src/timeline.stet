@@ -12,6 +12,14 @@ pub fn Bounds.allows(self, start: Int) -> Bool {
   true
 }
 
+// The bounds on a moment that's `elapsed` into the boot.
+pub fn Bounds.after(self, elapsed: Int) -> Bounds {
+  Bounds {
+    earliest: @earliest.map(start => start + elapsed),
+    latest: @latest.map(start => start + elapsed),
+  }
+}
+
 // A boot with a known start gets it on both sides. Any other has to leave room for itself, and for
 // the boots between it and its dated neighbors.
 pub fn bounds(slots: [Slot]) -> List<Bounds> {
