@@ -1,0 +1,24 @@
+// With only two different lines, runs often line up in several ways.
+fn run_of(bits: [Bool]) -> List<Line> {
+  bits.map(bit => Line { calendar: 0, uptime: 0, message: if bit { "a" } else { "b" } })
+}
+
+test "the search agrees with trying every position" (first: List<Bool>, second: List<Bool>) {
+  earlier = run_of(first)
+  later = run_of([true][..] + second)
+  var expected = Alignment { inside: none, shared: 0 }
+  for at in reverse 0..earlier.size {
+    if earlier[at..].starts_with(later) { expected.inside = at }
+    if later.starts_with(earlier[at..]) { expected.shared = earlier.size - at }
+  }
+
+  expect align(earlier, later) == expected
+}
+
+test "a splice adds only what reaches past the end" {
+  var log = run_of([true, false, true])
+  splice(edit log, run_of([false]), 1)
+  expect log == run_of([true, false, true])
+  splice(edit log, run_of([false, true, true]), 1)
+  expect log == run_of([true, false, true, true])
+}
