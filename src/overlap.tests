@@ -1,0 +1,65 @@
+import ./lines { second, year }
+
+const believable = Period { from: 50 * year, to: 60 * year }
+
+// Each letter is a line, with an uptime that rises from a to z. A capital has a believable date.
+fn lines_of(letters: Str) -> List<Line> {
+  letters.bytes.map(letter => Line {
+    calendar: if letter == letter.lower_ascii() { 0 } else { 57 * year },
+    uptime: Int(letter.lower_ascii() - 'a') * second,
+    message: "{Char(letter)}",
+  })
+}
+
+fn merged(files: [Str]) -> (Text, List<Doubt>) {
+  var doubts = List<Doubt>()
+  log = merge(files.map(name => Piece { name, lines: lines_of(name) }), believable, edit doubts)
+  (log.map(line => line.message).join(""), doubts)
+}
+
+expect merged([]) == ("", [])
+expect merged(["abC", "", "DE"]) == ("abCDE", [])
+
+test "shared lines are counted once" {
+  expect merged(["abCD", "CDE"]) == ("abCDE", [])
+  expect merged(["abCD", "abCD"]) == ("abCD", [])
+  expect merged(["abCD", "bC"]) == ("abCD", [])
+  expect merged(["abc", "bcD"]) == ("abcD", [])
+}
+
+test "a line that a file repeats is kept" { expect merged(["aCCD", "DE"]) == ("aCCDE", []) }
+
+test "dated overlap puts files in order" {
+  expect merged(["CDE", "abCD"]) == ("abCDE", [])
+  expect merged(["EF", "abC", "CDE"]) == ("abCDEF", [])
+}
+
+test "boots that begin alike aren't taken for overlap" {
+  expect merged(["abC", "abD"]) == ("abCabD", [])
+  expect merged(["abC", "DEab"]) == ("abCDEab", [])
+}
+
+test "a boot that may be a copy or a repeat is reported" {
+  expect merged(["Cab", "abD"]) == ("CabD", [:counted_once("abD", 2)])
+  expect merged(["ababC", "ab"]) == ("ababCab", [:kept_twice("ab")])
+}
+
+test "a date that's restored at each startup proves no overlap" {
+  expect merged(["ABABC", "AB"]).0 == "ABABCAB"
+}
+
+test "files that share dated lines but don't line up are reported" {
+  expect merged(["ABCD", "BD"]) == ("ABCDBD", [:misaligned("BD", lines_of("B")[0])])
+}
+
+type Position = Int where 0 <= it <= 12
+
+test "dated excerpts in any order add nothing to a log" (
+  cuts: List<(Position, Position)>,
+  place: u8,
+) {
+  whole = "ABCDEFGHIJKL"
+  var files = cuts.map(((a, b)) => whole[min(a, b)..max(a, b)])
+  files.insert(Int(place) % (files.size + 1), whole)
+  expect merged(files) == (whole, [])
+}
