@@ -4,6 +4,7 @@ import gzip
 import io
 import system
 import time
+import ./assembly { Assembled }
 import ./endings
 import ./eras
 import ./history
@@ -16,6 +17,7 @@ import ./report
 data Options {
   files: List<cli.FileOrDash>,  // plain or gzipped logs. With none, standard input is read
   lines: Bool,  // print every line with its boot and true time, in place of the list of boots
+  keep_order: Bool,  // the files are given oldest first, whatever their names say
   crash: List<Phrase>,  // a boot that ends with TEXT in a message crashed
   clean: List<Phrase>,  // a boot that ends with TEXT in a message shut down cleanly
   not_before: Limit?,  // distrust earlier clocks. The default is worked out from the logs
@@ -91,8 +93,11 @@ fn main() -> u8 {
   exit_code: u8 = if files.all(file => file.skipped.is_empty()) { 0 } else { 1 }
 
   limits = clock_limits(options.not_before, options.not_after, time.date(Clock.now()))
+  Assembled { log, doubts } = take assembly.assemble(files, limits, options.keep_order)
+  for doubt in doubts { warn(report.describe_doubt(doubt)) }
+
   phrases = endings.Phrases { crash: options.crash, clean: options.clean }
-  past = history.reconstruct(files.flat_map(file => file.lines), limits, phrases) catch _ {
+  past = history.reconstruct(log, limits, phrases) catch _ {
     warn("the uptimes add up to more than {history.max_years} years")
     return 2
   }

@@ -78,6 +78,56 @@ test "each line gets its true time, or bounds" with scenarios {
   })
 }
 
+// Writes some of the lines of `four_boots`.
+fn write_part(path: Str, from: Int, to: Int) {
+  write_file(path, four_boots.lines()[from..to].map(line => "{line}\n").join(""))
+}
+
+fn expect_four_boots(files: Str, stderr: Str = "") {
+  options = "--lines --not-after 2027-12-31"
+  expect run_command("{options} {files}")
+    == CommandResult { ..run_command(options, input: four_boots), stderr }
+}
+
+test "rotated files are read oldest first, less their overlap" with scenarios {
+  with_tool(() => {
+    write_part("log.10", 0, 2)
+    write_part("log.2", 2, 3)
+    write_part("log.1", 2, 5)
+    write_part("log", 4, 6)
+    expect_four_boots("log log.1 log.10 log.2")
+  })
+}
+
+test "--keep-order overrules the names" with scenarios {
+  with_tool(() => {
+    write_part("part.1", 0, 3)
+    write_part("part.2", 3, 6)
+    expect_four_boots("--keep-order part.1 part.2")
+  })
+}
+
+test "sets that were copied on different days are placed by their overlap" with scenarios {
+  with_tool(() => {
+    write_part("monday.1", 0, 3)
+    write_part("monday", 3, 5)
+    write_part("friday.1", 3, 5)
+    write_part("friday", 5, 6)
+    expect_four_boots("friday friday.1 monday monday.1")
+  })
+}
+
+test "a guess about overlap is reported" with scenarios {
+  with_tool(() => {
+    write_part("log.1", 0, 3)
+    write_part("log", 1, 6)
+    expect_four_boots(
+      "log log.1",
+      "boots: log: took 2 lines for overlap, but two boots may have logged the same\n",
+    )
+  })
+}
+
 test "a log can't send escape codes to the terminal" with scenarios {
   options = each("", "--lines")
   with_tool(() => {

@@ -6,6 +6,7 @@ import ./clock { Period }
 import ./endings
 import ./history { Entry, History }
 import ./lines { day, minute, second, year }
+import ./overlap { Doubt }
 import ./timeline { Bounds }
 
 const hour = 60 * minute
@@ -131,5 +132,13 @@ pub fn dated_lines<E>(entries: [Entry], add: fn([u8]) fails E) {
       message = printf.replace_control_chars(line.message.replace("\t", " "))
       add("{position + 1} {when} [{lines.format_uptime(line.uptime)}] {message}\n")
     }
+  }
+}
+
+pub fn describe_doubt(doubt: Doubt) -> Text {
+  match doubt {
+    :counted_once(name, count) => "{name}: took {count.with_noun("line", "lines")} for overlap, but two boots may have logged the same"
+    :kept_twice(name) => "{name}: kept, though it may be a copy of earlier lines"
+    :misaligned(name, line) => "{name}: shares a line at {format_time(line.calendar)} with a file that it doesn't line up with, so boots may be listed twice"
   }
 }
