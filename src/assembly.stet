@@ -11,6 +11,7 @@ pub data Assembled { log: List<Line>, doubts: List<Doubt> }
 // Each log's rotations are joined first. Then a set that was copied on another day can be placed as
 // a whole, though only some of its files overlap the others.
 pub fn assemble(take files: List<LogFile>, limits: eras.Limits, keeps_order: Bool) -> Assembled {
+  log_files.complete_cut_lines(edit files)
   believable = eras.believable_period(files.flat_map(file => boots.split(file.lines)), limits)
   families = if keeps_order {
     [List.filled_by(files.size, index => Size(index))]

@@ -5,13 +5,19 @@ const byte_order_mark = "\u{feff}"
 
 pub data Skipped { line_number: Int, problem: lines.Problem }
 
-pub data LogFile { name: Text, lines: List<Line> = [], skipped: List<Skipped> = [] }
+pub data LogFile {
+  name: Text,
+  lines: List<Line> = [],
+  skipped: List<Skipped> = [],
+  may_be_cut: Bool = false,  // No newline follows the last of the lines.
+}
 
 pub fn parse(name: Str, contents: [u8]) -> LogFile {
   var file = LogFile { name }, line_number = 0
   text = contents.strip_prefix(byte_order_mark) else contents
   for row in text.split('\n') {
     line_number += 1
+    file.may_be_cut = false
 
     // A power cut leaves zeros in place of lost text, and the next boot writes straight after them.
     for piece in row.split(0) {
@@ -22,8 +28,36 @@ pub fn parse(name: Str, contents: [u8]) -> LogFile {
       }
 
       file.lines.push(line)
+      file.may_be_cut = true
     }
   }
 
   file
+}
+
+// Finds the whole of a file's last line in another file, after the same line as before it.
+fn find_completion(cut: [Line], whole: [Line]) -> Line? {
+  last = try cut.last()
+  for index, line in whole {
+    if line.calendar != last.calendar or line.uptime != last.uptime { continue }
+    follows_same_line = index == 0 or cut.size == 1 or whole[index - 1] == cut[cut.size - 2]
+    is_longer = line.message.size > last.message.size and line.message.starts_with(last.message)
+    if follows_same_line and is_longer { return line }
+  }
+
+  none
+}
+
+// A file that was copied while it was being written ends in half a line, which would hide its
+// overlap with the file that has all of it.
+pub fn complete_cut_lines(edit files: List<LogFile>) {
+  for index in 0..files.size {
+    if not files[index].may_be_cut { continue }
+    for other in 0..files.size {
+      if other == index { continue }
+      line = find_completion(files[index].lines, files[other].lines) else continue
+      _ = files[index].lines.pop()
+      files[index].lines.push(line)
+    }
+  }
 }

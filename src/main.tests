@@ -99,6 +99,14 @@ test "rotated files are read oldest first, less their overlap" with scenarios {
   })
 }
 
+test "a copy that ends in half a line still overlaps" with scenarios {
+  with_tool(() => {
+    write_file("log.1", four_boots.cut_text("ock is set").0)
+    write_part("log", 3, 6)
+    expect_four_boots("log log.1")
+  })
+}
+
 test "--keep-order overrules the names" with scenarios {
   with_tool(() => {
     write_part("part.1", 0, 3)
