@@ -4,6 +4,7 @@ import ./clock { Period, Stretch }
 import ./endings { Ending }
 import ./eras
 import ./lines { Line, second, year }
+import ./loops
 import ./timeline { Bounds, Proposal, Slot }
 
 // A boot is dated by its own clock, or else has only bounds on its start. Its clock is contradicted
@@ -12,7 +13,7 @@ pub type Dating = dated(anchor: Stretch) | never_set(Bounds) | contradicted(Boun
 
 pub data Entry { boot: Boot, dating: Dating, ending: Ending }
 
-pub data History { entries: List<Entry>, believable: Period }
+pub data History { entries: List<Entry>, loops: List<loops.Group>, believable: Period }
 
 // The uptimes add up to so much that the bounds could leave the calendar.
 pub data TooLong {}
@@ -54,6 +55,12 @@ fn choose_dating(anchor: Stretch?, settled: Slot, bounds: Bounds) -> Dating {
   if settled.start is none { :contradicted(bounds) } else { :dated(stretch) }
 }
 
+fn find_loops(entries: [Entry]) -> List<loops.Group> {
+  loops.find(List.filled_by(entries.size, at => {
+    loops.failure(entries[at].ending, entries[at].boot.uptime(), at == entries.size - 1)
+  }))
+}
+
 pub fn reconstruct(take log: List<Line>, limits: eras.Limits, phrases: endings.Phrases) -> History {
   found = boots.split(log)
   if found.sum(boot => i128(boot.uptime())) > max_years * year { fail TooLong {} }
@@ -70,5 +77,5 @@ pub fn reconstruct(take log: List<Line>, limits: eras.Limits, phrases: endings.P
     entries.push(Entry { boot, dating, ending })
   }
 
-  History { entries, believable }
+  History { loops: find_loops(entries), entries, believable }
 }

@@ -59,9 +59,31 @@ test "each boot has a row" with scenarios {
         "   3  2027-01-05T09:58:30Z                         1m30s  corrected +57y018d  unexplained  the clock is set",
         "   4  2027-01-05T10:00:00Z..?                       1.0s  never set           unexplained  start",
         "",
+        "No crash loops.",
+        "",
         "4 boots: 1 clean, 1 crash, 2 unexplained. The last one may still be running.",
         "Clocks that showed a date before 2027-01-05 or after 2027-12-31 weren't believed.",
       ]
+  })
+}
+
+test "crash loops are grouped by their last message" with scenarios {
+  var input = ""
+  for message in [
+    "Oops: 17", "Oops: 5", "reboot: Power down", "Oops: 5", "Oops: 5", "a", "a", "a",
+  ] {
+    input.add("1970-01-01T00:00:01Z [1] start\n1970-01-01T00:00:09Z [9] {message}\n")
+  }
+
+  with_tool(() => {
+    expect run_command("", input: input).stdout.lines()[10..16] == [
+      "Crash loops, by last message:",
+      "  Oops: #",
+      "    2 boots: 1-2",
+      "    2 boots: 4-5",
+      "  a",
+      "    2 boots: 6-7",
+    ]
   })
 }
 

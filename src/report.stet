@@ -6,6 +6,7 @@ import ./clock { Period }
 import ./endings
 import ./history { Entry, History }
 import ./lines { day, minute, second, year }
+import ./loops
 import ./overlap { Doubt }
 import ./timeline { Bounds }
 
@@ -91,6 +92,34 @@ fn boot_table(entries: [Entry]) -> Text {
   unicode.format_table(rows, [:right, :left, :right])
 }
 
+// Numbers the boots from 1, and writes those in a row as a range.
+fn format_boots(positions: [Size]) -> Text {
+  var ranges = List<Text>(), first = 0
+  for index, position in positions {
+    if positions.get(index + 1) == some(position + 1) { continue }
+    from = positions[first] + 1
+    ranges.push(if first == index { "{from}" } else { "{from}-{position + 1}" })
+    first = index + 1
+  }
+
+  ranges.join(",")
+}
+
+expect format_boots([0, 1, 2, 4, 6, 7]) == "1-3,5,7-8"
+
+fn describe_loops(groups: [loops.Group]) -> Text {
+  if groups.is_empty() { return "No crash loops.\n" }
+  var text = "Crash loops, by last message:\n"
+  for group in groups {
+    text.add("  {printf.replace_control_chars(group.message)}\n")
+    for members in group.loops {
+      text.add("    {members.size} boots: {format_boots(members)}\n")
+    }
+  }
+
+  text
+}
+
 fn totals(entries: [Entry]) -> Text {
   counts = endings.Kind.all.map(kind => {
     "{entries.count(entry => entry.ending.kind == kind)} {kind.word}"
@@ -109,7 +138,8 @@ fn describe_belief(believable: Period) -> Text {
 
 pub fn summary(past: History) -> Text {
   if past.entries.is_empty() { return "No boots.\n" }
-  "{boot_table(past.entries)}\n{totals(past.entries)}{describe_belief(past.believable)}"
+  footer = totals(past.entries) + describe_belief(past.believable)
+  "{boot_table(past.entries)}\n{describe_loops(past.loops)}\n{footer}"
 }
 
 // A star marks a time that was worked out, and isn't the one that the line was written with.

@@ -1,0 +1,59 @@
+// Finds crash loops, and groups them by their last messages.
+import ./endings { Ending }
+import ./lines { Uptime, minute }
+
+// A watchdog or a brownout leaves no message, so unexplained boots can loop too. But one that ran
+// for longer than this is more likely a computer that's switched off each night.
+const longest_silent_failure = 10 * minute
+
+const word_bytes = ascii_set_where(byte => byte.is_digit() or byte.is_letter())
+
+fn is_number(word: Str) -> Bool {
+  is_hex = word.bytes.all(byte => byte.to_digit(16) is not none)
+  word[0].is_digit() or (is_hex and word.size >= 8)
+}
+
+// Replaces each number or address with #, since those differ from one crash to the next.
+fn generalize(message: Str) -> Text {
+  var general = "", rest = message
+  while rest.find_in(word_bytes) is some(start) {
+    end = rest.skip(start, word_bytes)
+    general.add(rest[..start])
+    general.add(if is_number(rest[start..end]) { "#" } else { rest[start..end] })
+    rest = rest[end..]
+  }
+
+  general + rest
+}
+
+// Returns the message to group a boot by, or none if it can't be part of a loop. The log's last
+// boot may still be running, so it counts only if it crashed.
+pub fn failure(ending: Ending, uptime: Uptime, is_last: Bool) -> Text? {
+  has_failed = match ending.kind {
+    :clean => false
+    :crash => true
+    :unexplained => uptime <= longest_silent_failure and not is_last
+  }
+
+  if has_failed { generalize(ending.last_message) } else { none }
+}
+
+// Each loop is the positions of two or more boots that ended with the message.
+pub data Group { message: Text, loops: List<List<Size>> }
+
+// Within a run of failed boots, those with the same message are a loop, even if others come between
+// them. The groups are in the order of their first boots.
+pub fn find(failures: [Text?]) -> List<Group> {
+  var loops = Map<(Int, Text), List<Size>>(), run = 0
+  for index, message in failures {
+    if message is some(text) { loops.get_or_insert((run, text), []).push(index) } else { run += 1 }
+  }
+
+  var groups = Map<Text, Group>()
+  for (_, message), members in loops {
+    if members.size < 2 { continue }
+    groups.get_or_insert(message, Group { message, loops: [] }).loops.push(members)
+  }
+
+  groups.values()
+}
