@@ -14,10 +14,11 @@ pub fn Boot.uptime(self) -> Uptime {
   longest
 }
 
-// Lines from different programs reach a log slightly out of order, so a small fall isn't a restart.
-// The allowance shrinks near startup, where a quick crash loop also has only small falls.
+// Lines from different programs reach a log out of order, by seconds if the disk stalls, so a small
+// fall isn't a restart. The allowance shrinks near startup, where a crash loop has only small
+// falls.
 fn has_restarted(before: Uptime, after: Uptime) -> Bool {
-  before - after > min(second, before / 20)
+  before - after > min(10 * second, before / 20)
 }
 
 // The kernel prints this once in each boot. A second one shows a restart even if the uptime didn't

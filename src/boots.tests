@@ -11,8 +11,8 @@ expect boot_sizes([]) == []
 expect boot_sizes(["0 a", "0 a", "9 b", "1 a", "2 b"]) == [3, 2]
 
 test "lines that are slightly out of order stay in their boot" {
-  expect boot_sizes(["100 a", "99 b", "101 c"]) == [3]
-  expect boot_sizes(["100 a", "98.999999 b"]) == [1, 1]
+  expect boot_sizes(["900 a", "890 b", "901 c"]) == [3]
+  expect boot_sizes(["900 a", "889.999999 b"]) == [1, 1]
   expect boot_sizes(["4 a", "3.8 b"]) == [2]
   expect boot_sizes(["4 a", "3.799999 b"]) == [1, 1]
 }
