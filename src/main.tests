@@ -1,6 +1,7 @@
 // These tests run the real main on a simulated machine.
 import server/scenarios { CommandResult, run_command, write_file }
 import ./samples { at }
+import ./simulated_computer { Plan, Rotation }
 
 fn with_tool(scene: fn()) { scenarios.run(main, autostart: false, scene) }
 
@@ -180,5 +181,44 @@ test "wrong options are refused" with scenarios {
 test "an empty log has no boots" with scenarios {
   with_tool(() => {
     expect run_command("") == CommandResult { stdout: "No boots.\n" }
+  })
+}
+
+test "the report matches what a simulated computer really did" (
+  first: Plan,
+  rest: List<Plan>,
+  rotations: List<Rotation>,
+) with scenarios {
+  runs = simulated_computer.live([first][..] + rest)
+  files = simulated_computer.rotate(runs, rotations)
+
+  var expected = ""
+  for index, run in runs {
+    for event in run.events {
+      when = simulated_computer.expected_time(runs, index, event).pad_end(25)
+      expected.add("{index + 1} {when} [{event.uptime}.000000] {event.message}\n")
+    }
+  }
+
+  // If no boot knew the time, nothing in the logs shows that 2019 is years ago.
+  floor = if runs.any(run => run.knows_time) { "" } else { "--not-before 2020-01-01" }
+
+  with_tool(() => {
+    var names = List<Text>()
+    for age, contents in files.reversed() {
+      names.push("log.{age}")
+      write_file("log.{age}", contents)
+    }
+
+    arguments = "{floor} --not-after 2027-12-31 {names.sorted().join(" ")}".trim()
+    dated = run_command("--lines {arguments}")
+    expect dated.exit_code == 0
+    expect dated.stdout == expected
+
+    rows = run_command(arguments).stdout.lines()
+    for index, run in runs {
+      row = rows[index + 1].words().list().join(" ")
+      expect row.ends_with(" {run.fate.word} {run.fate.message} in {index}")
+    }
   })
 }

@@ -1,0 +1,93 @@
+// Makes up what a computer really did, and the logs that it would have left. It calls none of the
+// program's code, so that the program's report can be compared with the truth.
+import time
+
+type Seconds = Int where 1 <= it <= 5000
+type Count = Int where 0 <= it <= 4
+
+pub table Fate | message: Str                                | word: Str {
+  shutdown     | "reboot: Power down"                        | "clean"
+  panic        | "Kernel panic - not syncing: out of memory" | "crash"
+  power_cut    | "all is well"                               | "unexplained"
+}
+
+// What the clock shows at startup: 1970, the day of a build in 2019, or a time in 2099.
+table Wake   | seconds: Int {
+  epoch      | 0
+  build_day  | 1_550_139_120
+  far_future | 4_070_908_800
+}
+
+pub data Plan {
+  off_for: Seconds,
+  wake: Wake,
+  pauses: [Seconds; 3],    // between its four lines
+  set_before_line: Count,  // At 0 the clock is right from the start, and at 4 it's never set.
+  fate: Fate,
+}
+
+// Times are in seconds. Each line's message is its own, so no overlap is in doubt.
+pub data Event { uptime: Int, shown: Int, message: Text }
+pub data Run { start: Int, length: Int, knows_time: Bool, fate: Fate, events: List<Event> }
+
+pub fn stamp(seconds: Int) -> Text { time.format_ms(Moment.from_seconds(seconds)) }
+
+pub fn live(plans: [Plan]) -> List<Run> {
+  var runs = List<Run>(), now = 1_798_761_600
+  for index, plan in plans {
+    start = now + 10 + plan.off_for
+    var events = List<Event>(), uptime = 0
+    for line in 0..4 {
+      if line > 0 { uptime += plan.pauses[line - 1] }
+      shown = uptime + if line >= plan.set_before_line { start } else { plan.wake.seconds }
+      message = if line == 3 { plan.fate.message } else { "line {line}" }
+      events.push(Event { uptime, shown, message: "{message} in {index}" })
+    }
+
+    knows_time = plan.set_before_line < 4
+    runs.push(Run { start, length: uptime, knows_time, fate: plan.fate, events })
+    now = start + uptime
+  }
+
+  runs
+}
+
+// A file takes some new lines, and begins by repeating some old ones.
+pub data Rotation { new_lines: Count, repeated: Count }
+
+// Returns the files' contents, oldest first.
+pub fn rotate(runs: [Run], rotations: [Rotation]) -> List<Text> {
+  log = runs
+    .flat_map(run => run.events)
+    .map(event => { "{stamp(event.shown)} [{event.uptime}] {event.message}\n" })
+
+  var files = List<Text>(), from = 0, written = 0
+  for rotation in rotations {
+    written = min(written + rotation.new_lines, log.size)
+    files.push(log[from..written].join(""))
+    from = max(from, written - rotation.repeated)
+  }
+
+  files + [log[from..].join("")]
+}
+
+// The time that each line should get: the true one, or the tightest bounds that the dated boots
+// give.
+pub fn expected_time(runs: [Run], index: Size, event: Event) -> Text {
+  if runs[index].knows_time {
+    truth = runs[index].start + event.uptime
+    return stamp(truth) + if truth == event.shown { "" } else { "*" }
+  }
+
+  var earliest = "?", latest = "?"
+  if runs[..index].find_last_where(run => run.knows_time) is some(before) {
+    earliest = stamp(runs[before].start + runs[before..index].sum(run => run.length) + event.uptime)
+  }
+
+  if runs[index..].find_where(run => run.knows_time) is some(count) {
+    between = runs[index..index + count].sum(run => run.length)
+    latest = stamp(runs[index + count].start - between + event.uptime)
+  }
+
+  "{earliest}..{latest}".replace(".000", "")
+}
