@@ -27,9 +27,47 @@ fn is_banner(message: Str) -> Bool {
   messages.says(message, "Booting Linux on ") or messages.says(message, "Linux version ")
 }
 
+spec fn all_lines(boots: [Boot]) -> [Line] { boots.flat_map(boot => boot.lines) }
+
+// What a new boot needs, whatever its calendar shows.
+spec fn may_start_boot(previous: Line, line: Line) -> Bool {
+  line.uptime < previous.uptime or is_banner(line.message)
+}
+
+spec fn never_restarts(lines: [Line]) -> Bool {
+  every at in 1..lines.size {
+    fall = lines[at - 1].uptime - lines[at].uptime
+    fall <= 10_000_000 and 20 * fall <= lines[at - 1].uptime
+  }
+}
+
+spec fn are_separate(boots: [Boot]) -> Bool {
+  every at in 1..boots.size {
+    may_start_boot(boots[at - 1].last_line(), boots[at].first_line())
+  }
+}
+
 pub fn split(take log: List<Line>) -> List<Boot> {
+  // Every line is in one boot, in the order in which it was logged.
+  claim all_lines(result) == old log
+
+  // A clock correction alone never starts a boot.
+  claim are_separate(result)
+
+  // No restart is hidden inside a boot.
+  claim every boot in result { never_restarts(boot.lines) }
+
   var boots = List<Boot>(), current = List<Line>(), banner: Text? = none
-  for line in take log {
+  for index, line in take log {
+    invariant all_lines(boots) + current == (old log)[..index]
+    invariant are_separate(boots)
+    invariant if boots.last() is some(done) {
+      current.size > 0 and may_start_boot(done.last_line(), current[0])
+    }
+
+    invariant never_restarts(current) and every boot in boots { never_restarts(boot.lines) }
+    invariant if banner is some(seen) { is_banner(seen) }
+
     repeats_banner = banner is some(seen) and seen == line.message
     if current.last() is some(last)
         and (has_restarted(last.uptime, line.uptime) or repeats_banner) {

@@ -51,6 +51,19 @@ pub fn correction(boot: Boot, anchor: Stretch) -> Int? {
 pub fn true_time(boot: Boot, anchor: Stretch, index: Size) -> Int {
   require anchor.last < boot.lines.size, index < boot.lines.size
 
+  // A line from before the correction is dated backward from it, by the difference in uptime.
+  claim if index < anchor.first {
+    set = boot.lines[anchor.first]
+    set.calendar - result == set.uptime - boot.lines[index].uptime
+  }
+
+  // A line that was written while the clock was right keeps its time.
+  claim if anchor.first <= index <= anchor.last { result == boot.lines[index].calendar }
+  claim if index > anchor.last {
+    lost = boot.lines[anchor.last]
+    result - lost.calendar == boot.lines[index].uptime - lost.uptime
+  }
+
   nearest = boot.lines[index.clamp(anchor.first, anchor.last)]
   implied_start(nearest) + boot.lines[index].uptime
 }
@@ -58,6 +71,10 @@ pub fn true_time(boot: Boot, anchor: Stretch, index: Size) -> Int {
 // From the boot's startup to its latest line.
 pub fn span(boot: Boot, anchor: Stretch) -> Period {
   require anchor.last < boot.lines.size
+
+  // No line is dated after its boot's end, and none is dated back to before its startup.
+  claim every index in 0..boot.lines.size { true_time(boot, anchor, index) <= result.to }
+  claim every index in 0..=anchor.first { result.from <= true_time(boot, anchor, index) }
 
   from = implied_start(boot.lines[anchor.first])
   var to = from

@@ -1,6 +1,6 @@
 // Decides how a boot ended, from its last lines.
 import ./boots { Boot }
-import ./lines { minute }
+import ./lines { Line, minute }
 import ./messages
 
 // A boot that went on logging for longer than this survived whatever was said before. It has to
@@ -68,8 +68,38 @@ fn sign(message: Str, phrases: Phrases) -> Sign? {
   none
 }
 
+// Says whether the line is in the boot's last two minutes, and shows this sign.
+spec fn closes_with(boot: Boot, line: Line, phrases: Phrases, wanted: Sign) -> Bool {
+  boot.last_line().uptime - line.uptime <= 120_000_000
+    and sign(line.message, phrases) == some(wanted)
+}
+
+spec fn supports(boot: Boot, line: Line, phrases: Phrases, kind: Kind) -> Bool {
+  match kind {
+    :clean => closes_with(boot, line, phrases, :shutdown)
+    :crash => closes_with(boot, line, phrases, :panic) or closes_with(boot, line, phrases, :fault)
+    :unexplained => false
+  }
+}
+
 // A panic decides the ending, even if a reboot message follows it. Otherwise the last sign does.
 pub fn decide(boot: Boot, phrases: Phrases) -> Ending {
+  // A boot is called clean or crashed only on the evidence of the line that's quoted.
+  claim result.kind == :unexplained or any line in boot.lines {
+    line.message == result.last_message and supports(boot, line, phrases, result.kind)
+  }
+
+  // No evidence is overlooked, and a panic is never called clean.
+  claim every line in boot.lines {
+    if supports(boot, line, phrases, :clean) or supports(boot, line, phrases, :crash) {
+      result.kind != :unexplained
+    }
+  }
+
+  claim every line in boot.lines {
+    if closes_with(boot, line, phrases, :panic) { result.kind == :crash }
+  }
+
   closing_from = boot.last_line().uptime - closing_time
   var ending = Ending { kind: :unexplained, last_message: boot.last_line().message }
   for line in boot.lines {

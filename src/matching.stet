@@ -42,5 +42,9 @@ pub fn splice(edit log: List<Line>, take later: List<Line>, at: Size) {
   require at <= log.size
   require later.first_items(log.size - at) == log[at..].first_items(later.size)
 
+  // No line of either is lost, and the shared ones are there once.
+  claim log.starts_with(old log) and log[at..].starts_with(old later)
+  claim log.size == max((old log).size, at + (old later).size)
+
   if at + later.size > log.size { log.append(later.split_off(log.size - at)) }
 }

@@ -20,11 +20,42 @@ pub fn Bounds.after(self, elapsed: Int) -> Bounds {
   }
 }
 
+spec fn follows_previous(slots: [Slot], found: [Bounds], at: Int) -> Bool {
+  if slots[at].start is not none { return found[at].earliest == slots[at].start }
+  if at > 0 and found[at - 1].earliest is some(previous) {
+    return found[at].earliest is some(own) and own == previous + slots[at - 1].length
+  }
+
+  found[at].earliest is none
+}
+
+spec fn precedes_next(slots: [Slot], found: [Bounds], at: Int) -> Bool {
+  if slots[at].start is not none { return found[at].latest == slots[at].start }
+  if at + 1 < slots.size and found[at + 1].latest is some(next) {
+    return found[at].latest is some(own) and own + slots[at].length == next
+  }
+
+  found[at].latest is none
+}
+
 // A boot with a known start gets it on both sides. Any other has to leave room for itself, and for
 // the boots between it and its dated neighbors.
 pub fn bounds(slots: [Slot]) -> List<Bounds> {
+  claim result.size == slots.size
+  claim every at in 0..slots.size {
+    follows_previous(slots, result, at) and precedes_next(slots, result, at)
+  }
+
   var found = List<Bounds>(), previous_end: Int? = none
-  for slot in slots {
+  for index, slot in slots {
+    invariant found.size == index
+    invariant every at in 0..index { follows_previous(slots, found, at) }
+    invariant if index > 0 and found[index - 1].earliest is some(start) {
+      previous_end is some(end) and end == start + slots[index - 1].length
+    } else {
+      previous_end is none
+    }
+
     earliest = slot.start else previous_end
     found.push(Bounds { earliest })
     previous_end = earliest.map(start => start + slot.length)
@@ -32,11 +63,51 @@ pub fn bounds(slots: [Slot]) -> List<Bounds> {
 
   var next_start: Int? = none
   for index, slot in reverse slots {
+    invariant found.size == slots.size
+    invariant every at in 0..slots.size { follows_previous(slots, found, at) }
+    invariant every at in index..slots.size { precedes_next(slots, found, at) }
+    invariant next_start == if index < slots.size { found[index].latest } else { none }
+
     next_start = slot.start else next_start.map(start => start - slot.length)
     found[index].latest = next_start
   }
 
   found
+}
+
+// Says whether the boots could really have started at these times.
+spec fn could_have_happened(slots: [Slot], starts: [Int]) -> Bool {
+  starts.size == slots.size
+    and every at in 0..slots.size {
+      if slots[at].start is some(known) { starts[at] == known }
+    }
+    and every at in 1..slots.size { starts[at - 1] + slots[at - 1].length <= starts[at] }
+}
+
+// The bounds never rule out a time at which a boot could have started.
+pub proof fn bounds_hold(slots: [Slot], starts: [Int], at: Size) {
+  require could_have_happened(slots, starts), at < slots.size
+  claim bounds(slots)[at].allows(starts[at])
+
+  earliest_holds(slots, bounds(slots), starts, at)
+  latest_holds(slots, bounds(slots), starts, at)
+}
+
+proof fn earliest_holds(slots: [Slot], found: [Bounds], starts: [Int], at: Int) {
+  require could_have_happened(slots, starts), found.size == slots.size, 0 <= at < slots.size
+  require every each in 0..slots.size { follows_previous(slots, found, each) }
+  claim if found[at].earliest is some(earliest) { earliest <= starts[at] }
+
+  if at > 0 { earliest_holds(slots, found, starts, at - 1) }
+}
+
+proof fn latest_holds(slots: [Slot], found: [Bounds], starts: [Int], at: Int) {
+  require could_have_happened(slots, starts), found.size == slots.size, 0 <= at < slots.size
+  require every each in 0..slots.size { precedes_next(slots, found, each) }
+  claim if found[at].latest is some(latest) { starts[at] <= latest }
+  decreases slots.size - at
+
+  if at + 1 < slots.size { latest_holds(slots, found, starts, at + 1) }
 }
 
 // Returns the positions of as many keys as can be picked without a fall. Ties go to the earlier
