@@ -41,16 +41,49 @@ pub fn failure(ending: Ending, uptime: Uptime, is_last: Bool) -> Text? {
 // Each loop is the positions of two or more boots that ended with the message.
 pub data Group { message: Text, loops: List<List<Size>> }
 
+// Says whether these boots all failed with the message, and every boot between them failed too.
+spec fn fail_alike(failures: [Text?], members: [Size], message: Str) -> Bool {
+  every member in members {
+    member < failures.size
+      and failures[member] is some(own)
+      and own == message
+      and every at in members[0]..member { failures[at] is not none }
+  }
+}
+
+spec fn is_sound(failures: [Text?], group: Group) -> Bool {
+  every members in group.loops {
+    members.size >= 2 and fail_alike(failures, members, group.message)
+  }
+}
+
 // Within a run of failed boots, those with the same message are a loop, even if others come between
 // them. The groups are in the order of their first boots.
 pub fn find(failures: [Text?]) -> List<Group> {
-  var loops = Map<(Int, Text), List<Size>>(), run = 0
+  claim every group in result { is_sound(failures, group) }
+
+  var loops = Map<(Int, Text), List<Size>>(), run_start = 0
   for index, message in failures {
-    if message is some(text) { loops.get_or_insert((run, text), []).push(index) } else { run += 1 }
+    invariant run_start <= index and every at in run_start..index { failures[at] is not none }
+    invariant every key, members in loops {
+      members.size > 0
+        and key.0 <= run_start
+        and key.0 <= members[0]
+        and fail_alike(failures, members, key.1)
+    }
+
+    if message is some(text) {
+      loops.get_or_insert((run_start, text), []).push(index)
+    } else {
+      run_start = index + 1
+    }
   }
 
   var groups = Map<Text, Group>()
   for (_, message), members in loops {
+    invariant every _, group in groups { is_sound(failures, group) }
+    invariant every key, group in groups { group.message == key }
+
     if members.size < 2 { continue }
     groups.get_or_insert(message, Group { message, loops: [] }).loops.push(members)
   }
