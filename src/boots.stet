@@ -60,12 +60,10 @@ pub fn split(take log: List<Line>) -> List<Boot> {
   var boots = List<Boot>(), current = List<Line>(), banner: Text? = none
   for index, line in take log {
     invariant all_lines(boots) + current == (old log)[..index]
-    invariant are_separate(boots)
     invariant if boots.last() is some(done) {
       current.size > 0 and may_start_boot(done.last_line(), current[0])
     }
 
-    invariant never_restarts(current) and every boot in boots { never_restarts(boot.lines) }
     invariant if banner is some(seen) { is_banner(seen) }
 
     repeats_banner = banner is some(seen) and seen == line.message

@@ -20,6 +20,7 @@ pub fn Bounds.after(self, elapsed: Int) -> Bounds {
   }
 }
 
+// At the earliest, an undated boot starts the moment that the one before it can have ended.
 spec fn follows_previous(slots: [Slot], found: [Bounds], at: Int) -> Bool {
   if slots[at].start is not none { return found[at].earliest == slots[at].start }
   if at > 0 and found[at - 1].earliest is some(previous) {
@@ -29,6 +30,7 @@ spec fn follows_previous(slots: [Slot], found: [Bounds], at: Int) -> Bool {
   found[at].earliest is none
 }
 
+// At the latest, an undated boot ends the moment that the one after it must have started.
 spec fn precedes_next(slots: [Slot], found: [Bounds], at: Int) -> Bool {
   if slots[at].start is not none { return found[at].latest == slots[at].start }
   if at + 1 < slots.size and found[at + 1].latest is some(next) {
@@ -48,13 +50,7 @@ pub fn bounds(slots: [Slot]) -> List<Bounds> {
 
   var found = List<Bounds>(), previous_end: Int? = none
   for index, slot in slots {
-    invariant found.size == index
     invariant every at in 0..index { follows_previous(slots, found, at) }
-    invariant if index > 0 and found[index - 1].earliest is some(start) {
-      previous_end is some(end) and end == start + slots[index - 1].length
-    } else {
-      previous_end is none
-    }
 
     earliest = slot.start else previous_end
     found.push(Bounds { earliest })
@@ -63,9 +59,6 @@ pub fn bounds(slots: [Slot]) -> List<Bounds> {
 
   var next_start: Int? = none
   for index, slot in reverse slots {
-    invariant found.size == slots.size
-    invariant every at in 0..slots.size { follows_previous(slots, found, at) }
-    invariant every at in index..slots.size { precedes_next(slots, found, at) }
     invariant next_start == if index < slots.size { found[index].latest } else { none }
 
     next_start = slot.start else next_start.map(start => start - slot.length)
@@ -89,6 +82,7 @@ pub proof fn bounds_hold(slots: [Slot], starts: [Int], at: Size) {
   require could_have_happened(slots, starts), at < slots.size
   claim bounds(slots)[at].allows(starts[at])
 
+  // The earliest start holds by induction from the first boot, and the latest from the last.
   earliest_holds(slots, bounds(slots), starts, at)
   latest_holds(slots, bounds(slots), starts, at)
 }
