@@ -6,10 +6,16 @@
   write exactly the same lines. Where a file begins with the lines that the one before it ends with,
   we count them once, and warn. Any other match needs a line with a believable date.
 - **Did a boot whose clock was never corrected know the time?** We believe it unless something in
-  the logs speaks against it, and mark it as unconfirmed.
+  the logs speaks against it, and mark it as unconfirmed. So a lone boot in 2019 is believed.
+- **Is a sleep a correction?** If the uptime stops during a sleep, or local time moves for summer
+  with no offset in the log, the lines look just as they do at a correction. We treat it as one, so
+  that boot's earlier lines are moved by the jump.
+- **How did the last boot end?** It may still be running. With no sign of an ending we list it as
+  unexplained, say so, and keep it out of crash loops.
 
 ## Rules that must always hold
-1. Removing overlap loses no line, and shows no shared line twice.
+1. Removing overlap loses no line, and shows no shared line twice. Where the logs leave that in
+   doubt, there's a warning.
 2. Lines keep their order within a boot, whatever the calendar clock did.
 3. A clock correction alone never starts a new boot.
 4. A line from before the clock was set is dated backward from the correction, by its uptime.
@@ -17,3 +23,35 @@
    a time at which it could have run.
 6. A boot is called clean or crashed only if its last lines say so, and a panic is never clean.
 7. A crash loop holds only boots that failed in a row, with the same last message.
+
+## Other rules
+Reading
+- Blank lines are ignored, zero bytes end a line, and bytes that aren't UTF-8 become U+FFFD.
+- A line with an uptime of a billion seconds or more is skipped. Logs whose boots add up to over
+  1,000 years are refused. The options' dates must be in the years 1970 to 2999.
+- A file's last line, if it has no newline, is completed from another file that has all of it.
+- Overlap that holds a believable date puts files in order, whatever their names or the options say.
+  A date that two boots in one file both show doesn't count.
+- Files that share a dated line but don't line up are both kept, with a warning.
+
+Boots and clocks
+- A second copy of a boot's kernel banner starts a new boot, even if the uptime didn't fall. Without
+  a fall or that banner, a gap in the logs can't be told from a clock correction.
+- A correction is a change in calendar time less uptime of over 2 seconds, plus 200 parts in a
+  million of the time since the last one.
+- A boot is dated by its last correction to a believable time. If the clock is then lost again, the
+  later lines are counted forward.
+- Without `--not-before`, no date before 2001 is believed. Nor are dates that a gap of over a year
+  cuts off from the newer ones, unless a clock was corrected to them and no one boot showed both.
+- An uncorrected boot never learned the time if another woke within 5 seconds of the same date.
+- Where boots' dates would overlap, corrected ones win over unconfirmed ones, then the choice that
+  keeps more dates, and then the earlier boot.
+- Times are printed in UTC and rounded down, except that an upper bound is rounded up.
+
+Endings and loops
+- A built-in sign counts only at the start of a message, or after its host and tag, in any case. The
+  user's own count anywhere, and their case has to match.
+- Of a fault such as an oops and a shutdown, the later one decides.
+- A boot's last message is the line that decided its ending, or its last line if none did.
+- A crash is a failure, and so is an unexplained ending within 10 minutes of startup.
+- Two boots are enough for a loop. Numbers and addresses in their messages are ignored.
