@@ -13,7 +13,7 @@ pub data Piece { name: Text, lines: List<Line> }
 // A choice that the logs didn't settle.
 pub type Doubt =
   | counted_once(name: Text, count: Size)  // It begins with the end of the log, or a boot like it.
-  | kept_twice(name: Text)  // It repeats an earlier part of the log, or boots like those.
+  | kept_twice(name: Text)  // It repeats another part of the log, or boots like those.
   | misaligned(name: Text, line: Line)  // It shares a dated line with a file that it doesn't fit.
 
 // Says whether the line comes up again after the uptime has fallen below its own. A computer that
@@ -68,7 +68,9 @@ fn append(edit log: List<Line>, take piece: Piece) -> Doubt? {
   doubt: Doubt? = if alignment.shared > 0 {
     if starts_a_boot(log, at) { :counted_once(piece.name, alignment.shared) } else { none }
   } else {
-    if alignment.inside is none { none } else { :kept_twice(piece.name) }
+    reversed = matching.align(piece.lines, log)
+    repeats = alignment.inside is not none or reversed.inside is not none or reversed.shared > 0
+    if repeats and not log.is_empty() { :kept_twice(piece.name) } else { none }
   }
 
   matching.splice(edit log, piece.lines, at)

@@ -36,12 +36,13 @@ test "dated overlap puts files in order" {
 
 test "boots that begin alike aren't taken for overlap" {
   expect merged(["abC", "abD"]) == ("abCabD", [])
-  expect merged(["abC", "DEab"]) == ("abCDEab", [])
 }
 
 test "a boot that may be a copy or a repeat is reported" {
   expect merged(["Cab", "abD"]) == ("CabD", [:counted_once("abD", 2)])
   expect merged(["ababC", "ab"]) == ("ababCab", [:kept_twice("ab")])
+  expect merged(["abC", "DEab"]) == ("abCDEab", [:kept_twice("DEab")])
+  expect merged(["cd", "abcde"]) == ("cdabcde", [:kept_twice("abcde")])
 }
 
 test "a date that's restored at each startup proves no overlap" {

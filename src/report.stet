@@ -168,7 +168,7 @@ pub fn dated_lines<E>(entries: [Entry], add: fn([u8]) fails E) {
 pub fn describe_doubt(doubt: Doubt) -> Text {
   match doubt {
     :counted_once(name, count) => "{name}: took {count.with_noun("line", "lines")} for overlap, but two boots may have logged the same"
-    :kept_twice(name) => "{name}: kept, though it may be a copy of earlier lines"
+    :kept_twice(name) => "{name}: kept, though it may repeat lines of an earlier file"
     :misaligned(name, line) => "{name}: shares a line at {format_time(line.calendar)} with a file that it doesn't line up with, so boots may be listed twice"
   }
 }
