@@ -18,11 +18,27 @@ table Wake   | seconds: Int {
   far_future | 4_070_908_800
 }
 
+// The stored time may be when the last boot started or ended, or a wrong one that's a day ahead.
+type Stored = last_start | last_end | tomorrow
+
+table Restorer | message: Str {
+  build_time   | "systemd[1]: System time before build time, advancing clock."
+  epoch        | "pi systemd[1]: System time advanced to built-in epoch"
+  unset        | "systemd-timesyncd[331]: System clock time unset or jumped backwards"
+  recorded     | "System clock time advanced to recorded timestamp"
+}
+
+// The clock jumps this many seconds after the message. At 0, the message shows the stored time.
+type Delay = Int where 0 <= it <= 2
+
+data Restore { stored: Stored, restorer: Restorer, delay: Delay }
+
 pub data Plan {
   off_for: Seconds,
   wake: Wake,
   pauses: [Seconds; 3],    // between its four lines
   set_before_line: Count,  // At 0 the clock is right from the start, and at 4 it's never set.
+  restore: Restore?,       // It comes after the first line, and before the clock is set.
   fate: Fate,
 }
 
@@ -32,16 +48,43 @@ pub data Run { start: Int, length: Int, knows_time: Bool, fate: Fate, events: Li
 
 pub fn stamp(seconds: Int) -> Text { time.format_ms(Moment.from_seconds(seconds)) }
 
+const restored_at = 40
+
+// The clock shows the uptime plus `offset`.
+fn logged(uptime: Int, offset: Int, message: Str, boot: Int) -> Event {
+  Event { uptime, shown: uptime + offset, message: "{message} in {boot}" }
+}
+
+fn restore_events(restore: Restore, woke: Int, stored: Int, boot: Int) -> List<Event> {
+  at_message = if restore.delay == 0 { stored } else { woke }
+  [
+    logged(restored_at - restore.delay, at_message, restore.restorer.message, boot),
+    logged(restored_at, stored, "restored", boot),
+  ]
+}
+
 pub fn live(plans: [Plan]) -> List<Run> {
   var runs = List<Run>(), now = 1_798_761_600
   for index, plan in plans {
     start = now + 10 + plan.off_for
-    var events = List<Event>(), uptime = 0
+    var events = List<Event>(), uptime = 0, unset = plan.wake.seconds
     for line in 0..4 {
+      if line == 1 and plan.restore is some(restore) {
+        stored = match restore.stored {
+          :last_start => runs.last()?.start else now
+          :last_end => now
+          :tomorrow => start + 86_400
+        }
+
+        events.append(restore_events(restore, unset, stored, index))
+        unset = stored
+        uptime = restored_at + 2  // Any sooner, and a correction would pass for the restore.
+      }
+
       if line > 0 { uptime += plan.pauses[line - 1] }
-      shown = uptime + if line >= plan.set_before_line { start } else { plan.wake.seconds }
+      is_set = line >= plan.set_before_line and (line > 0 or plan.restore is none)
       message = if line == 3 { plan.fate.message } else { "line {line}" }
-      events.push(Event { uptime, shown, message: "{message} in {index}" })
+      events.push(logged(uptime, if is_set { start } else { unset }, message, index))
     }
 
     knows_time = plan.set_before_line < 4
