@@ -10,6 +10,9 @@
 - **Is a sleep a correction?** If the uptime stops during a sleep, or local time moves for summer
   with no offset in the log, the lines look just as they do at a correction. We treat it as one, so
   that boot's earlier lines are moved by the jump.
+- **Which wins, rule 9 or the range of believable dates?** The range was to stay as it is, so
+  restored times still count toward it. They can cut off boots from over a year before them, or
+  before a later correction. We keep the range, and `--not-before` gives those boots their dates.
 - **How did the last boot end?** It may still be running. With no sign of an ending we list it as
   unexplained, say so, and keep it out of crash loops.
 
@@ -23,6 +26,8 @@
    a time at which it could have run.
 6. A boot is called clean or crashed only if its last lines say so, and a panic is never clean.
 7. A crash loop holds only boots that failed in a row, with the same last message.
+8. A boot that only restored a stored time never gets an exact date.
+9. The time that a boot restored never costs another boot its date.
 
 ## Other rules
 Reading
@@ -41,6 +46,8 @@ Boots and clocks
   million of the time since the last one.
 - A boot is dated by its last correction to a believable time. If the clock is then lost again, the
   later lines are counted forward.
+- A boot with a restore line is dated only by a correction that first shows over 2 seconds of uptime
+  after its last one. With none it's `never set`, whatever its clock showed before.
 - Without `--not-before`, no date before 2001 is believed. Nor are dates that a gap of over a year
   cuts off from the newer ones, unless a clock was corrected to them and no one boot showed both.
 - An uncorrected boot never learned the time if another woke within 5 seconds of the same date.

@@ -33,10 +33,18 @@ pub fn stretches(boot: Boot) -> List<Stretch> {
   found
 }
 
+// A restore line can come just before its jump, so the restore isn't over for another 2 seconds.
+fn is_after_restore(line: Line, restore: Line) -> Bool { line.uptime - restore.uptime > 2 * second }
+
 // Returns the stretch that dates the boot. Each correction overrules the clock before it, unless it
-// leads to a time that can't be believed.
-pub fn find_anchor(boot: Boot, believable: Period) -> Stretch? {
-  stretches(boot).last_where(stretch => believable.has(boot.lines[stretch.first].calendar))
+// leads to a time that can't be believed. A restore overrules it too, but dates nothing.
+pub fn find_anchor(boot: Boot, believable: Period, last_restore: Size?) -> Stretch? {
+  stretches(boot).last_where(stretch => {
+    set = boot.lines[stretch.first]
+    if not believable.has(set.calendar) { return false }
+    restore = last_restore else return true
+    stretch.first > restore and is_after_restore(set, boot.lines[restore])
+  })
 }
 
 // How far the anchor's clock is ahead of the one that the boot's log began with, or none if the

@@ -5,6 +5,7 @@ import ./endings { Ending }
 import ./eras
 import ./lines { Line, second, year }
 import ./loops
+import ./restores
 import ./timeline { Bounds, Proposal, Slot }
 
 // A boot is dated by its own clock, or else has only bounds on its start. Its clock is contradicted
@@ -33,7 +34,7 @@ fn shares_wake_time(boot: Boot, sorted_wake_times: [Int]) -> Bool {
 fn find_anchors(found: [Boot], believable: Period) -> List<Stretch?> {
   wake_times = found.map(boot => clock.implied_start(boot.first_line())).sorted()
   found.map(boot => {
-    anchor = try clock.find_anchor(boot, believable)
+    anchor = try clock.find_anchor(boot, believable, restores.find(boot).last())
     is_corrected = clock.correction(boot, anchor) is not none
     if is_corrected or not shares_wake_time(boot, wake_times) { anchor } else { none }
   })

@@ -26,6 +26,28 @@ test "a restored time from before the last boot's end gives only bounds" {
     ]
 }
 
+const restore = "System time advanced to a stored time"
+
+test "only a correction over 2 seconds after the restore line dates a boot" {
+  announced = "1970-01-01T00:00:03Z [3] {restore}"
+  expect datings([announced, "2027-01-05T10:00:00Z [5] a", "2027-01-05T10:01:00Z [65] b"])
+    == [:never_set(Bounds {})]
+  expect datings([announced, "2027-01-05T10:00:00Z [5.000001] a"])
+    == [:dated(Stretch { first: 1, last: 1 })]
+}
+
+test "a correction has to follow the last restore line, and be believable" {
+  rows: List<Str> = [
+    "2027-01-01T00:00:03Z [3] {restore}",
+    "2027-01-05T10:00:20Z [20] set",
+    "2027-01-05T10:01:00Z [60] {restore}",
+  ]
+  expect datings(rows) == [:never_set(Bounds {})]
+  expect datings(rows + ["2099-01-01T00:00:00Z [70] lost"]) == [:never_set(Bounds {})]
+  expect datings(rows + ["2027-01-02T00:00:00Z [61] back", "2027-01-05T10:01:10Z [70] set"])
+    == [:dated(Stretch { first: 4, last: 4 })]
+}
+
 test "a clock with a battery is believed, even after a month of drift and a quick restart" {
   expect datings([
     "2026-12-01T00:00:01Z [1] a",
