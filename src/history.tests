@@ -48,6 +48,26 @@ test "a correction has to follow the last restore line, and be believable" {
     == [:dated(Stretch { first: 4, last: 4 })]
 }
 
+// How a boot that woke at 10:00 is dated, given the boot after it.
+fn dating_before(rows: [Str]) -> Dating {
+  first: List<Str> = ["2027-01-05T10:00:00Z [0] a", "2027-01-05T10:01:00Z [60] b"]
+  datings(first + rows)[0]
+}
+
+test "a log that begins at a restored time doesn't make that a built-in date" {
+  rows: List<Str> = ["2027-01-05T10:00:00Z [0] a", "2027-01-05T10:00:03Z [3] {restore}"]
+  dated = Dating.dated(Stretch { first: 0, last: 1 })
+  expect dating_before(rows) == dated
+  expect dating_before(rows + ["2027-01-05T11:00:20Z [20] set"]) == dated
+  expect dating_before(rows + ["2027-01-05T10:01:00Z [4] {restore}"]) == dated
+}
+
+test "the date that a restore jumped away from still shows a built-in date" {
+  announced = each("2027-01-05T11:00:03Z [3] {restore}", "2027-01-05T10:00:03Z [3] {restore}")
+  expect dating_before(["2027-01-05T10:00:00Z [0] a", announced, "2027-01-05T11:00:05Z [5] b"])
+    == :never_set(Bounds {})
+}
+
 test "a clock with a battery is believed, even after a month of drift and a quick restart" {
   expect datings([
     "2026-12-01T00:00:01Z [1] a",
