@@ -31,14 +31,19 @@ table Restorer | message: Str {
 // The clock jumps this many seconds after the message. At 0, the message shows the stored time.
 type Delay = Int where 0 <= it <= 2
 
-data Restore { stored: Stored, restorer: Restorer, delay: Delay }
+data Restore {
+  stored: Stored,
+  restorer: Restorer,
+  delay: Delay,
+  is_before_log: Bool,  // The jump came before the first line, so the log doesn't show it.
+}
 
 pub data Plan {
   off_for: Seconds,
   wake: Wake,
   pauses: [Seconds; 3],    // between its four lines
   set_before_line: Count,  // At 0 the clock is right from the start, and at 4 it's never set.
-  restore: Restore?,       // It comes after the first line, and before the clock is set.
+  restore: Restore?,       // It's announced after the first line, and before the clock is set.
   fate: Fate,
 }
 
@@ -67,15 +72,16 @@ pub fn live(plans: [Plan]) -> List<Run> {
   var runs = List<Run>(), now = 1_798_761_600
   for index, plan in plans {
     start = now + 10 + plan.off_for
-    var events = List<Event>(), uptime = 0, unset = plan.wake.seconds
+    stored = match plan.restore?.stored {
+      some(:last_start) => runs.last()?.start else now
+      some(:tomorrow) => start + 86_400
+      else => now
+    }
+
+    var events = List<Event>(), uptime = 0
+    var unset = if plan.restore?.is_before_log == some(true) { stored } else { plan.wake.seconds }
     for line in 0..4 {
       if line == 1 and plan.restore is some(restore) {
-        stored = match restore.stored {
-          :last_start => runs.last()?.start else now
-          :last_end => now
-          :tomorrow => start + 86_400
-        }
-
         events.append(restore_events(restore, unset, stored, index))
         unset = stored
         uptime = restored_at + 2  // Any sooner, and a correction would pass for the restore.
