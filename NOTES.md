@@ -51,6 +51,8 @@ Boots and clocks
 - Without `--not-before`, no date before 2001 is believed. Nor are dates that a gap of over a year
   cuts off from the newer ones, unless a clock was corrected to them and no one boot showed both.
 - An uncorrected boot never learned the time if another woke within 5 seconds of the same date.
+  A boot with a restore line counts as that other only if its log shows the clock jump away from the
+  date, no more than 2 seconds after its first restore line and before any second one.
 - Where boots' dates would overlap, corrected ones win over unconfirmed ones, then the choice that
   keeps more dates, and then the earlier boot.
 - Times are printed in UTC and rounded down, except that an upper bound is rounded up.

@@ -47,6 +47,18 @@ pub fn find_anchor(boot: Boot, believable: Period, last_restore: Size?) -> Stret
   })
 }
 
+// What the clock showed at startup, or none if the log may have begun at a restored time. To rule
+// that out, the clock has to jump before the first restore is over, and before any second one.
+pub fn wake_time(boot: Boot, restores: [Size]) -> Int? {
+  if restores.first() is some(first) {
+    jump = (try stretches(boot).get(1)).first
+    if is_after_restore(boot.lines[jump], boot.lines[first]) { return none }
+    if restores.get(1) is some(next) and next <= jump { return none }
+  }
+
+  implied_start(boot.first_line())
+}
+
 // How far the anchor's clock is ahead of the one that the boot's log began with, or none if the
 // anchor didn't follow a correction.
 pub fn correction(boot: Boot, anchor: Stretch) -> Int? {

@@ -32,9 +32,15 @@ fn shares_wake_time(boot: Boot, sorted_wake_times: [Int]) -> Bool {
 }
 
 fn find_anchors(found: [Boot], believable: Period) -> List<Stretch?> {
-  wake_times = found.map(boot => clock.implied_start(boot.first_line())).sorted()
-  found.map(boot => {
-    anchor = try clock.find_anchor(boot, believable, restores.find(boot).last())
+  restore_lines = found.map(boot => restores.find(boot))
+  wake_times = List
+    .filled_by(found.size, at => clock.wake_time(found[at], restore_lines[at]))
+    .filter_map(known => known)
+    .sorted()
+
+  List.filled_by(found.size, at => {
+    boot = found[at]
+    anchor = try clock.find_anchor(boot, believable, restore_lines[at].last())
     is_corrected = clock.correction(boot, anchor) is not none
     if is_corrected or not shares_wake_time(boot, wake_times) { anchor } else { none }
   })
