@@ -48,6 +48,14 @@ test "a correction has to follow the last restore line, and be believable" {
     == [:dated(Stretch { first: 4, last: 4 })]
 }
 
+test "a late line from before the restore doesn't make the next line a correction" {
+  late = each("1970-01-01T00:00:02.9Z [2.9] late", "1970-01-01T00:00:03Z [3] late")
+  rows: List<Str> = ["2027-01-05T10:00:03Z [3] {restore}", late, "2027-01-05T10:00:10Z [10] a"]
+  expect datings(rows) == [:never_set(Bounds {})]
+  expect datings(rows + ["2027-01-06T10:00:00Z [20] set"])
+    == [:dated(Stretch { first: 3, last: 3 })]
+}
+
 // How a boot that woke at 10:00 is dated, given the boot after it.
 fn dating_before(rows: [Str]) -> Dating {
   first: List<Str> = ["2027-01-05T10:00:00Z [0] a", "2027-01-05T10:01:00Z [60] b"]
