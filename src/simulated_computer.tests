@@ -36,6 +36,7 @@ data Restore {
   restorer: Restorer,
   delay: Delay,
   is_before_log: Bool,  // The jump came before the first line, so the log doesn't show it.
+  late_by: Delay?,      // A line from this long before the jump reaches the log after it.
 }
 
 pub data Plan {
@@ -62,10 +63,13 @@ fn logged(uptime: Int, offset: Int, message: Str, boot: Int) -> Event {
 
 fn restore_events(restore: Restore, woke: Int, stored: Int, boot: Int) -> List<Event> {
   at_message = if restore.delay == 0 { stored } else { woke }
-  [
+  var events: List<Event> = [
     logged(restored_at - restore.delay, at_message, restore.restorer.message, boot),
     logged(restored_at, stored, "restored", boot),
   ]
+
+  if restore.late_by is some(lag) { events.push(logged(restored_at - lag, woke, "late", boot)) }
+  events
 }
 
 pub fn live(plans: [Plan]) -> List<Run> {
