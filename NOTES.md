@@ -47,7 +47,8 @@ Boots and clocks
 - A boot is dated by its last correction to a believable time. If the clock is then lost again, the
   later lines are counted forward.
 - A boot with a restore line is dated only by a correction that first shows over 2 seconds of uptime
-  after its last one. With none it's `never set`, whatever its clock showed before.
+  after its last one. With none it's `never set`, whatever its clock showed before. A jump that's
+  only there because a line was logged late isn't such a correction.
 - Without `--not-before`, no date before 2001 is believed. Nor are dates that a gap of over a year
   cuts off from the newer ones, unless a clock was corrected to them and no one boot showed both.
 - An uncorrected boot never learned the time if another woke within 5 seconds of the same date.

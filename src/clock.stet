@@ -36,15 +36,32 @@ pub fn stretches(boot: Boot) -> List<Stretch> {
 // A restore line can come just before its jump, so the restore isn't over for another 2 seconds.
 fn is_after_restore(line: Line, restore: Line) -> Bool { line.uptime - restore.uptime > 2 * second }
 
+// A line from before the restore can reach the log after it, and the next one then seems to be
+// corrected. So this reads the lines in the order in which they were written. Where the uptimes
+// tie, it takes a restore to move the clock forward, and to a believable time.
+fn was_set_after(boot: Boot, believable: Period, restore: Line) -> Bool {
+  written = Boot {
+    lines: boot.lines.sorted_by(
+      line => (line.uptime, believable.has(line.calendar), line.calendar)
+    ),
+  }
+
+  stretches(written).any(stretch => {
+    set = written.lines[stretch.first]
+    believable.has(set.calendar) and is_after_restore(set, restore)
+  })
+}
+
 // Returns the stretch that dates the boot. Each correction overrules the clock before it, unless it
 // leads to a time that can't be believed. A restore overrules it too, but dates nothing.
 pub fn find_anchor(boot: Boot, believable: Period, last_restore: Size?) -> Stretch? {
-  stretches(boot).last_where(stretch => {
-    set = boot.lines[stretch.first]
-    if not believable.has(set.calendar) { return false }
-    restore = last_restore else return true
-    stretch.first > restore and is_after_restore(set, boot.lines[restore])
+  believed = stretches(boot).filter(stretch => believable.has(boot.lines[stretch.first].calendar))
+  restore = last_restore else return believed.last()
+  anchor = try believed.last_where(stretch => {
+    stretch.first > restore and is_after_restore(boot.lines[stretch.first], boot.lines[restore])
   })
+
+  if was_set_after(boot, believable, boot.lines[restore]) { anchor } else { none }
 }
 
 // What the clock showed at startup, or none if the log may have begun at a restored time. To rule
