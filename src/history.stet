@@ -31,8 +31,8 @@ fn shares_wake_time(boot: Boot, sorted_wake_times: [Int]) -> Bool {
   to - from > 1
 }
 
-fn find_anchors(found: [Boot], believable: Period) -> List<Stretch?> {
-  restore_lines = found.map(boot => restores.find(boot))
+fn find_anchors(found: [Boot], believable: Period, restored: [Text]) -> List<Stretch?> {
+  restore_lines = found.map(boot => restores.find(boot, restored))
   wake_times = List
     .filled_by(found.size, at => clock.wake_time(found[at], restore_lines[at]))
     .filter_map(known => known)
@@ -68,12 +68,18 @@ fn find_loops(entries: [Entry]) -> List<loops.Group> {
   }))
 }
 
-pub fn reconstruct(take log: List<Line>, limits: eras.Limits, phrases: endings.Phrases) -> History {
+// `restored` is the user's own phrases for a restore line.
+pub fn reconstruct(
+  take log: List<Line>,
+  limits: eras.Limits,
+  phrases: endings.Phrases,
+  restored: [Text],
+) -> History {
   found = boots.split(log)
   if found.sum(boot => i128(boot.uptime())) > max_years * year { fail TooLong {} }
 
   believable = eras.believable_period(found, limits)
-  anchors = find_anchors(found, believable)
+  anchors = find_anchors(found, believable, restored)
   slots = timeline.settle(List.filled_by(found.size, at => propose(found[at], anchors[at])))
   bounds = timeline.bounds(slots)
 

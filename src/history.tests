@@ -1,8 +1,8 @@
 import ./samples { at }
 
-fn datings(rows: [Str]) -> List<Dating> {
+fn datings(rows: [Str], restored: [Text] = []) -> List<Dating> {
   limits = eras.Limits { not_after: at("2028-01-01T00:00:00") }
-  history = reconstruct(samples.log_of(rows), limits, endings.Phrases {})
+  history = reconstruct(samples.log_of(rows), limits, endings.Phrases {}, restored)
   history.entries.map(entry => entry.dating)
 }
 
@@ -54,6 +54,12 @@ test "a late line from before the restore doesn't make the next line a correctio
   expect datings(rows) == [:never_set(Bounds {})]
   expect datings(rows + ["2027-01-06T10:00:00Z [20] set"])
     == [:dated(Stretch { first: 3, last: 3 })]
+}
+
+test "the user's restore phrases count anywhere in a message, in their own case" {
+  rows: List<Str> = ["2027-01-05T10:00:03Z [3] init: ran swclock at startup"]
+  expect datings(rows, ["swclock"]) == [:never_set(Bounds {})]
+  expect datings(rows, ["SWclock"]) == [:dated(Stretch { first: 0, last: 0 })]
 }
 
 // How a boot that woke at 10:00 is dated, given the boot after it.

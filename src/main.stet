@@ -20,6 +20,7 @@ data Options {
   keep_order: Bool,  // the files are given oldest first, whatever their names say
   crash: List<Phrase>,  // a boot that ends with TEXT in a message crashed
   clean: List<Phrase>,  // a boot that ends with TEXT in a message shut down cleanly
+  restored: List<Phrase>,  // a message with TEXT says that the clock was moved to a stored time
   not_before: Limit?,  // distrust earlier clocks. The default is worked out from the logs
   not_after: Limit?,  // distrust later clocks. The default is a year from today
 }
@@ -34,6 +35,7 @@ Options is cli.Cli {
   files as "FILE"
   crash as "--crash TEXT"
   clean as "--clean TEXT"
+  restored as "--restored TEXT"
   not_before as "--not-before DATE"
   not_after as "--not-after DATE"
 }
@@ -97,7 +99,7 @@ fn main() -> u8 {
   for doubt in doubts { warn(report.describe_doubt(doubt)) }
 
   phrases = endings.Phrases { crash: options.crash, clean: options.clean }
-  past = history.reconstruct(log, limits, phrases) catch _ {
+  past = history.reconstruct(log, limits, phrases, options.restored) catch _ {
     warn("the uptimes add up to more than {history.max_years} years")
     return 2
   }

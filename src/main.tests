@@ -266,6 +266,28 @@ test "a restored clock was never set, even if it began at a believable date" wit
   expect_output("", log, output)
 }
 
+test "--restored adds the user's own restore lines" with scenarios {
+  log = """
+    1970-01-01T00:00:00Z [0] kernel: Linux version 6.6.31
+    2026-12-28T08:00:19Z [19] ntpd[340]: step time server
+    2026-12-28T10:00:00Z [7200] kernel: reboot: Power down
+    1970-01-01T00:00:00Z [0] kernel: Linux version 6.6.31
+    2026-12-28T10:00:09Z [3] fake-hwclock[120]: Mon 28 Dec 10:00:09 UTC 2026
+    2026-12-28T10:30:06Z [1800] kernel: reboot: Power down
+    """
+
+  output = """
+    1 2026-12-28T08:00:00.000Z* [0.000000] kernel: Linux version 6.6.31
+    1 2026-12-28T08:00:19.000Z  [19.000000] ntpd[340]: step time server
+    1 2026-12-28T10:00:00.000Z  [7200.000000] kernel: reboot: Power down
+    2 2026-12-28T10:00:00Z..?   [0.000000] kernel: Linux version 6.6.31
+    2 2026-12-28T10:00:03Z..?   [3.000000] fake-hwclock[120]: Mon 28 Dec 10:00:09 UTC 2026
+    2 2026-12-28T10:30:00Z..?   [1800.000000] kernel: reboot: Power down
+    """
+
+  expect_output("--lines --restored swclock --restored fake-hwclock[", log, output)
+}
+
 // Writes some of the lines of `four_boots`.
 fn write_part(path: Str, from: Int, to: Int) {
   write_file(path, four_boots.lines()[from..to].map(line => "{line}\n").join(""))
@@ -341,6 +363,13 @@ test "wrong options are refused" with scenarios {
   options =
     each("--not-before 2027-01-02 --not-after 2027-01-01", "--not-after 9999-01-01", "--crash=")
   with_tool(() => { expect run_command(options).exit_code == 2 })
+}
+
+test "--restored can't be empty" with scenarios {
+  with_tool(() => {
+    result = run_command("--restored=", input: one_line)
+    expect result.exit_code == 2 and result.stdout == "" and result.stderr.contains("empty")
+  })
 }
 
 test "an empty log has no boots" with scenarios {

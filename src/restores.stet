@@ -10,15 +10,17 @@ const restore_phrases: List<Text> = [
   "System clock time advanced to",
 ]
 
-fn is_restore(message: Str) -> Bool {
+// The user's own phrases count anywhere in a message.
+fn is_restore(message: Str, own_phrases: [Text]) -> Bool {
   restore_phrases.any(phrase => messages.says(message, phrase))
+    or own_phrases.any(phrase => message.contains(phrase))
 }
 
 // Returns the positions of the boot's restore lines, in order.
-pub fn find(boot: Boot) -> List<Size> {
+pub fn find(boot: Boot, own_phrases: [Text]) -> List<Size> {
   var found = List<Size>()
   for index, line in boot.lines {
-    if is_restore(line.message) { found.push(index) }
+    if is_restore(line.message, own_phrases) { found.push(index) }
   }
 
   found
