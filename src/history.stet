@@ -31,7 +31,30 @@ fn shares_wake_time(boot: Boot, sorted_wake_times: [Int]) -> Bool {
   to - from > 1
 }
 
+spec fn is_last_restore(boot: Boot, at: Int, restored: [Text]) -> Bool {
+  0 <= at < boot.lines.size
+    and restores.is_restore(boot.lines[at].message, restored)
+    and every later in at + 1..boot.lines.size {
+      not restores.is_restore(boot.lines[later].message, restored)
+    }
+}
+
+// Says whether the anchor begins over 2 seconds after the boot's last restore line, if it has one.
+spec fn follows_restores(boot: Boot, anchor: Stretch, restored: [Text]) -> Bool {
+  every at in 0..boot.lines.size {
+    if is_last_restore(boot, at, restored) {
+      at < anchor.first < boot.lines.size
+        and boot.lines[anchor.first].uptime > boot.lines[at].uptime + 2_000_000
+    }
+  }
+}
+
 fn find_anchors(found: [Boot], believable: Period, restored: [Text]) -> List<Stretch?> {
+  claim result.size == found.size
+  claim every at in 0..found.size {
+    if result[at] is some(anchor) { follows_restores(found[at], anchor, restored) }
+  }
+
   restore_lines = found.map(boot => restores.find(boot, restored))
   wake_times = List
     .filled_by(found.size, at => clock.wake_time(found[at], restore_lines[at]))
@@ -75,6 +98,13 @@ pub fn reconstruct(
   phrases: endings.Phrases,
   restored: [Text],
 ) -> History {
+  // No boot takes its date from a line that came before its last restore was over.
+  claim if succeeds {
+    every entry in result.entries {
+      if entry.dating is :dated(anchor) { follows_restores(entry.boot, anchor, restored) }
+    }
+  }
+
   found = boots.split(log)
   if found.sum(boot => i128(boot.uptime())) > max_years * year { fail TooLong {} }
 

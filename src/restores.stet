@@ -11,13 +11,23 @@ const restore_phrases: List<Text> = [
 ]
 
 // The user's own phrases count anywhere in a message.
-fn is_restore(message: Str, own_phrases: [Text]) -> Bool {
+pub fn is_restore(message: Str, own_phrases: [Text]) -> Bool {
   restore_phrases.any(phrase => messages.says(message, phrase))
     or own_phrases.any(phrase => message.contains(phrase))
 }
 
 // Returns the positions of the boot's restore lines, in order.
 pub fn find(boot: Boot, own_phrases: [Text]) -> List<Size> {
+  claim if result.last() is some(last) {
+    last < boot.lines.size and is_restore(boot.lines[last].message, own_phrases)
+  }
+
+  claim every at in 0..boot.lines.size {
+    if is_restore(boot.lines[at].message, own_phrases) {
+      result.last() is some(last) and at <= last
+    }
+  }
+
   var found = List<Size>()
   for index, line in boot.lines {
     if is_restore(line.message, own_phrases) { found.push(index) }
