@@ -26,6 +26,12 @@ grep -qx '    10000 boots: 1-10000' out
 [ "$(wc -l < out)" -eq 1000000 ]
 cut -d ' ' -f 2 out | LC_ALL=C sort -c
 
+# A restore line before each boot's correction leaves it its date, and one after it doesn't.
+"$PROGRAM" --not-after 2027-12-31 --restored '30 is running' log.* > out
+[ "$(grep -c ' corrected ' out)" = 10000 ]
+"$PROGRAM" --not-after 2027-12-31 --restored 'is running' log.* > out
+[ "$(grep -c ' ?\.\.? .* never set ' out)" = 10000 ]
+
 # 100,000 identical boots in each of two files, which would make a simple search for overlap crawl.
 awk 'BEGIN {
   for (n = 0; n < 100000; n++) print "1970-01-01T00:00:00Z [0] start\n1970-01-01T00:00:03Z [3] Oops: 17"
