@@ -10,9 +10,12 @@
 - **Is a sleep a correction?** If the uptime stops during a sleep, or local time moves for summer
   with no offset in the log, the lines look just as they do at a correction. We treat it as one, so
   that boot's earlier lines are moved by the jump.
-- **Which wins, rule 9 or the range of believable dates?** The range was to stay as it is, so
-  restored times still count toward it. They can cut off boots from over a year before them, or
-  before a later correction. We keep the range, and `--not-before` gives those boots their dates.
+- **Should restored times count toward the range of believable dates?** They do, since the owner
+  asked that the range stay as it is. But that can break rule 9 where the logs have a gap of over a
+  year: a boot that restores a time from before the gap, and is then corrected, makes the boots
+  before the gap unbelievable. `--not-before` gives them their dates.
+- **Is a jump that first shows over 2 seconds after a restore line a correction?** We take it for
+  one. If the log was only quiet for that long, it's the restore's own, and rule 8 is broken.
 - **How did the last boot end?** It may still be running. With no sign of an ending we list it as
   unexplained, say so, and keep it out of crash loops.
 

@@ -288,6 +288,24 @@ test "--restored adds the user's own restore lines" with scenarios {
   expect_output("--lines --restored swclock --restored fake-hwclock[", log, output)
 }
 
+// NOTES.md has this as an open question.
+test "restored times count toward the believable dates, unless --not-before is given"
+    with scenarios {
+  log = """
+    1970-01-01T00:00:00Z [0] start
+    2025-01-01T00:00:19Z [19] set
+    1970-01-01T00:00:00Z [0] start
+    2025-01-01T00:00:20Z [3] System time advanced to a stored time
+    2027-01-01T00:00:19Z [19] set
+    """
+
+  with_tool(() => {
+    expect run_command("--not-after 2027-12-31", input: log).stdout.contains("before 2027-01-01")
+    expect run_command("--lines --not-before 2024-01-01", input: log).stdout.lines()[1]
+      == "1 2025-01-01T00:00:19.000Z  [19.000000] set"
+  })
+}
+
 // Writes some of the lines of `four_boots`.
 fn write_part(path: Str, from: Int, to: Int) {
   write_file(path, four_boots.lines()[from..to].map(line => "{line}\n").join(""))
