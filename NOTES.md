@@ -49,6 +49,9 @@ Boots and clocks
   million of the time since the last one.
 - A boot is dated by its last correction to a believable time. If the clock is then lost again, the
   later lines are counted forward.
+- A line with an earlier clock that's logged after a correction, but has a lower uptime, is late. It
+  doesn't undo the correction, and is dated backward from it. With the same uptime, it's late if it
+  shows the clock that was just replaced.
 - A boot with a restore line is dated only by a correction that first shows over 2 seconds of uptime
   after its last one. With none it's `never set`, whatever its clock showed before. A jump that's
   only there because a line was logged late isn't such a correction.

@@ -7,7 +7,8 @@ pub data Period { from: Int, to: Int }
 
 pub fn Period.has(self, time: Int) -> Bool { @from <= time <= @to }
 
-// The lines from one correction to the next, as positions in their boot. Both ends are included.
+// The first and last lines that show one setting of the clock, as positions in their boot. Late
+// lines from an earlier setting may lie between them, or follow them.
 pub data Stretch { first: Size, last: Size } where first <= last
 
 // When the boot began, if this line's clock was right. It changes only if the clock is changed.
@@ -20,16 +21,26 @@ fn was_corrected(since: Line, line: Line) -> Bool {
   (implied_start(line) - implied_start(since)).abs() > allowance
 }
 
+// Says whether a line that doesn't show the clock that `set` does was written before it, and only
+// reached the log after it. Where the uptimes tie, it has to show the clock that `set` replaced.
+fn is_late(boot: Boot, replaced: Stretch?, set: Line, line: Line) -> Bool {
+  if line.uptime != set.uptime { return line.uptime < set.uptime }
+  replaced is some(before) and not was_corrected(boot.lines[before.first], line)
+}
+
 pub fn stretches(boot: Boot) -> List<Stretch> {
-  var found = List<Stretch>(), first = 0
+  var found = List<Stretch>(), first = 0, last = 0
   for index in 1..boot.lines.size {
     if was_corrected(boot.lines[first], boot.lines[index]) {
-      found.push(Stretch { first, last: index - 1 })
+      if is_late(boot, found.last(), boot.lines[first], boot.lines[index]) { continue }
+      found.push(Stretch { first, last })
       first = index
     }
+
+    last = index
   }
 
-  found.push(Stretch { first, last: boot.lines.size - 1 })
+  found.push(Stretch { first, last })
   found
 }
 
@@ -83,26 +94,36 @@ pub fn correction(boot: Boot, anchor: Stretch) -> Int? {
   implied_start(boot.lines[anchor.first]) - implied_start(boot.first_line())
 }
 
+// Says whether a line was written before the clock was set, wherever it is in the log.
+fn predates(boot: Boot, anchor: Stretch, index: Size) -> Bool {
+  set = boot.lines[anchor.first]
+  line = boot.lines[index]
+  index < anchor.first or (line.uptime <= set.uptime and was_corrected(set, line))
+}
+
 // Returns when a line was really written. Outside the anchor, it counts from the anchor's nearer
 // end, so that drift within the anchor doesn't add to the error.
 pub fn true_time(boot: Boot, anchor: Stretch, index: Size) -> Int {
   require anchor.last < boot.lines.size, index < boot.lines.size
 
   // A line from before the correction is dated backward from it, by the difference in uptime.
-  claim if index < anchor.first {
+  claim if predates(boot, anchor, index) {
     set = boot.lines[anchor.first]
     set.calendar - result == set.uptime - boot.lines[index].uptime
   }
 
   // A line that was written while the clock was right keeps its time.
-  claim if anchor.first <= index <= anchor.last { result == boot.lines[index].calendar }
-  claim if index > anchor.last {
+  claim if index <= anchor.last and not predates(boot, anchor, index) {
+    result == boot.lines[index].calendar
+  }
+
+  claim if index > anchor.last and not predates(boot, anchor, index) {
     lost = boot.lines[anchor.last]
     result - lost.calendar == boot.lines[index].uptime - lost.uptime
   }
 
-  nearest = boot.lines[index.clamp(anchor.first, anchor.last)]
-  implied_start(nearest) + boot.lines[index].uptime
+  nearest = if predates(boot, anchor, index) { anchor.first } else { min(index, anchor.last) }
+  implied_start(boot.lines[nearest]) + boot.lines[index].uptime
 }
 
 // From the boot's startup to its latest line.

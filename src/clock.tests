@@ -37,6 +37,40 @@ test "a clock that's lost again is counted forward" {
   expect times(["2027-01-05T10:00:30Z [30] a", lost]) == after_ten([30, 50])
 }
 
+test "a late line with the old clock doesn't undo a correction" {
+  late = each(99, 100)
+  expect times([
+    "2027-01-01T00:00:00Z [0] a",
+    "2027-01-05T10:01:40Z [100] set",
+    "2027-01-01T00:01:{late - 60}Z [{late}] late",
+  ]) == after_ten([0, 100, late])
+}
+
+test "a late line doesn't add the boot's later drift to its earlier lines" {
+  expect times([
+    "1970-01-01T00:00:00Z [0] a",
+    "2027-01-05T10:01:40Z [100] set",
+    "1970-01-01T00:01:39Z [99] late",
+    "2027-01-06T09:59:45Z [86400] b",
+  ]) == after_ten([0, 100, 99, 86_385])
+}
+
+test "a late line with the new clock keeps its time" {
+  expect times([
+    "1970-01-01T00:00:00Z [0] a",
+    "2027-01-05T10:01:40Z [100] b",
+    "2027-01-05T10:01:38Z [99] set",
+  ]) == after_ten([0, 100, 98])
+}
+
+test "two corrections at the same uptime both count" {
+  expect times([
+    "1970-01-01T00:00:00Z [0] a",
+    "2027-01-05T11:00:20Z [20] a wrong time zone",
+    "2027-01-05T10:00:20Z [20] set",
+  ]) == after_ten([0, 20, 20])
+}
+
 test "a jump between two wrong times teaches nothing" {
   expect times(["1970-01-01T00:00:01Z [1] a", "2019-02-14T10:12:00Z [3] b"]) is none
 }
