@@ -47,16 +47,16 @@ pub fn stretches(boot: Boot) -> List<Stretch> {
 // A restore line can come just before its jump, so the restore isn't over for another 2 seconds.
 fn is_after_restore(line: Line, restore: Line) -> Bool { line.uptime - restore.uptime > 2 * second }
 
-// A line from before the restore can reach the log after it, and the next one then seems to be
-// corrected. So this reads the lines in the order in which they were written. Where the uptimes
-// tie, it takes a restore to move the clock forward, and to a believable time.
-fn was_set_after(boot: Boot, believable: Period, restore: Line) -> Bool {
-  written = Boot {
-    lines: boot.lines.sorted_by(
-      line => (line.uptime, believable.has(line.calendar), line.calendar)
-    ),
-  }
+// Sorts lines in the order in which they were written. Where the uptimes tie, it takes a restore to
+// move the clock forward, and to a believable time.
+fn writing_order(line: Line, believable: Period) -> (Int, Bool, Int) {
+  (line.uptime, believable.has(line.calendar), line.calendar)
+}
 
+// A line from before the restore can reach the log after it, and the next one then seems to be
+// corrected. So this reads the lines in the order in which they were written.
+fn was_set_after(boot: Boot, believable: Period, restore: Line) -> Bool {
+  written = Boot { lines: boot.lines.sorted_by(line => writing_order(line, believable)) }
   stretches(written).any(stretch => {
     set = written.lines[stretch.first]
     believable.has(set.calendar) and is_after_restore(set, restore)
@@ -77,11 +77,14 @@ pub fn find_anchor(boot: Boot, believable: Period, last_restore: Size?) -> Stret
 
 // What the clock showed at startup, or none if the log may have begun at a restored time. To rule
 // that out, the clock has to jump before the first restore is over, and before any second one.
-pub fn wake_time(boot: Boot, restores: [Size]) -> Int? {
+pub fn wake_time(boot: Boot, believable: Period, restores: [Size]) -> Int? {
   if restores.first() is some(first) {
     jump = (try stretches(boot).get(1)).first
     if is_after_restore(boot.lines[jump], boot.lines[first]) { return none }
     if restores.get(1) is some(next) and next <= jump { return none }
+    if writing_order(boot.lines[jump], believable) < writing_order(boot.first_line(), believable) {
+      return none
+    }
   }
 
   implied_start(boot.first_line())

@@ -57,7 +57,7 @@ fn find_anchors(found: [Boot], believable: Period, restored: [Text]) -> List<Str
 
   restore_lines = found.map(boot => restores.find(boot, restored))
   wake_times = List
-    .filled_by(found.size, at => clock.wake_time(found[at], restore_lines[at]))
+    .filled_by(found.size, at => clock.wake_time(found[at], believable, restore_lines[at]))
     .filter_map(known => known)
     .sorted()
 

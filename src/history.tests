@@ -76,9 +76,24 @@ test "a log that begins at a restored time doesn't make that a built-in date" {
   expect dating_before(rows + ["2027-01-05T10:01:00Z [4] {restore}"]) == dated
 }
 
+test "nor does a late line after it" {
+  late = each(
+    "1970-01-01T00:00:02.9Z [2.9] late",
+    "1970-01-01T00:00:03Z [3] late",
+    "2099-01-01T00:00:03Z [3] late",
+  )
+  expect dating_before(["2027-01-05T10:00:03Z [3] {restore}", late])
+    == :dated(Stretch { first: 0, last: 1 })
+}
+
 test "the date that a restore jumped away from still shows a built-in date" {
   announced = each("2027-01-05T11:00:03Z [3] {restore}", "2027-01-05T10:00:03Z [3] {restore}")
   expect dating_before(["2027-01-05T10:00:00Z [0] a", announced, "2027-01-05T11:00:05Z [5] b"])
+    == :never_set(Bounds {})
+}
+
+test "a restore at the first line's own uptime still shows a built-in date" {
+  expect dating_before(["2027-01-05T10:00:00Z [0] a", "2027-01-05T11:00:00Z [0] {restore}"])
     == :never_set(Bounds {})
 }
 
