@@ -3,7 +3,7 @@ import ./boots { Boot }
 import ./clock { Period, Stretch }
 import ./endings { Ending }
 import ./eras
-import ./lines { Line, second, year }
+import ./lines { Line, Uptime, second, year }
 import ./loops
 import ./restores
 import ./timeline { Bounds, Proposal, Slot }
@@ -80,6 +80,15 @@ fn propose(boot: Boot, anchor: Stretch?) -> Proposal {
   }
 }
 
+// A clock that isn't believed can't show that its boot ran for longer than the uptime says.
+fn without_disbelieved_drift(settled: Slot, uptime: Uptime) -> Slot {
+  if settled.start is none {
+    Slot { ..settled, length: min(settled.length, uptime) }
+  } else {
+    settled
+  }
+}
+
 fn choose_dating(anchor: Stretch?, settled: Slot, bounds: Bounds) -> Dating {
   stretch = anchor else return :never_set(bounds)
   if settled.start is none { :contradicted(bounds) } else { :dated(stretch) }
@@ -110,7 +119,9 @@ pub fn reconstruct(
 
   believable = eras.believable_period(found, limits)
   anchors = find_anchors(found, believable, restored)
-  slots = timeline.settle(List.filled_by(found.size, at => propose(found[at], anchors[at])))
+  settled = timeline.settle(List.filled_by(found.size, at => propose(found[at], anchors[at])))
+  slots =
+    List.filled_by(found.size, at => without_disbelieved_drift(settled[at], found[at].uptime()))
   bounds = timeline.bounds(slots)
 
   var entries = List<Entry>()

@@ -26,6 +26,16 @@ test "a restored time from before the last boot's end gives only bounds" {
     ]
 }
 
+test "a contradicted clock doesn't narrow the bounds by its drift" {
+  expect datings([
+    "1970-01-01T00:00:00Z [0] a",
+    "2027-01-05T10:00:00Z [60] set",
+    "2027-01-01T00:00:00Z [0] a",
+    "2027-01-02T00:00:15Z [86400] b",
+    "1970-01-01T00:00:00Z [0] a",
+  ])[2] == :never_set(Bounds { earliest: at("2027-01-06T10:00:00") })
+}
+
 const restore = "System time advanced to a stored time"
 
 test "only a correction over 2 seconds after the restore line dates a boot" {
