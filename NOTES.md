@@ -5,6 +5,12 @@
 - **Is it overlap, or a second boot that logged the same lines?** Without a clock, two boots can
   write exactly the same lines. Where a file begins with the lines that the one before it ends with,
   we count them once, and warn. Any other match needs a line with a believable date.
+- **Is it overlap, or one boot that logged a line twice?** If two lines have the same time, uptime
+  and message, and a rotation parts them, they can pass for overlap. Then rule 1 is broken.
+- **Should the bounds allow for drift in the uptime?** They don't, since the owner's cases give them
+  to the second. But an uptime can gain up to 17 seconds a day. If a restart is quicker than that
+  gain, the bounds can miss the true start by the difference, which breaks rule 5, and a boot that
+  was corrected late can seem to overlap the one before it, and be `contradicted`.
 - **Did a boot whose clock was never corrected know the time?** We believe it unless something in
   the logs speaks against it, and mark it as unconfirmed. So a lone boot in 2019 is believed.
 - **Is a sleep a correction?** If the uptime stops during a sleep, or local time moves for summer

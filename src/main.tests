@@ -412,8 +412,15 @@ test "the report matches what a simulated computer really did" (
     }
   }
 
+  // The bounds that are expected hold each boot's true start.
+  for index, run in runs {
+    if run.set is not none { continue }
+    (earliest, latest) = simulated_computer.expected_bounds(runs, index)
+    expect (earliest else run.start) <= run.start <= (latest else run.start)
+  }
+
   // If no boot knew the time, nothing in the logs shows that 2019 is years ago.
-  floor = if runs.any(run => run.knows_time) { "" } else { "--not-before 2020-01-01" }
+  floor = if runs.any(run => run.set is not none) { "" } else { "--not-before 2020-01-01" }
 
   with_tool(() => {
     var names = List<Text>()
@@ -430,7 +437,7 @@ test "the report matches what a simulated computer really did" (
     rows = run_command(arguments).stdout.lines()
     for index, run in runs {
       row = rows[index + 1].words().list().join(" ")
-      expect row.ends_with(" {run.fate.word} {run.fate.message} in {index}")
+      expect row.ends_with(" {run.fate.word} {run.last_message()}")
     }
   })
 }

@@ -29,6 +29,11 @@ test "shared lines are counted once" {
 
 test "a line that a file repeats is kept" { expect merged(["aCCD", "DE"]) == ("aCCDE", []) }
 
+// NOTES.md has this as an open question.
+test "a dated line that was logged twice passes for overlap if a rotation parts the two" {
+  expect merged(["aC", "CD"]) == ("aCD", [])
+}
+
 test "dated overlap puts files in order" {
   expect merged(["CDE", "abCD"]) == ("abCDE", [])
   expect merged(["EF", "abC", "CDE"]) == ("abCDEF", [])

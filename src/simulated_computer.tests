@@ -39,67 +39,145 @@ data Restore {
   late_by: Delay?,      // A line from this long before the jump reaches the log after it.
 }
 
+// The clock may first be set to a time that's an hour off, as with a wrong time zone.
+table Mistake | seconds: Int {
+  ahead       | 3600
+  behind      | -3600
+}
+
+// The uptime counts 5,000 seconds while this many pass, which is the most drift that's allowed for.
+table Crystal | seconds: Int {
+  exact       | 5000
+  fast        | 4999
+  slow        | 5001
+}
+
+// What comes between two of a boot's four lines.
+data Pause {
+  seconds: Seconds,
+  long_waits: Count,  // Each adds 5,000 seconds of uptime, with their drift.
+  late_by: Delay?,    // A line from this long before the pause's end is logged after the next one.
+}
+
 pub data Plan {
   off_for: Seconds,
   wake: Wake,
-  pauses: [Seconds; 3],    // between its four lines
+  crystal: Crystal,
+  pauses: [Pause; 3],
   set_before_line: Count,  // At 0 the clock is right from the start, and at 4 it's never set.
   restore: Restore?,       // It's announced after the first line, and before the clock is set.
+  mistake: Mistake?,       // It's made just before the pause that ends with the clock being set.
   fate: Fate,
 }
 
 // Times are in seconds. Each line's message is its own, so no overlap is in doubt.
-pub data Event { uptime: Int, shown: Int, message: Text }
-pub data Run { start: Int, length: Int, knows_time: Bool, fate: Fate, events: List<Event> }
+pub data Event { uptime: Int, truth: Int, shown: Int, message: Text }
+
+pub data Run {
+  start: Int,
+  uptime: Int,
+  set: Event?,  // the first line that shows the right time
+  fate: Fate,
+  events: List<Event>,
+}
 
 pub fn stamp(seconds: Int) -> Text { time.format_ms(Moment.from_seconds(seconds)) }
 
 const restored_at = 40
 
-// The clock shows the uptime plus `offset`.
-fn logged(uptime: Int, offset: Int, message: Str, boot: Int) -> Event {
-  Event { uptime, shown: uptime + offset, message: "{message} in {boot}" }
+// A running computer. Its clock shows `elapsed` plus `offset`, which is `start` once it's right.
+data Computer { number: Int, start: Int, offset: Int, uptime: Int = 0, elapsed: Int = 0 }
+
+fn Computer.wait(edit self, seconds: Int) {
+  @uptime += seconds
+  @elapsed += seconds
 }
 
-fn restore_events(restore: Restore, woke: Int, stored: Int, boot: Int) -> List<Event> {
-  at_message = if restore.delay == 0 { stored } else { woke }
-  var events: List<Event> = [
-    logged(restored_at - restore.delay, at_message, restore.restorer.message, boot),
-    logged(restored_at, stored, "restored", boot),
-  ]
+fn Computer.line(self, message: Str, seconds_ago: Int = 0) -> Event {
+  Event {
+    uptime: @uptime - seconds_ago,
+    truth: @start + @elapsed - seconds_ago,
+    shown: @offset + @elapsed - seconds_ago,
+    message: "{message} in {@number}",
+  }
+}
 
-  if restore.late_by is some(lag) { events.push(logged(restored_at - lag, woke, "late", boot)) }
+fn Computer.restore(edit self, restore: Restore, stored: Int) -> List<Event> {
+  @wait(restored_at)
+  late = restore.late_by.map(lag => @line("late", lag))
+  if restore.delay == 0 { @offset = stored }
+  announcement = @line(restore.restorer.message, restore.delay)
+  @offset = stored
+  var events: List<Event> = [announcement, @line("restored")]
+  if late is some(event) { events.push(event) }
+  @wait(2)  // Any sooner, and a correction would pass for the restore.
   events
 }
 
+// Returns the late line, if there is one. One that's over 5% late would pass for a restart.
+fn Computer.pause(edit self, pause: Pause, crystal: Crystal, line: Int) -> Event? {
+  @uptime += pause.long_waits * 5000
+  @elapsed += pause.long_waits * crystal.seconds
+  @wait(pause.seconds)
+  pause.late_by.map(lag => @line("late {line}", min(lag, min(pause.seconds, @uptime / 20))))
+}
+
+fn run_boot(plan: Plan, number: Int, start: Int, stored: Int) -> Run {
+  set_line = max(plan.set_before_line, if plan.restore is none { 0 } else { 1 })
+  woke = if plan.restore?.is_before_log == some(true) { stored } else { plan.wake.seconds }
+  var computer = Computer { number, start, offset: if set_line == 0 { start } else { woke } }
+  var events: List<Event> = [computer.line("line 0")]
+  var set: Event? = if set_line == 0 { events[0] } else { none }
+  if plan.restore is some(restore) { events.append(computer.restore(restore, stored)) }
+
+  for line in 1..4 {
+    if line == set_line and plan.mistake is some(mistake) {
+      computer.wait(1)
+      computer.offset = start + mistake.seconds
+      events.push(computer.line("set wrongly"))
+    }
+
+    late = computer.pause(plan.pauses[line - 1], plan.crystal, line)
+    if line == set_line { computer.offset = start }
+    event = computer.line(if line == 3 { plan.fate.message } else { "line {line}" })
+    if line == set_line { set = event }
+    events.push(event)
+    if late is some(straggler) { events.push(straggler) }
+  }
+
+  Run { start, uptime: computer.uptime, set, fate: plan.fate, events }
+}
+
+// When the boot's latest line was really written.
+fn Run.end(self) -> Int {
+  @events.map(event => event.truth).max() else panic("no lines")
+}
+
+// The sign of the boot's ending, or its last line if it has none.
+pub fn Run.last_message(self) -> Text {
+  event =
+    @events.last_where(event => @fate == :power_cut or event.message.starts_with(@fate.message))
+  (event else panic("no lines")).message
+}
+
+// The program can't tell how far the uptime drifted, so a restart that's quicker than that may seem
+// to overlap the boot before it. NOTES.md has this as an open question, and history.tests a case.
+fn room_for_drift(plan: Plan) -> Int { 3 * plan.pauses.sum(pause => pause.long_waits) }
+
 pub fn live(plans: [Plan]) -> List<Run> {
-  var runs = List<Run>(), now = 1_798_761_600
+  var runs = List<Run>(), now = 1_798_761_600, room = 0
   for index, plan in plans {
-    start = now + 10 + plan.off_for
+    start = now + room + 10 + plan.off_for + room_for_drift(plan)
     stored = match plan.restore?.stored {
       some(:last_start) => runs.last()?.start else now
       some(:tomorrow) => start + 86_400
       else => now
     }
 
-    var events = List<Event>(), uptime = 0
-    var unset = if plan.restore?.is_before_log == some(true) { stored } else { plan.wake.seconds }
-    for line in 0..4 {
-      if line == 1 and plan.restore is some(restore) {
-        events.append(restore_events(restore, unset, stored, index))
-        unset = stored
-        uptime = restored_at + 2  // Any sooner, and a correction would pass for the restore.
-      }
-
-      if line > 0 { uptime += plan.pauses[line - 1] }
-      is_set = line >= plan.set_before_line and (line > 0 or plan.restore is none)
-      message = if line == 3 { plan.fate.message } else { "line {line}" }
-      events.push(logged(uptime, if is_set { start } else { unset }, message, index))
-    }
-
-    knows_time = plan.set_before_line < 4
-    runs.push(Run { start, length: uptime, knows_time, fate: plan.fate, events })
-    now = start + uptime
+    run = run_boot(plan, index, start, stored)
+    now = run.end()
+    room = room_for_drift(plan)
+    runs.push(run)
   }
 
   runs
@@ -124,23 +202,39 @@ pub fn rotate(runs: [Run], rotations: [Rotation]) -> List<Text> {
   files + [log[from..].join("")]
 }
 
-// The time that each line should get: the true one, or the tightest bounds that the dated boots
-// give.
+// When a boot that knew the time started, by its uptime at the line that first showed that.
+fn Run.dated_start(self) -> Int? { @set.map(set => set.truth - set.uptime) }
+
+// The tightest bounds that the dated boots give on when a boot started.
+pub fn expected_bounds(runs: [Run], index: Size) -> (Int?, Int?) {
+  var earliest: Int? = none, latest: Int? = none
+  if runs[..index].find_last_where(run => run.set is not none) is some(before) {
+    earliest = runs[before].end() + runs[before + 1..index].sum(run => run.uptime)
+  }
+
+  if runs[index..].find_where(run => run.set is not none) is some(count) {
+    between = runs[index..index + count].sum(run => run.uptime)
+    latest = runs[index + count].dated_start().map(start => start - between)
+  }
+
+  (earliest, latest)
+}
+
+// The time that each line should get. That's the true one once the clock is set. Before, it's
+// counted back by the uptime, and so is off by the drift since. If it's never set, there are
+// bounds.
 pub fn expected_time(runs: [Run], index: Size, event: Event) -> Text {
-  if runs[index].knows_time {
-    truth = runs[index].start + event.uptime
-    return stamp(truth) + if truth == event.shown { "" } else { "*" }
+  if runs[index].set is some(set) {
+    when = if event.uptime < set.uptime {
+      set.truth - (set.uptime - event.uptime)
+    } else {
+      event.truth
+    }
+
+    return stamp(when) + if when == event.shown { "" } else { "*" }
   }
 
-  var earliest = "?", latest = "?"
-  if runs[..index].find_last_where(run => run.knows_time) is some(before) {
-    earliest = stamp(runs[before].start + runs[before..index].sum(run => run.length) + event.uptime)
-  }
-
-  if runs[index..].find_where(run => run.knows_time) is some(count) {
-    between = runs[index..index + count].sum(run => run.length)
-    latest = stamp(runs[index + count].start - between + event.uptime)
-  }
-
-  "{earliest}..{latest}".replace(".000", "")
+  (earliest, latest) = expected_bounds(runs, index)
+  sides = [earliest, latest].map(side => side.map(start => stamp(start + event.uptime)) else "?")
+  sides.join("..").replace(".000", "")
 }
