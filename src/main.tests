@@ -1,7 +1,7 @@
 // These tests run the real main on a simulated machine.
 import server/scenarios { CommandResult, run_command, write_file }
 import ./samples { at }
-import ./simulated_computer { Plan, Rotation }
+import ./simulated_computer { Loop, Plan, Rotation, Run }
 
 fn with_tool(scene: fn()) { scenarios.run(main, autostart: false, scene) }
 
@@ -396,14 +396,46 @@ test "an empty log has no boots" with scenarios {
   })
 }
 
-test "the report matches what a simulated computer really did" (
-  first: Plan,
-  rest: List<Plan>,
-  rotations: List<Rotation>,
-) with scenarios {
-  runs = simulated_computer.live([first][..] + rest)
-  files = simulated_computer.rotate(runs, rotations)
+// Writes the files as rotations of one log, and returns the arguments for reading them.
+fn write_logs(runs: [Run], files: [Text]) -> Text {
+  var names = List<Text>()
+  for age, contents in files.reversed() {
+    names.push("log.{age}")
+    write_file("log.{age}", contents)
+  }
 
+  // If no boot knew the time, nothing in the logs shows that 2019 is years ago.
+  floor = if runs.any(run => run.set is not none) { "" } else { "--not-before 2020-01-01 " }
+  "{floor}--not-after 2027-12-31 {names.sorted().join(" ")}"
+}
+
+// Reads a list such as "1-3,5".
+fn boot_numbers(list: Str) -> List<Int> {
+  var numbers = List<Int>()
+  for range in list.split(',') {
+    ends = range.split('-').map(number => number.to_int() else panic("not a number"))
+    for number in ends[0]..=ends[ends.size - 1] { numbers.push(number) }
+  }
+
+  numbers
+}
+
+fn printed_loops(rows: [Str]) -> List<Loop> {
+  var loops = List<Loop>(), message = ""
+  for row in rows {
+    if row.strip_prefix("    ") is some(counted) {
+      (count, some(list)) = counted.cut_text(" boots: ") else panic("not a loop")
+      loops.push(Loop { message, boots: boot_numbers(list) })
+      expect count == "{boot_numbers(list).size}"
+    } else if row.starts_with("  ") {
+      message = row.trim()
+    }
+  }
+
+  loops
+}
+
+fn expect_truth(runs: [Run], arguments: Str) {
   var expected = ""
   for index, run in runs {
     for event in run.events {
@@ -412,6 +444,29 @@ test "the report matches what a simulated computer really did" (
     }
   }
 
+  dated = run_command("--lines {arguments}")
+  expect dated.exit_code == 0
+  expect dated.stdout == expected
+
+  summary = run_command(arguments).stdout
+  rows = summary.lines()
+  for index, run in runs {
+    row = rows[index + 1].words().list().join(" ")
+    expect row.starts_with("{index + 1} {simulated_computer.expected_start(runs, index)} ")
+    expect row.contains(" never set ") == (run.set is none)
+    expect row.ends_with(" {run.fate.word} {run.last_message()}")
+  }
+
+  expect printed_loops(rows[runs.size + 1..]) == simulated_computer.expected_loops(runs)
+}
+
+test "the report matches what a simulated computer really did" (
+  first: Plan,
+  rest: List<Plan>,
+  rotations: List<Rotation>,
+) with scenarios {
+  runs = simulated_computer.live([first][..] + rest)
+
   // The bounds that are expected hold each boot's true start.
   for index, run in runs {
     if run.set is not none { continue }
@@ -419,25 +474,6 @@ test "the report matches what a simulated computer really did" (
     expect (earliest else run.start) <= run.start <= (latest else run.start)
   }
 
-  // If no boot knew the time, nothing in the logs shows that 2019 is years ago.
-  floor = if runs.any(run => run.set is not none) { "" } else { "--not-before 2020-01-01" }
-
-  with_tool(() => {
-    var names = List<Text>()
-    for age, contents in files.reversed() {
-      names.push("log.{age}")
-      write_file("log.{age}", contents)
-    }
-
-    arguments = "{floor} --not-after 2027-12-31 {names.sorted().join(" ")}".trim()
-    dated = run_command("--lines {arguments}")
-    expect dated.exit_code == 0
-    expect dated.stdout == expected
-
-    rows = run_command(arguments).stdout.lines()
-    for index, run in runs {
-      row = rows[index + 1].words().list().join(" ")
-      expect row.ends_with(" {run.fate.word} {run.last_message()}")
-    }
-  })
+  files = simulated_computer.rotate(runs, rotations)
+  with_tool(() => expect_truth(runs, write_logs(runs, files)))
 }

@@ -8,6 +8,7 @@ type Count = Int where 0 <= it <= 4
 pub table Fate | message: Str                                | word: Str {
   shutdown     | "reboot: Power down"                        | "clean"
   panic        | "Kernel panic - not syncing: out of memory" | "crash"
+  oops         | "Oops: general fault"                       | "crash"
   power_cut    | "all is well"                               | "unexplained"
 }
 
@@ -234,7 +235,48 @@ pub fn expected_time(runs: [Run], index: Size, event: Event) -> Text {
     return stamp(when) + if when == event.shown { "" } else { "*" }
   }
 
-  (earliest, latest) = expected_bounds(runs, index)
-  sides = [earliest, latest].map(side => side.map(start => stamp(start + event.uptime)) else "?")
+  format_bounds(expected_bounds(runs, index), event.uptime)
+}
+
+pub fn expected_start(runs: [Run], index: Size) -> Text {
+  if runs[index].dated_start() is some(start) { return stamp(start).replace(".000", "") }
+  format_bounds(expected_bounds(runs, index), 0)
+}
+
+fn format_bounds(bounds: (Int?, Int?), uptime: Int) -> Text {
+  sides = [bounds.0, bounds.1].map(side => side.map(start => stamp(start + uptime)) else "?")
   sides.join("..").replace(".000", "")
+}
+
+fn has_failed(runs: [Run], index: Size) -> Bool {
+  match runs[index].fate {
+    :shutdown => false
+    :panic | :oops => true
+    :power_cut => runs[index].uptime <= 600 and index < runs.size - 1
+  }
+}
+
+// Each of the messages' numbers is a word of its own.
+fn Run.loop_message(self) -> Text {
+  @last_message().words().map(word => if word[0].is_digit() { "#" } else { word }).join(" ")
+}
+
+// The boots are counted from 1.
+pub data Loop { message: Text, boots: List<Int> }
+
+// The loops are in the order of their first boots, but those with the same message are together.
+pub fn expected_loops(runs: [Run]) -> List<Loop> {
+  var loops = List<Loop>()
+  for first, run in runs {
+    if loops.any(known => known.boots.has(first + 1)) { continue }
+    var found = Loop { message: run.loop_message(), boots: [] }
+    for index in first..runs.size {
+      if not has_failed(runs, index) { break }
+      if runs[index].loop_message() == found.message { found.boots.push(index + 1) }
+    }
+
+    if found.boots.size >= 2 { loops.push(found) }
+  }
+
+  loops.sorted_by(each => loops.find_where(other => other.message == each.message) else 0)
 }
