@@ -4,7 +4,9 @@
 - **What does a line look like?** SPEC.md doesn't say. We read `TIME UPTIME MESSAGE`.
 - **Is it overlap, or a second boot that logged the same lines?** Without a clock, two boots can
   write exactly the same lines. Where a file begins with the lines that the one before it ends with,
-  we count them once, and warn. Any other match needs a line with a believable date.
+  we count them once, and warn if a boot starts among them. Any other match needs a line with a
+  believable date, and gets a warning if its only dates are restored ones. A believable date that
+  every boot wakes to, with no restore line, can still make two boots pass for one with no warning.
 - **Is it overlap, or one boot that logged a line twice?** If two lines have the same time, uptime
   and message, and a rotation parts them, they can pass for overlap. Then rule 1 is broken.
 - **Should the bounds allow for drift in the uptime?** They don't, since the owner's cases give them

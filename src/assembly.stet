@@ -10,7 +10,12 @@ pub data Assembled { log: List<Line>, doubts: List<Doubt> }
 
 // Each log's rotations are joined first. Then a set that was copied on another day can be placed as
 // a whole, though only some of its files overlap the others.
-pub fn assemble(take files: List<LogFile>, limits: eras.Limits, keeps_order: Bool) -> Assembled {
+pub fn assemble(
+  take files: List<LogFile>,
+  limits: eras.Limits,
+  restored: [Text],
+  keeps_order: Bool,
+) -> Assembled {
   log_files.complete_cut_lines(edit files)
   believable = eras.believable_period(files.flat_map(file => boots.split(file.lines)), limits)
   families = if keeps_order {
@@ -27,9 +32,9 @@ pub fn assemble(take files: List<LogFile>, limits: eras.Limits, keeps_order: Boo
     }
 
     name = (pieces.first() else continue).name
-    joined.push(Piece { name, lines: overlap.merge(pieces, believable, edit doubts) })
+    joined.push(Piece { name, lines: overlap.merge(pieces, believable, restored, edit doubts) })
   }
 
-  log = overlap.merge(joined, believable, edit doubts)
+  log = overlap.merge(joined, believable, restored, edit doubts)
   Assembled { log, doubts }
 }

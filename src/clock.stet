@@ -16,9 +16,10 @@ pub fn implied_start(line: Line) -> Int { line.calendar - line.uptime }
 
 // The two clocks may differ a little without a correction: by 2 seconds, since each may be rounded
 // to whole seconds, and by the drift of a cheap crystal, which is under 200 parts in a million.
+pub fn allowance(elapsed: Int) -> Int { 2 * second + elapsed.abs() / 5000 }
+
 fn was_corrected(since: Line, line: Line) -> Bool {
-  allowance = 2 * second + (line.uptime - since.uptime).abs() / 5000
-  (implied_start(line) - implied_start(since)).abs() > allowance
+  (implied_start(line) - implied_start(since)).abs() > allowance(line.uptime - since.uptime)
 }
 
 // Says whether a line that doesn't show the clock that `set` does was written before it, and only
@@ -45,7 +46,9 @@ pub fn stretches(boot: Boot) -> List<Stretch> {
 }
 
 // A restore line can come just before its jump, so the restore isn't over for another 2 seconds.
-fn is_after_restore(line: Line, restore: Line) -> Bool { line.uptime - restore.uptime > 2 * second }
+pub fn is_after_restore(line: Line, restore: Line) -> Bool {
+  line.uptime - restore.uptime > 2 * second
+}
 
 // Sorts lines in the order in which they were written. Where the uptimes tie, it takes a restore to
 // move the clock forward, and to a believable time.

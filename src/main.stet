@@ -95,7 +95,8 @@ fn main() -> u8 {
   exit_code: u8 = if files.all(file => file.skipped.is_empty()) { 0 } else { 1 }
 
   limits = clock_limits(options.not_before, options.not_after, time.date(Clock.now()))
-  Assembled { log, doubts } = take assembly.assemble(files, limits, options.keep_order)
+  Assembled { log, doubts } =
+    take assembly.assemble(files, limits, options.restored, options.keep_order)
   for doubt in doubts { warn(report.describe_doubt(doubt)) }
 
   phrases = endings.Phrases { crash: options.crash, clean: options.clean }

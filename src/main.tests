@@ -1,7 +1,7 @@
 // These tests run the real main on a simulated machine.
 import server/scenarios { CommandResult, run_command, write_file }
 import ./samples { at }
-import ./simulated_computer { Loop, Plan, Rotation, Run }
+import ./simulated_computer { Loop, Plan, Retried, Rotation, Run }
 
 fn with_tool(scene: fn()) { scenarios.run(main, autostart: false, scene) }
 
@@ -364,6 +364,23 @@ test "a guess about overlap is reported" with scenarios {
   })
 }
 
+test "boots that restored the same time aren't taken for overlap without a warning" with scenarios {
+  (options, message) = each(("", "System time advanced to"), ("--restored swclock ", "ran swclock"))
+  boot = """
+    1970-01-01T00:00:00Z [0] start
+    2026-03-06T14:56:14Z [2] {message}
+    2026-03-06T14:56:44Z [32] Kernel panic
+    """
+
+  with_tool(() => {
+    for name in ["log.2", "log.1", "log"] { write_file(name, "{boot}\n") }
+    expect run_command("{options}log log.1 log.2").stderr.lines() == [
+      "boots: log.1: took 3 lines for overlap, but two boots may have logged the same",
+      "boots: log: took 3 lines for overlap, but two boots may have logged the same",
+    ]
+  })
+}
+
 test "a log can't send escape codes to the terminal" with scenarios {
   options = each("", "--lines")
   with_tool(() => {
@@ -476,4 +493,33 @@ test "the report matches what a simulated computer really did" (
 
   files = simulated_computer.rotate(runs, rotations)
   with_tool(() => expect_truth(runs, write_logs(runs, files)))
+}
+
+test "boots that log the same lines are all listed" (first: Retried, rest: List<Retried>)
+    with scenarios {
+  runs = simulated_computer.live_in_loops([first][..] + rest.first_items(6))
+  files = simulated_computer.rotate(runs, [])
+  with_tool(() => expect_truth(runs, write_logs(runs, files)))
+}
+
+// Leaves only the uptime and the message of each row.
+fn without_times(rows: Str) -> Text {
+  rows.lines().map(row => "[{row.cut('[').1 else ""}\n").join("")
+}
+
+test "rotating repeated lines loses none of a file, and any wrong guess has a warning" (
+  first: Retried,
+  rest: List<Retried>,
+  rotations: List<Rotation>,
+) with scenarios {
+  runs = simulated_computer.live_in_loops([first][..] + rest.first_items(6))
+  files = simulated_computer.rotate(runs, rotations)
+  with_tool(() => {
+    arguments = write_logs(runs, files)
+    result = run_command("--lines {arguments}")
+    expect result.exit_code == 0
+    printed = without_times(result.stdout).replace(".000000]", "]")
+    for file in files { expect printed.contains(without_times(file)) }
+    if result.stderr.is_empty() { expect_truth(runs, arguments) }
+  })
 }

@@ -6,6 +6,7 @@ import ./boots
 import ./clock { Period }
 import ./lines { Line }
 import ./matching
+import ./restores
 
 // Lines that are known to be consecutive. It's named after the file that it begins with.
 pub data Piece { name: Text, lines: List<Line> }
@@ -24,8 +25,8 @@ fn recurs(line: Line, log: [Line]) -> Bool {
   log[first + fall..].has(line)
 }
 
-// Returns the position in `earlier` at which `later` certainly begins.
-fn certain_start(earlier: [Line], later: [Line], believable: Period) -> Size? {
+// Returns the position in `earlier` at which a dated line shows that `later` begins.
+fn dated_start(earlier: [Line], later: [Line], believable: Period) -> Size? {
   alignment = matching.align(earlier, later)
   at = alignment.inside else (earlier.size - alignment.shared)
   witness =
@@ -33,32 +34,76 @@ fn certain_start(earlier: [Line], later: [Line], believable: Period) -> Size? {
   if recurs(witness, earlier) or recurs(witness, later) { none } else { at }
 }
 
-// Joins the files that certainly overlap, in whatever order they came. Each joined piece takes the
-// place of the first of its files.
-fn join_certain(take files: List<Piece>, believable: Period) -> List<Piece> {
+// Says whether any boot starts at or after the position.
+fn starts_a_boot(log: [Line], at: Size) -> Bool {
+  at == 0 or boots.split(copy log[at - 1..]).size > 1
+}
+
+// The starts that restored clocks imply, in ascending order. A restore's jump may show in the file
+// after the one that announces it.
+fn find_restored_starts(files: [Piece], phrases: [Text]) -> List<Int> {
+  var starts = List<Int>(), last_restore: Line? = none
+  for file in files {
+    for line in file.lines {
+      if restores.is_restore(line.message, phrases) { last_restore = line }
+      if last_restore is some(restore)
+          and line.uptime >= restore.uptime
+          and not clock.is_after_restore(line, restore) {
+        starts.push(clock.implied_start(line))
+      }
+    }
+  }
+
+  starts.sort()
+  starts
+}
+
+// Every boot of a crash loop may restore the same time, so such a date doesn't tell them apart.
+fn has_only_restored_dates(shared: [Line], believable: Period, restored_starts: [Int]) -> Bool {
+  shared.all(line => {
+    if not believable.has(line.calendar) { return true }
+    own = clock.implied_start(line)
+    allowance = clock.allowance(line.uptime)
+    nearest = restored_starts.get(restored_starts.partition_point(start => start < own - allowance))
+    nearest is some(start) and start <= own + allowance
+  })
+}
+
+// Joins the files that overlap at a believable date, in whatever order they came. Each joined piece
+// takes the place of the first of its files.
+fn join_dated(
+  take files: List<Piece>,
+  believable: Period,
+  restored_starts: [Int],
+  edit doubts: List<Doubt>,
+) -> List<Piece> {
   var pieces = List<Piece>()
   for file in take files {
+    name = file.name
     var piece = file, place = pieces.size
     for index in reverse 0..pieces.size {
-      if certain_start(pieces[index].lines, piece.lines, believable) is some(at) {
-        later = replace(edit piece, pieces.remove(index))
-        matching.splice(edit piece.lines, later.lines, at)
-        place = index
-      } else if certain_start(piece.lines, pieces[index].lines, believable) is some(at) {
-        matching.splice(edit piece.lines, pieces.remove(index).lines, at)
-        place = index
+      forward = dated_start(pieces[index].lines, piece.lines, believable)
+      at = forward else dated_start(piece.lines, pieces[index].lines, believable) else continue
+      is_next = forward is not none and index == pieces.size - 1
+      var later = pieces.remove(index)
+      if forward is not none { swap(edit piece, edit later) }
+
+      // As in `append`, a file that carries on from the middle of the last boot isn't in doubt.
+      shared = later.lines.first_items(piece.lines.size - at)
+      reaches_end = at + shared.size == piece.lines.size
+      if has_only_restored_dates(shared, believable, restored_starts)
+          and (not is_next or not reaches_end or starts_a_boot(piece.lines, at)) {
+        doubts.push(:counted_once(name, shared.size))
       }
+
+      matching.splice(edit piece.lines, later.lines, at)
+      place = index
     }
 
     pieces.insert(place, piece)
   }
 
   pieces
-}
-
-// Says whether any boot starts at or after the position.
-fn starts_a_boot(log: [Line], at: Size) -> Bool {
-  at == 0 or boots.split(copy log[at - 1..]).size > 1
 }
 
 // Adds a piece to the end of the log, less the lines that it begins with and the log ends with.
@@ -94,9 +139,16 @@ fn find_misaligned(pieces: [Piece], believable: Period) -> List<Doubt> {
 }
 
 // The files come oldest first, and stay in that order unless their overlap proves another.
-pub fn merge(take files: List<Piece>, believable: Period, edit doubts: List<Doubt>) -> List<Line> {
+// `restored` is the user's own phrases for a restore line.
+pub fn merge(
+  take files: List<Piece>,
+  believable: Period,
+  restored: [Text],
+  edit doubts: List<Doubt>,
+) -> List<Line> {
   files.retain(file => not file.lines.is_empty())
-  pieces = join_certain(files, believable)
+  restored_starts = if files.size > 1 { find_restored_starts(files, restored) } else { List<Int>() }
+  pieces = join_dated(files, believable, restored_starts, edit doubts)
   doubts.append(find_misaligned(pieces, believable))
 
   var log = List<Line>()

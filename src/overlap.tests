@@ -11,9 +11,14 @@ fn lines_of(letters: Str) -> List<Line> {
   })
 }
 
-fn merged(files: [Str]) -> (Text, List<Doubt>) {
+fn merged(files: [Str], restored: [Text] = []) -> (Text, List<Doubt>) {
   var doubts = List<Doubt>()
-  log = merge(files.map(name => Piece { name, lines: lines_of(name) }), believable, edit doubts)
+  log = merge(
+    files.map(name => Piece { name, lines: lines_of(name) }),
+    believable,
+    restored,
+    edit doubts,
+  )
   (log.map(line => line.message).join(""), doubts)
 }
 
@@ -52,6 +57,16 @@ test "a boot that may be a copy or a repeat is reported" {
 
 test "a date that's restored at each startup proves no overlap" {
   expect merged(["ABABC", "AB"]).0 == "ABABCAB"
+}
+
+test "overlap that only a restored date supports is reported, unless it's in the middle of a boot" {
+  expect merged(["aBC", "aBC"], ["B"]) == ("aBC", [:counted_once("aBC", 3)])
+  expect merged(["CD", "aBC"], ["B"]) == ("aBCD", [:counted_once("aBC", 1)])
+  expect merged(["aBCD", "C"], ["B"]) == ("aBCD", [:counted_once("C", 1)])
+  expect merged(["aBC", "CD"], ["B"]) == ("aBCD", [])
+
+  // Z shows a clock that was corrected since.
+  expect merged(["aBZ", "aBZ"], ["B"]) == ("aBZ", [])
 }
 
 test "files that share dated lines but don't line up are reported" {

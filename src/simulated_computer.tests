@@ -19,8 +19,9 @@ table Wake   | seconds: Int {
   far_future | 4_070_908_800
 }
 
-// The stored time may be when the last boot started or ended, or a wrong one that's a day ahead.
-type Stored = last_start | last_end | tomorrow
+// The stored time may be when the last boot started or ended, a wrong one that's a day ahead, or
+// that of a recent build, which is the same for every boot.
+type Stored = recent_build | last_start | last_end | tomorrow
 
 table Restorer | message: Str {
   build_time   | "systemd[1]: System time before build time, advancing clock."
@@ -71,7 +72,7 @@ pub data Plan {
   fate: Fate,
 }
 
-// Times are in seconds. Each line's message is its own, so no overlap is in doubt.
+// Times are in seconds. In `live`, each line's message is its own, so no overlap is in doubt.
 pub data Event { uptime: Int, truth: Int, shown: Int, message: Text }
 
 pub data Run {
@@ -170,6 +171,7 @@ pub fn live(plans: [Plan]) -> List<Run> {
   for index, plan in plans {
     start = now + room + 10 + plan.off_for + room_for_drift(plan)
     stored = match plan.restore?.stored {
+      some(:recent_build) => 1_796_083_200
       some(:last_start) => runs.last()?.start else now
       some(:tomorrow) => start + 86_400
       else => now
@@ -179,6 +181,20 @@ pub fn live(plans: [Plan]) -> List<Run> {
     now = run.end()
     room = room_for_drift(plan)
     runs.push(run)
+  }
+
+  runs
+}
+
+// A boot, and how many more times it happens in just the same way.
+pub data Retried { plan: Plan, retries: Count }
+
+// As `live`, but no message says which boot wrote it. So until their clocks are set, the boots of a
+// crash loop can log exactly the same lines.
+pub fn live_in_loops(steps: [Retried]) -> List<Run> {
+  var runs = live(steps.flat_map(step => List.filled(1 + step.retries, step.plan)))
+  for index, edit run in runs {
+    for edit event in run.events { event.message = event.message.trim_suffix(" in {index}") }
   }
 
   runs
