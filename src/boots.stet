@@ -9,8 +9,16 @@ pub fn Boot.last_line(self) -> read Line { @lines[@lines.size - 1] }
 
 // How long the boot is known to have run.
 pub fn Boot.uptime(self) -> Uptime {
+  claim every line in @lines { line.uptime <= result }
+  claim any line in @lines { line.uptime == result }
+
   var longest: Uptime = 0
-  for line in @lines { longest = max(longest, line.uptime) }
+  for index, line in @lines {
+    invariant (index == 0 and longest == 0) or any seen in @lines { seen.uptime == longest }
+
+    longest = max(longest, line.uptime)
+  }
+
   longest
 }
 
@@ -27,31 +35,38 @@ fn is_banner(message: Str) -> Bool {
   messages.says(message, "Booting Linux on ") or messages.says(message, "Linux version ")
 }
 
-spec fn all_lines(boots: [Boot]) -> [Line] { boots.flat_map(boot => boot.lines) }
+pub spec fn all_lines(boots: [Boot]) -> [Line] { boots.flat_map(boot => boot.lines) }
 
-// What a new boot needs, whatever its calendar shows.
-spec fn may_start_boot(previous: Line, line: Line) -> Bool {
-  line.uptime < previous.uptime or is_banner(line.message)
+// Says whether the uptime fell by over 10 seconds, or by over 5%.
+spec fn falls_far(previous: Line, line: Line) -> Bool {
+  fall = previous.uptime - line.uptime
+  fall > 10_000_000 or 20 * fall > previous.uptime
+}
+
+spec fn first_banner(lines: [Line]) -> [u8]? {
+  lines.find_where(line => is_banner(line.message)).map(at => lines[at].message.bytes)
+}
+
+// Says whether the line is the first of a new boot, given the lines of the boot so far.
+spec fn starts_anew(so_far: [Line], line: Line) -> Bool {
+  so_far.size > 0
+    and (falls_far(so_far[so_far.size - 1], line)
+      or (first_banner(so_far) is some(banner) and banner == line.message.bytes))
 }
 
 spec fn never_restarts(lines: [Line]) -> Bool {
-  every at in 1..lines.size {
-    fall = lines[at - 1].uptime - lines[at].uptime
-    fall <= 10_000_000 and 20 * fall <= lines[at - 1].uptime
-  }
+  every at in 1..lines.size { not starts_anew(lines[..at], lines[at]) }
 }
 
 spec fn are_separate(boots: [Boot]) -> Bool {
-  every at in 1..boots.size {
-    may_start_boot(boots[at - 1].last_line(), boots[at].first_line())
-  }
+  every at in 1..boots.size { starts_anew(boots[at - 1].lines, boots[at].first_line()) }
 }
 
 pub fn split(take log: List<Line>) -> List<Boot> {
   // Every line is in one boot, in the order in which it was logged.
   claim all_lines(result) == old log
 
-  // A clock correction alone never starts a boot.
+  // A boot starts only at a large fall or a repeated banner, so never at a clock correction alone.
   claim are_separate(result)
 
   // No restart is hidden inside a boot.
@@ -61,10 +76,12 @@ pub fn split(take log: List<Line>) -> List<Boot> {
   for index, line in take log {
     invariant all_lines(boots) + current == (old log)[..index]
     invariant if boots.last() is some(done) {
-      current.size > 0 and may_start_boot(done.last_line(), current[0])
+      current.size > 0 and starts_anew(done.lines, current[0])
     }
 
-    invariant if banner is some(seen) { is_banner(seen) }
+    invariant banner.map(seen => seen.bytes) == first_banner(current)
+    invariant never_restarts(current)
+    invariant every boot in boots { never_restarts(boot.lines) }
 
     repeats_banner = banner is some(seen) and seen == line.message
     if current.last() is some(last)
