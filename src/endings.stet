@@ -82,6 +82,18 @@ spec fn supports(boot: Boot, line: Line, phrases: Phrases, kind: Kind) -> Bool {
   }
 }
 
+spec fn is_evidence(boot: Boot, line: Line, phrases: Phrases) -> Bool {
+  supports(boot, line, phrases, :clean) or supports(boot, line, phrases, :crash)
+}
+
+// Says whether the line is the last sign of an ending, in a boot that didn't panic.
+spec fn has_last_word(boot: Boot, at: Int, phrases: Phrases) -> Bool {
+  0 <= at < boot.lines.size
+    and is_evidence(boot, boot.lines[at], phrases)
+    and every later in at + 1..boot.lines.size { not is_evidence(boot, boot.lines[later], phrases) }
+    and every line in boot.lines { not closes_with(boot, line, phrases, :panic) }
+}
+
 // A panic decides the ending, even if a reboot message follows it. Otherwise the last sign does.
 pub fn decide(boot: Boot, phrases: Phrases) -> Ending {
   // A boot is called clean or crashed only on the evidence of the line that's quoted.
@@ -91,14 +103,22 @@ pub fn decide(boot: Boot, phrases: Phrases) -> Ending {
 
   // No evidence is overlooked, and a panic is never called clean.
   claim every line in boot.lines {
-    if supports(boot, line, phrases, :clean) or supports(boot, line, phrases, :crash) {
-      result.kind != :unexplained
-    }
+    if is_evidence(boot, line, phrases) { result.kind != :unexplained }
   }
 
   claim every line in boot.lines {
     if closes_with(boot, line, phrases, :panic) { result.kind == :crash }
   }
+
+  // Of a fault and a shutdown, the later one decides, and is quoted.
+  claim every at, line in boot.lines {
+    if has_last_word(boot, at, phrases) {
+      supports(boot, line, phrases, result.kind) and result.last_message == line.message
+    }
+  }
+
+  // With no sign, the last line is quoted.
+  claim if result.kind == :unexplained { result.last_message == boot.last_line().message }
 
   closing_from = boot.last_line().uptime - closing_time
   var ending = Ending { kind: :unexplained, last_message: boot.last_line().message }
