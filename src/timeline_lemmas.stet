@@ -1,0 +1,85 @@
+// The inductions behind the timeline's claims.
+part of timeline
+
+proof fn earliest_holds(slots: [Slot], found: [Bounds], starts: [Int], at: Int) {
+  require could_have_happened(slots, starts), found.size == slots.size, 0 <= at < slots.size
+  require every each in 0..slots.size { follows_previous(slots, found, each) }
+  claim if found[at].earliest is some(earliest) { earliest <= starts[at] }
+
+  if at > 0 { earliest_holds(slots, found, starts, at - 1) }
+}
+
+proof fn latest_holds(slots: [Slot], found: [Bounds], starts: [Int], at: Int) {
+  require could_have_happened(slots, starts), found.size == slots.size, 0 <= at < slots.size
+  require every each in 0..slots.size { precedes_next(slots, found, each) }
+  claim if found[at].latest is some(latest) { starts[at] <= latest }
+  decreases slots.size - at
+
+  if at + 1 < slots.size { latest_holds(slots, found, starts, at + 1) }
+}
+
+proof fn same_run_times(a: [Slot], b: [Slot]) {
+  require a.size == b.size, every at in 0..a.size { a[at].length == b[at].length }
+  claim every count in 0..=a.size { run_time(a, count) == run_time(b, count) }
+}
+
+// A dated boot's start, less the time that the earlier boots ran for.
+spec fn offset(slots: [Slot], at: Int) -> Int? {
+  if 0 <= at < slots.size and slots[at].start is some(start) {
+    start - run_time(slots, at)
+  } else {
+    none
+  }
+}
+
+// An offset that's no higher than that of any of the first `count` boots.
+spec fn lowest_offset(slots: [Slot], count: Int) -> Int {
+  claim every at in 0..count {
+    if offset(slots, at) is some(own) { result <= own }
+  }
+
+  if count <= 0 { return 0 }
+  before = lowest_offset(slots, count - 1)
+  min(before, offset(slots, count - 1) else before)
+}
+
+// The offset of the last dated boot up to this one.
+spec fn latest_offset(slots: [Slot], at: Int) -> Int {
+  decreases at + 1
+
+  if at < 0 { return lowest_offset(slots, slots.size) }
+  offset(slots, at) else latest_offset(slots, at - 1)
+}
+
+proof fn offsets_rise(slots: [Slot], at: Int, later: Int) {
+  require fit_together(slots), -1 <= at < later < slots.size
+  claim if offset(slots, later) is some(own) { latest_offset(slots, at) <= own }
+  decreases at + 1
+
+  if at >= 0 { offsets_rise(slots, at - 1, later) }
+}
+
+// Starts each undated boot the moment that the one before it ends.
+spec fn back_to_back(slots: [Slot]) -> [Int] {
+  range_list(0, slots.size).map(at => latest_offset(slots, at) + run_time(slots, at))
+}
+
+// Boots that fit together meet what `bounds_hold` assumes, for some starts.
+proof fn fitting_is_possible(slots: [Slot]) {
+  require fit_together(slots)
+  claim could_have_happened(slots, back_to_back(slots))
+
+  prove every at in 1..slots.size { latest_offset(slots, at - 1) <= latest_offset(slots, at) } by {
+    offsets_rise(slots, at - 1, at)
+  }
+}
+
+// If a start fits with the others, the bounds that some of those give allow it.
+proof fn forgotten_start_fits(all: [Slot], kept: [Slot], found: [Bounds], at: Int) {
+  require fit_together(all), only_forgets(all, kept), are_bounds(kept, found), 0 <= at < all.size
+  claim if all[at].start is some(start) { is_within(start, found[at]) }
+
+  fitting_is_possible(all)
+  earliest_holds(kept, found, back_to_back(all), at)
+  latest_holds(kept, found, back_to_back(all), at)
+}
