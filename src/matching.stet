@@ -37,6 +37,41 @@ pub fn align(earlier: [Line], later: [Line]) -> Alignment {
   Alignment { inside, shared }
 }
 
+// Says whether all of the run's lines are in the log, one straight after another.
+pub spec fn holds_run(log: [Line], run: [Line]) -> Bool {
+  any at in 0..=log.size { at + run.size <= log.size and log[at..at + run.size] == run }
+}
+
+proof fn holds_run_at(log: [Line], run: [Line], at: Int) {
+  require 0 <= at, at + run.size <= log.size, log[at..at + run.size] == run
+  claim holds_run(log, run)
+}
+
+pub proof fn holds_itself(log: [Line]) {
+  claim holds_run(log, log) and holds_run(log, [])
+
+  holds_run_at(log, log, 0)
+  holds_run_at(log, [], 0)
+}
+
+pub proof fn holds_inner_run(log: [Line], run: [Line], inner: [Line]) {
+  claim if holds_run(log, run) and holds_run(run, inner) { holds_run(log, inner) }
+
+  prove every at in 0..=log.size {
+    if at + run.size <= log.size and log[at..at + run.size] == run and holds_run(run, inner) {
+      holds_run(log, inner)
+    }
+  } by {
+    prove every offset in 0..=run.size {
+      if offset + inner.size <= run.size and run[offset..offset + inner.size] == inner {
+        holds_run(log, inner)
+      }
+    } by {
+      holds_run_at(log, inner, at + offset)
+    }
+  }
+}
+
 // Lays `later` over the log from position `at`, and adds the lines that reach past its end.
 pub fn splice(edit log: List<Line>, take later: List<Line>, at: Size) {
   require at <= log.size
@@ -45,6 +80,10 @@ pub fn splice(edit log: List<Line>, take later: List<Line>, at: Size) {
   // No line of either is lost, and the shared ones are there once.
   claim log.starts_with(old log) and log[at..].starts_with(old later)
   claim log.size == max((old log).size, at + (old later).size)
+  claim holds_run(log, old log) and holds_run(log, old later)
+  claim every line in log { (old log).has(line) or (old later).has(line) }
 
   if at + later.size > log.size { log.append(later.split_off(log.size - at)) }
+  proof holds_run_at(log, old log, 0)
+  proof holds_run_at(log, old later, at)
 }

@@ -5,7 +5,7 @@
 import ./boots
 import ./clock { Period }
 import ./lines { Line }
-import ./matching
+import ./matching { holds_run }
 import ./restores
 
 // Lines that are known to be consecutive. It's named after the file that it begins with.
@@ -69,6 +69,21 @@ fn has_only_restored_dates(shared: [Line], believable: Period, restored_starts: 
   })
 }
 
+// Says whether one of the pieces holds all of the run.
+pub spec fn has_run(pieces: [Piece], run: [Line]) -> Bool {
+  any piece in pieces { holds_run(piece.lines, run) }
+}
+
+pub spec fn has_line(pieces: [Piece], line: Line) -> Bool {
+  any piece in pieces { piece.lines.has(line) }
+}
+
+proof fn others_stay(pieces: [Piece], at: Int, run: [Line]) {
+  require 0 <= at < pieces.size
+  claim has_run(pieces, run)
+    == (holds_run(pieces[at].lines, run) or has_run(pieces.without(at), run))
+}
+
 // Joins the files that overlap at a believable date, in whatever order they came. Each joined piece
 // takes the place of the first of its files.
 fn join_dated(
@@ -77,14 +92,38 @@ fn join_dated(
   restored_starts: [Int],
   edit doubts: List<Doubt>,
 ) -> List<Piece> {
+  claim every file in old files { has_run(result, file.lines) }
+  claim every piece in result {
+    every line in piece.lines { has_line(old files, line) }
+  }
+
   var pieces = List<Piece>()
-  for file in take files {
+  for count, file in take files {
+    invariant every done in (old files)[..count] { has_run(pieces, done.lines) }
+    invariant every piece in pieces {
+      every line in piece.lines { has_line(old files, line) }
+    }
+
+    proof matching.holds_itself(file.lines)
     name = file.name
     var piece = file, place = pieces.size
     for index in reverse 0..pieces.size {
+      invariant index <= place <= pieces.size
+      invariant every done in (old files)[..count + 1] {
+        has_run(pieces, done.lines) or holds_run(piece.lines, done.lines)
+      }
+
+      invariant every other in pieces {
+        every line in other.lines { has_line(old files, line) }
+      }
+
+      invariant every line in piece.lines { has_line(old files, line) }
+
       forward = dated_start(pieces[index].lines, piece.lines, believable)
       at = forward else dated_start(piece.lines, pieces[index].lines, believable) else continue
       is_next = forward is not none and index == pieces.size - 1
+      spec before = pieces
+      spec own = piece.lines
       var later = pieces.remove(index)
       if forward is not none { swap(edit piece, edit later) }
 
@@ -97,10 +136,25 @@ fn join_dated(
       }
 
       matching.splice(edit piece.lines, later.lines, at)
+      prove holds_run(piece.lines, own) and holds_run(piece.lines, before[index].lines)
+      prove every done in (old files)[..count + 1] {
+        has_run(pieces, done.lines) or holds_run(piece.lines, done.lines)
+      } by {
+        matching.holds_inner_run(piece.lines, own, done.lines)
+        matching.holds_inner_run(piece.lines, before[index].lines, done.lines)
+        others_stay(before, index, done.lines)
+      }
+
       place = index
     }
 
+    spec others = pieces
+    spec joined = piece.lines
     pieces.insert(place, piece)
+    prove pieces.without(place) == others and pieces[place].lines == joined
+    prove every done in (old files)[..count + 1] { has_run(pieces, done.lines) } by {
+      others_stay(pieces, place, done.lines)
+    }
   }
 
   pieces
@@ -108,6 +162,9 @@ fn join_dated(
 
 // Adds a piece to the end of the log, less the lines that it begins with and the log ends with.
 fn append(edit log: List<Line>, take piece: Piece) -> Doubt? {
+  claim holds_run(log, old log) and holds_run(log, (old piece).lines)
+  claim every line in log { (old log).has(line) or (old piece).lines.has(line) }
+
   alignment = matching.align(log, piece.lines)
   at = log.size - alignment.shared
   doubt: Doubt? = if alignment.shared > 0 {
@@ -146,14 +203,39 @@ pub fn merge(
   restored: [Text],
   edit doubts: List<Doubt>,
 ) -> List<Line> {
+  // The log has all of each file's lines, in their order and with nothing between them. A line that
+  // a file repeats is there as many times.
+  claim every file in old files { holds_run(result, file.lines) }
+
+  // It has no other lines.
+  claim every line in result { has_line(old files, line) }
+
   files.retain(file => not file.lines.is_empty())
+  spec filled = files
   restored_starts = if files.size > 1 { find_restored_starts(files, restored) } else { List<Int>() }
   pieces = join_dated(files, believable, restored_starts, edit doubts)
   doubts.append(find_misaligned(pieces, believable))
 
   var log = List<Line>()
-  for piece in take pieces {
+  spec joined = pieces
+  for count, piece in take pieces {
+    invariant every done in joined[..count] { holds_run(log, done.lines) }
+    invariant every line in log { has_line(filled, line) }
+
+    spec before = log
     if append(edit log, piece) is some(doubt) { doubts.push(doubt) }
+    prove every done in joined[..count] { holds_run(log, done.lines) } by {
+      matching.holds_inner_run(log, before, done.lines)
+    }
+  }
+
+  proof matching.holds_itself(log)
+  prove every file in filled { holds_run(log, file.lines) } by {
+    prove every piece in joined {
+      if holds_run(piece.lines, file.lines) { holds_run(log, file.lines) }
+    } by {
+      matching.holds_inner_run(log, piece.lines, file.lines)
+    }
   }
 
   log
