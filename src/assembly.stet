@@ -3,10 +3,18 @@ import ./boots
 import ./eras
 import ./lines { Line }
 import ./log_files { LogFile }
-import ./overlap { Doubt, Piece }
+import ./matching { holds_run }
+import ./overlap { Doubt, Piece, has_run }
 import ./rotation
 
 pub data Assembled { log: List<Line>, doubts: List<Doubt> }
+
+// Says whether all of the file's lines are in the log, one straight after another.
+spec fn holds_file(log: [Line], file: LogFile) -> Bool {
+  any at in 0..=log.size {
+    at + file.lines.size <= log.size and log_files.are_lines_of(file, log[at..at + file.lines.size])
+  }
+}
 
 // Each log's rotations are joined first. Then a set that was copied on another day can be placed as
 // a whole, though only some of its files overlap the others.
@@ -16,7 +24,11 @@ pub fn assemble(
   restored: [Text],
   keeps_order: Bool,
 ) -> Assembled {
+  // Whatever the files are called, and however they overlap, no line of any of them is lost.
+  claim every file in old files { holds_file(result.log, file) }
+
   log_files.complete_cut_lines(edit files)
+  spec whole = files
   believable = eras.believable_period(files.flat_map(file => boots.split(file.lines)), limits)
   families = if keeps_order {
     [List.filled_by(files.size, index => Size(index))]
@@ -24,17 +36,56 @@ pub fn assemble(
     rotation.families(files.map(file => file.name))
   }
 
+  prove every index in 0..whole.size {
+    any family in families { family.has(index) }
+  }
+
   var doubts = List<Doubt>(), joined = List<Piece>()
-  for family in families {
+  for count, family in families {
+    invariant files.size == whole.size
+    invariant every at, file in whole {
+      files[at].lines == file.lines or has_run(joined, file.lines)
+    }
+
+    invariant every done in families[..count] {
+      every at in done { at < whole.size and has_run(joined, whole[at].lines) }
+    }
+
     var pieces = List<Piece>()
-    for index in family {
+    for taken, index in family {
+      invariant files.size == whole.size
+      invariant every at, file in whole {
+        files[at].lines == file.lines or has_run(joined, file.lines) or has_run(pieces, file.lines)
+      }
+
+      invariant every at in family[..taken] {
+        at < whole.size and (has_run(joined, whole[at].lines) or has_run(pieces, whole[at].lines))
+      }
+
+      prove every file in files { holds_run(file.lines, file.lines) } by {
+        matching.holds_itself(file.lines)
+      }
+
       pieces.push(Piece { name: files[index].name, lines: replace(edit files[index].lines, []) })
     }
 
     name = (pieces.first() else continue).name
-    joined.push(Piece { name, lines: overlap.merge(pieces, believable, restored, edit doubts) })
+    spec parts = pieces
+    lines = overlap.merge(pieces, believable, restored, edit doubts)
+    prove every file in whole {
+      if has_run(parts, file.lines) { holds_run(lines, file.lines) }
+    } by {
+      overlap.holds_their_runs(lines, parts, file.lines)
+    }
+
+    joined.push(Piece { name, lines })
   }
 
+  spec parts = joined
   log = overlap.merge(joined, believable, restored, edit doubts)
+  prove every file in whole { holds_run(log, file.lines) } by {
+    overlap.holds_their_runs(log, parts, file.lines)
+  }
+
   Assembled { log, doubts }
 }

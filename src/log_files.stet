@@ -35,8 +35,23 @@ pub fn parse(name: Str, contents: [u8]) -> LogFile {
   file
 }
 
+spec fn continues(cut: Line, whole: Line) -> Bool {
+  whole.calendar == cut.calendar
+    and whole.uptime == cut.uptime
+    and cut.message.bytes.is_prefix_of(whole.message.bytes)
+}
+
+// Says whether these are the file's lines. If its last one may be cut, that one may be longer.
+pub spec fn are_lines_of(file: LogFile, found: [Line]) -> Bool {
+  found.size == file.lines.size and every at, line in file.lines {
+    found[at] == line or (file.may_be_cut and at == found.size - 1 and continues(line, found[at]))
+  }
+}
+
 // Finds the whole of a file's last line in another file, after the same line as before it.
 fn find_completion(cut: [Line], whole: [Line]) -> Line? {
+  claim if result is some(line) { cut.last() is some(last) and continues(last, line) }
+
   last = try cut.last()
   for index, line in whole {
     if line.calendar != last.calendar or line.uptime != last.uptime { continue }
@@ -51,9 +66,22 @@ fn find_completion(cut: [Line], whole: [Line]) -> Line? {
 // A file that was copied while it was being written ends in half a line, which would hide its
 // overlap with the file that has all of it.
 pub fn complete_cut_lines(edit files: List<LogFile>) {
+  claim files.size == (old files).size
+  claim every at, file in old files { are_lines_of(file, files[at].lines) }
+
   for index in 0..files.size {
+    invariant files.size == (old files).size
+    invariant every at, file in old files {
+      are_lines_of(file, files[at].lines) and files[at].may_be_cut == file.may_be_cut
+    }
+
     if not files[index].may_be_cut { continue }
     for other in 0..files.size {
+      invariant files.size == (old files).size
+      invariant every at, file in old files {
+        are_lines_of(file, files[at].lines) and files[at].may_be_cut == file.may_be_cut
+      }
+
       if other == index { continue }
       line = find_completion(files[index].lines, files[other].lines) else continue
       _ = files[index].lines.pop()

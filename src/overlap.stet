@@ -78,6 +78,17 @@ pub spec fn has_line(pieces: [Piece], line: Line) -> Bool {
   any piece in pieces { piece.lines.has(line) }
 }
 
+pub proof fn holds_their_runs(log: [Line], pieces: [Piece], run: [Line]) {
+  require every piece in pieces { holds_run(log, piece.lines) }
+  claim if has_run(pieces, run) { holds_run(log, run) }
+
+  prove every piece in pieces {
+    if holds_run(piece.lines, run) { holds_run(log, run) }
+  } by {
+    matching.holds_inner_run(log, piece.lines, run)
+  }
+}
+
 proof fn others_stay(pieces: [Piece], at: Int, run: [Line]) {
   require 0 <= at < pieces.size
   claim has_run(pieces, run)
@@ -231,11 +242,7 @@ pub fn merge(
 
   proof matching.holds_itself(log)
   prove every file in filled { holds_run(log, file.lines) } by {
-    prove every piece in joined {
-      if holds_run(piece.lines, file.lines) { holds_run(log, file.lines) }
-    } by {
-      matching.holds_inner_run(log, piece.lines, file.lines)
-    }
+    holds_their_runs(log, joined, file.lines)
   }
 
   log

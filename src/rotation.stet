@@ -36,7 +36,19 @@ fn cut_suffix(file_name: Str) -> (Str, Age) {
 // Groups the rotations of each log, and returns their positions in `names`, oldest first. The
 // groups stay in the order in which they were first named.
 pub fn families(names: [Text]) -> List<List<Size>> {
+  // No file is left out.
+  claim every index in 0..names.size {
+    any family in result { family.has(index) }
+  }
+
   var groups = Map<Text, List<Size>>()
-  for index, name in names { groups.get_or_insert(cut_suffix(name).0, []).push(index) }
+  for index, name in names {
+    invariant every done in 0..index {
+      any _, group in groups { group.has(done) }
+    }
+
+    groups.get_or_insert(cut_suffix(name).0, []).push(index)
+  }
+
   groups.values().map(group => group.sorted_by(index => cut_suffix(names[index]).1))
 }
