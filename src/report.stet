@@ -59,9 +59,9 @@ expect format_bounds(Bounds { earliest: -1, latest: 1 })
   == "1969-12-31T23:59:59Z..1970-01-01T00:00:01Z"
 
 fn describe_start(entry: Entry) -> Text {
-  match entry.dating {
-    :dated(anchor) => format_time(clock.span(entry.boot, anchor).from)
-    :never_set(bounds) | :contradicted(bounds) => format_bounds(bounds)
+  match entry.start() {
+    :exact(start) => format_time(start)
+    :between(bounds) => format_bounds(bounds)
   }
 }
 
@@ -144,13 +144,12 @@ pub fn summary(past: History) -> Text {
 
 // A star marks a time that was worked out, and isn't the one that the line was written with.
 fn describe_line_time(entry: Entry, index: Size) -> Text {
-  line = entry.boot.lines[index]
-  match entry.dating {
-    :dated(anchor) => {
-      written_at = clock.true_time(entry.boot, anchor, index)
-      "{time.format_ms(to_moment(written_at))}{if written_at == line.calendar { "" } else { "*" }}"
+  match entry.time_of(index) {
+    :exact(written_at) => {
+      mark = if written_at == entry.boot.lines[index].calendar { "" } else { "*" }
+      "{time.format_ms(to_moment(written_at))}{mark}"
     }
-    :never_set(bounds) | :contradicted(bounds) => format_bounds(bounds.after(line.uptime))
+    :between(bounds) => format_bounds(bounds)
   }
 }
 
