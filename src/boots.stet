@@ -35,7 +35,7 @@ fn is_banner(message: Str) -> Bool {
   messages.says(message, "Booting Linux on ") or messages.says(message, "Linux version ")
 }
 
-pub spec fn all_lines(boots: [Boot]) -> [Line] { boots.flat_map(boot => boot.lines) }
+spec fn all_lines(boots: [Boot]) -> [Line] { boots.flat_map(boot => boot.lines) }
 
 // Says whether the uptime fell by over 10 seconds, or by over 5%.
 spec fn falls_far(previous: Line, line: Line) -> Bool {
@@ -62,15 +62,17 @@ spec fn are_separate(boots: [Boot]) -> Bool {
   every at in 1..boots.size { starts_anew(boots[at - 1].lines, boots[at].first_line()) }
 }
 
-pub fn split(take log: List<Line>) -> List<Boot> {
+pub spec fn is_split(log: [Line], boots: [Boot]) -> Bool {
   // Every line is in one boot, in the order in which it was logged.
-  claim all_lines(result) == old log
+  all_lines(boots) == log
+    // A boot starts only at a large fall or a repeated banner, so never at a correction alone.
+    and are_separate(boots)
+    // No restart is hidden inside a boot.
+    and every boot in boots { never_restarts(boot.lines) }
+}
 
-  // A boot starts only at a large fall or a repeated banner, so never at a clock correction alone.
-  claim are_separate(result)
-
-  // No restart is hidden inside a boot.
-  claim every boot in result { never_restarts(boot.lines) }
+pub fn split(take log: List<Line>) -> List<Boot> {
+  claim is_split(old log, result)
 
   var boots = List<Boot>(), current = List<Line>(), banner: Text? = none
   for index, line in take log {

@@ -1,4 +1,6 @@
 // Puts together all that can be worked out about each boot.
+part history_lemmas
+
 import ./boots { Boot }
 import ./clock { Period, Stretch }
 import ./endings { Ending }
@@ -25,8 +27,23 @@ pub type History {
 // When something happened.
 pub type When = exact(Int) | between(Bounds)
 
+spec fn is_shifted(side: Int?, shifted: Int?, elapsed: Int) -> Bool {
+  if side is some(start) {
+    shifted is some(time) and time == start + elapsed
+  } else {
+    shifted is none
+  }
+}
+
 // When the boot started.
 pub fn Entry.start(self) -> When {
+  claim match @dating {
+    :dated(anchor) => result is :exact(start)
+      and @boot.lines.get(anchor.first) is some(set)
+      and start == set.calendar - set.uptime
+    :never_set(bounds) | :contradicted(bounds) => result == :between(bounds)
+  }
+
   match @dating {
     :dated(anchor) => :exact(clock.span(@boot, anchor).from)
     :never_set(bounds) | :contradicted(bounds) => :between(bounds)
@@ -35,6 +52,13 @@ pub fn Entry.start(self) -> When {
 
 // When one of the boot's lines was written.
 pub fn Entry.time_of(self, index: Size) -> When {
+  claim match @dating {
+    :dated(anchor) => result is :exact(time) and time == clock.dated_time(@boot, anchor, index)
+    :never_set(bounds) | :contradicted(bounds) => result is :between(later)
+      and is_shifted(bounds.earliest, later.earliest, @boot.lines[index].uptime)
+      and is_shifted(bounds.latest, later.latest, @boot.lines[index].uptime)
+  }
+
   match @dating {
     :dated(anchor) => :exact(clock.true_time(@boot, anchor, index))
     :never_set(bounds) | :contradicted(bounds) => :between(bounds.after(@boot.lines[index].uptime))
@@ -50,7 +74,7 @@ pub const max_years = 1000
 const same_wake_time = 5 * second
 
 // What a boot's own clock says about when it ran.
-data OwnDate { anchor: Stretch, slot: Slot }
+data OwnDate { anchor: Stretch, slot: Slot } where slot.start is not none
 
 // All that's used of a boot when the boots are dated together. No restored time is among it.
 data Clues { uptime: Uptime, wake_time: Int?, own: OwnDate? }
@@ -65,18 +89,83 @@ spec fn is_last_restore(boot: Boot, at: Int, restored: [Text]) -> Bool {
     }
 }
 
-// Says whether the anchor begins over 2 seconds after the boot's last restore line, if it has one.
+// Says whether the anchor begins over 2 seconds after the boot's last restore line, if it has one,
+// and the clock didn't just stay at the restored time.
 spec fn follows_restores(boot: Boot, anchor: Stretch, restored: [Text]) -> Bool {
   every at in 0..boot.lines.size {
     if is_last_restore(boot, at, restored) {
       at < anchor.first < boot.lines.size
         and boot.lines[anchor.first].uptime > boot.lines[at].uptime + 2_000_000
+        and not clock.stays_restored(boot.lines, boot.lines[at])
     }
   }
 }
 
+// Says whether the slot is from a dated boot's startup to its latest line.
+spec fn spans(slot: Slot, boot: Boot, anchor: Stretch) -> Bool {
+  slot.start is some(start) and clock.is_span(boot, anchor, start, start + slot.length)
+}
+
+spec fn is_uptime(length: Int, boot: Boot) -> Bool {
+  every line in boot.lines { line.uptime <= length }
+    and any line in boot.lines { line.uptime == length }
+}
+
+// An undated boot never takes up more time than its own lines show.
+spec fn has_right_slot(entry: Entry) -> Bool {
+  match entry.dating {
+    :dated(anchor) => spans(entry.slot, entry.boot, anchor)
+    :never_set(_) => entry.slot.start is none and is_uptime(entry.slot.length, entry.boot)
+    :contradicted(_) => entry.slot.start is none
+      and any line in entry.boot.lines { entry.slot.length <= line.uptime }
+  }
+}
+
+spec fn start_bounds(dating: Dating, slot: Slot) -> Bounds {
+  match dating {
+    :dated(_) => Bounds { earliest: slot.start, latest: slot.start }
+    :never_set(bounds) | :contradicted(bounds) => bounds
+  }
+}
+
+// Says whether the dated boots fit together, and the others have just the bounds that those give.
+spec fn is_on_timeline(entries: [Entry]) -> Bool {
+  slots = entries.map(entry => entry.slot)
+  every entry in entries { has_right_slot(entry) }
+    and timeline.fit_together(slots)
+    and timeline.are_bounds(slots, entries.map(entry => start_bounds(entry.dating, entry.slot)))
+}
+
+// Says whether the boots could have started at these times: each dated one at its date, and none
+// before the last one's lines were all written.
+spec fn could_have_run(entries: [Entry], starts: [Int]) -> Bool {
+  starts.size == entries.size and every at, entry in entries {
+    if entry.dating is :dated(anchor) {
+      entry.slot.start is some(start)
+        and starts[at] == start
+        and (at + 1 == entries.size or every index in 0..entry.boot.lines.size {
+          clock.dated_time(entry.boot, anchor, index) <= starts[at + 1]
+        })
+    } else {
+      at + 1 == entries.size
+        or every line in entry.boot.lines { starts[at] + line.uptime <= starts[at + 1] }
+    }
+  }
+}
+
+spec fn allows_all(entries: [Entry], starts: [Int]) -> Bool {
+  starts.size == entries.size and every at, entry in entries {
+    timeline.is_within(starts[at], start_bounds(entry.dating, entry.slot))
+  }
+}
+
 fn examine(boot: Boot, believable: Period, restored: [Text]) -> Clues {
-  claim if result.own is some(own) { follows_restores(boot, own.anchor, restored) }
+  claim is_uptime(result.uptime, boot)
+  claim if result.own is some(own) {
+    clock.is_anchor(boot, own.anchor, believable)
+      and follows_restores(boot, own.anchor, restored)
+      and spans(own.slot, boot, own.anchor)
+  }
 
   restore_lines = restores.find(boot, restored)
   own = clock.find_anchor(boot, believable, restore_lines.last()).map(anchor => {
@@ -118,21 +207,37 @@ fn choose_dating(own: OwnDate?, proposed: Slot, settled: Slot, bounds: Bounds) -
   if settled.start is none { :contradicted(bounds) } else { :dated(date.anchor) }
 }
 
+spec fn comes_from(placed: Placement, clues: Clues) -> Bool {
+  match placed.dating {
+    :dated(anchor) => clues.own is some(own) and own.anchor == anchor and own.slot == placed.slot
+    :never_set(_) => placed.slot.start is none and placed.slot.length == clues.uptime
+    :contradicted(_) => placed.slot.start is none and placed.slot.length <= clues.uptime
+  }
+}
+
 fn place(clues: [Clues]) -> List<Placement> {
   claim result.size == clues.size
-  claim every at in 0..clues.size {
-    if result[at].dating is :dated(anchor) { clues[at].own is some(own) and own.anchor == anchor }
-  }
+  claim every at in 0..clues.size { comes_from(result[at], clues[at]) }
+  claim timeline.fit_together(result.map(placed => placed.slot))
+  claim timeline.are_bounds(
+    result.map(placed => placed.slot),
+    result.map(placed => start_bounds(placed.dating, placed.slot)),
+  )
 
   wake_times = clues.filter_map(each => each.wake_time).sorted()
   proposals = clues.map(each => propose(each, wake_times))
   settled = timeline.settle(proposals)
   slots = List.filled_by(clues.size, at => without_disbelieved_drift(settled[at], clues[at].uptime))
   bounds = timeline.bounds(slots)
-  List.filled_by(clues.size, at => Placement {
+  proof timeline.shorter_boots_fit(settled, slots)
+  placements = List.filled_by(clues.size, at => Placement {
     dating: choose_dating(clues[at].own, proposals[at].slot, slots[at], bounds[at]),
     slot: slots[at],
   })
+
+  prove placements.map(placed => placed.slot) == slots
+  prove placements.map(placed => start_bounds(placed.dating, placed.slot)) == bounds
+  placements
 }
 
 fn find_loops(entries: [Entry]) -> List<loops.Group> {
@@ -148,24 +253,68 @@ pub fn reconstruct(
   phrases: endings.Phrases,
   restored: [Text],
 ) -> History {
-  // No boot takes its date from a line that came before its last restore was over.
+  // Every line is in one boot, in order, and the boots start just where a restart shows.
+  claim if succeeds {
+    boots.is_split(old log, result.entries.map(entry => entry.boot))
+  }
+
+  // A boot is dated only from lines that show a believable clock, and that begin at a change of the
+  // clock or at its first line. After a restore, they begin once the last restore was over.
   claim if succeeds {
     every entry in result.entries {
-      if entry.dating is :dated(anchor) { follows_restores(entry.boot, anchor, restored) }
+      if entry.dating is :dated(anchor) {
+        clock.is_anchor(entry.boot, anchor, result.believable)
+          and follows_restores(entry.boot, anchor, restored)
+      }
     }
+  }
+
+  claim if succeeds { is_on_timeline(result.entries) }
+
+  // The bounds never rule out a time at which a boot could have started.
+  claim if succeeds {
+    every starts: List<Int> {
+      if could_have_run(result.entries, starts) { allows_all(result.entries, starts) }
+    }
+  }
+
+  claim if succeeds {
+    every entry in result.entries { entry.ending == endings.decide(entry.boot, phrases) }
   }
 
   found = boots.split(log)
   if found.sum(boot => i128(boot.uptime())) > max_years * year { fail TooLong {} }
 
   believable = eras.believable_period(found, limits)
-  placements = place(found.map(boot => examine(boot, believable, restored)))
+  clues = found.map(boot => examine(boot, believable, restored))
+  placements = place(clues)
 
+  spec all = found
   var entries = List<Entry>()
   for index, boot in take found {
+    invariant entries.size == index
+    invariant every at in 0..index {
+      entries[at].boot == all[at]
+        and entries[at].dating == placements[at].dating
+        and entries[at].slot == placements[at].slot
+        and entries[at].ending == endings.decide(all[at], phrases)
+    }
+
     Placement { dating, slot } = placements[index]
     ending = endings.decide(boot, phrases)
     entries.push(Entry { boot, dating, slot, ending })
+  }
+
+  prove entries.map(entry => entry.boot) == all
+  prove entries.map(entry => entry.slot) == placements.map(placed => placed.slot)
+  prove entries.map(entry => start_bounds(entry.dating, entry.slot))
+    == placements.map(placed => start_bounds(placed.dating, placed.slot))
+  prove every at in 0..entries.size { has_right_slot(entries[at]) }
+  prove is_on_timeline(entries)
+  prove every starts: List<Int> {
+    if could_have_run(entries, starts) { allows_all(entries, starts) }
+  } by {
+    possible_starts_are_allowed(entries, starts)
   }
 
   History { loops: find_loops(entries), entries, believable }

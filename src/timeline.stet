@@ -77,7 +77,7 @@ pub fn bounds(slots: [Slot]) -> List<Bounds> {
 }
 
 // Says whether the boots could really have started at these times.
-spec fn could_have_happened(slots: [Slot], starts: [Int]) -> Bool {
+pub spec fn could_have_happened(slots: [Slot], starts: [Int]) -> Bool {
   starts.size == slots.size
     and every at in 0..slots.size {
       if slots[at].start is some(known) { starts[at] == known }

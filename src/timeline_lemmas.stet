@@ -18,6 +18,30 @@ proof fn latest_holds(slots: [Slot], found: [Bounds], starts: [Int], at: Int) {
   if at + 1 < slots.size { latest_holds(slots, found, starts, at + 1) }
 }
 
+pub proof fn start_is_within(slots: [Slot], found: [Bounds], starts: [Int], at: Int) {
+  require could_have_happened(slots, starts), are_bounds(slots, found), 0 <= at < slots.size
+  claim is_within(starts[at], found[at])
+
+  earliest_holds(slots, found, starts, at)
+  latest_holds(slots, found, starts, at)
+}
+
+pub proof fn shorter_boots_fit(longer: [Slot], shorter: [Slot]) {
+  require fit_together(longer), shorter.size == longer.size
+  require every at in 0..longer.size {
+    shorter[at].start == longer[at].start and shorter[at].length <= longer[at].length
+  }
+
+  claim fit_together(shorter)
+
+  prove every later in 0..longer.size {
+    every earlier in 0..later {
+      run_time(shorter, later) - run_time(shorter, earlier)
+        <= run_time(longer, later) - run_time(longer, earlier)
+    }
+  }
+}
+
 proof fn same_run_times(a: [Slot], b: [Slot]) {
   require a.size == b.size, every at in 0..a.size { a[at].length == b[at].length }
   claim every count in 0..=a.size { run_time(a, count) == run_time(b, count) }
@@ -80,6 +104,5 @@ proof fn forgotten_start_fits(all: [Slot], kept: [Slot], found: [Bounds], at: In
   claim if all[at].start is some(start) { is_within(start, found[at]) }
 
   fitting_is_possible(all)
-  earliest_holds(kept, found, back_to_back(all), at)
-  latest_holds(kept, found, back_to_back(all), at)
+  start_is_within(kept, found, back_to_back(all), at)
 }
