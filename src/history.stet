@@ -159,12 +159,41 @@ spec fn allows_all(entries: [Entry], starts: [Int]) -> Bool {
   }
 }
 
+// Says whether the boot's clock began at this time, and not at one that it restored. After a
+// restore line, that takes a change of the clock before the restore was over.
+spec fn woke_at(boot: Boot, woke: Int, restored: [Text]) -> Bool {
+  woke == boot.lines[0].calendar - boot.lines[0].uptime and every at, line in boot.lines {
+    if restores.is_restore(line.message, restored) and every earlier in 0..at {
+      not restores.is_restore(boot.lines[earlier].message, restored)
+    } {
+      any jump in 0..boot.lines.size {
+        clock.changes_at(boot.lines, 0, jump) and boot.lines[jump].uptime <= line.uptime + 2_000_000
+      }
+    }
+  }
+}
+
+spec fn never_restores(boot: Boot, restored: [Text]) -> Bool {
+  every line in boot.lines { not restores.is_restore(line.message, restored) }
+}
+
 fn examine(boot: Boot, believable: Period, restored: [Text]) -> Clues {
   claim is_uptime(result.uptime, boot)
   claim if result.own is some(own) {
     clock.is_anchor(boot, own.anchor, believable)
       and follows_restores(boot, own.anchor, restored)
       and spans(own.slot, boot, own.anchor)
+  }
+
+  claim if result.wake_time is some(woke) { woke_at(boot, woke, restored) }
+
+  // A boot that restores nothing offers the date of its last believable stretch.
+  claim if never_restores(boot, restored) {
+    result.wake_time is not none and every stretch in clock.stretches(boot) {
+      if believable.has(boot.lines[stretch.first].calendar) {
+        result.own is some(own) and stretch.first <= own.anchor.first
+      }
+    }
   }
 
   restore_lines = restores.find(boot, restored)
@@ -176,9 +205,19 @@ fn examine(boot: Boot, believable: Period, restored: [Text]) -> Clues {
   Clues { uptime: boot.uptime(), wake_time: clock.wake_time(boot, believable, restore_lines), own }
 }
 
+spec fn count_near(wake_times: [Int], own: Int) -> Int {
+  wake_times.count(other => own - 5_000_000 <= other <= own + 5_000_000)
+}
+
 fn shares_wake_time(own: Int, sorted_wake_times: [Int]) -> Bool {
+  claim if sorted_wake_times.is_sorted() { result == (count_near(sorted_wake_times, own) > 1) }
+
   from = sorted_wake_times.partition_point(other => other < own - same_wake_time)
   to = sorted_wake_times.partition_point(other => other <= own + same_wake_time)
+  prove if sorted_wake_times.is_sorted() { count_near(sorted_wake_times, own) == to - from } by {
+    near_ones_are_counted(sorted_wake_times, own, from, to)
+  }
+
   to - from > 1
 }
 
@@ -215,9 +254,30 @@ spec fn comes_from(placed: Placement, clues: Clues) -> Bool {
   }
 }
 
+// The boot's own date, unless its clock was never corrected and another boot woke to the same time.
+spec fn offered_slot(own: Clues, wake_times: [Int]) -> Slot {
+  if own.own is some(date) {
+    is_built_in = own.wake_time is some(woke) and count_near(wake_times, woke) > 1
+    if date.anchor.first > 0 or not is_built_in { return date.slot }
+  }
+
+  Slot { length: own.uptime, start: none }
+}
+
+// Says whether every boot that offers a date keeps it, unless the offered dates are in conflict.
+spec fn loses_no_date(clues: [Clues], placements: [Placement]) -> Bool {
+  wake_times = clues.filter_map(each => each.wake_time)
+  offered = clues.map(each => offered_slot(each, wake_times))
+  placements.size == clues.size and every at, placed in placements {
+    (placed.dating is :never_set(_)) == (offered[at].start is none)
+      and if placed.dating is :contradicted(_) { not timeline.fit_together(offered) }
+  }
+}
+
 fn place(clues: [Clues]) -> List<Placement> {
   claim result.size == clues.size
   claim every at in 0..clues.size { comes_from(result[at], clues[at]) }
+  claim loses_no_date(clues, result)
   claim timeline.fit_together(result.map(placed => placed.slot))
   claim timeline.are_bounds(
     result.map(placed => placed.slot),
@@ -226,6 +286,13 @@ fn place(clues: [Clues]) -> List<Placement> {
 
   wake_times = clues.filter_map(each => each.wake_time).sorted()
   proposals = clues.map(each => propose(each, wake_times))
+  spec known = clues.filter_map(each => each.wake_time)
+  prove every each in clues {
+    if each.wake_time is some(woke) { count_near(wake_times, woke) == count_near(known, woke) }
+  }
+
+  prove every at in 0..clues.size { proposals[at].slot == offered_slot(clues[at], known) }
+  prove proposals.map(proposal => proposal.slot) == clues.map(each => offered_slot(each, known))
   settled = timeline.settle(proposals)
   slots = List.filled_by(clues.size, at => without_disbelieved_drift(settled[at], clues[at].uptime))
   bounds = timeline.bounds(slots)
@@ -238,6 +305,49 @@ fn place(clues: [Clues]) -> List<Placement> {
   prove placements.map(placed => placed.slot) == slots
   prove placements.map(placed => start_bounds(placed.dating, placed.slot)) == bounds
   placements
+}
+
+fn date_boots(found: [Boot], believable: Period, restored: [Text]) -> List<Placement> {
+  place(found.map(boot => examine(boot, believable, restored)))
+}
+
+// Says whether the boots have the same uptimes, and the same times from the anchor on, if any.
+spec fn differ_only_before(a: Boot, b: Boot, anchor: Stretch?) -> Bool {
+  a.lines.size == b.lines.size and every at in 0..a.lines.size {
+    a.lines[at].uptime == b.lines[at].uptime
+      and if anchor is some(stretch) and at >= stretch.first {
+        a.lines[at].calendar == b.lines[at].calendar
+      }
+  }
+}
+
+// Had one boot restored other times, no boot would be dated or bounded any differently. It only has
+// to wake to the same time, and be corrected at the same line or not at all.
+pub proof fn restored_times_cost_nothing(
+  found: [Boot],
+  at: Size,
+  other: Boot,
+  believable: Period,
+  restored: [Text],
+) {
+  require at < found.size
+  claim if examine(found[at], believable, restored) returns a
+      and examine(other, believable, restored) returns b
+      and a.wake_time == b.wake_time
+      and a.own?.anchor == b.own?.anchor
+      and differ_only_before(found[at], other, a.own?.anchor) {
+    date_boots(found.with_item_at(at, other), believable, restored)
+      == date_boots(found, believable, restored)
+  } by {
+    a = examine(found[at], believable, restored)
+    b = examine(other, believable, restored)
+    if a.own is some(own) and b.own is some(others) {
+      same_spans(found[at], other, own.anchor, own.slot, others.slot)
+    }
+
+    prove a.uptime == b.uptime
+    prove a == b
+  }
 }
 
 fn find_loops(entries: [Entry]) -> List<loops.Group> {
@@ -271,6 +381,17 @@ pub fn reconstruct(
 
   claim if succeeds { is_on_timeline(result.entries) }
 
+  // The dates are the ones that `restored_times_cost_nothing` and `loses_no_date` are about.
+  claim if succeeds {
+    placements = date_boots(result.entries.map(entry => entry.boot), result.believable, restored)
+    every at, entry in result.entries { entry.dating == placements[at].dating }
+  }
+
+  // With the user's own limit, no time in the logs affects which dates are believable.
+  claim if succeeds and limits.not_before is some(from) {
+    result.believable == Period { from, to: limits.not_after }
+  }
+
   // The bounds never rule out a time at which a boot could have started.
   claim if succeeds {
     every starts: List<Int> {
@@ -286,8 +407,7 @@ pub fn reconstruct(
   if found.sum(boot => i128(boot.uptime())) > max_years * year { fail TooLong {} }
 
   believable = eras.believable_period(found, limits)
-  clues = found.map(boot => examine(boot, believable, restored))
-  placements = place(clues)
+  placements = date_boots(found, believable, restored)
 
   spec all = found
   var entries = List<Entry>()

@@ -16,3 +16,30 @@ proof fn possible_starts_are_allowed(entries: [Entry], starts: [Int]) {
     timeline.start_is_within(slots, found, starts, at)
   }
 }
+
+proof fn near_ones_are_counted(times: [Int], own: Int, from: Int, to: Int) {
+  require times.is_sorted(), 0 <= from <= times.size, 0 <= to <= times.size
+  require from == 0 or times[from - 1] < own - 5_000_000
+  require from == times.size or times[from] >= own - 5_000_000
+  require to == 0 or times[to - 1] <= own + 5_000_000
+  require to == times.size or times[to] > own + 5_000_000
+  claim count_near(times, own) == to - from
+
+  prove every a in 0..times.size {
+    every b in a..times.size { times[a] <= times[b] }
+  }
+
+  prove from <= to
+  prove times == times[..from] + times[from..to] + times[to..]
+  prove count_near(times[..from], own) == 0 and count_near(times[to..], own) == 0
+  prove count_near(times[from..to], own) == to - from
+}
+
+proof fn same_spans(a: Boot, b: Boot, anchor: Stretch, of_a: Slot, of_b: Slot) {
+  require differ_only_before(a, b, anchor), spans(of_a, a, anchor), spans(of_b, b, anchor)
+  claim of_a == of_b
+
+  prove every at in 0..a.lines.size {
+    clock.dated_time(a, anchor, at) == clock.dated_time(b, anchor, at)
+  }
+}

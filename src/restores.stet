@@ -24,13 +24,13 @@ pub fn is_restore(message: Str, own_phrases: [Text]) -> Bool {
 
 // Returns the positions of the boot's restore lines, in order.
 pub fn find(boot: Boot, own_phrases: [Text]) -> List<Size> {
-  claim if result.last() is some(last) {
-    last < boot.lines.size and is_restore(boot.lines[last].message, own_phrases)
+  claim every at in result {
+    at < boot.lines.size and is_restore(boot.lines[at].message, own_phrases)
   }
 
   claim every at in 0..boot.lines.size {
     if is_restore(boot.lines[at].message, own_phrases) {
-      result.last() is some(last) and at <= last
+      result.size > 0 and result[0] <= at <= result[result.size - 1]
     }
   }
 
