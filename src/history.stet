@@ -350,10 +350,10 @@ pub proof fn restored_times_cost_nothing(
   }
 }
 
-fn find_loops(entries: [Entry]) -> List<loops.Group> {
-  loops.find(List.filled_by(entries.size, at => {
+fn failures(entries: [Entry]) -> List<Text?> {
+  List.filled_by(entries.size, at => {
     loops.failure(entries[at].ending, entries[at].boot.uptime(), at == entries.size - 1)
-  }))
+  })
 }
 
 // `restored` is the user's own phrases for a restore line.
@@ -403,6 +403,10 @@ pub fn reconstruct(
     every entry in result.entries { entry.ending == endings.decide(entry.boot, phrases) }
   }
 
+  claim if succeeds {
+    every group in result.loops { loops.is_sound(failures(result.entries), group) }
+  }
+
   found = boots.split(log)
   if found.sum(boot => i128(boot.uptime())) > max_years * year { fail TooLong {} }
 
@@ -437,5 +441,5 @@ pub fn reconstruct(
     possible_starts_are_allowed(entries, starts)
   }
 
-  History { loops: find_loops(entries), entries, believable }
+  History { loops: loops.find(failures(entries)), entries, believable }
 }

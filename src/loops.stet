@@ -29,6 +29,11 @@ fn generalize(message: Str) -> Text {
 // Returns the message to group a boot by, or none if it can't be part of a loop. The log's last
 // boot may still be running, so it counts only if it crashed.
 pub fn failure(ending: Ending, uptime: Uptime, is_last: Bool) -> Text? {
+  claim (result is not none)
+    == (ending.kind == :crash
+      or (ending.kind == :unexplained and uptime <= 600_000_000 and not is_last))
+  claim if result is some(message) { message == generalize(ending.last_message) }
+
   has_failed = match ending.kind {
     :clean => false
     :crash => true
@@ -51,7 +56,7 @@ spec fn fail_alike(failures: [Text?], members: [Size], message: Str) -> Bool {
   }
 }
 
-spec fn is_sound(failures: [Text?], group: Group) -> Bool {
+pub spec fn is_sound(failures: [Text?], group: Group) -> Bool {
   every members in group.loops {
     members.size >= 2 and fail_alike(failures, members, group.message)
   }

@@ -85,6 +85,23 @@ fn clock_limits(not_before: Limit?, not_after: Limit?, today: time.Date) -> eras
 }
 
 fn main() -> u8 {
+  // What's reported is the whole history of the whole log, so the claims on those cover it.
+  claim before assembly.assemble(files, _, _, _) {
+    any read_files(_) returned all { files == all }
+  }
+
+  claim before history.reconstruct(log, _, _, _) {
+    any assembly.assemble(_, _, _, _) returned assembled { log == assembled.log }
+  }
+
+  claim before report.summary(past) {
+    any history.reconstruct(_, _, _, _) returned made { past == made }
+  }
+
+  claim before report.dated_lines(entries, _) {
+    any history.reconstruct(_, _, _, _) returned made { entries == made.entries }
+  }
+
   options = cli.read<Options>("boots") catch e { return cli.report(e) }
   files = read_files(options.files) catch e {
     warn(e.message)
