@@ -266,6 +266,24 @@ test "a restored clock was never set, even if it began at a believable date" wit
   expect_output("", log, output)
 }
 
+test "a contradicted boot is printed with bounds, which are rounded outward" with scenarios {
+  log = """
+    1970-01-01T00:00:00Z [0] start
+    2027-01-05T10:00:00.5Z [60] set
+    2027-01-01T00:00:00Z [0] start
+    2027-01-01T00:00:30Z [30] still wrong
+    1970-01-01T00:00:00Z [0] start
+    2027-01-05T11:00:00.5Z [60] set
+    """
+
+  with_tool(() => {
+    expect run_command("", input: log).stdout.lines()[2].words().list().join(" ")
+      == "2 2027-01-05T10:00:00Z..2027-01-05T10:58:31Z 30.0s contradicted unexplained still wrong"
+    expect run_command("--lines", input: log).stdout.lines()[3]
+      == "2 2027-01-05T10:00:30Z..2027-01-05T10:59:01Z [30.000000] still wrong"
+  })
+}
+
 test "--restored adds the user's own restore lines" with scenarios {
   log = """
     1970-01-01T00:00:00Z [0] kernel: Linux version 6.6.31
@@ -364,6 +382,18 @@ test "a guess about overlap is reported" with scenarios {
   })
 }
 
+test "files that may repeat lines, but weren't joined, are reported" with scenarios {
+  with_tool(() => {
+    write_part("whole", 0, 6)
+    write_part("undated", 1, 3)
+    write_file("gappy", "{four_boots.lines()[2]}\n{four_boots.lines()[4]}\n")
+    expect run_command("whole undated").stderr
+      == "boots: undated: kept, though it may repeat lines of an earlier file\n"
+    expect run_command("whole gappy").stderr
+      == "boots: gappy: shares a line at 2027-01-05T10:00:00Z with a file that it doesn't line up with, so boots may be listed twice\n"
+  })
+}
+
 test "boots that restored the same time aren't taken for overlap without a warning" with scenarios {
   (options, message) = each(("", "System time advanced to"), ("--restored swclock ", "ran swclock"))
   boot = """
@@ -404,6 +434,16 @@ test "--restored can't be empty" with scenarios {
   with_tool(() => {
     result = run_command("--restored=", input: one_line)
     expect result.exit_code == 2 and result.stdout == "" and result.stderr.contains("empty")
+  })
+}
+
+test "uptimes that add up to too much stop the run" with scenarios {
+  log = "1970-01-01T00:00:00Z [0] a\n1970-01-01T00:00:00Z [999999999] b\n".repeat(32)
+  with_tool(() => {
+    expect run_command("", input: log) == CommandResult {
+      exit_code: 2,
+      stderr: "boots: the uptimes add up to more than 1000 years\n",
+    }
   })
 }
 
