@@ -36,24 +36,14 @@ pub fn assemble(
     rotation.families(files.map(file => file.name))
   }
 
-  prove every index in 0..whole.size {
-    any family in families { family.has(index) }
-  }
-
   var doubts = List<Doubt>(), joined = List<Piece>()
   for count, family in families {
-    invariant files.size == whole.size
-    invariant every at, file in whole {
-      files[at].lines == file.lines or has_run(joined, file.lines)
-    }
-
     invariant every done in families[..count] {
       every at in done { at < whole.size and has_run(joined, whole[at].lines) }
     }
 
     var pieces = List<Piece>()
     for taken, index in family {
-      invariant files.size == whole.size
       invariant every at, file in whole {
         files[at].lines == file.lines or has_run(joined, file.lines) or has_run(pieces, file.lines)
       }
@@ -74,8 +64,6 @@ pub fn assemble(
     lines = overlap.merge(pieces, believable, restored, edit doubts)
     prove every file in whole {
       if has_run(parts, file.lines) { holds_run(lines, file.lines) }
-    } by {
-      overlap.holds_their_runs(lines, parts, file.lines)
     }
 
     joined.push(Piece { name, lines })

@@ -106,38 +106,14 @@ fn writing_order(line: Line, believable: Period) -> (Int, Bool, Int) {
   (line.uptime, believable.has(line.calendar), line.calendar)
 }
 
-// In lines that are sorted by uptime, a clock that stays restored shows no change afterward.
-proof fn no_change_after_restore(lines: [Line], restore: Line, since: Int, at: Int) {
-  require changes_at(lines, since, at), stays_restored(lines, restore)
-  require every a in 0..lines.size {
-    every b in a..lines.size { lines[a].uptime <= lines[b].uptime }
-  }
-
-  claim lines[at].uptime <= restore.uptime + 2_000_000
-
-  prove not clocks_differ(lines[since], lines[at - 1])
-    or lines[at - 1].uptime <= lines[since].uptime
-}
-
 // A line from before the restore can reach the log after it, and the next one then seems to be
 // corrected. So this reads the lines in the order in which they were written.
 fn was_set_after(boot: Boot, believable: Period, restore: Line) -> Bool {
   claim if result { not stays_restored(boot.lines, restore) }
 
   written = Boot { lines: boot.lines.sorted_by(line => writing_order(line, believable)) }
-  spec found = stretches(written)
-  prove every a in 0..written.lines.size {
-    every b in a..written.lines.size { written.lines[a].uptime <= written.lines[b].uptime }
-  }
 
   prove if stays_restored(boot.lines, restore) { stays_restored(written.lines, restore) }
-  prove every at in 1..found.size {
-    if stays_restored(written.lines, restore) {
-      written.lines[found[at].first].uptime <= restore.uptime + 2_000_000
-    }
-  } by {
-    no_change_after_restore(written.lines, restore, found[at - 1].first, found[at].first)
-  }
 
   stretches(written).any(stretch => {
     set = written.lines[stretch.first]
@@ -290,9 +266,7 @@ pub fn span(boot: Boot, anchor: Stretch) -> Period {
 
   from = implied_start(boot.lines[anchor.first])
   var to = from
-  prove dated_time(boot, anchor, anchor.first) >= from
   for index in 0..boot.lines.size {
-    invariant every done in 0..index { dated_time(boot, anchor, done) <= to }
     invariant to == from or any done in 0..index { dated_time(boot, anchor, done) == to }
 
     to = max(to, true_time(boot, anchor, index))

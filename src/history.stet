@@ -287,11 +287,7 @@ fn place(clues: [Clues]) -> List<Placement> {
   wake_times = clues.filter_map(each => each.wake_time).sorted()
   proposals = clues.map(each => propose(each, wake_times))
   spec known = clues.filter_map(each => each.wake_time)
-  prove every each in clues {
-    if each.wake_time is some(woke) { count_near(wake_times, woke) == count_near(known, woke) }
-  }
 
-  prove every at in 0..clues.size { proposals[at].slot == offered_slot(clues[at], known) }
   prove proposals.map(proposal => proposal.slot) == clues.map(each => offered_slot(each, known))
   settled = timeline.settle(proposals)
   slots = List.filled_by(clues.size, at => without_disbelieved_drift(settled[at], clues[at].uptime))
@@ -303,7 +299,6 @@ fn place(clues: [Clues]) -> List<Placement> {
   })
 
   prove placements.map(placed => placed.slot) == slots
-  prove placements.map(placed => start_bounds(placed.dating, placed.slot)) == bounds
   placements
 }
 
@@ -344,9 +339,6 @@ pub proof fn restored_times_cost_nothing(
     if a.own is some(own) and b.own is some(others) {
       same_spans(found[at], other, own.anchor, own.slot, others.slot)
     }
-
-    prove a.uptime == b.uptime
-    prove a == b
   }
 }
 

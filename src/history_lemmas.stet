@@ -7,11 +7,7 @@ proof fn possible_starts_are_allowed(entries: [Entry], starts: [Int]) {
 
   slots = entries.map(entry => entry.slot)
   found = entries.map(entry => start_bounds(entry.dating, entry.slot))
-  prove every at in 1..slots.size { starts[at - 1] + slots[at - 1].length <= starts[at] } by {
-    prove has_right_slot(entries[at - 1])
-  }
 
-  prove timeline.could_have_happened(slots, starts)
   prove every at in 0..entries.size { timeline.is_within(starts[at], found[at]) } by {
     timeline.start_is_within(slots, found, starts, at)
   }
@@ -30,16 +26,10 @@ proof fn near_ones_are_counted(times: [Int], own: Int, from: Int, to: Int) {
   }
 
   prove from <= to
-  prove times == times[..from] + times[from..to] + times[to..]
   prove count_near(times[..from], own) == 0 and count_near(times[to..], own) == 0
-  prove count_near(times[from..to], own) == to - from
 }
 
 proof fn same_spans(a: Boot, b: Boot, anchor: Stretch, of_a: Slot, of_b: Slot) {
   require differ_only_before(a, b, anchor), spans(of_a, a, anchor), spans(of_b, b, anchor)
   claim of_a == of_b
-
-  prove every at in 0..a.lines.size {
-    clock.dated_time(a, anchor, at) == clock.dated_time(b, anchor, at)
-  }
 }

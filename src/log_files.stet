@@ -70,18 +70,8 @@ pub fn complete_cut_lines(edit files: List<LogFile>) {
   claim every at, file in old files { are_lines_of(file, files[at].lines) }
 
   for index in 0..files.size {
-    invariant files.size == (old files).size
-    invariant every at, file in old files {
-      are_lines_of(file, files[at].lines) and files[at].may_be_cut == file.may_be_cut
-    }
-
     if not files[index].may_be_cut { continue }
     for other in 0..files.size {
-      invariant files.size == (old files).size
-      invariant every at, file in old files {
-        are_lines_of(file, files[at].lines) and files[at].may_be_cut == file.may_be_cut
-      }
-
       if other == index { continue }
       line = find_completion(files[index].lines, files[other].lines) else continue
       _ = files[index].lines.pop()

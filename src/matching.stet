@@ -47,12 +47,7 @@ proof fn holds_run_at(log: [Line], run: [Line], at: Int) {
   claim holds_run(log, run)
 }
 
-pub proof fn holds_itself(log: [Line]) {
-  claim holds_run(log, log) and holds_run(log, [])
-
-  holds_run_at(log, log, 0)
-  holds_run_at(log, [], 0)
-}
+pub proof fn holds_itself(log: [Line]) { claim holds_run(log, log) and holds_run(log, []) }
 
 pub proof fn holds_inner_run(log: [Line], run: [Line], inner: [Line]) {
   claim if holds_run(log, run) and holds_run(run, inner) { holds_run(log, inner) }
@@ -84,6 +79,4 @@ pub fn splice(edit log: List<Line>, take later: List<Line>, at: Size) {
   claim every line in log { (old log).has(line) or (old later).has(line) }
 
   if at + later.size > log.size { log.append(later.split_off(log.size - at)) }
-  proof holds_run_at(log, old log, 0)
-  proof holds_run_at(log, old later, at)
 }

@@ -89,12 +89,6 @@ pub proof fn holds_their_runs(log: [Line], pieces: [Piece], run: [Line]) {
   }
 }
 
-proof fn others_stay(pieces: [Piece], at: Int, run: [Line]) {
-  require 0 <= at < pieces.size
-  claim has_run(pieces, run)
-    == (holds_run(pieces[at].lines, run) or has_run(pieces.without(at), run))
-}
-
 // Joins the files that overlap at a believable date, in whatever order they came. Each joined piece
 // takes the place of the first of its files.
 fn join_dated(
@@ -111,15 +105,11 @@ fn join_dated(
   var pieces = List<Piece>()
   for count, file in take files {
     invariant every done in (old files)[..count] { has_run(pieces, done.lines) }
-    invariant every piece in pieces {
-      every line in piece.lines { has_line(old files, line) }
-    }
 
     proof matching.holds_itself(file.lines)
     name = file.name
     var piece = file, place = pieces.size
     for index in reverse 0..pieces.size {
-      invariant index <= place <= pieces.size
       invariant every done in (old files)[..count + 1] {
         has_run(pieces, done.lines) or holds_run(piece.lines, done.lines)
       }
@@ -133,7 +123,6 @@ fn join_dated(
       forward = dated_start(pieces[index].lines, piece.lines, believable)
       at = forward else dated_start(piece.lines, pieces[index].lines, believable) else continue
       is_next = forward is not none and index == pieces.size - 1
-      spec before = pieces
       spec own = piece.lines
       var later = pieces.remove(index)
       if forward is not none { swap(edit piece, edit later) }
@@ -147,25 +136,16 @@ fn join_dated(
       }
 
       matching.splice(edit piece.lines, later.lines, at)
-      prove holds_run(piece.lines, own) and holds_run(piece.lines, before[index].lines)
       prove every done in (old files)[..count + 1] {
         has_run(pieces, done.lines) or holds_run(piece.lines, done.lines)
       } by {
         matching.holds_inner_run(piece.lines, own, done.lines)
-        matching.holds_inner_run(piece.lines, before[index].lines, done.lines)
-        others_stay(before, index, done.lines)
       }
 
       place = index
     }
 
-    spec others = pieces
-    spec joined = piece.lines
     pieces.insert(place, piece)
-    prove pieces.without(place) == others and pieces[place].lines == joined
-    prove every done in (old files)[..count + 1] { has_run(pieces, done.lines) } by {
-      others_stay(pieces, place, done.lines)
-    }
   }
 
   pieces
@@ -231,7 +211,6 @@ pub fn merge(
   spec joined = pieces
   for count, piece in take pieces {
     invariant every done in joined[..count] { holds_run(log, done.lines) }
-    invariant every line in log { has_line(filled, line) }
 
     spec before = log
     if append(edit log, piece) is some(doubt) { doubts.push(doubt) }
@@ -241,9 +220,7 @@ pub fn merge(
   }
 
   proof matching.holds_itself(log)
-  prove every file in filled { holds_run(log, file.lines) } by {
-    holds_their_runs(log, joined, file.lines)
-  }
+  prove every file in filled { holds_run(log, file.lines) }
 
   log
 }

@@ -161,7 +161,6 @@ fn longest_rise(keys: [Int?]) -> List<Size> {
   // heads[n] is the highest key so far that begins a rise of n + 1 keys.
   var heads = List<Int>(), rise_from = List.filled(keys.size, 0)
   for index, candidate in reverse keys {
-    invariant rise_from.size == keys.size
     invariant if never_falls(keys) { heads.size == known_from(keys, index) }
     invariant if never_falls(keys) {
       every at in index..keys.size { keys[at] is none or rise_from[at] == known_from(keys, at) }
@@ -183,7 +182,6 @@ fn longest_rise(keys: [Int?]) -> List<Size> {
 
   var picked = List<Size>(), floor = Int.min_value()
   for index, candidate in keys {
-    invariant is_rise(keys, picked)
     invariant every at in picked { at < index and keys[at] is some(key) and key <= floor }
     invariant if never_falls(keys) { heads.size - picked.size == known_from(keys, index) }
     invariant if never_falls(keys) {
@@ -214,7 +212,6 @@ fn without_conflicts(slots: [Slot]) -> List<Slot> {
   // Less the time that earlier boots ran for, true starts never fall.
   var keys = List<Int?>(), elapsed = 0
   for index, slot in slots {
-    invariant keys.size == index and elapsed == run_time(slots, index)
     invariant every at in 0..index {
       if slots[at].start is some(start) {
         keys[at] is some(key) and key == start - run_time(slots, at)
@@ -229,9 +226,7 @@ fn without_conflicts(slots: [Slot]) -> List<Slot> {
 
   var kept = slots.map(slot => Slot { ..slot, start: none })
   picked = longest_rise(keys)
-  prove if fit_together(slots) { never_falls(keys) }
   for count, index in picked {
-    invariant only_forgets(slots, kept)
     invariant every at in 0..slots.size {
       if kept[at].start is not none { picked.has(at) }
     }
@@ -268,6 +263,8 @@ pub fn settle(proposals: [Proposal]) -> List<Slot> {
   prove if fit_together(proposed) { fit_together(corrected) }
   var slots = without_conflicts(corrected)
   room = bounds(slots)
+
+  // With no conflict, the corrected boots leave room for every other start.
   prove every at in 0..proposals.size {
     if fit_together(proposed) and proposed[at].start is some(start) { is_within(start, room[at]) }
   } by {
@@ -276,11 +273,6 @@ pub fn settle(proposals: [Proposal]) -> List<Slot> {
 
   for index, proposal in proposals {
     invariant only_forgets(proposed, slots)
-    invariant if fit_together(proposed) {
-      every at in 0..slots.size {
-        slots[at] == if at < index { proposed[at] } else { corrected[at] }
-      }
-    }
 
     if not proposal.is_corrected
         and proposal.slot.start is some(start)
@@ -289,6 +281,5 @@ pub fn settle(proposals: [Proposal]) -> List<Slot> {
     }
   }
 
-  prove if fit_together(proposed) { slots == proposed }
   without_conflicts(slots)
 }

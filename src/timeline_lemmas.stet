@@ -22,6 +22,7 @@ pub proof fn start_is_within(slots: [Slot], found: [Bounds], starts: [Int], at: 
   require could_have_happened(slots, starts), are_bounds(slots, found), 0 <= at < slots.size
   claim is_within(starts[at], found[at])
 
+  // Each side has its own induction.
   earliest_holds(slots, found, starts, at)
   latest_holds(slots, found, starts, at)
 }
@@ -33,13 +34,6 @@ pub proof fn shorter_boots_fit(longer: [Slot], shorter: [Slot]) {
   }
 
   claim fit_together(shorter)
-
-  prove every later in 0..longer.size {
-    every earlier in 0..later {
-      run_time(shorter, later) - run_time(shorter, earlier)
-        <= run_time(longer, later) - run_time(longer, earlier)
-    }
-  }
 }
 
 proof fn same_run_times(a: [Slot], b: [Slot]) {
@@ -75,14 +69,6 @@ spec fn latest_offset(slots: [Slot], at: Int) -> Int {
   offset(slots, at) else latest_offset(slots, at - 1)
 }
 
-proof fn offsets_rise(slots: [Slot], at: Int, later: Int) {
-  require fit_together(slots), -1 <= at < later < slots.size
-  claim if offset(slots, later) is some(own) { latest_offset(slots, at) <= own }
-  decreases at + 1
-
-  if at >= 0 { offsets_rise(slots, at - 1, later) }
-}
-
 // Starts each undated boot the moment that the one before it ends.
 spec fn back_to_back(slots: [Slot]) -> [Int] {
   range_list(0, slots.size).map(at => latest_offset(slots, at) + run_time(slots, at))
@@ -92,10 +78,6 @@ spec fn back_to_back(slots: [Slot]) -> [Int] {
 proof fn fitting_is_possible(slots: [Slot]) {
   require fit_together(slots)
   claim could_have_happened(slots, back_to_back(slots))
-
-  prove every at in 1..slots.size { latest_offset(slots, at - 1) <= latest_offset(slots, at) } by {
-    offsets_rise(slots, at - 1, at)
-  }
 }
 
 // If a start fits with the others, the bounds that some of those give allow it.
