@@ -121,11 +121,14 @@ fn was_set_after(boot: Boot, believable: Period, restore: Line) -> Bool {
   })
 }
 
-// Says whether the clock showed one believable setting all through the anchor, and was changed to
-// that at its first line, unless the boot began with it.
+// Says whether the anchor is all of one believable setting of the clock. It begins at a change or
+// at the boot's first line, and lasts until the next change or the boot's end.
 pub spec fn is_anchor(boot: Boot, anchor: Stretch, believable: Period) -> Bool {
-  keeps_clock(boot.lines, anchor.first, anchor.last + 1)
-    and not clocks_differ(boot.lines[anchor.first], boot.lines[anchor.last])
+  anchor.last < boot.lines.size
+    and any end in 0..=boot.lines.size {
+      is_whole(boot.lines, anchor, end)
+        and (end == boot.lines.size or changes_at(boot.lines, anchor.first, end))
+    }
     and believable.from <= boot.lines[anchor.first].calendar <= believable.to
     and (anchor.first == 0
       or any since in 0..anchor.first { changes_at(boot.lines, since, anchor.first) })
@@ -164,6 +167,12 @@ pub fn find_anchor(boot: Boot, believable: Period, last_restore: Size?) -> Stret
   }
 
   spec found = stretches(boot)
+  prove every at in 0..found.size {
+    end = if at + 1 < found.size { found[at + 1].first } else { boot.lines.size }
+    is_whole(boot.lines, found[at], end)
+      and (end == boot.lines.size or changes_at(boot.lines, found[at].first, end))
+  }
+
   prove every stretch in found {
     if believable.has(boot.lines[stretch.first].calendar) { is_anchor(boot, stretch, believable) }
   }

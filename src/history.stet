@@ -303,6 +303,8 @@ fn place(clues: [Clues]) -> List<Placement> {
 }
 
 fn date_boots(found: [Boot], believable: Period, restored: [Text]) -> List<Placement> {
+  claim loses_no_date(found.map(boot => examine(boot, believable, restored)), result)
+
   place(found.map(boot => examine(boot, believable, restored)))
 }
 
@@ -343,6 +345,11 @@ pub proof fn restored_times_cost_nothing(
 }
 
 fn failures(entries: [Entry]) -> List<Text?> {
+  claim result.size == entries.size
+  claim every at, entry in entries {
+    result[at] == loops.failure(entry.ending, entry.boot.uptime(), at + 1 == entries.size)
+  }
+
   List.filled_by(entries.size, at => {
     loops.failure(entries[at].ending, entries[at].boot.uptime(), at == entries.size - 1)
   })
