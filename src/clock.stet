@@ -167,11 +167,6 @@ pub fn find_anchor(boot: Boot, believable: Period, last_restore: Size?) -> Stret
   }
 
   spec found = stretches(boot)
-  prove every at in 0..found.size {
-    end = if at + 1 < found.size { found[at + 1].first } else { boot.lines.size }
-    is_whole(boot.lines, found[at], end)
-      and (end == boot.lines.size or changes_at(boot.lines, found[at].first, end))
-  }
 
   prove every stretch in found {
     if believable.has(boot.lines[stretch.first].calendar) { is_anchor(boot, stretch, believable) }

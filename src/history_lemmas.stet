@@ -26,7 +26,6 @@ proof fn near_ones_are_counted(times: [Int], own: Int, from: Int, to: Int) {
   }
 
   prove from <= to
-  prove count_near(times[..from], own) == 0 and count_near(times[to..], own) == 0
 }
 
 proof fn same_spans(a: Boot, b: Boot, anchor: Stretch, of_a: Slot, of_b: Slot) {

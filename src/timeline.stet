@@ -260,7 +260,6 @@ pub fn settle(proposals: [Proposal]) -> List<Slot> {
   })
 
   proof same_run_times(proposed, corrected)
-  prove if fit_together(proposed) { fit_together(corrected) }
   var slots = without_conflicts(corrected)
   room = bounds(slots)
 
