@@ -4,9 +4,10 @@
 - **What does a line look like?** SPEC.md doesn't say. We read `TIME UPTIME MESSAGE`.
 - **Is it overlap, or a second boot that logged the same lines?** Without a clock, two boots can
   write exactly the same lines. Where a file begins with the lines that the one before it ends with,
-  we count them once, and warn if a boot starts among them. Any other match needs a line with a
-  believable date, and gets a warning if its only dates are restored ones. A believable date that
-  every boot wakes to, with no restore line, can still make two boots pass for one with no warning.
+  we count them once, and warn if a boot starts among them and none has a believable date. Any other
+  match needs such a date. A restored date is enough to join files, but not to spare the warning. A
+  believable date that every boot wakes to, with no restore line, can still make two boots pass for
+  one with no warning, which breaks rule 1.
 - **Is it overlap, or one boot that logged a line twice?** If two lines have the same time, uptime
   and message, and a rotation parts them, they can pass for overlap. Then rule 1 is broken.
 - **Should the bounds allow for drift in the uptime?** They don't, since the owner's cases give them
@@ -62,7 +63,8 @@ Boots and clocks
   shows the clock that was just replaced.
 - A boot with a restore line is dated only by a correction that first shows over 2 seconds of uptime
   after its last one. With none it's `never set`, whatever its clock showed before. A jump that's
-  only there because a line was logged late isn't such a correction.
+  only there because a line was logged late isn't such a correction, and nor is one that reached the
+  log before the restore line did.
 - Without `--not-before`, no date before 2001 is believed. Nor are dates that a gap of over a year
   cuts off from the newer ones, unless a clock was corrected to them and no one boot showed both.
 - An uncorrected boot never learned the time if another woke within 5 seconds of the same date.
@@ -70,12 +72,14 @@ Boots and clocks
   date, no more than 2 seconds after its first restore line and before any second one.
 - Where boots' dates would overlap, corrected ones win over unconfirmed ones, then the choice that
   keeps more dates, and then the earlier boot.
+- A contradicted boot takes up its uptime, or the time that its clock showed if that's less.
 - Times are printed in UTC and rounded down, except that an upper bound is rounded up.
 
 Endings and loops
 - A built-in sign counts only at the start of a message, or after its host and tag, in any case. The
   user's own count anywhere, and their case has to match.
-- Of a fault such as an oops and a shutdown, the later one decides.
+- Of a fault such as an oops and a shutdown, the one that's later in the log decides, even if it was
+  logged late. The last two minutes are counted back from the last line in the log.
 - A boot's last message is the line that decided its ending, or its last line if none did.
 - A crash is a failure, and so is an unexplained ending within 10 minutes of startup.
 - Two boots are enough for a loop. Numbers and addresses in their messages are ignored.
