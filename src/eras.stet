@@ -47,6 +47,9 @@ fn is_real(era: Period, clocks: [List<Period>], not_after: Int) -> Bool {
 
 // Covers the newest era, and the real ones that lead up to it.
 pub fn believable_period(boots: [Boot], limits: Limits) -> Period {
+  claim result.to == limits.not_after
+  claim if limits.not_before is some(from) { result.from == from }
+
   if limits.not_before is some(from) { return Period { from, to: limits.not_after } }
 
   widest = Period { from: start_of_2001, to: limits.not_after }
