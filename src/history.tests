@@ -115,15 +115,14 @@ test "a clock with a battery is believed, even after a month of drift and a quic
   ]) == [:dated(Stretch { first: 0, last: 1 }), :dated(Stretch { first: 0, last: 0 })]
 }
 
-// NOTES.md has this as an open question.
-test "uptimes are taken as exact, so drift before a correction can make a boot seem to overlap" {
+test "drift before a correction doesn't cost a boot its date" {
   // It restarted within 10 seconds, and then its uptime gained 15 in a day.
   expect datings([
     "1970-01-01T00:00:00Z [0] a",
     "2027-01-05T10:00:00Z [60] set",
     "1970-01-01T00:00:00Z [0] a",
     "2027-01-06T10:00:10Z [86415] set",
-  ])[1] == :contradicted(Bounds { earliest: at("2027-01-05T10:00:00") })
+  ])[1] == :dated(Stretch { first: 1, last: 1 })
 }
 
 test "uptimes of over a thousand years in all are refused" {
