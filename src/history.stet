@@ -136,27 +136,55 @@ spec fn is_on_timeline(entries: [Entry]) -> Bool {
     and timeline.are_bounds(slots, entries.map(entry => start_bounds(entry.dating, entry.slot)))
 }
 
-// Says whether the boots could have started at these times: each dated one at its date, and none
-// before the last one's lines were all written.
-spec fn could_have_run(entries: [Entry], starts: [Int]) -> Bool {
-  starts.size == entries.size and every at, entry in entries {
-    if entry.dating is :dated(anchor) {
-      entry.slot.start is some(start)
-        and starts[at] == start
-        and (at + 1 == entries.size or every index in 0..entry.boot.lines.size {
-          clock.dated_time(entry.boot, anchor, index) <= starts[at + 1]
-        })
-    } else {
-      at + 1 == entries.size
-        or every line in entry.boot.lines { starts[at] + line.uptime <= starts[at + 1] }
+// Says whether a clock that's no more than 200 parts in a million fast could count this much while
+// `real` passed. It may be as slow as it likes.
+spec fn could_count(counted: Int, real: Int) -> Bool { 999_800 * counted <= 1_000_000 * real }
+
+// Says whether the boot could really have started at `start`, and written all its lines by `end`.
+// With an anchor, its clock was right at the anchor's first line, and may have drifted from there.
+spec fn could_run(boot: Boot, anchor: Stretch?, start: Int, end: Int) -> Bool {
+  stretch = anchor else return every line in boot.lines { could_count(line.uptime, end - start) }
+  boot.lines.get(stretch.first) is some(set)
+    and could_count(set.uptime, set.calendar - start)
+    and every index in 0..boot.lines.size {
+      could_count(clock.dated_time(boot, stretch, index) - set.calendar, end - set.calendar)
     }
+}
+
+spec fn anchor_of(dating: Dating) -> Stretch? {
+  if dating is :dated(anchor) { anchor } else { none }
+}
+
+// Says whether the boots could have started at these times. One more time is the last boot's end.
+spec fn could_have_run(entries: [Entry], starts: [Int]) -> Bool {
+  starts.size == entries.size + 1 and every at, entry in entries {
+    could_run(entry.boot, anchor_of(entry.dating), starts[at], starts[at + 1])
   }
 }
 
 spec fn allows_all(entries: [Entry], starts: [Int]) -> Bool {
-  starts.size == entries.size and every at, entry in entries {
-    timeline.is_within(starts[at], start_bounds(entry.dating, entry.slot))
+  starts.size >= entries.size and every at, entry in entries {
+    entry.dating is :dated(_)
+      or timeline.is_within(starts[at], start_bounds(entry.dating, entry.slot))
   }
+}
+
+// A line's bounds never rule out a time at which it could have been written.
+pub proof fn line_bounds_hold(
+  entries: [Entry],
+  starts: [Int],
+  at: Size,
+  index: Size,
+  written: Int,
+) {
+  require is_on_timeline(entries), could_have_run(entries, starts)
+  require at < entries.size, index < entries[at].boot.lines.size
+  require could_count(entries[at].boot.lines[index].uptime, written - starts[at])
+  require every line in entries[at].boot.lines {
+    could_count(line.uptime - entries[at].boot.lines[index].uptime, starts[at + 1] - written)
+  }
+
+  claim if entries[at].time_of(index) is :between(bounds) { timeline.is_within(written, bounds) }
 }
 
 // Says whether the boot's clock began at this time, and not at one that it restored. After a
@@ -306,6 +334,23 @@ fn date_boots(found: [Boot], believable: Period, restored: [Text]) -> List<Place
   claim loses_no_date(found.map(boot => examine(boot, believable, restored)), result)
 
   place(found.map(boot => examine(boot, believable, restored)))
+}
+
+// However quick the restarts, no boot is contradicted if drift can explain the dates on offer.
+pub proof fn drift_costs_no_date(
+  found: [Boot],
+  believable: Period,
+  restored: [Text],
+  starts: [Int],
+) {
+  require starts.size == found.size + 1
+  claim if date_boots(found, believable, restored) returns placements and every at, boot in found {
+    own = examine(boot, believable, restored).own
+    offered = if placements[at].dating is :never_set(_) { none } else { own?.anchor }
+    could_run(boot, offered, starts[at], starts[at + 1])
+  } {
+    every placed in placements { placed.dating is not :contradicted(_) }
+  }
 }
 
 // Says whether the boots have the same uptimes, and the same times from the anchor on, if any.

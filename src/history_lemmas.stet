@@ -4,13 +4,6 @@ part of history
 proof fn possible_starts_are_allowed(entries: [Entry], starts: [Int]) {
   require is_on_timeline(entries), could_have_run(entries, starts)
   claim allows_all(entries, starts)
-
-  slots = entries.map(entry => entry.slot)
-  found = entries.map(entry => start_bounds(entry.dating, entry.slot))
-
-  prove every at in 0..entries.size { timeline.is_within(starts[at], found[at]) } by {
-    timeline.start_is_within(slots, found, starts, at)
-  }
 }
 
 proof fn near_ones_are_counted(times: [Int], own: Int, from: Int, to: Int) {

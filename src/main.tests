@@ -637,11 +637,12 @@ test "the report matches what a simulated computer really did" (
 ) with scenarios {
   runs = simulated_computer.live([first][..] + rest)
 
-  // The bounds that are expected hold each boot's true start.
+  // The bounds that are expected hold each line's true time. A boot's first line is at its start.
   for index, run in runs {
     if run.set is not none { continue }
-    (earliest, latest) = simulated_computer.expected_bounds(runs, index)
-    expect (earliest else run.start) <= run.start <= (latest else run.start)
+    for event in run.events {
+      expect simulated_computer.is_within_expected_bounds(runs, index, event)
+    }
   }
 
   files = simulated_computer.rotate(runs, rotations)

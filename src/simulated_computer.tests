@@ -62,9 +62,10 @@ data Pause {
 }
 
 pub data Plan {
-  off_for: Seconds,
+  off_for: Seconds?,  // With none, it starts the moment that the last boot ended.
   wake: Wake,
   crystal: Crystal,
+  clock_drifts: Bool,  // The calendar clock follows the crystal too, as no time server steers it.
   pauses: [Pause; 3],
   set_before_line: Count,  // At 0 the clock is right from the start, and at 4 it's never set.
   restore: Restore?,       // It's announced after the first line, and before the clock is set.
@@ -87,7 +88,7 @@ pub fn stamp(seconds: Int) -> Text { time.format_ms(Moment.from_seconds(seconds)
 
 const restored_at = 40
 
-// A running computer. Its clock shows `elapsed` plus `offset`, which is `start` once it's right.
+// A running computer. Its clock shows `elapsed` plus `offset`, which is `start` while it's right.
 data Computer { number: Int, start: Int, offset: Int, uptime: Int = 0, elapsed: Int = 0 }
 
 fn Computer.wait(edit self, seconds: Int) {
@@ -117,9 +118,11 @@ fn Computer.restore(edit self, restore: Restore, stored: Int) -> List<Event> {
 }
 
 // Returns the late line, if there is one. One that's over 5% late would pass for a restart.
-fn Computer.pause(edit self, pause: Pause, crystal: Crystal, line: Int) -> Event? {
+fn Computer.pause(edit self, plan: Plan, line: Int) -> Event? {
+  pause = plan.pauses[line - 1]
   @uptime += pause.long_waits * 5000
-  @elapsed += pause.long_waits * crystal.seconds
+  @elapsed += pause.long_waits * plan.crystal.seconds
+  if plan.clock_drifts { @offset += pause.long_waits * (5000 - plan.crystal.seconds) }
   @wait(pause.seconds)
   pause.late_by.map(lag => @line("late {line}", min(lag, min(pause.seconds, @uptime / 20))))
 }
@@ -139,7 +142,7 @@ fn run_boot(plan: Plan, number: Int, start: Int, stored: Int) -> Run {
       events.push(computer.line("set wrongly"))
     }
 
-    late = computer.pause(plan.pauses[line - 1], plan.crystal, line)
+    late = computer.pause(plan, line)
     if line == set_line { computer.offset = start }
     event = computer.line(if line == 3 { plan.fate.message } else { "line {line}" })
     if line == set_line { set = event }
@@ -162,24 +165,24 @@ pub fn Run.last_message(self) -> Text {
   (event else panic("no lines")).message
 }
 
-// The program can't tell how far the uptime drifted, so a restart that's quicker than that may seem
-// to overlap the boot before it. NOTES.md has this as an open question, and history.tests a case.
-fn room_for_drift(plan: Plan) -> Int { 3 * plan.pauses.sum(pause => pause.long_waits) }
-
 pub fn live(plans: [Plan]) -> List<Run> {
-  var runs = List<Run>(), now = 1_798_761_600, room = 0
+  var runs = List<Run>(), now = 1_798_761_600
   for index, plan in plans {
-    start = now + room + 10 + plan.off_for + room_for_drift(plan)
+    // Clocks that wake within 5 seconds of each other are taken to show a built-in date.
+    last_start = runs.last()?.start else now
+    start = max(now + (plan.off_for else 0), last_start + 6)
+
+    // After a stored time that's more nearly right, a correction could pass for drift.
+    stale = start - 11 - 3 * plan.pauses.sum(pause => pause.long_waits)
     stored = match plan.restore?.stored {
       some(:recent_build) => 1_796_083_200
-      some(:last_start) => runs.last()?.start else now
+      some(:last_start) => min(last_start, stale)
       some(:tomorrow) => start + 86_400
-      else => now
+      else => min(now, stale)
     }
 
     run = run_boot(plan, index, start, stored)
     now = run.end()
-    room = room_for_drift(plan)
     runs.push(run)
   }
 
@@ -222,46 +225,61 @@ pub fn rotate(runs: [Run], rotations: [Rotation]) -> List<Text> {
 // When a boot that knew the time started, by its uptime at the line that first showed that.
 fn Run.dated_start(self) -> Int? { @set.map(set => set.truth - set.uptime) }
 
-// The tightest bounds that the dated boots give on when a boot started.
-pub fn expected_bounds(runs: [Run], index: Size) -> (Int?, Int?) {
-  var earliest: Int? = none, latest: Int? = none
-  if runs[..index].find_last_where(run => run.set is not none) is some(before) {
-    earliest = runs[before].end() + runs[before + 1..index].sum(run => run.uptime)
-  }
+const micros = 1_000_000
 
-  if runs[index..].find_where(run => run.set is not none) is some(count) {
-    between = runs[index..index + count].sum(run => run.uptime)
-    latest = runs[index + count].dated_start().map(start => start - between)
+// The fewest microseconds that can pass while a crystal counts this many seconds.
+fn least(seconds: Int) -> Int { seconds * (micros - 200) }
+
+// The bounds that the dated boots give on when a boot reached this uptime, in microseconds.
+fn expected_bounds(runs: [Run], index: Size, uptime: Int) -> (Int?, Int?) {
+  var earliest: Int? = none, latest: Int? = none
+  for at, run in runs {
+    set = run.set else continue
+    if at < index {
+      end = run.events.filter(event => event.uptime > set.uptime).map(event => event.shown).max()
+      between = runs[at + 1..index].sum(other => other.uptime)
+      earliest = set.truth * micros + least((end else set.shown) - set.shown + between + uptime)
+    } else if latest is none {
+      between = runs[index..at].sum(other => other.uptime)
+      latest = set.truth * micros - least(set.uptime + between - uptime)
+    }
   }
 
   (earliest, latest)
 }
 
-// The time that each line should get. That's the true one once the clock is set. Before, it's
-// counted back by the uptime, and so is off by the drift since. If it's never set, there are
+pub fn is_within_expected_bounds(runs: [Run], index: Size, event: Event) -> Bool {
+  (earliest, latest) = expected_bounds(runs, index, event.uptime)
+  truth = event.truth * micros
+  (earliest else truth) <= truth <= (latest else truth)
+}
+
+// The time that each line should get. That's the one that it shows once the clock is set. Before,
+// it's counted back by the uptime, and so is off by the drift since. If it's never set, there are
 // bounds.
 pub fn expected_time(runs: [Run], index: Size, event: Event) -> Text {
   if runs[index].set is some(set) {
-    when = if event.uptime < set.uptime {
+    when = if event.uptime <= set.uptime {
       set.truth - (set.uptime - event.uptime)
     } else {
-      event.truth
+      event.shown
     }
 
     return stamp(when) + if when == event.shown { "" } else { "*" }
   }
 
-  format_bounds(expected_bounds(runs, index), event.uptime)
+  format_bounds(expected_bounds(runs, index, event.uptime))
 }
 
 pub fn expected_start(runs: [Run], index: Size) -> Text {
   if runs[index].dated_start() is some(start) { return stamp(start).replace(".000", "") }
-  format_bounds(expected_bounds(runs, index), 0)
+  format_bounds(expected_bounds(runs, index, 0))
 }
 
-fn format_bounds(bounds: (Int?, Int?), uptime: Int) -> Text {
-  sides = [bounds.0, bounds.1].map(side => side.map(start => stamp(start + uptime)) else "?")
-  sides.join("..").replace(".000", "")
+fn format_bounds(bounds: (Int?, Int?)) -> Text {
+  earliest = bounds.0.map(bound => stamp(bound.floor_div(micros))) else "?"
+  latest = bounds.1.map(bound => stamp(bound.ceil_div(micros))) else "?"
+  "{earliest}..{latest}".replace(".000", "")
 }
 
 fn has_failed(runs: [Run], index: Size) -> Bool {
