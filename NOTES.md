@@ -10,10 +10,10 @@
   one with no warning, which breaks rule 1.
 - **Is it overlap, or one boot that logged a line twice?** If two lines have the same time, uptime
   and message, and a rotation parts them, they can pass for overlap. Then rule 1 is broken.
-- **Should the bounds allow for drift in the uptime?** They don't, since the owner's cases give them
-  to the second. But an uptime can gain up to 17 seconds a day. If a restart is quicker than that
-  gain, the bounds can miss the true start by the difference, which breaks rule 5, and a boot that
-  was corrected late can seem to overlap the one before it, and be `contradicted`.
+- **Should the rule on shared wake times allow for drift?** It doesn't, since the owner asked that it
+  stay as it is. A wake time is a boot's first line's time less its uptime. If that line came hours
+  after startup, drift can move it to within 5 seconds of a short boot just before. Whichever of the
+  two was never corrected is then `never set`, which breaks rule 10.
 - **Did a boot whose clock was never corrected know the time?** We believe it unless something in
   the logs speaks against it, and mark it as unconfirmed. So a lone boot in 2019 is believed.
 - **Is a sleep a correction?** If the uptime stops during a sleep, or local time moves for summer
@@ -34,12 +34,15 @@
 2. Lines keep their order within a boot, whatever the calendar clock did.
 3. A clock correction alone never starts a new boot.
 4. A line from before the clock was set is dated backward from the correction, by its uptime.
-5. A boot that never learned the time gets only bounds from its neighbors, and they never rule out
-   a time at which it could have run.
+5. A boot that never learned the time gets only bounds from its neighbors. If the clock was right at
+   each line that dates a boot, and drifted by no more than 200 parts in a million, the bounds on
+   every boot and line hold its true time.
 6. A boot is called clean or crashed only if its last lines say so, and a panic is never clean.
 7. A crash loop holds only boots that failed in a row, with the same last message.
 8. A boot that only restored a stored time never gets an exact date.
 9. The time that a boot restored never costs another boot its date.
+10. Drift of up to 200 parts in a million, fast or slow, never costs a boot its date, however quick
+    the restart.
 
 ## Other rules
 Reading
@@ -70,9 +73,16 @@ Boots and clocks
 - An uncorrected boot never learned the time if another woke within 5 seconds of the same date.
   A boot with a restore line counts as that other only if its log shows the clock jump away from the
   date, no more than 2 seconds after its first restore line and before any second one.
-- Where boots' dates would overlap, corrected ones win over unconfirmed ones, then the choice that
+- The *least* of a span of time is that span less a 5,000th, which is rounded down to a microsecond.
+- A dated boot takes up the time from its latest start to its earliest end. Those are the time of the
+  line that dates it, less the least of that line's uptime, and plus the least of the time from there
+  to its latest line, as the lines are dated.
+- A `never set` boot takes up the least of its uptime. A contradicted one takes up that, or what it
+  would if dated, whichever is less.
+- Dates fit if there's room, from one boot's earliest end to a later one's latest start, for the boots
+  between. An exact fit counts. Bounds count from those same two times.
+- Where boots' dates don't fit, corrected ones win over unconfirmed ones, then the choice that
   keeps more dates, and then the earlier boot.
-- A contradicted boot takes up its uptime, or the time that its clock showed if that's less.
 - Times are printed in UTC and rounded down, except that an upper bound is rounded up.
 
 Endings and loops

@@ -1,5 +1,6 @@
 // Finds the clock corrections within one boot, and dates its lines from them.
 import ./boots { Boot }
+import ./drift { could_count, is_least }
 import ./lines { Line, second }
 
 // Both ends are included.
@@ -277,4 +278,30 @@ pub fn span(boot: Boot, anchor: Stretch) -> Period {
   }
 
   Period { from, to }
+}
+
+// Says whether the period is from the latest start to the earliest end that drift allows, if the
+// clock was right at the anchor's first line.
+pub spec fn is_least_span(boot: Boot, anchor: Stretch, from: Int, to: Int) -> Bool {
+  if anchor.last >= boot.lines.size { return false }
+  set = boot.lines[anchor.first]
+  is_least(set.uptime, set.calendar - from)
+    and every index in 0..boot.lines.size {
+      could_count(dated_time(boot, anchor, index) - set.calendar, to - set.calendar)
+    }
+    and any index in 0..boot.lines.size {
+      is_least(dated_time(boot, anchor, index) - set.calendar, to - set.calendar)
+    }
+}
+
+// The part of its span in which the boot was surely running, however its clocks drifted.
+pub fn least_span(boot: Boot, anchor: Stretch) -> Period {
+  require anchor.last < boot.lines.size
+  claim is_least_span(boot, anchor, result.from, result.to)
+
+  set = boot.lines[anchor.first]
+  Period {
+    from: set.calendar - drift.least(set.uptime),
+    to: set.calendar + drift.least(span(boot, anchor).to - set.calendar),
+  }
 }

@@ -3,6 +3,7 @@ part history_lemmas
 
 import ./boots { Boot }
 import ./clock { Period, Stretch }
+import ./drift { could_count, is_least }
 import ./endings { Ending }
 import ./eras
 import ./lines { Line, Uptime, second, year }
@@ -14,7 +15,8 @@ import ./timeline { Bounds, Proposal, Slot }
 // if it showed a believable time that doesn't fit between the other boots.
 pub type Dating = dated(anchor: Stretch) | never_set(Bounds) | contradicted(Bounds)
 
-// `slot` is the time that the boot takes up among the others.
+// `slot` is the time that the boot takes up among the others. A dated boot's begins at its latest
+// start, which is a little after the one that's printed.
 pub data Entry { boot: Boot, dating: Dating, slot: Slot, ending: Ending }
 
 // Only `reconstruct` makes one, so its claims cover every History that's printed.
@@ -27,9 +29,9 @@ pub type History {
 // When something happened.
 pub type When = exact(Int) | between(Bounds)
 
-spec fn is_shifted(side: Int?, shifted: Int?, elapsed: Int) -> Bool {
+spec fn is_shifted(side: Int?, shifted: Int?, uptime: Int) -> Bool {
   if side is some(start) {
-    shifted is some(time) and time == start + elapsed
+    shifted is some(time) and is_least(uptime, time - start)
   } else {
     shifted is none
   }
@@ -61,7 +63,9 @@ pub fn Entry.time_of(self, index: Size) -> When {
 
   match @dating {
     :dated(anchor) => :exact(clock.true_time(@boot, anchor, index))
-    :never_set(bounds) | :contradicted(bounds) => :between(bounds.after(@boot.lines[index].uptime))
+    :never_set(bounds) | :contradicted(bounds) => {
+      :between(bounds.after(drift.least(@boot.lines[index].uptime)))
+    }
   }
 }
 
@@ -77,7 +81,7 @@ const same_wake_time = 5 * second
 data OwnDate { anchor: Stretch, slot: Slot } where slot.start is not none
 
 // All that's used of a boot when the boots are dated together. No restored time is among it.
-data Clues { uptime: Uptime, wake_time: Int?, own: OwnDate? }
+data Clues { least_uptime: Uptime, wake_time: Int?, own: OwnDate? }
 
 data Placement { dating: Dating, slot: Slot }
 
@@ -101,23 +105,23 @@ spec fn follows_restores(boot: Boot, anchor: Stretch, restored: [Text]) -> Bool 
   }
 }
 
-// Says whether the slot is from a dated boot's startup to its latest line.
+// Says whether the slot is from a dated boot's latest start to its earliest end.
 spec fn spans(slot: Slot, boot: Boot, anchor: Stretch) -> Bool {
-  slot.start is some(start) and clock.is_span(boot, anchor, start, start + slot.length)
+  slot.start is some(start) and clock.is_least_span(boot, anchor, start, start + slot.length)
 }
 
-spec fn is_uptime(length: Int, boot: Boot) -> Bool {
-  every line in boot.lines { line.uptime <= length }
-    and any line in boot.lines { line.uptime == length }
+spec fn is_least_uptime(length: Int, boot: Boot) -> Bool {
+  every line in boot.lines { could_count(line.uptime, length) }
+    and any line in boot.lines { is_least(line.uptime, length) }
 }
 
-// An undated boot never takes up more time than its own lines show.
+// An undated boot never takes up more than the least of its uptime.
 spec fn has_right_slot(entry: Entry) -> Bool {
   match entry.dating {
     :dated(anchor) => spans(entry.slot, entry.boot, anchor)
-    :never_set(_) => entry.slot.start is none and is_uptime(entry.slot.length, entry.boot)
+    :never_set(_) => entry.slot.start is none and is_least_uptime(entry.slot.length, entry.boot)
     :contradicted(_) => entry.slot.start is none
-      and any line in entry.boot.lines { entry.slot.length <= line.uptime }
+      and any line in entry.boot.lines { not could_count(line.uptime, entry.slot.length - 1) }
   }
 }
 
@@ -135,10 +139,6 @@ spec fn is_on_timeline(entries: [Entry]) -> Bool {
     and timeline.fit_together(slots)
     and timeline.are_bounds(slots, entries.map(entry => start_bounds(entry.dating, entry.slot)))
 }
-
-// Says whether a clock that's no more than 200 parts in a million fast could count this much while
-// `real` passed. It may be as slow as it likes.
-spec fn could_count(counted: Int, real: Int) -> Bool { 999_800 * counted <= 1_000_000 * real }
 
 // Says whether the boot could really have started at `start`, and written all its lines by `end`.
 // With an anchor, its clock was right at the anchor's first line, and may have drifted from there.
@@ -185,6 +185,11 @@ pub proof fn line_bounds_hold(
   }
 
   claim if entries[at].time_of(index) is :between(bounds) { timeline.is_within(written, bounds) }
+
+  possible_starts_are_allowed(entries, starts)
+  if at + 1 < entries.size {
+    slot_is_inside(entries[at + 1], starts[at + 1], starts[at + 2])
+  }
 }
 
 // Says whether the boot's clock began at this time, and not at one that it restored. After a
@@ -206,7 +211,7 @@ spec fn never_restores(boot: Boot, restored: [Text]) -> Bool {
 }
 
 fn examine(boot: Boot, believable: Period, restored: [Text]) -> Clues {
-  claim is_uptime(result.uptime, boot)
+  claim is_least_uptime(result.least_uptime, boot)
   claim if result.own is some(own) {
     clock.is_anchor(boot, own.anchor, believable)
       and follows_restores(boot, own.anchor, restored)
@@ -226,11 +231,12 @@ fn examine(boot: Boot, believable: Period, restored: [Text]) -> Clues {
 
   restore_lines = restores.find(boot, restored)
   own = clock.find_anchor(boot, believable, restore_lines.last()).map(anchor => {
-    span = clock.span(boot, anchor)
+    span = clock.least_span(boot, anchor)
     OwnDate { anchor, slot: Slot { length: span.to - span.from, start: span.from } }
   })
 
-  Clues { uptime: boot.uptime(), wake_time: clock.wake_time(boot, believable, restore_lines), own }
+  wake_time = clock.wake_time(boot, believable, restore_lines)
+  Clues { least_uptime: drift.least(boot.uptime()), wake_time, own }
 }
 
 spec fn count_near(wake_times: [Int], own: Int) -> Int {
@@ -256,13 +262,13 @@ fn propose(clues: Clues, sorted_wake_times: [Int]) -> Proposal {
     if is_corrected or not is_built_in { return Proposal { slot: own.slot, is_corrected } }
   }
 
-  Proposal { slot: Slot { length: clues.uptime, start: none }, is_corrected: false }
+  Proposal { slot: Slot { length: clues.least_uptime, start: none }, is_corrected: false }
 }
 
 // A clock that isn't believed can't show that its boot ran for longer than the uptime says.
-fn without_disbelieved_drift(settled: Slot, uptime: Uptime) -> Slot {
+fn without_disbelieved_drift(settled: Slot, least_uptime: Uptime) -> Slot {
   if settled.start is none {
-    Slot { ..settled, length: min(settled.length, uptime) }
+    Slot { ..settled, length: min(settled.length, least_uptime) }
   } else {
     settled
   }
@@ -277,8 +283,10 @@ fn choose_dating(own: OwnDate?, proposed: Slot, settled: Slot, bounds: Bounds) -
 spec fn comes_from(placed: Placement, clues: Clues) -> Bool {
   match placed.dating {
     :dated(anchor) => clues.own is some(own) and own.anchor == anchor and own.slot == placed.slot
-    :never_set(_) => placed.slot.start is none and placed.slot.length == clues.uptime
-    :contradicted(_) => placed.slot.start is none and placed.slot.length <= clues.uptime
+    :never_set(_) => placed.slot.start is none and placed.slot.length == clues.least_uptime
+    :contradicted(_) => placed.slot.start is none
+      and clues.own is some(own)
+      and placed.slot.length == min(own.slot.length, clues.least_uptime)
   }
 }
 
@@ -289,7 +297,7 @@ spec fn offered_slot(own: Clues, wake_times: [Int]) -> Slot {
     if date.anchor.first > 0 or not is_built_in { return date.slot }
   }
 
-  Slot { length: own.uptime, start: none }
+  Slot { length: own.least_uptime, start: none }
 }
 
 // Says whether every boot that offers a date keeps it, unless the offered dates are in conflict.
@@ -318,7 +326,8 @@ fn place(clues: [Clues]) -> List<Placement> {
 
   prove proposals.map(proposal => proposal.slot) == clues.map(each => offered_slot(each, known))
   settled = timeline.settle(proposals)
-  slots = List.filled_by(clues.size, at => without_disbelieved_drift(settled[at], clues[at].uptime))
+  slots =
+    List.filled_by(clues.size, at => without_disbelieved_drift(settled[at], clues[at].least_uptime))
   bounds = timeline.bounds(slots)
   proof timeline.shorter_boots_fit(settled, slots)
   placements = List.filled_by(clues.size, at => Placement {
@@ -350,6 +359,19 @@ pub proof fn drift_costs_no_date(
     could_run(boot, offered, starts[at], starts[at + 1])
   } {
     every placed in placements { placed.dating is not :contradicted(_) }
+  } by {
+    clues = found.map(boot => examine(boot, believable, restored))
+    wake_times = clues.filter_map(each => each.wake_time)
+    slots = clues.map(each => offered_slot(each, wake_times))
+    prove every at in 0..found.size {
+      timeline.is_inside(slots[at], starts[at], starts[at + 1])
+    } by {
+      if slots[at].start is not none and clues[at].own is some(date) {
+        dated_slot_is_inside(found[at], date.anchor, date.slot, starts[at], starts[at + 1])
+      }
+    }
+
+    timeline.inner_slots_fit(slots, starts)
   }
 }
 

@@ -33,7 +33,17 @@ test "a contradicted clock doesn't narrow the bounds by its drift" {
     "2027-01-01T00:00:00Z [0] a",
     "2027-01-02T00:00:15Z [86400] b",
     "1970-01-01T00:00:00Z [0] a",
-  ])[2] == :never_set(Bounds { earliest: at("2027-01-06T10:00:00") })
+  ])[2] == :never_set(Bounds { earliest: at("2027-01-06T09:59:42.72") })
+}
+
+test "a contradicted boot takes up no more than it would if dated" {
+  expect datings([
+    "1970-01-01T00:00:00Z [0] a",
+    "2027-01-05T10:00:00Z [60] set",
+    "2027-01-01T00:00:00Z [0] a",
+    "2027-01-02T00:00:00Z [86415] b",
+    "1970-01-01T00:00:00Z [0] a",
+  ])[2] == :never_set(Bounds { earliest: at("2027-01-06T09:59:42.72") })
 }
 
 const restore = "System time advanced to a stored time"
@@ -123,6 +133,15 @@ test "drift before a correction doesn't cost a boot its date" {
     "1970-01-01T00:00:00Z [0] a",
     "2027-01-06T10:00:10Z [86415] set",
   ])[1] == :dated(Stretch { first: 1, last: 1 })
+}
+
+// NOTES.md has this as an open question.
+test "drift before a boot's first line can make it seem to share a wake time" {
+  // The second boot started 15 seconds after the first, and its uptime gained 15 in a day.
+  expect datings([
+    "2027-01-05T10:00:00Z [0] Linux version 6",
+    "2027-01-06T10:00:15Z [86415] Linux version 6",
+  ]) == [:never_set(Bounds {}), :never_set(Bounds {})]
 }
 
 test "uptimes of over a thousand years in all are refused" {

@@ -1,9 +1,34 @@
 // The steps behind the claims on a history.
 part of history
 
+proof fn dated_slot_is_inside(boot: Boot, anchor: Stretch, slot: Slot, start: Int, end: Int) {
+  require spans(slot, boot, anchor), could_run(boot, anchor, start, end)
+  claim timeline.is_inside(slot, start, end)
+}
+
+proof fn slot_is_inside(entry: Entry, start: Int, end: Int) {
+  require has_right_slot(entry), could_run(entry.boot, anchor_of(entry.dating), start, end)
+  claim timeline.is_inside(entry.slot, start, end)
+
+  if entry.dating is :dated(anchor) {
+    dated_slot_is_inside(entry.boot, anchor, entry.slot, start, end)
+  }
+}
+
 proof fn possible_starts_are_allowed(entries: [Entry], starts: [Int]) {
   require is_on_timeline(entries), could_have_run(entries, starts)
   claim allows_all(entries, starts)
+
+  slots = entries.map(entry => entry.slot)
+  found = entries.map(entry => start_bounds(entry.dating, entry.slot))
+
+  prove every at in 0..entries.size {
+    timeline.is_inside(slots[at], starts[at], starts[at + 1])
+  } by {
+    slot_is_inside(entries[at], starts[at], starts[at + 1])
+  }
+
+  timeline.inner_slots_hold(slots, found, starts)
 }
 
 proof fn near_ones_are_counted(times: [Int], own: Int, from: Int, to: Int) {

@@ -56,7 +56,7 @@ test "each boot has a row" with scenarios {
       == [
         "BOOT  STARTED                                        RAN  CLOCK               ENDING       LAST MESSAGE",
         "   1  2027-01-05T08:50:00Z                        10m00s  unconfirmed         clean        reboot: Restarting system",
-        "   2  2027-01-05T09:00:00Z..2027-01-05T09:58:10Z   20.0s  never set           crash        brownout",
+        "   2  2027-01-05T09:00:00Z..2027-01-05T09:58:11Z   20.0s  never set           crash        brownout",
         "   3  2027-01-05T09:58:30Z                         1m30s  corrected +57y018d  unexplained  the clock is set",
         "   4  2027-01-05T10:00:00Z..?                       1.0s  never set           unexplained  start",
         "",
@@ -92,11 +92,11 @@ test "each line gets its true time, or bounds" with scenarios {
   with_tool(() => {
     expect run_command("--lines --not-after 2027-12-31", input: four_boots).stdout.lines() == [
       "1 2027-01-05T09:00:00.000Z  [600.000000] reboot: Restarting system",
-      "2 2027-01-05T09:00:01Z..2027-01-05T09:58:11Z [1.000000] start",
-      "2 2027-01-05T09:00:20Z..2027-01-05T09:58:30Z [20.000000] brownout",
+      "2 2027-01-05T09:00:00Z..2027-01-05T09:58:12Z [1.000000] start",
+      "2 2027-01-05T09:00:19Z..2027-01-05T09:58:31Z [20.000000] brownout",
       "3 2027-01-05T09:58:31.250Z* [1.250000] start",
       "3 2027-01-05T10:00:00.000Z  [90.000000] the clock is set",
-      "4 2027-01-05T10:00:01Z..?   [1.000000] start",
+      "4 2027-01-05T10:00:00Z..?   [1.000000] start",
     ]
   })
 }
@@ -126,7 +126,7 @@ test "a boot that only restored its clock gets bounds from its neighbors" with s
   output = """
     BOOT  STARTED                                        RAN  CLOCK               ENDING       LAST MESSAGE
        1  2026-12-28T08:00:00Z                         2h00m  corrected +57y010d  clean        kernel: reboot: Power down
-       2  2026-12-28T10:00:00Z..2027-01-06T07:30:00Z  30m00s  never set           unexplained  sensor[412]: battery at 3%
+       2  2026-12-28T09:59:58Z..2027-01-06T07:30:01Z  30m00s  never set           unexplained  sensor[412]: battery at 3%
        3  2027-01-06T08:00:00Z                         19.0s  corrected +57y019d  unexplained  systemd-timesyncd[331]: Initial clock synchronization
 
     No crash loops.
@@ -184,8 +184,8 @@ test "restored clocks don't contradict the boot that knew the time" with scenari
   output = """
     BOOT  STARTED                    RAN  CLOCK               ENDING       LAST MESSAGE
        1  2026-12-28T08:00:00Z     2h30m  corrected +57y010d  unexplained  sensor[412]: battery at 3%
-       2  2026-12-28T10:30:00Z..?  5m00s  never set           clean        kernel: reboot: Power down
-       3  2026-12-28T10:35:00Z..?  5m00s  never set           clean        kernel: reboot: Power down
+       2  2026-12-28T10:29:58Z..?  5m00s  never set           clean        kernel: reboot: Power down
+       3  2026-12-28T10:34:58Z..?  5m00s  never set           clean        kernel: reboot: Power down
 
     No crash loops.
 
@@ -209,10 +209,10 @@ test "a jump up to 2 seconds after a restore line is the restore" with scenarios
     """
 
   output = """
-    1 ?..2026-12-28T07:59:00Z   [0.000000] kernel: Linux version 6.6.31
-    1 ?..2026-12-28T07:59:03Z   [3.000000] pi systemd[1]: System time advanced to built-in epoch
-    1 ?..2026-12-28T07:59:05Z   [5.000000] pi app[9]: started
-    1 ?..2026-12-28T08:00:00Z   [60.000000] pi kernel: reboot: Power down
+    1 ?..2026-12-28T07:59:01Z   [0.000000] kernel: Linux version 6.6.31
+    1 ?..2026-12-28T07:59:04Z   [3.000000] pi systemd[1]: System time advanced to built-in epoch
+    1 ?..2026-12-28T07:59:06Z   [5.000000] pi app[9]: started
+    1 ?..2026-12-28T08:00:01Z   [60.000000] pi kernel: reboot: Power down
     2 2026-12-28T08:00:00.000Z* [0.000000] kernel: Linux version 6.6.31
     2 2026-12-28T08:00:03.000Z* [3.000000] pi systemd[1]: System time advanced to built-in epoch
     2 2026-12-28T08:00:05.500Z  [5.500000] pi app[9]: started
@@ -235,7 +235,7 @@ test "a built-in restore phrase counts in any case, but not in someone's input" 
   output = """
     BOOT  STARTED                     RAN  CLOCK               ENDING  LAST MESSAGE
        1  2026-12-28T08:00:00Z      2h00m  corrected +57y010d  clean   kernel: reboot: Power down
-       2  2026-12-28T10:00:00Z..?  30m00s  never set           clean   kernel: reboot: Power down
+       2  2026-12-28T09:59:58Z..?  30m00s  never set           clean   kernel: reboot: Power down
 
     No crash loops.
 
@@ -298,9 +298,9 @@ test "--restored adds the user's own restore lines" with scenarios {
     1 2026-12-28T08:00:00.000Z* [0.000000] kernel: Linux version 6.6.31
     1 2026-12-28T08:00:19.000Z  [19.000000] ntpd[340]: step time server
     1 2026-12-28T10:00:00.000Z  [7200.000000] kernel: reboot: Power down
-    2 2026-12-28T10:00:00Z..?   [0.000000] kernel: Linux version 6.6.31
-    2 2026-12-28T10:00:03Z..?   [3.000000] fake-hwclock[120]: Mon 28 Dec 10:00:09 UTC 2026
-    2 2026-12-28T10:30:00Z..?   [1800.000000] kernel: reboot: Power down
+    2 2026-12-28T09:59:58Z..?   [0.000000] kernel: Linux version 6.6.31
+    2 2026-12-28T10:00:01Z..?   [3.000000] fake-hwclock[120]: Mon 28 Dec 10:00:09 UTC 2026
+    2 2026-12-28T10:29:58Z..?   [1800.000000] kernel: reboot: Power down
     """
 
   expect_output("--lines --restored swclock --restored fake-hwclock[", log, output)

@@ -1,7 +1,8 @@
 // Places the boots on the calendar. All that it knows is that they ran one after another.
 part timeline_lemmas
 
-// A boot ran for at least `length`. `start` is none if it isn't known.
+// A boot was running at `start`, and for at least `length` from then. `start` is none if no such
+// time is known.
 pub data Slot { length: Int, start: Int? } where length >= 0
 
 // When a boot can have started. A side is none if no boot on that side is dated.

@@ -88,3 +88,53 @@ proof fn forgotten_start_fits(all: [Slot], kept: [Slot], found: [Bounds], at: In
   fitting_is_possible(all)
   start_is_within(kept, found, back_to_back(all), at)
 }
+
+// Says whether a boot that really ran from `start` to `end` took up all of the slot.
+pub spec fn is_inside(slot: Slot, start: Int, end: Int) -> Bool {
+  from = slot.start else start
+  start <= from and from + slot.length <= end
+}
+
+// `starts` has the boots' true starts, and then the last one's end.
+spec fn are_inside(slots: [Slot], starts: [Int]) -> Bool {
+  starts.size == slots.size + 1
+    and every at in 0..slots.size { is_inside(slots[at], starts[at], starts[at + 1]) }
+}
+
+// Starts each dated boot where its slot does, and leaves the others at their true starts.
+spec fn slot_starts(slots: [Slot], starts: [Int]) -> [Int] {
+  range_list(0, min(slots.size, starts.size)).map(at => slots[at].start else starts[at])
+}
+
+pub proof fn inner_slots_hold(slots: [Slot], found: [Bounds], starts: [Int]) {
+  require are_inside(slots, starts), are_bounds(slots, found)
+  claim every at in 0..slots.size {
+    if slots[at].start is none { is_within(starts[at], found[at]) }
+  } by {
+    start_is_within(slots, found, slot_starts(slots, starts), at)
+  }
+}
+
+proof fn run_time_has_passed(slots: [Slot], starts: [Int], later: Int) {
+  require could_have_happened(slots, starts), 0 <= later < slots.size
+  claim every earlier in 0..=later {
+    starts[earlier] + run_time(slots, later) - run_time(slots, earlier) <= starts[later]
+  }
+
+  if later > 0 { run_time_has_passed(slots, starts, later - 1) }
+}
+
+pub proof fn inner_slots_fit(slots: [Slot], starts: [Int]) {
+  require are_inside(slots, starts)
+  claim fit_together(slots)
+
+  moved = slot_starts(slots, starts)
+  prove could_have_happened(slots, moved)
+  prove every later in 0..slots.size {
+    every earlier in 0..=later {
+      moved[earlier] + run_time(slots, later) - run_time(slots, earlier) <= moved[later]
+    }
+  } by {
+    run_time_has_passed(slots, moved, later)
+  }
+}
