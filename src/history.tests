@@ -117,6 +117,35 @@ test "a restore at the first line's own uptime still shows a built-in date" {
     == :never_set(Bounds {})
 }
 
+// How a boot that was corrected to 2025 is dated, and the boot after it.
+fn datings_after_shelf(rows: [Str]) -> List<Dating> {
+  first: List<Str> = ["1970-01-01T00:00:00Z [0] a", "2025-10-01T00:00:20Z [20] set"]
+  datings(first + rows)
+}
+
+test "nothing that a boot showed before its last restore was over hides an old date" {
+  earlier: List<Str> = each(
+    ["2025-10-02T00:00:00Z [0] woke"],
+    ["1970-01-01T00:00:00Z [0] a", "2025-10-02T00:00:01Z [1] set"],
+    ["1970-01-01T00:00:00Z [0] {restore}", "2025-10-02T00:00:05Z [5] set"],
+  )
+  rows = earlier + ["2025-10-03T00:00:09Z [9] {restore}", "2026-12-20T09:00:20Z [20] set"]
+  expect datings_after_shelf(rows).all(dating => dating is :dated(_))
+}
+
+test "nor does a restored time that late lines make look like a correction" {
+  begun: List<Str> = ["2025-10-02T00:00:03Z [3] {restore}", "1970-01-01T00:00:03Z [3] late"]
+  set = "2026-12-20T09:00:20Z [20] set"
+  rest: List<Str> = each(
+    ["2025-10-02T00:00:10Z [10] a", set],
+    ["2025-10-02T00:00:20Z [20] a", set],
+    [set, "2025-10-02T00:00:20Z [20] late"],
+  )
+  set_at = (begun + rest).find(set) else panic("no correction")
+  expect datings_after_shelf(begun + rest)
+    == [:dated(Stretch { first: 1, last: 1 }), :dated(Stretch { first: set_at, last: set_at })]
+}
+
 test "a clock with a battery is believed, even after a month of drift and a quick restart" {
   expect datings([
     "2026-12-01T00:00:01Z [1] a",

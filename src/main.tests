@@ -419,8 +419,57 @@ test "a boot that was corrected late may seem to start before the last one ended
   expect_output("", log, output)
 }
 
-// NOTES.md has this as an open question.
-test "restored times count toward the believable dates, unless --not-before is given"
+test "a time that's restored after a year on the shelf costs no boot its date" with scenarios {
+  log = """
+    1970-01-01T00:00:00Z [0] kernel: Linux version 6.6.31
+    2025-10-01T00:00:20Z [20] systemd-timesyncd[331]: Initial clock synchronization
+    2025-10-02T00:00:00Z [86400] kernel: reboot: Power down
+    1970-01-01T00:00:00Z [0] kernel: Linux version 6.6.31
+    2025-10-02T00:00:03Z [3] systemd-timesyncd[331]: System clock time unset or jumped backwards, restored from recorded timestamp
+    2026-12-20T09:00:20Z [20] systemd-timesyncd[331]: Initial clock synchronization
+    """
+
+  output = """
+    BOOT  STARTED                 RAN  CLOCK               ENDING       LAST MESSAGE
+       1  2025-10-01T00:00:00Z  1d00h  corrected +55y287d  clean        kernel: reboot: Power down
+       2  2026-12-20T09:00:00Z  20.0s  corrected +57y002d  unexplained  systemd-timesyncd[331]: Initial clock synchronization
+
+    No crash loops.
+
+    2 boots: 1 clean, 0 crash, 1 unexplained. The last one may still be running.
+    Clocks that showed a date before 2001-01-01 or after 2027-12-31 weren't believed.
+    """
+
+  expect_output("", log, output)
+}
+
+test "a restored time doesn't get a built-in date believed" with scenarios {
+  log = """
+    2019-02-14T10:12:00Z [0] kernel: Linux version 6.6.31
+    2019-02-14T10:12:02Z [2] kernel: Kernel panic - not syncing: hung task
+    1970-01-01T00:00:00Z [0] kernel: Linux version 6.6.31
+    2019-02-14T10:12:03Z [3] systemd-timesyncd[331]: System clock time unset or jumped backwards, restored from recorded timestamp
+    2019-02-14T10:13:00Z [60] kernel: reboot: Power down
+    1970-01-01T00:00:00Z [0] kernel: Linux version 6.6.31
+    2026-12-20T09:00:20Z [20] systemd-timesyncd[331]: Initial clock synchronization
+    """
+
+  output = """
+    BOOT  STARTED                    RAN  CLOCK               ENDING       LAST MESSAGE
+       1  ?..2026-12-20T08:58:59Z   2.0s  never set           crash        kernel: Kernel panic - not syncing: hung task
+       2  ?..2026-12-20T08:59:01Z  1m00s  never set           clean        kernel: reboot: Power down
+       3  2026-12-20T09:00:00Z     20.0s  corrected +57y002d  unexplained  systemd-timesyncd[331]: Initial clock synchronization
+
+    No crash loops.
+
+    3 boots: 1 clean, 1 crash, 1 unexplained. The last one may still be running.
+    Clocks that showed a date before 2026-12-20 or after 2027-12-31 weren't believed.
+    """
+
+  expect_output("", log, output)
+}
+
+test "restored times don't count toward the believable dates, with or without --not-before"
     with scenarios {
   log = """
     1970-01-01T00:00:00Z [0] start
@@ -431,8 +480,9 @@ test "restored times count toward the believable dates, unless --not-before is g
     """
 
   with_tool(() => {
-    expect run_command("--not-after 2027-12-31", input: log).stdout.contains("before 2027-01-01")
-    expect run_command("--lines --not-before 2024-01-01", input: log).stdout.lines()[1]
+    expect run_command("--not-after 2027-12-31", input: log).stdout.contains("before 2001-01-01")
+    expect run_command(each("--lines", "--lines --not-before 2024-01-01"), input: log).stdout
+        .lines()[1]
       == "1 2025-01-01T00:00:19.000Z  [19.000000] set"
   })
 }
@@ -521,6 +571,19 @@ test "boots that restored the same time aren't taken for overlap without a warni
       "boots: log.1: took 3 lines for overlap, but two boots may have logged the same",
       "boots: log: took 3 lines for overlap, but two boots may have logged the same",
     ]
+  })
+}
+
+test "a restored time hides no old overlap, though its line is in another file" with scenarios {
+  set = "2025-10-01T00:00:20Z [20] set\n"
+  older = "1970-01-01T00:00:00Z [0] start\n{set}2025-10-02T00:00:03Z [3] ran swclock\n"
+  newer = "2025-10-02T00:00:09Z [9] waiting\n2026-12-20T09:00:30Z [30] set\n"
+  with_tool(() => {
+    write_file("log.1", older)
+    write_file("log", newer)
+    write_file("excerpt", set)
+    expect run_command("--restored swclock log log.1 excerpt")
+      == run_command("--restored swclock", input: older + newer)
   })
 }
 
