@@ -712,6 +712,24 @@ test "the report matches what a simulated computer really did" (
   with_tool(() => expect_truth(runs, write_logs(runs, files)))
 }
 
+test "years on the shelf cost no boot its date, whatever is restored" (
+  first: Plan,
+  earlier: List<Plan>,
+  back: Plan,
+  later: List<Plan>,
+  rotations: List<Rotation>,
+) with scenarios {
+  // Old dates are believed only if a clock was corrected to them.
+  corrected = Plan { ..first, set_before_line: first.set_before_line.clamp(1, 3) }
+  runs = simulated_computer.live([corrected][..] + earlier + [back] + later, 1 + earlier.size)
+  files = simulated_computer.rotate(runs, rotations)
+  with_tool(() => {
+    // Only its old dates show that this copy of the first boot is overlap.
+    write_file("excerpt", simulated_computer.rotate(runs[..1], [])[0])
+    expect_truth(runs, "{write_logs(runs, files)} excerpt")
+  })
+}
+
 test "boots that log the same lines are all listed" (first: Retried, rest: List<Retried>)
     with scenarios {
   runs = simulated_computer.live_in_loops([first][..] + rest.first_items(6))

@@ -20,8 +20,8 @@ table Wake   | seconds: Int {
 }
 
 // The stored time may be when the last boot started or ended, a wrong one that's a day ahead, or
-// that of a recent build, which is the same for every boot.
-type Stored = recent_build | last_start | last_end | tomorrow
+// that of a recent build or of the one in 2019, which is the same for every boot.
+type Stored = recent_build | old_build | last_start | last_end | tomorrow
 
 table Restorer | message: Str {
   build_time   | "systemd[1]: System time before build time, advancing clock."
@@ -165,17 +165,23 @@ pub fn Run.last_message(self) -> Text {
   (event else panic("no lines")).message
 }
 
-pub fn live(plans: [Plan]) -> List<Run> {
-  var runs = List<Run>(), now = 1_798_761_600
+const two_years = 2 * 365 * 86_400
+
+// The boots are in 2027, except that those before the position `unshelved` are two years earlier.
+pub fn live(plans: [Plan], unshelved: Size = 0) -> List<Run> {
+  var runs = List<Run>(), now = 1_798_761_600 - if unshelved > 0 { two_years } else { 0 }
   for index, plan in plans {
+    on_shelf = if index == unshelved and index > 0 { two_years } else { 0 }
+
     // Clocks that wake within 5 seconds of each other are taken to show a built-in date.
     last_start = runs.last()?.start else now
-    start = max(now + (plan.off_for else 0), last_start + 6)
+    start = max(now + on_shelf + (plan.off_for else 0), last_start + 6)
 
     // After a stored time that's more nearly right, a correction could pass for drift.
     stale = start - 11 - 3 * plan.pauses.sum(pause => pause.long_waits)
     stored = match plan.restore?.stored {
       some(:recent_build) => 1_796_083_200
+      some(:old_build) => Wake.build_day.seconds
       some(:last_start) => min(last_start, stale)
       some(:tomorrow) => start + 86_400
       else => min(now, stale)
