@@ -29,7 +29,8 @@ pub fn assemble(
 
   log_files.complete_cut_lines(edit files)
   spec whole = files
-  believable = eras.believable_period(files.flat_map(file => boots.split(file.lines)), limits)
+  believable =
+    eras.overlap_period(files.flat_map(file => boots.split(file.lines)), limits, restored)
   families = if keeps_order {
     [List.filled_by(files.size, index => Size(index))]
   } else {

@@ -107,19 +107,30 @@ fn writing_order(line: Line, believable: Period) -> (Int, Bool, Int) {
   (line.uptime, believable.has(line.calendar), line.calendar)
 }
 
+// `replaced` shows the clock that was kept until `uptime`.
+data Change { replaced: Line, uptime: Int }
+
 // A line from before the restore can reach the log after it, and the next one then seems to be
 // corrected. So this reads the lines in the order in which they were written.
-fn was_set_after(boot: Boot, believable: Period, restore: Line) -> Bool {
-  claim if result { not stays_restored(boot.lines, restore) }
+fn first_change_after(boot: Boot, believable: Period, restore: Line) -> Change? {
+  claim if result is not none { not stays_restored(boot.lines, restore) }
 
   written = Boot { lines: boot.lines.sorted_by(line => writing_order(line, believable)) }
 
   prove if stays_restored(boot.lines, restore) { stays_restored(written.lines, restore) }
 
-  stretches(written).any(stretch => {
-    set = written.lines[stretch.first]
-    believable.has(set.calendar) and is_after_restore(set, restore)
-  })
+  found = stretches(written)
+  at = try found.find_where(stretch => is_after_restore(written.lines[stretch.first], restore))
+  Change {
+    replaced: written.lines[found[at - 1].first],
+    uptime: written.lines[found[at].first].uptime,
+  }
+}
+
+// Says whether the line was written once the change had been made.
+fn follows_change(line: Line, change: Change) -> Bool {
+  if line.uptime != change.uptime { return line.uptime > change.uptime }
+  was_corrected(change.replaced, line)
 }
 
 // Says whether the anchor is all of one believable setting of the clock. It begins at a change or
@@ -147,8 +158,22 @@ pub spec fn stays_restored(lines: [Line], restore: Line) -> Bool {
   }
 }
 
+// Returns the stretches that could date the boot, in order. A restore overrules the clock before
+// it, but dates nothing.
+pub fn possible_anchors(boot: Boot, believable: Period, last_restore: Size?) -> List<Stretch> {
+  believed = stretches(boot).filter(stretch => believable.has(boot.lines[stretch.first].calendar))
+  restore = last_restore else return believed
+  later = believed.filter(stretch => {
+    stretch.first > restore and is_after_restore(boot.lines[stretch.first], boot.lines[restore])
+  })
+
+  if later.is_empty() { return [] }
+  change = first_change_after(boot, believable, boot.lines[restore]) else return []
+  later.filter(stretch => follows_change(boot.lines[stretch.first], change))
+}
+
 // Returns the stretch that dates the boot. Each correction overrules the clock before it, unless it
-// leads to a time that can't be believed. A restore overrules it too, but dates nothing.
+// leads to a time that can't be believed.
 pub fn find_anchor(boot: Boot, believable: Period, last_restore: Size?) -> Stretch? {
   claim if result is some(anchor) { is_anchor(boot, anchor, believable) }
 
@@ -177,13 +202,7 @@ pub fn find_anchor(boot: Boot, believable: Period, last_restore: Size?) -> Stret
     every b in a..found.size { found[a].first <= found[b].first }
   }
 
-  believed = stretches(boot).filter(stretch => believable.has(boot.lines[stretch.first].calendar))
-  restore = last_restore else return believed.last()
-  anchor = try believed.last_where(stretch => {
-    stretch.first > restore and is_after_restore(boot.lines[stretch.first], boot.lines[restore])
-  })
-
-  if was_set_after(boot, believable, boot.lines[restore]) { anchor } else { none }
+  possible_anchors(boot, believable, last_restore).last()
 }
 
 // What the clock showed at startup, or none if the log may have begun at a restored time. To rule

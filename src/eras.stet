@@ -1,8 +1,9 @@
 // Works out which calendar times are "years ago". A computer may wake up in 1970, but also on the
 // day that its software was built, which looks like any other date.
 import ./boots { Boot }
-import ./clock { Period }
+import ./clock { Period, Stretch }
 import ./lines { second, year }
+import ./restores
 
 // Clocks without a battery commonly start in 1970, 1980 or 2000.
 const start_of_2001 = 978_307_200 * second
@@ -10,12 +11,25 @@ const start_of_2001 = 978_307_200 * second
 // The times that a clock may be believed at. With no `not_before`, that's worked out from the logs.
 pub data Limits { not_before: Int? = none, not_after: Int }
 
-// The times that a boot's clock showed, one period for each stretch.
-fn shown_periods(boot: Boot) -> List<Period> {
-  clock.stretches(boot).map(stretch => {
+// The times that may be believed, before anything is known of the logs.
+pub fn Limits.widest(self) -> Period {
+  Period { from: @not_before else start_of_2001, to: @not_after }
+}
+
+// The times that one setting of a boot's clock showed.
+data Setting { shown: Period, is_correction: Bool }
+
+fn settings(boot: Boot, stretches: [Stretch]) -> List<Setting> {
+  stretches.map(stretch => {
     from = boot.lines[stretch.first].calendar
-    Period { from, to: max(from, boot.lines[stretch.last].calendar) }
+    shown = Period { from, to: max(from, boot.lines[stretch.last].calendar) }
+    Setting { shown, is_correction: stretch.first > 0 }
   })
+}
+
+// Only what could date a boot counts, so in one with a restore line, that's its later corrections.
+fn counted_settings(boot: Boot, widest: Period, restored: [Text]) -> List<Setting> {
+  settings(boot, clock.possible_anchors(boot, widest, restores.find(boot, restored).last()))
 }
 
 // Joins the periods that are within a year of each other into eras, oldest first.
@@ -35,31 +49,51 @@ fn group_into_eras(take periods: List<Period>) -> List<Period> {
 
 // An old era is real, as for a computer that spent years on a shelf, if a clock was corrected into
 // it, and no single boot saw both it and a later era.
-fn is_real(era: Period, clocks: [List<Period>], not_after: Int) -> Bool {
+fn is_real(era: Period, clocks: [List<Setting>], not_after: Int) -> Bool {
   later = Period { from: era.to + 1, to: not_after }
-  was_entered = clocks.any(shown => shown[1..].any(period => era.has(period.from)))
-  was_left = clocks.any(shown => {
-    shown.any(period => era.has(period.from)) and shown.any(period => later.has(period.from))
+  was_entered = clocks.any(all => all.any(each => each.is_correction and era.has(each.shown.from)))
+  was_left = clocks.any(all => {
+    all.any(each => era.has(each.shown.from)) and all.any(each => later.has(each.shown.from))
   })
 
   was_entered and not was_left
 }
 
 // Covers the newest era, and the real ones that lead up to it.
-pub fn believable_period(boots: [Boot], limits: Limits) -> Period {
-  claim result.to == limits.not_after
-  claim if limits.not_before is some(from) { result.from == from }
-
-  if limits.not_before is some(from) { return Period { from, to: limits.not_after } }
-
-  widest = Period { from: start_of_2001, to: limits.not_after }
-  clocks = boots.map(boot => shown_periods(boot))
-  eras = group_into_eras(clocks.flat_map(shown => shown.filter(period => widest.has(period.from))))
+fn without_false_eras(widest: Period, clocks: [List<Setting>]) -> Period {
+  eras = group_into_eras(clocks.flat_map(all => all.map(each => each.shown)))
   for index in reverse 1..eras.size {
-    if not is_real(eras[index - 1], clocks, limits.not_after) {
+    if not is_real(eras[index - 1], clocks, widest.to) {
       return Period { ..widest, from: eras[index].from }
     }
   }
 
   widest
+}
+
+// `restored` is the user's own phrases for a restore line.
+pub fn believable_period(boots: [Boot], limits: Limits, restored: [Text]) -> Period {
+  claim result.to == limits.not_after
+  claim if limits.not_before is some(from) { result.from == from }
+
+  widest = limits.widest()
+  if limits.not_before is not none { return widest }
+  without_false_eras(widest, boots.map(boot => counted_settings(boot, widest, restored)))
+}
+
+// The believable times that can show two files to overlap. A built-in date that only boots with a
+// restore line show doesn't narrow the believable ones, but each boot may log the same lines at it.
+// So a time before all that count has to be believable by every clock in the logs, too.
+pub fn overlap_period(boots: [Boot], limits: Limits, restored: [Text]) -> Period {
+  widest = limits.widest()
+  if limits.not_before is not none { return widest }
+
+  counted = boots.map(boot => counted_settings(boot, widest, restored))
+  every_clock = boots.map(boot => settings(boot, clock.possible_anchors(boot, widest, none)))
+  var from = without_false_eras(widest, every_clock).from
+  for all in counted {
+    for each in all { from = min(from, each.shown.from) }
+  }
+
+  Period { ..widest, from: max(from, without_false_eras(widest, counted).from) }
 }

@@ -476,7 +476,7 @@ pub fn reconstruct(
   found = boots.split(log)
   if found.sum(boot => i128(boot.uptime())) > max_years * year { fail TooLong {} }
 
-  believable = eras.believable_period(found, limits)
+  believable = eras.believable_period(found, limits, restored)
   placements = date_boots(found, believable, restored)
 
   spec all = found

@@ -587,6 +587,23 @@ test "a restored time hides no old overlap, though its line is in another file" 
   })
 }
 
+test "an old built-in date is no sign of overlap, though every boot has a restore line"
+    with scenarios {
+  built_in = each(
+    "2019-02-14T10:12:00Z [0] start\n",
+    "1970-01-01T00:00:00Z [0] start\n2019-02-14T10:12:01Z [1] ran swclock\n",
+  )
+  older = "{built_in}2026-12-01T00:00:03Z [3] ran swclock\n2026-12-20T09:00:20Z [20] set\n"
+  newer = "2026-12-20T09:01:00Z [60] reboot: Power down\n{built_in}"
+  newest = "2026-12-20T09:01:03Z [3] ran swclock\n"
+  with_tool(() => {
+    write_file("log.1", older)
+    write_file("log", newer + newest)
+    expect run_command("--restored swclock log log.1")
+      == run_command("--restored swclock", input: older + newer + newest)
+  })
+}
+
 test "a log can't send escape codes to the terminal" with scenarios {
   options = each("", "--lines")
   with_tool(() => {
