@@ -1,10 +1,12 @@
 // Makes one log out of the files that the user named.
 import ./boots
+import ./clock { Period }
 import ./eras
-import ./lines { Line }
+import ./lines { Line, year }
 import ./log_files { LogFile }
 import ./matching { holds_run }
 import ./overlap { Doubt, Piece, has_run }
+import ./restores
 import ./rotation
 
 pub data Assembled { log: List<Line>, doubts: List<Doubt> }
@@ -18,19 +20,15 @@ spec fn holds_file(log: [Line], file: LogFile) -> Bool {
 
 // Each log's rotations are joined first. Then a set that was copied on another day can be placed as
 // a whole, though only some of its files overlap the others.
-pub fn assemble(
+fn join(
   take files: List<LogFile>,
-  limits: eras.Limits,
+  believable: Period,
   restored: [Text],
   keeps_order: Bool,
 ) -> Assembled {
-  // Whatever the files are called, and however they overlap, no line of any of them is lost.
-  claim every file in old files { holds_file(result.log, file) }
+  claim every file in old files { holds_run(result.log, file.lines) }
 
-  log_files.complete_cut_lines(edit files)
   spec whole = files
-  believable =
-    eras.overlap_period(files.flat_map(file => boots.split(file.lines)), limits, restored)
   families = if keeps_order {
     [List.filled_by(files.size, index => Size(index))]
   } else {
@@ -77,4 +75,55 @@ pub fn assemble(
   }
 
   Assembled { log, doubts }
+}
+
+// The boots whose clocks decide which dates can show overlap. A rotation can part a restored time
+// from the line that announces it, so logs with such a line are first joined by any date at all.
+fn draft_boots(
+  files: [LogFile],
+  widest: Period,
+  restored: [Text],
+  keeps_order: Bool,
+) -> List<boots.Boot> {
+  if files.any(file => file.lines.any(line => restores.is_restore(line.message, restored))) {
+    boots.split(join(copy files, widest, restored, keeps_order).log)
+  } else {
+    files.flat_map(file => boots.split(file.lines))
+  }
+}
+
+// Dates that are all within a year are one era, so there's no need to read the boots first.
+fn spans_over_a_year(files: [LogFile], widest: Period) -> Bool {
+  var oldest = widest.to, newest = widest.from
+  for file in files {
+    for line in file.lines {
+      if not widest.has(line.calendar) { continue }
+      oldest = min(oldest, line.calendar)
+      newest = max(newest, line.calendar)
+    }
+  }
+
+  newest - oldest > year
+}
+
+pub fn assemble(
+  take files: List<LogFile>,
+  limits: eras.Limits,
+  restored: [Text],
+  keeps_order: Bool,
+) -> Assembled {
+  // Whatever the files are called, and however they overlap, no line of any of them is lost.
+  claim every file in old files { holds_file(result.log, file) }
+
+  log_files.complete_cut_lines(edit files)
+  var believable = limits.widest()
+  if files.size > 1 and limits.not_before is none and spans_over_a_year(files, believable) {
+    believable = eras.overlap_period(
+      draft_boots(files, believable, restored, keeps_order),
+      believable,
+      restored,
+    )
+  }
+
+  join(files, believable, restored, keeps_order)
 }

@@ -84,10 +84,7 @@ pub fn believable_period(boots: [Boot], limits: Limits, restored: [Text]) -> Per
 // The believable times that can show two files to overlap. A built-in date that only boots with a
 // restore line show doesn't narrow the believable ones, but each boot may log the same lines at it.
 // So a time before all that count has to be believable by every clock in the logs, too.
-pub fn overlap_period(boots: [Boot], limits: Limits, restored: [Text]) -> Period {
-  widest = limits.widest()
-  if limits.not_before is not none { return widest }
-
+pub fn overlap_period(boots: [Boot], widest: Period, restored: [Text]) -> Period {
   counted = boots.map(boot => counted_settings(boot, widest, restored))
   every_clock = boots.map(boot => settings(boot, clock.possible_anchors(boot, widest, none)))
   var from = without_false_eras(widest, every_clock).from
