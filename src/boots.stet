@@ -25,7 +25,7 @@ pub fn Boot.uptime(self) -> Uptime {
 // Lines from different programs reach a log out of order, by seconds if the disk stalls, so a small
 // fall isn't a restart. The allowance shrinks near startup, where a crash loop has only small
 // falls.
-fn has_restarted(before: Uptime, after: Uptime) -> Bool {
+pub fn has_restarted(before: Uptime, after: Uptime) -> Bool {
   before - after > min(10 * second, before / 20)
 }
 

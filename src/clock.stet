@@ -102,9 +102,10 @@ pub fn is_after_restore(line: Line, restore: Line) -> Bool {
 }
 
 // Sorts lines in the order in which they were written. Where the uptimes tie, it takes a restore to
-// move the clock forward, and to a believable time.
+// move the clock forward, or back from the far future. The first believable date has no say, since
+// a restored time may be before it.
 fn writing_order(line: Line, believable: Period) -> (Int, Bool, Int) {
-  (line.uptime, believable.has(line.calendar), line.calendar)
+  (line.uptime, line.calendar <= believable.to, line.calendar)
 }
 
 // `replaced` shows the clock that was kept until `uptime`.

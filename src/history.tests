@@ -146,6 +146,15 @@ test "nor does a restored time that late lines make look like a correction" {
     == [:dated(Stretch { first: 1, last: 1 }), :dated(Stretch { first: set_at, last: set_at })]
 }
 
+test "a restored time from before the believable dates doesn't pass for a wake time" {
+  expect datings([
+    "2019-02-14T10:12:00Z [700] built in",
+    "2027-01-05T10:10:00Z [600] the first believable time",
+    "2027-01-05T10:00:03Z [3] {restore}",
+    "2099-01-01T00:00:03Z [3] late",
+  ])[1] == :dated(Stretch { first: 0, last: 0 })
+}
+
 test "a clock with a battery is believed, even after a month of drift and a quick restart" {
   expect datings([
     "2026-12-01T00:00:01Z [1] a",

@@ -39,14 +39,30 @@ fn starts_a_boot(log: [Line], at: Size) -> Bool {
   at == 0 or boots.split(copy log[at - 1..]).size > 1
 }
 
-// The starts that restored clocks imply, in ascending order. A restore's jump may show in the file
-// after the one that announces it.
+// Returns the lines at the end of the log that no fall of the uptime parts from its last one.
+fn since_restart(log: [Line]) -> [Line] {
+  for at in reverse 1..log.size {
+    if boots.has_restarted(log[at - 1].uptime, log[at].uptime) { return log[at..] }
+  }
+
+  log
+}
+
+// The starts that restored clocks imply, and the clocks that they replaced, in ascending order. A
+// restore's jump may show in the file after the one that announces it.
 fn find_restored_starts(files: [Piece], phrases: [Text]) -> List<Int> {
   var starts = List<Int>(), last_restore: Line? = none
   for file in files {
-    for line in file.lines {
-      if restores.is_restore(line.message, phrases) { last_restore = line }
-      if last_restore is some(restore)
+    var unseen = 0
+    for index, line in file.lines {
+      if restores.is_restore(line.message, phrases) {
+        for earlier in since_restart(file.lines[unseen..index + 1]) {
+          starts.push(clock.implied_start(earlier))
+        }
+
+        unseen = index + 1
+        last_restore = line
+      } else if last_restore is some(restore)
           and line.uptime >= restore.uptime
           and not clock.is_after_restore(line, restore) {
         starts.push(clock.implied_start(line))
@@ -58,7 +74,8 @@ fn find_restored_starts(files: [Piece], phrases: [Text]) -> List<Int> {
   starts
 }
 
-// Every boot of a crash loop may restore the same time, so such a date doesn't tell them apart.
+// Every boot of a crash loop may wake to and restore the same times, so those don't tell them
+// apart.
 fn has_only_restored_dates(shared: [Line], believable: Period, restored_starts: [Int]) -> Bool {
   shared.all(line => {
     if not believable.has(line.calendar) { return true }

@@ -69,6 +69,13 @@ test "overlap that only a restored date supports is reported, unless it's in the
   expect merged(["aBZ", "aBZ"], ["B"]) == ("aBZ", [])
 }
 
+test "so is overlap at a date that a boot woke to before its restore" {
+  expect merged(["AMN", "AMN"], ["M"]) == ("AMN", [:counted_once("AMN", 3)])
+
+  // Z is from the boot before.
+  expect merged(["ZAMN", "ZAMN"], ["M"]) == ("ZAMN", [])
+}
+
 test "files that share dated lines but don't line up are reported" {
   expect merged(["ABCD", "BD"]) == ("ABCDBD", [:misaligned("BD", lines_of("B")[0])])
 }
