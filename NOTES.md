@@ -19,10 +19,6 @@
 - **Is a sleep a correction?** If the uptime stops during a sleep, or local time moves for summer
   with no offset in the log, the lines look just as they do at a correction. We treat it as one, so
   that boot's earlier lines are moved by the jump.
-- **Should restored times count toward the range of believable dates?** They do, since the owner
-  asked that the range stay as it is. But that can break rule 9 where the logs have a gap of over a
-  year: a boot that restores a time from before the gap, and is then corrected, makes the boots
-  before the gap unbelievable. `--not-before` gives them their dates.
 - **Is a jump that first shows over 2 seconds after a restore line a correction?** We take it for
   one. If the log was only quiet for that long, it's the restore's own, and rule 8 is broken.
 - **How did the last boot end?** It may still be running. With no sign of an ending we list it as
@@ -40,7 +36,7 @@
 6. A boot is called clean or crashed only if its last lines say so, and a panic is never clean.
 7. A crash loop holds only boots that failed in a row, with the same last message.
 8. A boot that only restored a stored time never gets an exact date.
-9. The time that a boot restored never costs another boot its date.
+9. The time that a boot restored never costs another boot its date, with or without `--not-before`.
 10. Drift of up to 200 parts in a million, fast or slow, never costs a boot its date, however quick
     the restart.
 
@@ -51,7 +47,8 @@ Reading
   1,000 years are refused. The options' dates must be in the years 1970 to 2999.
 - A file's last line, if it has no newline, is completed from another file that has all of it.
 - Overlap that holds a believable date puts files in order, whatever their names or the options say.
-  A date that two boots in one file both show doesn't count.
+  A date that two boots in one file both show doesn't count. Nor does one from before all that count
+  toward the range, if it wouldn't be believed had every clock counted. That may be a built-in date.
 - Files that share a dated line but don't line up are both kept, with a warning.
 
 Boots and clocks
@@ -70,6 +67,8 @@ Boots and clocks
   log before the restore line did.
 - Without `--not-before`, no date before 2001 is believed. Nor are dates that a gap of over a year
   cuts off from the newer ones, unless a clock was corrected to them and no one boot showed both.
+- In a boot with a restore line, only the corrections that could date it count toward that range.
+  Nothing else that its clock showed counts, even its wake time.
 - An uncorrected boot never learned the time if another woke within 5 seconds of the same date.
   A boot with a restore line counts as that other only if its log shows the clock jump away from the
   date, no more than 2 seconds after its first restore line and before any second one.

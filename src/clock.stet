@@ -162,6 +162,21 @@ pub spec fn stays_restored(lines: [Line], restore: Line) -> Bool {
 // Returns the stretches that could date the boot, in order. A restore overrules the clock before
 // it, but dates nothing.
 pub fn possible_anchors(boot: Boot, believable: Period, last_restore: Size?) -> List<Stretch> {
+  claim every anchor in result { is_anchor(boot, anchor, believable) }
+  claim if last_restore is some(at) {
+    every anchor in result {
+      at < anchor.first
+        and boot.lines[anchor.first].uptime > boot.lines[at].uptime + 2_000_000
+        and not stays_restored(boot.lines, boot.lines[at])
+    }
+  }
+
+  spec found = stretches(boot)
+
+  prove every stretch in found {
+    if believable.has(boot.lines[stretch.first].calendar) { is_anchor(boot, stretch, believable) }
+  }
+
   believed = stretches(boot).filter(stretch => believable.has(boot.lines[stretch.first].calendar))
   restore = last_restore else return believed
   later = believed.filter(stretch => {
@@ -194,10 +209,6 @@ pub fn find_anchor(boot: Boot, believable: Period, last_restore: Size?) -> Stret
   }
 
   spec found = stretches(boot)
-
-  prove every stretch in found {
-    if believable.has(boot.lines[stretch.first].calendar) { is_anchor(boot, stretch, believable) }
-  }
 
   prove every a in 0..found.size {
     every b in a..found.size { found[a].first <= found[b].first }

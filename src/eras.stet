@@ -28,8 +28,12 @@ fn settings(boot: Boot, stretches: [Stretch]) -> List<Setting> {
 }
 
 // Only what could date a boot counts, so in one with a restore line, that's its later corrections.
+fn counted_stretches(boot: Boot, widest: Period, restored: [Text]) -> List<Stretch> {
+  clock.possible_anchors(boot, widest, restores.find(boot, restored).last())
+}
+
 fn counted_settings(boot: Boot, widest: Period, restored: [Text]) -> List<Setting> {
-  settings(boot, clock.possible_anchors(boot, widest, restores.find(boot, restored).last()))
+  settings(boot, counted_stretches(boot, widest, restored))
 }
 
 // Joins the periods that are within a year of each other into eras, oldest first.
@@ -79,6 +83,53 @@ pub fn believable_period(boots: [Boot], limits: Limits, restored: [Text]) -> Per
   widest = limits.widest()
   if limits.not_before is not none { return widest }
   without_false_eras(widest, boots.map(boot => counted_settings(boot, widest, restored)))
+}
+
+// Had one boot woken to or restored other times, the same dates would be believable. It only has to
+// have the same corrections after its last restore, if any.
+pub proof fn only_corrections_count(
+  boots: [Boot],
+  at: Size,
+  other: Boot,
+  limits: Limits,
+  restored: [Text],
+) {
+  require at < boots.size
+  claim if believable_period(boots, limits, restored) returns _
+      and believable_period(boots.with_item_at(at, other), limits, restored) returns _
+      and counted_settings(boots[at], limits.widest(), restored) returns _
+      and counted_settings(other, limits.widest(), restored) returns _
+      and counted_stretches(boots[at], limits.widest(), restored) returns corrections
+      and counted_stretches(other, limits.widest(), restored) == corrections
+      and every stretch in corrections {
+        stretch.last < min(other.lines.size, boots[at].lines.size)
+          and other.lines[stretch.first].calendar == boots[at].lines[stretch.first].calendar
+          and other.lines[stretch.last].calendar == boots[at].lines[stretch.last].calendar
+      } {
+    believable_period(boots.with_item_at(at, other), limits, restored)
+      == believable_period(boots, limits, restored)
+  } by {
+    prove counted_settings(other, limits.widest(), restored)
+      == counted_settings(boots[at], limits.widest(), restored)
+    same_settings_give_same_period(boots, at, other, limits, restored)
+  }
+}
+
+proof fn same_settings_give_same_period(
+  boots: [Boot],
+  at: Size,
+  other: Boot,
+  limits: Limits,
+  restored: [Text],
+) {
+  require at < boots.size
+  claim if counted_settings(boots[at], limits.widest(), restored) returns a
+      and counted_settings(other, limits.widest(), restored) returns b
+      and a == b
+      and believable_period(boots, limits, restored) returns before
+      and believable_period(boots.with_item_at(at, other), limits, restored) returns after {
+    after == before
+  }
 }
 
 // The believable times that can show two files to overlap. A built-in date that only boots with a

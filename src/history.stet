@@ -395,7 +395,9 @@ pub proof fn restored_times_cost_nothing(
   restored: [Text],
 ) {
   require at < found.size
-  claim if examine(found[at], believable, restored) returns a
+  claim if date_boots(found, believable, restored) returns _
+      and date_boots(found.with_item_at(at, other), believable, restored) returns _
+      and examine(found[at], believable, restored) returns a
       and examine(other, believable, restored) returns b
       and a.wake_time == b.wake_time
       and a.own?.anchor == b.own?.anchor
@@ -408,6 +410,10 @@ pub proof fn restored_times_cost_nothing(
     if a.own is some(own) and b.own is some(others) {
       same_spans(found[at], other, own.anchor, own.slot, others.slot)
     }
+
+    same_least_uptimes(found[at], other, a.least_uptime, b.least_uptime)
+    prove a == b
+    same_clues_give_same_dates(found, at, other, believable, restored)
   }
 }
 
@@ -451,6 +457,12 @@ pub fn reconstruct(
   claim if succeeds {
     placements = date_boots(result.entries.map(entry => entry.boot), result.believable, restored)
     every at, entry in result.entries { entry.dating == placements[at].dating }
+  }
+
+  // The believable dates are the ones that `eras.only_corrections_count` is about.
+  claim if succeeds {
+    result.believable
+      == eras.believable_period(result.entries.map(entry => entry.boot), limits, restored)
   }
 
   // With the user's own limit, no time in the logs affects which dates are believable.

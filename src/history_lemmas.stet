@@ -50,3 +50,25 @@ proof fn same_spans(a: Boot, b: Boot, anchor: Stretch, of_a: Slot, of_b: Slot) {
   require differ_only_before(a, b, anchor), spans(of_a, a, anchor), spans(of_b, b, anchor)
   claim of_a == of_b
 }
+
+proof fn same_least_uptimes(a: Boot, b: Boot, of_a: Int, of_b: Int) {
+  require differ_only_before(a, b, none), is_least_uptime(of_a, a), is_least_uptime(of_b, b)
+  claim of_a == of_b
+}
+
+proof fn same_clues_give_same_dates(
+  found: [Boot],
+  at: Size,
+  other: Boot,
+  believable: Period,
+  restored: [Text],
+) {
+  require at < found.size
+  claim if examine(found[at], believable, restored) returns a
+      and examine(other, believable, restored) returns b
+      and a == b
+      and date_boots(found, believable, restored) returns before
+      and date_boots(found.with_item_at(at, other), believable, restored) returns after {
+    after == before
+  }
+}
