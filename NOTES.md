@@ -1,51 +1,41 @@
 # Notes
 
 ## Open questions
-- **What does a line look like?** SPEC.md doesn't say. We read `TIME UPTIME MESSAGE`.
-- **Is it overlap, or a second boot that logged the same lines?** Without a clock, two boots can
-  write exactly the same lines. Where a file begins with the lines that the one before it ends with,
-  we count them once, and warn if a boot starts among them and none has a believable date. Any other
-  match needs such a date. A restored date is enough to join files, but not to spare the warning. A
-  believable date that every boot wakes to, with no restore line, can still make two boots pass for
-  one with no warning, which breaks rule 1.
-- **Is it overlap, or one boot that logged a line twice?** If two lines have the same time, uptime
-  and message, and a rotation parts them, they can pass for overlap. Then rule 1 is broken.
 - **Should the rule on shared wake times allow for drift?** It doesn't, since the owner asked that it
   stay as it is. A wake time is a boot's first line's time less its uptime. If that line came hours
   after startup, drift can move it to within 5 seconds of a short boot just before. Whichever of the
   two was never corrected is then `never set`, which breaks rule 10.
-- **Did a boot whose clock was never corrected know the time?** We believe it unless something in
-  the logs speaks against it, and mark it as unconfirmed. So a lone boot in 2019 is believed.
-- **Is a sleep a correction?** If the uptime stops during a sleep, or local time moves for summer
-  with no offset in the log, the lines look just as they do at a correction. We treat it as one, so
-  that boot's earlier lines are moved by the jump.
-- **Is a jump that first shows over 2 seconds after a restore line a correction?** We take it for
-  one. If the log was only quiet for that long, it's the restore's own, and rule 8 is broken.
-- **How did the last boot end?** It may still be running. With no sign of an ending we list it as
-  unexplained, say so, and keep it out of crash loops.
 
 ## Rules that must always hold
 1. Removing overlap loses no line, and shows no shared line twice. Where the logs leave that in
-   doubt, there's a warning.
+   doubt, there's a warning. The exception is identical lines that pass for overlap.
 2. Lines keep their order within a boot, whatever the calendar clock did.
 3. A clock correction alone never starts a new boot.
-4. A line from before the clock was set is dated backward from the correction, by its uptime.
+4. A line from before the clock was set is dated backward from the correction, by its uptime. The
+   exception is a sleep that passes for a correction.
 5. A boot that never learned the time gets only bounds from its neighbors. If the clock was right at
    each line that dates a boot, and drifted by no more than 200 parts in a million, the bounds on
    every boot and line hold its true time.
 6. A boot is called clean or crashed only if its last lines say so, and a panic is never clean.
 7. A crash loop holds only boots that failed in a row, with the same last message.
-8. A boot that only restored a stored time never gets an exact date.
+8. A boot that only restored a stored time never gets an exact date. The exception is a restore whose
+   jump first shows over 2 seconds after its line.
 9. The time that a boot restored never costs another boot its date, with or without `--not-before`.
+   This has the same exception as rule 8.
 10. Drift of up to 200 parts in a million, fast or slow, never costs a boot its date, however quick
     the restart.
 
 ## Other rules
 Reading
+- A line is `TIME UPTIME MESSAGE`.
 - Blank lines are ignored, zero bytes end a line, and bytes that aren't UTF-8 become U+FFFD.
 - A line with an uptime of a billion seconds or more is skipped. Logs whose boots add up to over
   1,000 years are refused. The options' dates must be in the years 1970 to 2999.
 - A file's last line, if it has no newline, is completed from another file that has all of it.
+- Where a file begins with the lines that the one before it ends with, they're counted once. There's a
+  warning if a boot starts among them and none has a believable date. Any other match needs such a
+  date. One that a boot restored, or showed before its restore line, is enough to join files, but not
+  to spare the warning.
 - Overlap that holds a believable date puts files in order, whatever their names or the options say.
   A date that two boots in one file both show doesn't count. Nor does one from before all that count
   toward the range, if it wouldn't be believed had every clock counted. That may be a built-in date.
@@ -56,6 +46,9 @@ Boots and clocks
   a fall or that banner, a gap in the logs can't be told from a clock correction.
 - A correction is a change in calendar time less uptime of over 2 seconds, plus 200 parts in a
   million of the time since the last one.
+- A jump from a sleep, or from local time that moves with no offset in the log, counts as a correction.
+- A clock that was never corrected is believed unless something in the logs speaks against it, and is
+  marked `unconfirmed`. So a lone boot in 2019 is believed.
 - A boot is dated by its last correction to a believable time. If the clock is then lost again, the
   later lines are counted forward.
 - A line with an earlier clock that's logged after a correction, but has a lower uptime, is late. It
@@ -91,4 +84,6 @@ Endings and loops
   logged late. The last two minutes are counted back from the last line in the log.
 - A boot's last message is the line that decided its ending, or its last line if none did.
 - A crash is a failure, and so is an unexplained ending within 10 minutes of startup.
+- The last boot may still be running. With no sign of an ending it's listed as unexplained, with a
+  note that says so, and is kept out of crash loops.
 - Two boots are enough for a loop. Numbers and addresses in their messages are ignored.

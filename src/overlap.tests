@@ -34,7 +34,7 @@ test "shared lines are counted once" {
 
 test "a line that a file repeats is kept" { expect merged(["aCCD", "DE"]) == ("aCCDE", []) }
 
-// NOTES.md has this as an open question.
+// README.md gives this as a limit.
 test "a dated line that was logged twice passes for overlap if a rotation parts the two" {
   expect merged(["aC", "CD"]) == ("aCD", [])
 }
