@@ -51,10 +51,6 @@ fn join(
         at < whole.size and (has_run(joined, whole[at].lines) or has_run(pieces, whole[at].lines))
       }
 
-      prove every file in files { holds_run(file.lines, file.lines) } by {
-        matching.holds_itself(file.lines)
-      }
-
       pieces.push(Piece { name: files[index].name, lines: replace(edit files[index].lines, []) })
     }
 

@@ -108,27 +108,6 @@ pub proof fn only_corrections_count(
       } {
     believable_period(boots.with_item_at(at, other), limits, restored)
       == believable_period(boots, limits, restored)
-  } by {
-    prove counted_settings(other, limits.widest(), restored)
-      == counted_settings(boots[at], limits.widest(), restored)
-    same_settings_give_same_period(boots, at, other, limits, restored)
-  }
-}
-
-proof fn same_settings_give_same_period(
-  boots: [Boot],
-  at: Size,
-  other: Boot,
-  limits: Limits,
-  restored: [Text],
-) {
-  require at < boots.size
-  claim if counted_settings(boots[at], limits.widest(), restored) returns a
-      and counted_settings(other, limits.widest(), restored) returns b
-      and a == b
-      and believable_period(boots, limits, restored) returns before
-      and believable_period(boots.with_item_at(at, other), limits, restored) returns after {
-    after == before
   }
 }
 

@@ -187,9 +187,6 @@ pub proof fn line_bounds_hold(
   claim if entries[at].time_of(index) is :between(bounds) { timeline.is_within(written, bounds) }
 
   possible_starts_are_allowed(entries, starts)
-  if at + 1 < entries.size {
-    slot_is_inside(entries[at + 1], starts[at + 1], starts[at + 2])
-  }
 }
 
 // Says whether the boot's clock began at this time, and not at one that it restored. After a
@@ -410,10 +407,6 @@ pub proof fn restored_times_cost_nothing(
     if a.own is some(own) and b.own is some(others) {
       same_spans(found[at], other, own.anchor, own.slot, others.slot)
     }
-
-    same_least_uptimes(found[at], other, a.least_uptime, b.least_uptime)
-    prove a == b
-    same_clues_give_same_dates(found, at, other, believable, restored)
   }
 }
 

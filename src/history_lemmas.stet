@@ -6,15 +6,6 @@ proof fn dated_slot_is_inside(boot: Boot, anchor: Stretch, slot: Slot, start: In
   claim timeline.is_inside(slot, start, end)
 }
 
-proof fn slot_is_inside(entry: Entry, start: Int, end: Int) {
-  require has_right_slot(entry), could_run(entry.boot, anchor_of(entry.dating), start, end)
-  claim timeline.is_inside(entry.slot, start, end)
-
-  if entry.dating is :dated(anchor) {
-    dated_slot_is_inside(entry.boot, anchor, entry.slot, start, end)
-  }
-}
-
 proof fn possible_starts_are_allowed(entries: [Entry], starts: [Int]) {
   require is_on_timeline(entries), could_have_run(entries, starts)
   claim allows_all(entries, starts)
@@ -22,11 +13,7 @@ proof fn possible_starts_are_allowed(entries: [Entry], starts: [Int]) {
   slots = entries.map(entry => entry.slot)
   found = entries.map(entry => start_bounds(entry.dating, entry.slot))
 
-  prove every at in 0..entries.size {
-    timeline.is_inside(slots[at], starts[at], starts[at + 1])
-  } by {
-    slot_is_inside(entries[at], starts[at], starts[at + 1])
-  }
+  prove every at in 0..entries.size { timeline.is_inside(slots[at], starts[at], starts[at + 1]) }
 
   timeline.inner_slots_hold(slots, found, starts)
 }
@@ -49,26 +36,4 @@ proof fn near_ones_are_counted(times: [Int], own: Int, from: Int, to: Int) {
 proof fn same_spans(a: Boot, b: Boot, anchor: Stretch, of_a: Slot, of_b: Slot) {
   require differ_only_before(a, b, anchor), spans(of_a, a, anchor), spans(of_b, b, anchor)
   claim of_a == of_b
-}
-
-proof fn same_least_uptimes(a: Boot, b: Boot, of_a: Int, of_b: Int) {
-  require differ_only_before(a, b, none), is_least_uptime(of_a, a), is_least_uptime(of_b, b)
-  claim of_a == of_b
-}
-
-proof fn same_clues_give_same_dates(
-  found: [Boot],
-  at: Size,
-  other: Boot,
-  believable: Period,
-  restored: [Text],
-) {
-  require at < found.size
-  claim if examine(found[at], believable, restored) returns a
-      and examine(other, believable, restored) returns b
-      and a == b
-      and date_boots(found, believable, restored) returns before
-      and date_boots(found.with_item_at(at, other), believable, restored) returns after {
-    after == before
-  }
 }

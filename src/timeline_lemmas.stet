@@ -115,26 +115,14 @@ pub proof fn inner_slots_hold(slots: [Slot], found: [Bounds], starts: [Int]) {
   }
 }
 
-proof fn run_time_has_passed(slots: [Slot], starts: [Int], later: Int) {
-  require could_have_happened(slots, starts), 0 <= later < slots.size
-  claim every earlier in 0..=later {
-    starts[earlier] + run_time(slots, later) - run_time(slots, earlier) <= starts[later]
-  }
-
-  if later > 0 { run_time_has_passed(slots, starts, later - 1) }
-}
-
 pub proof fn inner_slots_fit(slots: [Slot], starts: [Int]) {
   require are_inside(slots, starts)
   claim fit_together(slots)
 
   moved = slot_starts(slots, starts)
-  prove could_have_happened(slots, moved)
   prove every later in 0..slots.size {
     every earlier in 0..=later {
       moved[earlier] + run_time(slots, later) - run_time(slots, earlier) <= moved[later]
     }
-  } by {
-    run_time_has_passed(slots, moved, later)
   }
 }
