@@ -57,7 +57,8 @@ Boots and clocks
 - A boot with a restore line is dated only by a correction that first shows over 2 seconds of uptime
   after its last one. With none it's `never set`, whatever its clock showed before. A jump that's
   only there because a line was logged late isn't such a correction, and nor is one that reached the
-  log before the restore line did.
+  log before the restore line did. A line that still shows the restored time, at the uptime of the
+  first change after it, counts as late.
 - Without `--not-before`, no date before 2001 is believed. Nor are dates that a gap of over a year
   cuts off from the newer ones, unless a clock was corrected to them and no one boot showed both.
 - In a boot with a restore line, only the corrections that could date it count toward that range.
