@@ -46,6 +46,29 @@ test "a contradicted boot takes up no more than it would if dated" {
   ])[2] == :never_set(Bounds { earliest: at("2027-01-06T09:59:42.72") })
 }
 
+test "of two corrected boots in conflict, the one that other boots agree with keeps its date" {
+  expect datings([
+    "1970-01-01T00:00:00Z [0] a",
+    "2027-06-01T00:00:20Z [20] set wrongly",
+    "1970-01-01T00:00:00Z [0] a",
+    "2027-01-01T00:00:20Z [20] set",
+    "2027-01-02T00:00:00Z [0] a",
+    "2027-01-02T00:01:00Z [60] b",
+    "2027-01-03T00:00:00Z [0] a",
+  ]).map(dating => dating is :dated(_)) == [false, true, true, true]
+}
+
+test "a contradicted clock doesn't cost the next boot its date by its drift" {
+  expect datings([
+    "1970-01-01T00:00:00Z [0] a",
+    "2027-01-05T10:00:00Z [60] set",
+    "2027-01-01T00:00:00Z [0] a",
+    "2027-01-02T00:00:15Z [86400] b",
+    "1970-01-01T00:00:00Z [0] a",
+    "2027-01-06T10:00:10Z [20] set",
+  ]).map(dating => dating is :dated(_)) == [true, false, true]
+}
+
 const restore = "System time advanced to a stored time"
 
 test "only a correction over 2 seconds after the restore line dates a boot" {
