@@ -253,22 +253,16 @@ fn shares_wake_time(own: Int, sorted_wake_times: [Int]) -> Bool {
 }
 
 fn propose(clues: Clues, sorted_wake_times: [Int]) -> Proposal {
+  least_uptime = clues.least_uptime
   if clues.own is some(own) {
     is_corrected = own.anchor.first > 0
     is_built_in = clues.wake_time is some(woke) and shares_wake_time(woke, sorted_wake_times)
-    if is_corrected or not is_built_in { return Proposal { slot: own.slot, is_corrected } }
+    if is_corrected or not is_built_in {
+      return Proposal { slot: own.slot, is_corrected, least_uptime }
+    }
   }
 
-  Proposal { slot: Slot { length: clues.least_uptime, start: none }, is_corrected: false }
-}
-
-// A clock that isn't believed can't show that its boot ran for longer than the uptime says.
-fn without_disbelieved_drift(settled: Slot, least_uptime: Uptime) -> Slot {
-  if settled.start is none {
-    Slot { ..settled, length: min(settled.length, least_uptime) }
-  } else {
-    settled
-  }
+  Proposal { slot: Slot { length: least_uptime, start: none }, is_corrected: false, least_uptime }
 }
 
 fn choose_dating(own: OwnDate?, proposed: Slot, settled: Slot, bounds: Bounds) -> Dating {
@@ -322,11 +316,8 @@ fn place(clues: [Clues]) -> List<Placement> {
   spec known = clues.filter_map(each => each.wake_time)
 
   prove proposals.map(proposal => proposal.slot) == clues.map(each => offered_slot(each, known))
-  settled = timeline.settle(proposals)
-  slots =
-    List.filled_by(clues.size, at => without_disbelieved_drift(settled[at], clues[at].least_uptime))
+  slots = timeline.settle(proposals)
   bounds = timeline.bounds(slots)
-  proof timeline.shorter_boots_fit(settled, slots)
   placements = List.filled_by(clues.size, at => Placement {
     dating: choose_dating(clues[at].own, proposals[at].slot, slots[at], bounds[at]),
     slot: slots[at],

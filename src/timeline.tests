@@ -1,6 +1,13 @@
 fn slot(start: Int?) -> Slot { Slot { length: 10, start } }
-fn corrected(start: Int) -> Proposal { Proposal { slot: slot(start), is_corrected: true } }
-fn unconfirmed(start: Int) -> Proposal { Proposal { slot: slot(start), is_corrected: false } }
+
+fn corrected(start: Int) -> Proposal {
+  Proposal { slot: slot(start), is_corrected: true, least_uptime: 10 }
+}
+
+fn unconfirmed(start: Int) -> Proposal {
+  Proposal { slot: slot(start), is_corrected: false, least_uptime: 10 }
+}
+
 fn starts(proposals: [Proposal]) -> List<Int?> { settle(proposals).map(each => each.start) }
 
 test "bounds leave room for every boot in between" {
@@ -46,6 +53,7 @@ test "what's believed is possible, and nothing more could be" (samples: List<Sam
   proposals = samples.map(sample => Proposal {
     slot: Slot { length: sample.length, start: sample.start.map(start => start * 4) },
     is_corrected: sample.is_corrected,
+    least_uptime: sample.length,
   })
 
   settled = settle(proposals)
@@ -56,18 +64,5 @@ test "what's believed is possible, and nothing more could be" (samples: List<Sam
     var more = copy settled
     more[index] = proposal.slot
     expect not is_possible(more)
-  }
-}
-
-test "no longer rise exists" (keys: [Small; 7]) {
-  picked = longest_rise(keys.map(key => some(Int(key))))
-  expect picked.is_sorted() and picked.map(index => keys[index]).is_sorted()
-  for subset in 0..128 {
-    var chosen = List<Int>()
-    for index, key in keys {
-      if (subset >> index) % 2 == 1 { chosen.push(key) }
-    }
-
-    expect not chosen.is_sorted() or chosen.size <= picked.size
   }
 }

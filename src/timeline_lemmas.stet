@@ -27,68 +27,6 @@ pub proof fn start_is_within(slots: [Slot], found: [Bounds], starts: [Int], at: 
   latest_holds(slots, found, starts, at)
 }
 
-pub proof fn shorter_boots_fit(longer: [Slot], shorter: [Slot]) {
-  require fit_together(longer), shorter.size == longer.size
-  require every at in 0..longer.size {
-    shorter[at].start == longer[at].start and shorter[at].length <= longer[at].length
-  }
-
-  claim fit_together(shorter)
-}
-
-proof fn same_run_times(a: [Slot], b: [Slot]) {
-  require a.size == b.size, every at in 0..a.size { a[at].length == b[at].length }
-  claim every count in 0..=a.size { run_time(a, count) == run_time(b, count) }
-}
-
-// A dated boot's start, less the time that the earlier boots ran for.
-spec fn offset(slots: [Slot], at: Int) -> Int? {
-  if 0 <= at < slots.size and slots[at].start is some(start) {
-    start - run_time(slots, at)
-  } else {
-    none
-  }
-}
-
-// An offset that's no higher than that of any of the first `count` boots.
-spec fn lowest_offset(slots: [Slot], count: Int) -> Int {
-  claim every at in 0..count {
-    if offset(slots, at) is some(own) { result <= own }
-  }
-
-  if count <= 0 { return 0 }
-  before = lowest_offset(slots, count - 1)
-  min(before, offset(slots, count - 1) else before)
-}
-
-// The offset of the last dated boot up to this one.
-spec fn latest_offset(slots: [Slot], at: Int) -> Int {
-  decreases at + 1
-
-  if at < 0 { return lowest_offset(slots, slots.size) }
-  offset(slots, at) else latest_offset(slots, at - 1)
-}
-
-// Starts each undated boot the moment that the one before it ends.
-spec fn back_to_back(slots: [Slot]) -> [Int] {
-  range_list(0, slots.size).map(at => latest_offset(slots, at) + run_time(slots, at))
-}
-
-// Boots that fit together meet what `bounds_hold` assumes, for some starts.
-proof fn fitting_is_possible(slots: [Slot]) {
-  require fit_together(slots)
-  claim could_have_happened(slots, back_to_back(slots))
-}
-
-// If a start fits with the others, the bounds that some of those give allow it.
-proof fn forgotten_start_fits(all: [Slot], kept: [Slot], found: [Bounds], at: Int) {
-  require fit_together(all), only_forgets(all, kept), are_bounds(kept, found), 0 <= at < all.size
-  claim if all[at].start is some(start) { is_within(start, found[at]) }
-
-  fitting_is_possible(all)
-  start_is_within(kept, found, back_to_back(all), at)
-}
-
 // Says whether a boot that really ran from `start` to `end` took up all of the slot.
 pub spec fn is_inside(slot: Slot, start: Int, end: Int) -> Bool {
   from = slot.start else start
