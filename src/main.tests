@@ -508,6 +508,14 @@ test "rotated files are read oldest first, less their overlap" with scenarios {
   })
 }
 
+test "rotations that are named by a Unix time are read oldest first" with scenarios {
+  with_tool(() => {
+    write_part("log.1799056800", 0, 3)
+    write_part("log.1799143200", 3, 6)
+    expect_four_boots("log.1799056800 log.1799143200")
+  })
+}
+
 test "a copy that ends in half a line still overlaps" with scenarios {
   with_tool(() => {
     write_file("log.1", four_boots.cut_text("ock is set").0)
