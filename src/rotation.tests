@@ -13,3 +13,33 @@ expect in_order(["b/log", "b/log.1", "a/log", "-", "été.txt"])
 test "every file is in one family" (names: List<Text>) {
   expect families(names).flat_map(group => group).sorted() == List.filled_by(names.size, at => at)
 }
+
+// Each way that a rotation is named after the time when it was made.
+table Stamp | digits: Int {
+  year      | 4
+  month     | 6
+  day       | 8
+  hour      | 10
+  second    | 14
+  unix      | 0
+}
+
+// The years 2001 to 2099.
+type UnixTime = Int where 978_307_200 <= it < 4_102_444_800
+
+fn name_at(stamp: Stamp, seconds: UnixTime) -> Text {
+  if stamp == :unix { return "log.{seconds}" }
+  digits =
+    time.format(Moment.from_seconds(seconds)).replace("-", "").replace("T", "").replace(":", "")
+  "log.{digits[..stamp.digits]}"
+}
+
+test "files that are named by a time are in the order of their times" (
+  stamp: Stamp,
+  times: List<UnixTime>,
+) {
+  given = times.map(seconds => name_at(stamp, seconds))
+  oldest_first = times.sorted().map(seconds => name_at(stamp, seconds))
+  current: List<Text> = ["log"]
+  expect in_order(current + given) == [(oldest_first + current).join(" ")]
+}
