@@ -31,6 +31,8 @@ Reading
 - Blank lines are ignored, zero bytes end a line, and bytes that aren't UTF-8 become U+FFFD.
 - A line with an uptime of a billion seconds or more is skipped. Logs whose boots add up to over
   1,000 years are refused. The options' dates must be in the years 1970 to 2999.
+- A number at the end of a file's name counts rotations, so a higher one is older. But if all of a
+  log's numbers are 1970 or more, they're times, and a higher one is newer.
 - A file's last line, if it has no newline, is completed from another file that has all of it.
 - Where a file begins with the lines that the one before it ends with, they're counted once. There's a
   warning if a boot starts among them and none has a believable date. Any other match needs such a

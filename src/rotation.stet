@@ -2,12 +2,12 @@
 // and syslog.2 in that order, and their calendar times can't be trusted to sort them.
 import time
 
-// Files of one family sort by this, oldest first.
-type Age = (Int, Int)
+// A date is kept as the number YYYYMMDD.
+type Suffix = date(Int) | number(Int) | current
 
-fn dated(day: Int) -> Age { (0, day) }
-fn numbered(number: Int) -> Age { (1, -number) }
-const current: Age = (2, 0)
+// Counts of rotations begin at 0 or 1. Numbers that are all this high are times, as in log.2027,
+// log.2027010512 and log.1799143200.
+const lowest_time = 1970
 
 // Reads YYYY-MM-DD or YYYYMMDD.
 fn parse_date(text: Str) -> time.Date? {
@@ -15,22 +15,31 @@ fn parse_date(text: Str) -> time.Date? {
   time.Date.parse("{text[..4]}-{text[4..6]}-{text[6..]}")
 }
 
-// Returns the name that the file had before it was rotated, and its age.
-fn cut_suffix(file_name: Str) -> (Str, Age) {
+// Returns the name that the file had before it was rotated, and what was added to that.
+fn cut_suffix(file_name: Str) -> (Str, Suffix) {
   name = file_name.trim_suffix(".gz")
   for size in [10, 8] {
     suffix = name.last_bytes(size)
     date = parse_date(suffix) else continue
     stem = name.trim_suffix(suffix)
     if (stem.strip_suffix("-") else stem.strip_suffix(".")) is some(family) {
-      return (family, dated(date.day_number()))
+      return (family, :date(date.year * 10_000 + date.month * 100 + date.day))
     }
   }
 
-  (family, some(suffix)) = name.cut_last('.') else return (name, current)
-  if suffix == "old" { return (family, numbered(0)) }
-  digits = suffix.parse_digits(10) else return (name, current)
-  (family, numbered(u32.of(digits) else return (name, current)))
+  (family, some(suffix)) = name.cut_last('.') else return (name, :current)
+  if suffix == "old" { return (family, :number(0)) }
+  (family, :number(suffix.parse_digits(10) else return (name, :current)))
+}
+
+// A higher count is older, and a higher time is newer.
+fn oldest_first(family: [Size], names: [Text]) -> List<Size> {
+  are_counted = family.any(index => cut_suffix(names[index]).1 is :number(n) and n < lowest_time)
+  family.sorted_by(index => match cut_suffix(names[index]).1 {
+    :number(count) if are_counted => (1, -count)
+    :number(when) | :date(when) => (0, when)
+    :current => (2, 0)
+  })
 }
 
 // Groups the rotations of each log, and returns their positions in `names`, oldest first. The
@@ -50,5 +59,5 @@ pub fn families(names: [Text]) -> List<List<Size>> {
     groups.get_or_insert(cut_suffix(name).0, []).push(index)
   }
 
-  groups.values().map(group => group.sorted_by(index => cut_suffix(names[index]).1))
+  groups.values().map(group => oldest_first(group, names))
 }
