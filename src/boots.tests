@@ -27,6 +27,11 @@ test "the kernel's second banner starts a boot, even if the uptime didn't fall" 
   expect boot_sizes(["0 microcode: updated", "0 Linux version 6.1", "1 a"]) == [3]
 }
 
+test "a program that reports the kernel's version each hour starts no boot" {
+  report = "pi agent[55]: Linux version 6.6.31 detected"
+  expect boot_sizes(["3600 {report}", "7200 {report}"]) == [2]
+}
+
 test "the calendar makes no difference" (log: List<Line>, readings: List<Reading>) {
   var changed = log
   for index, reading in readings.first_items(log.size) { changed[index].calendar = reading }
