@@ -32,6 +32,36 @@ test "a program that reports the kernel's version each hour starts no boot" {
   expect boot_sizes(["3600 {report}", "7200 {report}"]) == [2]
 }
 
+table Writer | label: Str        | is_kernel: Bool {
+  untagged   | ""                | true
+  kernel     | "kernel: "        | true
+  on_host    | "pi kernel: "     | true
+  program    | "agent: "         | false
+  process    | "agent[55]: "     | false
+  hosted     | "pi agent[55]: "  | false
+  look_alike | "pi not-kernel: " | false
+}
+
+table Saying | text: Str {
+  booting    | "Booting Linux on physical CPU 0x0"
+  version    | "Linux version 6.1"
+  other      | "all is well"
+}
+
+test "what programs say makes no difference to the boots" (rows: List<(Writer, Saying)>) {
+  said = rows.map(((writer, saying)) => "9 {writer.label}{saying.text}")
+  hushed = rows.map(((writer, saying)) => {
+    "9 {writer.label}{if writer.is_kernel { saying.text } else { Saying.other.text }}"
+  })
+
+  expect boot_sizes(said.map(row => row[..])) == boot_sizes(hushed.map(row => row[..]))
+}
+
+test "a banner counts with the kernel's tag or with none" (writer: Writer) {
+  banner = "9 {writer.label}{each(Saying.booting, Saying.version).text}"
+  expect boot_sizes([banner, banner]) == if writer.is_kernel { [1, 1] } else { [2] }
+}
+
 test "the calendar makes no difference" (log: List<Line>, readings: List<Reading>) {
   var changed = log
   for index, reading in readings.first_items(log.size) { changed[index].calendar = reading }
