@@ -44,8 +44,9 @@ Reading
 - Files that share a dated line but don't line up are both kept, with a warning.
 
 Boots and clocks
-- A second copy of a boot's kernel banner starts a new boot, even if the uptime didn't fall. Without
-  a fall or that banner, a gap in the logs can't be told from a clock correction.
+- A second copy of a boot's kernel banner starts a new boot, even if the uptime didn't fall. A banner
+  has the tag `kernel:`, or none. Without a fall or that banner, a gap in the logs can't be told from
+  a clock correction.
 - A correction is a change in calendar time less uptime of over 2 seconds, plus 200 parts in a
   million of the time since the last one.
 - A jump from a sleep, or from local time that moves with no offset in the log, counts as a correction.

@@ -32,7 +32,8 @@ pub fn has_restarted(before: Uptime, after: Uptime) -> Bool {
 // The kernel prints this once in each boot. A second one shows a restart even if the uptime didn't
 // fall, as when a boot dies before its logger has written a later line than the next boot's first.
 fn is_banner(message: Str) -> Bool {
-  messages.says(message, "Booting Linux on ") or messages.says(message, "Linux version ")
+  messages.kernel_says(message, "Booting Linux on ")
+    or messages.kernel_says(message, "Linux version ")
 }
 
 spec fn all_lines(boots: [Boot]) -> [Line] { boots.flat_map(boot => boot.lines) }

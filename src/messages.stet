@@ -22,6 +22,12 @@ pub fn says(message: Str, phrase: Str) -> Bool {
   tag.ends_with(":") and not message.cut(' ').0.ends_with(":") and starts_with_no_case(body, phrase)
 }
 
+// As `says`, but a tag has to be the kernel's.
+pub fn kernel_says(message: Str, phrase: Str) -> Bool {
+  starts_with_no_case(message, phrase)
+    or (says(message, phrase) and says(message, "kernel: {phrase}"))
+}
+
 expect says(each("Oops: 17", "kernel: oops: 17", "pi kernel: Oops: 17"), "Oops:")
 expect says(each("systemd[1]: Halted", "pi systemd[1]: Halted"), "systemd[1]: Halted")
 expect not says(each("", "Oops", "sshd[7]: user Oops: 1", "app: got: Oops: 1"), "Oops:")
