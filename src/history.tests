@@ -91,6 +91,14 @@ test "a correction has to follow the last restore line, and be believable" {
     == [:dated(Stretch { first: 4, last: 4 })]
 }
 
+test "a restore line that's logged late doesn't make a later restore a correction" {
+  expect datings([
+    "1970-01-01T00:01:40Z [100] {restore}",
+    "1970-01-01T00:01:37Z [97] {restore}",
+    "2026-12-01T00:00:00Z [100.5] restored",
+  ]) == [:never_set(Bounds {})]
+}
+
 test "a late line from before the restore doesn't make the next line a correction" {
   late = each("1970-01-01T00:00:02.9Z [2.9] late", "1970-01-01T00:00:03Z [3] late")
   rows: List<Str> = ["2027-01-05T10:00:03Z [3] {restore}", late, "2027-01-05T10:00:10Z [10] a"]
