@@ -85,19 +85,11 @@ data Clues { least_uptime: Uptime, wake_time: Int?, own: OwnDate? }
 
 data Placement { dating: Dating, slot: Slot }
 
-spec fn is_last_restore(boot: Boot, at: Int, restored: [Text]) -> Bool {
-  0 <= at < boot.lines.size
-    and restores.is_restore(boot.lines[at].message, restored)
-    and every later in at + 1..boot.lines.size {
-      not restores.is_restore(boot.lines[later].message, restored)
-    }
-}
-
-// Says whether the anchor begins over 2 seconds after the boot's last restore line, if it has one,
-// and the clock didn't just stay at the restored time.
+// Says whether the anchor begins over 2 seconds after each of the boot's restore lines, and the
+// clock didn't just stay at a restored time.
 spec fn follows_restores(boot: Boot, anchor: Stretch, restored: [Text]) -> Bool {
   every at in 0..boot.lines.size {
-    if is_last_restore(boot, at, restored) {
+    if restores.is_restore(boot.lines[at].message, restored) {
       at < anchor.first < boot.lines.size
         and boot.lines[anchor.first].uptime > boot.lines[at].uptime + 2_000_000
         and not clock.stays_restored(boot.lines, boot.lines[at])
