@@ -57,8 +57,8 @@ Boots and clocks
 - A line with an earlier clock that's logged after a correction, but has a lower uptime, is late. It
   doesn't undo the correction, and is dated backward from it. With the same uptime, it's late if it
   shows the clock that was just replaced.
-- A boot with a restore line is dated only by a correction that first shows over 2 seconds of uptime
-  after its last one. With none it's `never set`, whatever its clock showed before. A jump that's
+- A boot with restore lines is dated only by a correction that first shows over 2 seconds of uptime
+  after each of them. With none it's `never set`, whatever its clock showed before. A jump that's
   only there because a line was logged late isn't such a correction, and nor is one that reached the
   log before the restore line did. A line that still shows the restored time, at the uptime of the
   first change after it, counts as late.

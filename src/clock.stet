@@ -160,10 +160,10 @@ pub spec fn stays_restored(lines: [Line], restore: Line) -> Bool {
 }
 
 // Returns the stretches that could date the boot, in order. A restore overrules the clock before
-// it, but dates nothing.
-pub fn possible_anchors(boot: Boot, believable: Period, last_restore: Size?) -> List<Stretch> {
+// it, but dates nothing. `restores` is the positions of the restore lines.
+pub fn possible_anchors(boot: Boot, believable: Period, restores: [Size]) -> List<Stretch> {
   claim every anchor in result { is_anchor(boot, anchor, believable) }
-  claim if last_restore is some(at) {
+  claim every at in restores {
     every anchor in result {
       at < anchor.first
         and boot.lines[anchor.first].uptime > boot.lines[at].uptime + 2_000_000
@@ -178,23 +178,25 @@ pub fn possible_anchors(boot: Boot, believable: Period, last_restore: Size?) -> 
   }
 
   believed = stretches(boot).filter(stretch => believable.has(boot.lines[stretch.first].calendar))
-  restore = last_restore else return believed
+  last_logged = restores.max() else return believed
+  last_written = restores.max_by(at => boot.lines[at].uptime) else return believed
+  restore = boot.lines[last_written]
   later = believed.filter(stretch => {
-    stretch.first > restore and is_after_restore(boot.lines[stretch.first], boot.lines[restore])
+    stretch.first > last_logged and is_after_restore(boot.lines[stretch.first], restore)
   })
 
   if later.is_empty() { return [] }
-  change = first_change_after(boot, believable, boot.lines[restore]) else return []
+  change = first_change_after(boot, believable, restore) else return []
   later.filter(stretch => follows_change(boot.lines[stretch.first], change))
 }
 
 // Returns the stretch that dates the boot. Each correction overrules the clock before it, unless it
 // leads to a time that can't be believed.
-pub fn find_anchor(boot: Boot, believable: Period, last_restore: Size?) -> Stretch? {
+pub fn find_anchor(boot: Boot, believable: Period, restores: [Size]) -> Stretch? {
   claim if result is some(anchor) { is_anchor(boot, anchor, believable) }
 
   // Without a restore, it's the last stretch with a believable time, if there's any.
-  claim if last_restore is none {
+  claim if restores.is_empty() {
     every stretch in stretches(boot) {
       if believable.has(boot.lines[stretch.first].calendar) {
         result is some(anchor) and stretch.first <= anchor.first
@@ -202,10 +204,12 @@ pub fn find_anchor(boot: Boot, believable: Period, last_restore: Size?) -> Stret
     }
   }
 
-  claim if result is some(anchor) and last_restore is some(at) {
-    at < anchor.first
-      and boot.lines[anchor.first].uptime > boot.lines[at].uptime + 2_000_000
-      and not stays_restored(boot.lines, boot.lines[at])
+  claim if result is some(anchor) {
+    every at in restores {
+      at < anchor.first
+        and boot.lines[anchor.first].uptime > boot.lines[at].uptime + 2_000_000
+        and not stays_restored(boot.lines, boot.lines[at])
+    }
   }
 
   spec found = stretches(boot)
@@ -214,7 +218,7 @@ pub fn find_anchor(boot: Boot, believable: Period, last_restore: Size?) -> Stret
     every b in a..found.size { found[a].first <= found[b].first }
   }
 
-  possible_anchors(boot, believable, last_restore).last()
+  possible_anchors(boot, believable, restores).last()
 }
 
 // What the clock showed at startup, or none if the log may have begun at a restored time. To rule

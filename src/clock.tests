@@ -6,7 +6,7 @@ fn believable() -> Period {
 
 fn times(rows: [Str]) -> List<Int>? {
   boot = boot_of(rows)
-  anchor = try find_anchor(boot, believable(), none)
+  anchor = try find_anchor(boot, believable(), [])
   List.filled_by(boot.lines.size, index => true_time(boot, anchor, index))
 }
 
@@ -90,7 +90,7 @@ test "a boot spans from startup to its last line, with its drift" {
     "2027-01-06T00:00:09Z [86400] c",
   ])
   anchor = Stretch { first: 1, last: 2 }
-  expect find_anchor(boot, believable(), none) == anchor
+  expect find_anchor(boot, believable(), []) == anchor
   expect correction(boot, anchor) == at("2027-01-05T00:00:00")
   expect span(boot, anchor)
     == Period { from: at("2027-01-05T00:00:00"), to: at("2027-01-06T00:00:09") }

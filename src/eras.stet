@@ -29,7 +29,7 @@ fn settings(boot: Boot, stretches: [Stretch]) -> List<Setting> {
 
 // Only what could date a boot counts, so in one with a restore line, that's its later corrections.
 fn counted_stretches(boot: Boot, widest: Period, restored: [Text]) -> List<Stretch> {
-  clock.possible_anchors(boot, widest, restores.find(boot, restored).last())
+  clock.possible_anchors(boot, widest, restores.find(boot, restored))
 }
 
 fn counted_settings(boot: Boot, widest: Period, restored: [Text]) -> List<Setting> {
@@ -116,7 +116,7 @@ pub proof fn only_corrections_count(
 // So a time before all that count has to be believable by every clock in the logs, too.
 pub fn overlap_period(boots: [Boot], widest: Period, restored: [Text]) -> Period {
   counted = boots.map(boot => counted_settings(boot, widest, restored))
-  every_clock = boots.map(boot => settings(boot, clock.possible_anchors(boot, widest, none)))
+  every_clock = boots.map(boot => settings(boot, clock.possible_anchors(boot, widest, [])))
   var from = without_false_eras(widest, every_clock).from
   for all in counted {
     for each in all { from = min(from, each.shown.from) }

@@ -219,7 +219,7 @@ fn examine(boot: Boot, believable: Period, restored: [Text]) -> Clues {
   }
 
   restore_lines = restores.find(boot, restored)
-  own = clock.find_anchor(boot, believable, restore_lines.last()).map(anchor => {
+  own = clock.find_anchor(boot, believable, restore_lines).map(anchor => {
     span = clock.least_span(boot, anchor)
     OwnDate { anchor, slot: Slot { length: span.to - span.from, start: span.from } }
   })

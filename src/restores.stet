@@ -29,9 +29,7 @@ pub fn find(boot: Boot, own_phrases: [Text]) -> List<Size> {
   }
 
   claim every at in 0..boot.lines.size {
-    if is_restore(boot.lines[at].message, own_phrases) {
-      result.size > 0 and result[0] <= at <= result[result.size - 1]
-    }
+    if is_restore(boot.lines[at].message, own_phrases) { result.has(at) and result[0] <= at }
   }
 
   var found = List<Size>()
