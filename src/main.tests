@@ -582,6 +582,26 @@ test "boots that restored the same time aren't taken for overlap without a warni
   })
 }
 
+test "a boot that only its banner shows isn't taken for overlap without a warning" with scenarios {
+  boot = "1970-01-01T00:00:09Z [9] Linux version 6\n1970-01-01T00:00:09Z [9] Kernel panic\n"
+  with_tool(() => {
+    write_file("log.1", boot.repeat(2))
+    write_file("log", boot)
+    expect run_command("log log.1").stderr
+      == "boots: log: took 2 lines for overlap, but two boots may have logged the same\n"
+  })
+}
+
+test "nor is a built-in date that a boot was corrected from" with scenarios {
+  woke = "2026-11-03T17:16:42Z [0] start\n"
+  with_tool(() => {
+    write_file("log.1", "{woke}2027-01-01T00:00:20Z [20] set\n")
+    write_file("log", "2027-01-01T02:00:00Z [7200] reboot: Restarting system\n{woke}")
+    expect run_command("log log.1").stderr
+      == "boots: log: took 1 line for overlap, but two boots may have logged the same\n"
+  })
+}
+
 test "a restored time hides no old overlap, though its line is in another file" with scenarios {
   set = "2025-10-01T00:00:20Z [20] set\n"
   older = "1970-01-01T00:00:00Z [0] start\n{set}2025-10-02T00:00:03Z [3] ran swclock\n"
