@@ -35,9 +35,9 @@ Reading
   log's numbers are 1970 or more, they're times, and a higher one is newer.
 - A file's last line, if it has no newline, is completed from another file that has all of it.
 - Where a file begins with the lines that the one before it ends with, they're counted once. There's a
-  warning if a boot starts among them and none has a believable date. Any other match needs such a
-  date. One that a boot restored, or showed before its restore line, is enough to join files, but not
-  to spare the warning.
+  warning if they hold a boot's start or a banner, and none has a believable date. Any other match
+  needs such a date. One that a boot restored, showed before its restore line, or was corrected from
+  within one file, is enough to join files, but not to spare the warning.
 - Overlap that holds a believable date puts files in order, whatever their names or the options say.
   A date that two boots in one file both show doesn't count. Nor does one from before all that count
   toward the range, if it wouldn't be believed had every clock counted. That may be a built-in date.

@@ -36,6 +36,11 @@ fn is_banner(message: Str) -> Bool {
     or messages.kernel_says(message, "Linux version ")
 }
 
+// Says whether the line could be the first of a boot, whatever came before `previous`.
+pub fn may_start_boot(previous: Line, line: Line) -> Bool {
+  has_restarted(previous.uptime, line.uptime) or is_banner(line.message)
+}
+
 spec fn all_lines(boots: [Boot]) -> [Line] { boots.flat_map(boot => boot.lines) }
 
 // Says whether the uptime fell by over 10 seconds, or by over 5%.

@@ -62,7 +62,7 @@ spec fn are_stretches(lines: [Line], found: [Stretch], end: Int) -> Bool {
 // to whole seconds, and by the drift of a cheap crystal, which is under 200 parts in a million.
 pub fn allowance(elapsed: Int) -> Int { 2 * second + elapsed.abs() / 5000 }
 
-fn was_corrected(since: Line, line: Line) -> Bool {
+pub fn was_corrected(since: Line, line: Line) -> Bool {
   claim result == clocks_differ(since, line)
 
   (implied_start(line) - implied_start(since)).abs() > allowance(line.uptime - since.uptime)

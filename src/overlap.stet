@@ -34,9 +34,9 @@ fn dated_start(earlier: [Line], later: [Line], believable: Period) -> Size? {
   if recurs(witness, earlier) or recurs(witness, later) { none } else { at }
 }
 
-// Says whether any boot starts at or after the position.
+// Says whether a boot may start at or after the position.
 fn starts_a_boot(log: [Line], at: Size) -> Bool {
-  at == 0 or boots.split(copy log[at - 1..]).size > 1
+  at == 0 or any index in at..log.size { boots.may_start_boot(log[index - 1], log[index]) }
 }
 
 // Returns the lines at the end of the log that no fall of the uptime parts from its last one.
@@ -48,13 +48,25 @@ fn since_restart(log: [Line]) -> [Line] {
   log
 }
 
-// The starts that restored clocks imply, and the clocks that they replaced, in ascending order. A
-// restore's jump may show in the file after the one that announces it.
-fn find_restored_starts(files: [Piece], phrases: [Text]) -> List<Int> {
+// Says whether the clock was set to a believable time between two lines of one boot.
+fn is_correction(previous: Line, line: Line, believable: Period) -> Bool {
+  clock.was_corrected(previous, line)
+    and previous.uptime <= line.uptime
+    and believable.has(line.calendar)
+    and not boots.may_start_boot(previous, line)
+}
+
+// The starts implied by restored clocks, and by those that a restore or a correction replaced, in
+// ascending order. A restore's jump may show in the file after the one that announces it.
+fn find_false_starts(files: [Piece], believable: Period, phrases: [Text]) -> List<Int> {
   var starts = List<Int>(), last_restore: Line? = none
   for file in files {
     var unseen = 0
     for index, line in file.lines {
+      if index > 0 and is_correction(file.lines[index - 1], line, believable) {
+        starts.push(clock.implied_start(file.lines[index - 1]))
+      }
+
       if restores.is_restore(line.message, phrases) {
         for earlier in since_restart(file.lines[unseen..index + 1]) {
           starts.push(clock.implied_start(earlier))
@@ -76,12 +88,12 @@ fn find_restored_starts(files: [Piece], phrases: [Text]) -> List<Int> {
 
 // Every boot of a crash loop may wake to and restore the same times, so those don't tell them
 // apart.
-fn has_only_restored_dates(shared: [Line], believable: Period, restored_starts: [Int]) -> Bool {
+fn has_only_false_dates(shared: [Line], believable: Period, false_starts: [Int]) -> Bool {
   shared.all(line => {
     if not believable.has(line.calendar) { return true }
     own = clock.implied_start(line)
     allowance = clock.allowance(line.uptime)
-    nearest = restored_starts.get(restored_starts.partition_point(start => start < own - allowance))
+    nearest = false_starts.get(false_starts.partition_point(start => start < own - allowance))
     nearest is some(start) and start <= own + allowance
   })
 }
@@ -111,7 +123,7 @@ pub proof fn holds_their_runs(log: [Line], pieces: [Piece], run: [Line]) {
 fn join_dated(
   take files: List<Piece>,
   believable: Period,
-  restored_starts: [Int],
+  false_starts: [Int],
   edit doubts: List<Doubt>,
 ) -> List<Piece> {
   claim every file in old files { has_run(result, file.lines) }
@@ -147,7 +159,7 @@ fn join_dated(
       // As in `append`, a file that carries on from the middle of the last boot isn't in doubt.
       shared = later.lines.first_items(piece.lines.size - at)
       reaches_end = at + shared.size == piece.lines.size
-      if has_only_restored_dates(shared, believable, restored_starts)
+      if has_only_false_dates(shared, believable, false_starts)
           and (not is_next or not reaches_end or starts_a_boot(piece.lines, at)) {
         doubts.push(:counted_once(name, shared.size))
       }
@@ -220,8 +232,13 @@ pub fn merge(
 
   files.retain(file => not file.lines.is_empty())
   spec filled = files
-  restored_starts = if files.size > 1 { find_restored_starts(files, restored) } else { List<Int>() }
-  pieces = join_dated(files, believable, restored_starts, edit doubts)
+  false_starts = if files.size > 1 {
+    find_false_starts(files, believable, restored)
+  } else {
+    List<Int>()
+  }
+
+  pieces = join_dated(files, believable, false_starts, edit doubts)
   doubts.append(find_misaligned(pieces, believable))
 
   var log = List<Line>()
