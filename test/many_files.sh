@@ -36,3 +36,7 @@ expect_quick() {
 }
 
 expect_quick 40 0 0  # no overlap
+expect_quick 40 30 0  # dated overlap
+expect_quick 150 0 0  # no dates at all
+expect_quick 150 30 0  # undated overlap
+expect_quick 40 30 4  # overlap, and each file ends in half a line
