@@ -1,4 +1,5 @@
 // Reads the lines of one log file.
+import ./landmarks { Landmarks }
 import ./lines { Line }
 
 const byte_order_mark = "\u{feff}"
@@ -35,6 +36,10 @@ pub fn parse(name: Str, contents: [u8]) -> LogFile {
   file
 }
 
+fn LogFile.cut_line(self) -> Line? {
+  if @may_be_cut { @lines.last() } else { none }
+}
+
 spec fn continues(cut: Line, whole: Line) -> Bool {
   whole.calendar == cut.calendar
     and whole.uptime == cut.uptime
@@ -69,10 +74,12 @@ pub fn complete_cut_lines(edit files: List<LogFile>) {
   claim files.size == (old files).size
   claim every at, file in old files { are_lines_of(file, files[at].lines) }
 
+  cut_lines = Set.of(files.filter_map(file => file.cut_line().map(line => landmarks.stamp(line))))
+  found = files.map(file => Landmarks(file.lines, cut_lines))
   for index in 0..files.size {
-    if not files[index].may_be_cut { continue }
+    cut = files[index].cut_line() else continue
     for other in 0..files.size {
-      if other == index { continue }
+      if other == index or found[other].find(cut) is none { continue }
       line = find_completion(files[index].lines, files[other].lines) else continue
       _ = files[index].lines.pop()
       files[index].lines.push(line)

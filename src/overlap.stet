@@ -4,6 +4,7 @@
 // match is certain only if it holds a line that two boots couldn't both have written.
 import ./boots
 import ./clock { Period }
+import ./landmarks { Landmarks, Stamp, stamp }
 import ./lines { Line }
 import ./matching { holds_run }
 import ./restores
@@ -25,13 +26,53 @@ fn recurs(line: Line, log: [Line]) -> Bool {
   log[first + fall..].has(line)
 }
 
+fn find_dated(run: [Line], believable: Period) -> (Size, Size)? {
+  first = try run.find_where(line => believable.has(line.calendar))
+  (first, try run.find_last_where(line => believable.has(line.calendar)))
+}
+
+// Dated overlap holds the later piece's first dated line, and the last dated line of one of the
+// two.
+fn dated_ends(files: [Piece], believable: Period) -> Set<Stamp> {
+  var ends = Set<Stamp>()
+  for file in files {
+    (first, last) = find_dated(file.lines, believable) else continue
+    ends.extend([stamp(file.lines[first]), stamp(file.lines[last])])
+  }
+
+  ends
+}
+
+// Where a piece's own first and last dated lines are, and where it has any file's dated ends.
+data Guide { dated: (Size, Size)?, landmarks: Landmarks }
+
+fn Guide.splice(edit self, later: Guide, at: Size) {
+  if edit @dated is some(own) and later.dated is some((_, last)) { own.1 = max(own.1, at + last) }
+  @landmarks.splice(later.landmarks, at)
+}
+
 // Returns the position in `earlier` at which a dated line shows that `later` begins.
-fn dated_start(earlier: [Line], later: [Line], believable: Period) -> Size? {
-  alignment = matching.align(earlier, later)
-  at = alignment.inside else (earlier.size - alignment.shared)
+fn dated_start(
+  earlier: [Line],
+  earlier_guide: Guide,
+  later: [Line],
+  later_guide: Guide,
+  believable: Period,
+) -> Size? {
+  (first, last) = try later_guide.dated
+  from = try earlier_guide.landmarks.earliest_start(later, first)
+  (_, earlier_last) = try earlier_guide.dated
+  if earlier_guide.landmarks.find(later[last]) is none
+      and later_guide.landmarks.find(earlier[earlier_last]) is none {
+    return none
+  }
+
+  alignment = matching.align(earlier[from..], later)
+  at = alignment.inside.map(inside => from + inside) else (earlier.size - alignment.shared)
   witness =
     try later.first_items(earlier.size - at).last_where(line => believable.has(line.calendar))
-  if recurs(witness, earlier) or recurs(witness, later) { none } else { at }
+  first_shown = earlier_guide.landmarks.find(witness) else panic("a witness is a dated end")
+  if recurs(witness, earlier[first_shown..]) or recurs(witness, later) { none } else { at }
 }
 
 // Says whether a boot may start at or after the position.
@@ -131,12 +172,18 @@ fn join_dated(
     every line in piece.lines { has_line(old files, line) }
   }
 
-  var pieces = List<Piece>()
+  ends = dated_ends(files, believable)
+  var pieces = List<Piece>(), guides = List<Guide>()
   for count, file in take files {
     invariant every done in (old files)[..count] { has_run(pieces, done.lines) }
 
     proof matching.holds_itself(file.lines)
     name = file.name
+    var guide = Guide {
+      dated: find_dated(file.lines, believable),
+      landmarks: Landmarks(file.lines, ends),
+    }
+
     var piece = file, place = pieces.size
     for index in reverse 0..pieces.size {
       invariant every done in (old files)[..count + 1] {
@@ -149,12 +196,17 @@ fn join_dated(
 
       invariant every line in piece.lines { has_line(old files, line) }
 
-      forward = dated_start(pieces[index].lines, piece.lines, believable)
-      at = forward else dated_start(piece.lines, pieces[index].lines, believable) else continue
+      forward = dated_start(pieces[index].lines, guides[index], piece.lines, guide, believable)
+      at = forward
+        else dated_start(piece.lines, guide, pieces[index].lines, guides[index], believable)
+        else continue
       is_next = forward is not none and index == pieces.size - 1
       spec own = piece.lines
-      var later = pieces.remove(index)
-      if forward is not none { swap(edit piece, edit later) }
+      var later = pieces.remove(index), later_guide = guides.remove(index)
+      if forward is not none {
+        swap(edit piece, edit later)
+        swap(edit guide, edit later_guide)
+      }
 
       // As in `append`, a file that carries on from the middle of the last boot isn't in doubt.
       shared = later.lines.first_items(piece.lines.size - at)
@@ -164,6 +216,7 @@ fn join_dated(
         doubts.push(:counted_once(name, shared.size))
       }
 
+      guide.splice(later_guide, at)
       matching.splice(edit piece.lines, later.lines, at)
       prove every done in (old files)[..count + 1] {
         has_run(pieces, done.lines) or holds_run(piece.lines, done.lines)
@@ -175,26 +228,41 @@ fn join_dated(
     }
 
     pieces.insert(place, piece)
+    guides.insert(place, guide)
   }
 
   pieces
 }
 
+// Says whether the piece is inside the log, or the log is inside it or carries on from it.
+fn may_repeat(log: [Line], landmarks: Landmarks, piece: [Line]) -> Bool {
+  if log.is_empty() { return false }
+  reversed = matching.align(piece, log)
+  if reversed.inside is not none or reversed.shared > 0 { return true }
+  from = landmarks.earliest_start(piece, piece.size - 1) else return false
+  matching.align(log[from..], piece).inside is not none
+}
+
 // Adds a piece to the end of the log, less the lines that it begins with and the log ends with.
-fn append(edit log: List<Line>, take piece: Piece) -> Doubt? {
+// `landmarks` has where the log shows the `last_lines` of all the pieces.
+fn append(
+  edit log: List<Line>,
+  edit landmarks: Landmarks,
+  last_lines: Set<Stamp>,
+  take piece: Piece,
+) -> Doubt? {
   claim holds_run(log, old log) and holds_run(log, (old piece).lines)
   claim every line in log { (old log).has(line) or (old piece).lines.has(line) }
 
-  alignment = matching.align(log, piece.lines)
-  at = log.size - alignment.shared
-  doubt: Doubt? = if alignment.shared > 0 {
-    if starts_a_boot(log, at) { :counted_once(piece.name, alignment.shared) } else { none }
+  shared = matching.align(log.last_items(piece.lines.size), piece.lines).shared
+  at = log.size - shared
+  doubt: Doubt? = if shared > 0 {
+    if starts_a_boot(log, at) { :counted_once(piece.name, shared) } else { none }
   } else {
-    reversed = matching.align(piece.lines, log)
-    repeats = alignment.inside is not none or reversed.inside is not none or reversed.shared > 0
-    if repeats and not log.is_empty() { :kept_twice(piece.name) } else { none }
+    if may_repeat(log, landmarks, piece.lines) { :kept_twice(piece.name) } else { none }
   }
 
+  landmarks.splice(Landmarks(piece.lines, last_lines), at)
   matching.splice(edit log, piece.lines, at)
   doubt
 }
@@ -241,13 +309,14 @@ pub fn merge(
   pieces = join_dated(files, believable, false_starts, edit doubts)
   doubts.append(find_misaligned(pieces, believable))
 
-  var log = List<Line>()
+  last_lines = Set.of(pieces.filter_map(piece => piece.lines.last().map(line => stamp(line))))
+  var log = List<Line>(), landmarks = Landmarks([], last_lines)
   spec joined = pieces
   for count, piece in take pieces {
     invariant every done in joined[..count] { holds_run(log, done.lines) }
 
     spec before = log
-    if append(edit log, piece) is some(doubt) { doubts.push(doubt) }
+    if append(edit log, edit landmarks, last_lines, piece) is some(doubt) { doubts.push(doubt) }
     prove every done in joined[..count] { holds_run(log, done.lines) } by {
       matching.holds_inner_run(log, before, done.lines)
     }

@@ -23,20 +23,40 @@ write_logs() {
 }
 
 expect_quick() {
-  write_logs "$@"
   began=$(date +%s)
   "$PROGRAM" --not-after 2027-12-31 whole > expected
   seconds=$((8 + 4 * ($(date +%s) - began)))
   timeout "$seconds" "$PROGRAM" --not-after 2027-12-31 log.* > out 2> err || {
-    echo "with $*, the rotations failed or took over $seconds seconds"
+    echo "with $1, the rotations failed or took over $seconds seconds"
     exit 1
   }
 
   cmp expected out
 }
 
-expect_quick 40 0 0  # no overlap
-expect_quick 40 30 0  # dated overlap
-expect_quick 150 0 0  # no dates at all
-expect_quick 150 30 0  # undated overlap
-expect_quick 40 30 4  # overlap, and each file ends in half a line
+write_logs 40 0 0
+expect_quick 'no overlap'
+write_logs 40 30 0
+expect_quick 'dated overlap'
+write_logs 150 0 0
+expect_quick 'no dates'
+write_logs 150 30 0
+expect_quick 'undated overlap'
+write_logs 40 30 4
+expect_quick 'cut last lines'
+
+# Each file is one boot, which begins with the same line at a believable built-in date.
+awk 'BEGIN {
+  for (boot = 0; boot < 5000; boot++) {
+    file = "log." (4999 - boot)
+    for (uptime = 0; uptime < 200; uptime++) {
+      at = boot % 400 * 210 + uptime
+      line = sprintf("2026-12-%02dT%02d:%02d:%02dZ [%d] running", 1 + boot / 400, at / 3600, at / 60 % 60, at % 60, uptime)
+      if (uptime == 0) line = "2026-11-03T00:00:00Z [0] kernel: Linux version 6"
+      print line > file
+      print line > "whole"
+    }
+    close(file)
+  }
+}'
+expect_quick 'a built-in date'
