@@ -5,6 +5,7 @@ const stamp = "1970-01-01T00:00:01Z [1]"
 expect messages("\u{feff}{stamp} a\r\n\n \n{stamp} b") == ["a", "b"]
 expect messages("{stamp} cut sho\0\0\0{stamp} next boot\n") == ["cut sho", "next boot"]
 expect messages(concat([stamp, " a", [0xff], "b\n"])) == ["a\u{fffd}b"]
+expect messages(concat([stamp, " caf", [0xe9], "\n"])) == ["caf\u{fffd}"]
 
 test "lines that can't be read are skipped and listed" {
   file = parse("log", "{stamp} a\n\nnonsense\n1970-01-01T00:00:01Z b\n{stamp} c\n")

@@ -640,6 +640,12 @@ test "a log can't send escape codes to the terminal" with scenarios {
   })
 }
 
+test "a tab in a message is shown as a space" with scenarios {
+  with_tool(() => {
+    expect run_command("", input: "2027-01-05T10:00:00Z [5] a\tb\n").stdout.contains("a b")
+  })
+}
+
 test "by default, a clock is believed until a year from today" {
   expect clock_limits(none, none, time.Date { year: 2027, month: 1, day: 6 })
     == eras.Limits { not_after: at("2028-01-07T00:00:00") - 1 }
