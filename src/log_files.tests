@@ -7,6 +7,15 @@ expect messages("{stamp} cut sho\0\0\0{stamp} next boot\n") == ["cut sho", "next
 expect messages(concat([stamp, " a", [0xff], "b\n"])) == ["a\u{fffd}b"]
 expect messages(concat([stamp, " caf", [0xe9], "\n"])) == ["caf\u{fffd}"]
 
+test "a byte that isn't UTF-8 is marked wherever it is in a whole line" (
+  before: Bool,
+  after: Bool,
+) {
+  byte = u8(each(0x80..=0xff))
+  (left, right) = (if before { "a" } else { "" }, if after { "b" } else { "" })
+  expect messages(concat([stamp, " ", left, [byte], right, "\n"])) == ["{left}\u{fffd}{right}"]
+}
+
 test "lines that can't be read are skipped and listed" {
   file = parse("log", "{stamp} a\n\nnonsense\n1970-01-01T00:00:01Z b\n{stamp} c\n")
   expect file.lines.size == 2

@@ -646,6 +646,17 @@ test "a tab in a message is shown as a space" with scenarios {
   })
 }
 
+test "a message is shown in the same way in the list, in a loop and under --lines" with scenarios {
+  control = Char(u8(each(1..32)))
+  if control == '\n' { return }
+  boot = "1970-01-01T00:00:00Z [0] start\n1970-01-01T00:00:09Z [9] Oops: a{control}z\n"
+  with_tool(() => {
+    shown = run_command("--lines", input: boot).stdout.lines()[1].cut_text("] ").1
+      else panic("no message")
+    expect run_command("", input: boot.repeat(2)).stdout.count(shown) == 3
+  })
+}
+
 test "by default, a clock is believed until a year from today" {
   expect clock_limits(none, none, time.Date { year: 2027, month: 1, day: 6 })
     == eras.Limits { not_after: at("2028-01-07T00:00:00") - 1 }
