@@ -28,7 +28,9 @@
 ## Other rules
 Reading
 - A line is `TIME UPTIME MESSAGE`.
-- Blank lines are ignored, zero bytes end a line, and bytes that aren't UTF-8 become U+FFFD.
+- Blank lines are ignored, zero bytes end a line, and bytes that aren't UTF-8 become U+FFFD. Half a
+  character is dropped from the end of a line that has no newline.
+- In a printed message, a tab becomes a space, and any other control character U+FFFD.
 - A line with an uptime of a billion seconds or more is skipped. Logs whose boots add up to over
   1,000 years are refused. The options' dates must be in the years 1970 to 2999.
 - A number at the end of a file's name counts rotations, so a higher one is older. But if all of a

@@ -14,7 +14,7 @@ pub data LogFile {
 }
 
 pub fn parse(name: Str, contents: [u8]) -> LogFile {
-  var file = LogFile { name }, line_number = 0
+  var file = LogFile { name }, line_number = 0, next_piece = 0
   text = contents.strip_prefix(byte_order_mark) else contents
   for row in text.split('\n') {
     line_number += 1
@@ -22,8 +22,11 @@ pub fn parse(name: Str, contents: [u8]) -> LogFile {
 
     // A power cut leaves zeros in place of lost text, and the next boot writes straight after them.
     for piece in row.split(0) {
+      is_whole = text.get(next_piece + piece.size) == some('\n')
+      next_piece += piece.size + 1
       if piece.trim().is_empty() { continue }
-      line = lines.parse(piece.trim_partial_char().utf8_lossy()) catch problem {
+      kept = if is_whole { piece } else { piece.trim_partial_char() }
+      line = lines.parse(kept.utf8_lossy()) catch problem {
         file.skipped.push(Skipped { line_number, problem })
         continue
       }

@@ -6,6 +6,7 @@ expect messages("\u{feff}{stamp} a\r\n\n \n{stamp} b") == ["a", "b"]
 expect messages("{stamp} cut sho\0\0\0{stamp} next boot\n") == ["cut sho", "next boot"]
 expect messages(concat([stamp, " a", [0xff], "b\n"])) == ["a\u{fffd}b"]
 expect messages(concat([stamp, " caf", [0xe9], "\n"])) == ["caf\u{fffd}"]
+expect messages(concat(["\n{stamp} a", [0xc3, 0, 0], "{stamp} b", [0xc3]])) == ["a", "b"]
 
 test "a byte that isn't UTF-8 is marked wherever it is in a whole line" (
   before: Bool,

@@ -58,6 +58,8 @@ expect format_bounds(Bounds {}) == "?..?"
 expect format_bounds(Bounds { earliest: -1, latest: 1 })
   == "1969-12-31T23:59:59Z..1970-01-01T00:00:01Z"
 
+fn format_message(message: Str) -> Text { printf.replace_control_chars(message.replace("\t", " ")) }
+
 fn describe_start(entry: Entry) -> Text {
   match entry.start() {
     :exact(start) => format_time(start)
@@ -85,7 +87,7 @@ fn boot_table(entries: [Entry]) -> Text {
       format_length(entry.boot.uptime()),
       describe_clock(entry),
       entry.ending.kind.word,
-      entry.ending.last_message,
+      format_message(entry.ending.last_message),
     ])
   }
 
@@ -111,7 +113,7 @@ fn describe_loops(groups: [loops.Group]) -> Text {
   if groups.is_empty() { return "No crash loops.\n" }
   var text = "Crash loops, by last message:\n"
   for group in groups {
-    text.add("  {printf.replace_control_chars(group.message)}\n")
+    text.add("  {format_message(group.message)}\n")
     for members in group.loops {
       text.add("    {members.size} boots: {format_boots(members)}\n")
     }
@@ -158,7 +160,7 @@ pub fn dated_lines<E>(entries: [Entry], add: fn([u8]) fails E) {
   for position, entry in entries {
     for index, line in entry.boot.lines {
       when = describe_line_time(entry, index).pad_end("0000-00-00T00:00:00.000Z*".size)
-      message = printf.replace_control_chars(line.message.replace("\t", " "))
+      message = format_message(line.message)
       add("{position + 1} {when} [{lines.format_uptime(line.uptime)}] {message}\n")
     }
   }
