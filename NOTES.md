@@ -4,7 +4,24 @@
 - **Should the rule on shared wake times allow for drift?** It doesn't, since the owner asked that it
   stay as it is. A wake time is a boot's first line's time less its uptime. If that line came hours
   after startup, drift can move it to within 5 seconds of a short boot just before. Whichever of the
-  two was never corrected is then `never set`, which breaks rule 10.
+  two was never corrected is then `never set`, which breaks rule 10. The same happens with no drift,
+  if two boots with right clocks really start within 5 seconds.
+- **Should a late line be allowed more than 5% near startup?** It isn't, so a line at `[2.3]` after one
+  at `[2.5]` starts a new boot. If that parts a restore line from the rest of its boot, the rest gets
+  the restored date, which breaks rule 8. Allowing more would join boots that die very early.
+- **Should a panic count if the log goes on for over two minutes?** It doesn't, so a panic with
+  `reboot: Restarting system` three minutes later is `clean`, which breaks rule 6. If it did, a boot
+  that replays the last one's panic at startup would be a crash, however it ended.
+- **Should a missing rotation get a warning?** It gets none. If the uptime doesn't fall across the gap,
+  two boots pass for one that was corrected. The first one's lines get wrong dates, and its ending is
+  lost. The names could show it, as with `log.3` and `log.1`.
+- **Should more labels be allowed before a sign, and fewer writers?** A panic is missed after BusyBox's
+  `pi kern.emerg kernel:`, after `kernel: [4.0]`, or after a tab, unless `--crash` names it. But any
+  program's `app[9]: oops: retrying` is a crash, and `The system is going down for suspend` is clean.
+- **Should a timestamp inside a message start a new line?** It doesn't, since it may be a quotation. So
+  if a power cut leaves half a line and no zeros, the next boot's first line becomes part of that one.
+- **Is it a correction if a logger stamps old kernel lines as it reads them?** We take it for one. So
+  a board that wakes to a believable built-in date can be called `corrected`, and get that date.
 
 ## Rules that must always hold
 1. Removing overlap loses no line, and shows no shared line twice. Where the logs leave that in
