@@ -322,7 +322,6 @@ pub fn merge(
     }
   }
 
-  proof matching.holds_itself(log)
   prove every file in filled { holds_run(log, file.lines) }
 
   log

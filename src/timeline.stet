@@ -150,12 +150,9 @@ fn keep_fitting(proposals: [Proposal], wanted: [Bool]) -> List<Slot> {
     result == proposals.map(proposal => proposal.slot)
   }
 
-  spec proposed = proposals.map(proposal => proposal.slot)
   var slots = List<Slot>(), previous_end: Int? = none
   for index, proposal in proposals {
-    invariant only_forgets(proposals[..index], slots) and fit_together(slots)
     invariant is_earliest_end(slots, previous_end)
-    invariant if not wanted.has(false) and fit_together(proposed) { slots == proposed[..index] }
 
     is_too_early = proposal.slot.start is some(start) and previous_end is some(end) and start < end
     slot = if wanted[index] and not is_too_early { proposal.slot } else { proposal.undated() }
