@@ -487,6 +487,80 @@ test "restored times don't count toward the believable dates, with or without --
   })
 }
 
+test "BusyBox's panics are crashes, and loop whatever the kernel's seconds" with scenarios {
+  log = """
+    1970-01-01T00:00:00Z [0] pi kern.notice kernel: [    0.000000] Linux version 6.6.31
+    1970-01-01T00:00:09Z [9] pi kern.emerg kernel: [    9.000000] Kernel panic - not syncing: hung task 212
+    1970-01-01T00:00:00Z [0] pi kern.notice kernel: [    0.000000] Linux version 6.6.31
+    1970-01-01T00:00:11Z [11] pi kern.emerg kernel: [   11.000000] Kernel panic - not syncing: hung task 209
+    1970-01-01T00:00:00Z [0] pi kern.notice kernel: [    0.000000] Linux version 6.6.31
+    2026-12-28T08:00:19Z [19] pi daemon.notice ntpd[340]: step time server
+    2026-12-28T09:00:00Z [3600] pi daemon.info systemd[1]: Shutting down.
+    """
+
+  output = """
+    BOOT  STARTED                    RAN  CLOCK               ENDING  LAST MESSAGE
+       1  ?..2026-12-28T07:59:41Z   9.0s  never set           crash   pi kern.emerg kernel: [    9.000000] Kernel panic - not syncing: hung task 212
+       2  ?..2026-12-28T07:59:50Z  11.0s  never set           crash   pi kern.emerg kernel: [   11.000000] Kernel panic - not syncing: hung task 209
+       3  2026-12-28T08:00:00Z     1h00m  corrected +57y010d  clean   pi daemon.info systemd[1]: Shutting down.
+
+    Crash loops, by last message:
+      pi kern.emerg kernel: Kernel panic - not syncing: hung task #
+        2 boots: 1-2
+
+    3 boots: 1 clean, 2 crash, 0 unexplained.
+    Clocks that showed a date before 2001-01-01 or after 2027-12-31 weren't believed.
+    """
+
+  expect_output("", log, output)
+}
+
+test "a crash is seen after a priority, the kernel's seconds or a tab" with scenarios {
+  log = """
+    1970-01-01T00:00:00Z [0] kernel: Linux version 6.6.31
+    1970-01-01T00:00:08Z [8] pi kern.emerg kernel: Kernel panic - not syncing: hung task
+    1970-01-01T00:00:00Z [0] kernel: Linux version 6.6.31
+    1970-01-01T00:00:04Z [4] kernel: [4.0] Oops: 17
+    1970-01-01T00:00:00Z [0] kernel: Linux version 6.6.31
+    1970-01-01T00:00:05Z [5] pi\tkernel:\tKernel panic - not syncing: out of memory
+    1970-01-01T00:00:00Z [0] kernel: Linux version 6.6.31
+    1970-01-01T00:00:06Z [6] kern.alert  kernel:  Unable to handle kernel paging request
+    """
+
+  output = """
+    BOOT  STARTED   RAN  CLOCK      ENDING  LAST MESSAGE
+       1  ?..?     8.0s  never set  crash   pi kern.emerg kernel: Kernel panic - not syncing: hung task
+       2  ?..?     4.0s  never set  crash   kernel: [4.0] Oops: 17
+       3  ?..?     5.0s  never set  crash   pi kernel: Kernel panic - not syncing: out of memory
+       4  ?..?     6.0s  never set  crash   kern.alert  kernel:  Unable to handle kernel paging request
+
+    No crash loops.
+
+    4 boots: 0 clean, 4 crash, 0 unexplained.
+    Clocks that showed a date before 2001-01-01 or after 2027-12-31 weren't believed.
+    """
+
+  expect_output("", log, output)
+}
+
+test "so are a banner, and a restore line that the kernel passed on" with scenarios {
+  log = """
+    1970-01-01T00:00:05Z [5] pi kern.notice kernel: [    0.000000] Linux version 6.6.31
+    1970-01-01T00:00:06Z [6] pi kern.notice kernel: [    0.000000] Linux version 6.6.31
+    2026-12-20T09:17:01Z [7] pi kern.info kernel: [    2.500000] systemd[1]: System time before build time, advancing clock.
+    2026-12-20T09:17:54Z [60] pi kern.emerg kernel: [   60.000000] reboot: Power down
+    """
+
+  output = """
+    1 ?..?                      [5.000000] pi kern.notice kernel: [    0.000000] Linux version 6.6.31
+    2 ?..?                      [6.000000] pi kern.notice kernel: [    0.000000] Linux version 6.6.31
+    2 ?..?                      [7.000000] pi kern.info kernel: [    2.500000] systemd[1]: System time before build time, advancing clock.
+    2 ?..?                      [60.000000] pi kern.emerg kernel: [   60.000000] reboot: Power down
+    """
+
+  expect_output("--lines", log, output)
+}
+
 // Writes some of the lines of `four_boots`.
 fn write_part(path: Str, from: Int, to: Int) {
   write_file(path, four_boots.lines()[from..to].map(line => "{line}\n").join(""))
