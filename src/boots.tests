@@ -1,4 +1,5 @@
 import ./lines { Reading }
+import ./loggers { Labels }
 import ./samples
 
 // Each row is an uptime and a message.
@@ -60,6 +61,14 @@ test "what programs say makes no difference to the boots" (rows: List<(Writer, S
 test "a banner counts with the kernel's tag or with none" (writer: Writer) {
   banner = "9 {writer.label}{each(Saying.booting, Saying.version).text}"
   expect boot_sizes([banner, banner]) == if writer.is_kernel { [1, 1] } else { [2] }
+}
+
+test "a banner counts whatever its labels, but not after a program's tag" (labels: Labels) {
+  text = each(Saying.booting, Saying.version).text
+  banner = "9 {labels.kernel(text)}"
+  report = "9 {labels.program("agent[55]:", text)}"
+  expect boot_sizes([banner, banner]) == [1, 1]
+  expect boot_sizes([report, report]) == [2]
 }
 
 test "the calendar makes no difference" (log: List<Line>, readings: List<Reading>) {

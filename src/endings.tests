@@ -1,3 +1,4 @@
+import ./loggers { Labels }
 import ./samples
 
 // Each row is an uptime and a message.
@@ -50,4 +51,30 @@ test "the user's phrases count anywhere in a message" {
   expect ending_of(["5 pmic: saw a brownout"], phrases).kind == :crash
   expect ending_of(["5 app: says good night"], phrases).kind == :clean
   expect ending_of(["5 Kernel panic, good night"], phrases).kind == :crash
+}
+
+fn kind_of(message: Str) -> Kind { ending_of(["5 {message}"]).kind }
+
+test "the kernel's panics and faults are crashes, whatever their labels" (labels: Labels) {
+  for phrase in panic_phrases + fault_phrases {
+    expect kind_of(labels.kernel("{phrase} and so on")) == :crash
+  }
+}
+
+test "so is systemd freezing" (labels: Labels) {
+  expect kind_of(labels.program("systemd[1]:", "Freezing execution.")) == :crash
+}
+
+test "a shutdown is clean, whatever its labels" (labels: Labels) {
+  for phrase in shutdown_phrases {
+    (first, rest) = phrase.cut(' ')
+    (tag, text) = if first.ends_with(":") {
+      (first, rest else "bye")
+    } else {
+      ("init:", phrase[..])
+    }
+
+    expect kind_of(labels.program(tag, text)) == :clean
+    expect kind_of(labels.kernel(phrase)) == :clean
+  }
 }

@@ -1,3 +1,5 @@
+import ./loggers { Labels }
+
 expect generalize("app[312]: fault at 0x7f3a, c0de12ab on eth0 for 22s, dead é")
   == "app[#]: fault at #, # on eth0 for #, dead é"
 
@@ -8,6 +10,13 @@ test "which boots can be part of a loop" {
   expect failure(silent, minute, true) is none
   expect failure(Ending { ..silent, kind: :crash }, 60 * minute, each(true, false)) == "pid #"
   expect failure(Ending { ..silent, kind: :clean }, minute, false) is none
+}
+
+test "the kernel's seconds are no part of a loop's message" (labels: Labels) {
+  text = each("Kernel panic", "systemd[1]: Freezing execution", "eth0: [5.0] down")
+  ending = Ending { kind: each(:crash, :unexplained), last_message: labels.kernel(text) }
+  expect failure(ending, minute, false)
+    == generalize(Labels { ..labels, seconds: none }.kernel(text))
 }
 
 // Each letter is a boot that failed with that message, and a dot is one that didn't fail.
