@@ -15,9 +15,8 @@
 - **Should a missing rotation get a warning?** It gets none. If the uptime doesn't fall across the gap,
   two boots pass for one that was corrected. The first one's lines get wrong dates, and its ending is
   lost. The names could show it, as with `log.3` and `log.1`.
-- **Should more labels be allowed before a sign, and fewer writers?** A panic is missed after BusyBox's
-  `pi kern.emerg kernel:`, after `kernel: [4.0]`, or after a tab, unless `--crash` names it. But any
-  program's `app[9]: oops: retrying` is a crash, and `The system is going down for suspend` is clean.
+- **Should fewer writers be allowed for a sign?** Any program's `app[9]: oops: retrying` is a crash, and
+  `The system is going down for suspend` is clean.
 - **Should a timestamp inside a message start a new line?** It doesn't, since it may be a quotation. So
   if a power cut leaves half a line and no zeros, the next boot's first line becomes part of that one.
 - **Is it a correction if a logger stamps old kernel lines as it reads them?** We take it for one. So
@@ -62,6 +61,15 @@ Reading
   toward the range, if it wouldn't be believed had every clock counted. That may be a built-in date.
 - Files that share a dated line but don't line up are both kept, with a warning.
 
+Labels and phrases
+- A built-in phrase counts only at the start of a message, or after its labels, in any case. The
+  user's own count anywhere, and their case has to match.
+- A tag is a word that ends with a colon. Before it may come a host, a priority, or both in that
+  order. A priority is any other word with a dot in it.
+- After `kernel:` may come one number of seconds in square brackets, padded or not, and then a
+  program's own tag. The number isn't the uptime.
+- Any run of spaces and tabs may follow each label. Only the number needs none.
+
 Boots and clocks
 - A second copy of a boot's kernel banner starts a new boot, even if the uptime didn't fall. A banner
   has the tag `kernel:`, or none. Without a fall or that banner, a gap in the logs can't be told from
@@ -101,12 +109,11 @@ Boots and clocks
 - Times are printed in UTC and rounded down, except that an upper bound is rounded up.
 
 Endings and loops
-- A built-in sign counts only at the start of a message, or after its host and tag, in any case. The
-  user's own count anywhere, and their case has to match.
 - Of a fault such as an oops and a shutdown, the one that's later in the log decides, even if it was
   logged late. The last two minutes are counted back from the last line in the log.
 - A boot's last message is the line that decided its ending, or its last line if none did.
 - A crash is a failure, and so is an unexplained ending within 10 minutes of startup.
 - The last boot may still be running. With no sign of an ending it's listed as unexplained, with a
   note that says so, and is kept out of crash loops.
-- Two boots are enough for a loop. Numbers and addresses in their messages are ignored.
+- Two boots are enough for a loop. Numbers and addresses in their messages are ignored. The kernel's
+  seconds, and the blanks after them, are left out of the message that's compared and printed.

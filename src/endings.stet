@@ -60,11 +60,11 @@ pub table Kind | word: Str {
 pub data Ending { kind: Kind, last_message: Text }
 
 fn sign(message: Str, phrases: Phrases) -> Sign? {
-  if panic_phrases.any(phrase => messages.says(message, phrase)) { return :panic }
+  if messages.says(message, panic_phrases) { return :panic }
   if phrases.crash.any(phrase => message.contains(phrase)) { return :fault }
   if phrases.clean.any(phrase => message.contains(phrase)) { return :shutdown }
-  if fault_phrases.any(phrase => messages.says(message, phrase)) { return :fault }
-  if shutdown_phrases.any(phrase => messages.says(message, phrase)) { return :shutdown }
+  if messages.says(message, fault_phrases) { return :fault }
+  if messages.says(message, shutdown_phrases) { return :shutdown }
   none
 }
 

@@ -23,7 +23,7 @@ pub table Problem  | message: Str {
 const blank = ascii_set(" \t")
 
 // Returns the first word, and what follows the blanks after it.
-fn cut_word(text: Str) -> (Str, Str) {
+pub fn cut_word(text: Str) -> (Str, Str) {
   end = text.find_in(blank) else text.size
   (text[..end], text[end..].trim_start())
 }

@@ -1,6 +1,7 @@
 // Finds crash loops, and groups them by their last messages.
 import ./endings { Ending }
 import ./lines { Uptime, minute }
+import ./messages
 
 // A watchdog or a brownout leaves no message, so unexplained boots can loop too. But one that ran
 // for longer than this is more likely a computer that's switched off each night.
@@ -13,9 +14,11 @@ fn is_number(word: Str) -> Bool {
   word[0].is_digit() or (is_hex and word.size >= 8)
 }
 
-// Replaces each number or address with #, since those differ from one crash to the next.
+// Drops the kernel's seconds, and replaces each other number or address with #, since those differ
+// from one crash to the next.
 fn generalize(message: Str) -> Text {
-  var general = "", rest = message
+  unstamped = messages.without_seconds(message)
+  var general = "", rest = unstamped[..]
   while rest.find_in(word_bytes) is some(start) {
     end = rest.skip(start, word_bytes)
     general.add(rest[..start])

@@ -1,33 +1,83 @@
-// Recognizes what a message says, whichever logger wrote it.
+// Recognizes what a message says, whichever logger wrote it. With every label, one looks like
+// `pi kern.info kernel: [   2.500000] systemd[1]: Shutting down.`
+import ./lines { cut_word }
 
-// Returns the message without its first word, if that's a tag such as `kernel:` or a host before
-// one.
-fn without_label(message: Str) -> Str? {
-  (first, rest) = message.cut(' ')
-  after = try rest
-  if first.ends_with(":") or after.cut(' ').0.ends_with(":") { after } else { none }
+fn is_tag(word: Str) -> Bool { word.ends_with(":") }
+
+// Returns the message from its tag on, if only a host, a priority or both come before that.
+fn from_tag(message: Str) -> Str? {
+  (first, from_second) = cut_word(message)
+  if is_tag(first) { return message }
+  (second, from_third) = cut_word(from_second)
+  if is_tag(second) { return from_second }
+  if second.has('.') and is_tag(cut_word(from_third).0) { from_third } else { none }
 }
 
-fn starts_with_no_case(text: Str, phrase: Str) -> Bool {
-  text.bytes.first_items(phrase.size).equals_no_case_ascii(phrase)
+fn is_digits(text: Str) -> Bool {
+  not text.is_empty() and text.bytes.all(byte => byte.is_digit())
 }
 
-// A phrase counts only at the start of a message, or after its host and tag. Anywhere else it may
-// be someone's input, as in `sshd[7]: Invalid user Kernel panic`.
-pub fn says(message: Str, phrase: Str) -> Bool {
-  if starts_with_no_case(message, phrase) { return true }
-  rest = without_label(message) else return false
-  if starts_with_no_case(rest, phrase) { return true }
-  (tag, some(body)) = rest.cut(' ') else return false
-  tag.ends_with(":") and not message.cut(' ').0.ends_with(":") and starts_with_no_case(body, phrase)
+// Returns what follows a number of seconds in square brackets, and the blanks after it.
+fn after_seconds(text: Str) -> Str? {
+  (number, rest) = (try text.strip_prefix("[")).cut(']')
+  (whole, fraction) = number.trim().cut('.')
+  if is_digits(whole) and is_digits(fraction else "0") { (try rest).trim_start() } else { none }
 }
 
-// As `says`, but a tag has to be the kernel's.
-pub fn kernel_says(message: Str, phrase: Str) -> Bool {
-  starts_with_no_case(message, phrase)
-    or (says(message, phrase) and says(message, "kernel: {phrase}"))
+// Given a message from its tag on, returns what follows that tag if it's the kernel's.
+fn after_kernel_tag(tagged: Str) -> Str? {
+  (tag, rest) = cut_word(tagged)
+  if tag.equals_no_case_ascii("kernel:") { rest } else { none }
 }
 
-expect says(each("Oops: 17", "kernel: oops: 17", "pi kernel: Oops: 17"), "Oops:")
-expect says(each("systemd[1]: Halted", "pi systemd[1]: Halted"), "systemd[1]: Halted")
-expect not says(each("", "Oops", "sshd[7]: user Oops: 1", "app: got: Oops: 1"), "Oops:")
+// Returns the message without the seconds that may follow `kernel:`.
+pub fn without_seconds(message: Str) -> Text {
+  tagged = from_tag(message) else return message
+  stamped = after_kernel_tag(tagged) else return message
+  "{message.trim_suffix(stamped)}{after_seconds(stamped) else stamped}"
+}
+
+// As `after_kernel_tag`, less any seconds.
+fn kernel_text(tagged: Str) -> Str? {
+  stamped = try after_kernel_tag(tagged)
+  after_seconds(stamped) else stamped
+}
+
+fn starts_with_no_case(text: [u8], phrase: [u8]) -> Bool {
+  text.first_items(phrase.size).equals_no_case_ascii(phrase)
+}
+
+fn starts_with_any(text: Str, phrases: [Text]) -> Bool {
+  phrases.any(phrase => starts_with_no_case(text, phrase))
+}
+
+// Says whether a phrase is at the message's very start, or straight after `kernel:` and its
+// seconds.
+pub fn kernel_says(message: Str, phrases: [Text]) -> Bool {
+  if starts_with_any(message, phrases) { return true }
+  tagged = from_tag(message) else return false
+  kernel_text(tagged) is some(text) and starts_with_any(text, phrases)
+}
+
+// A phrase counts only at the start of a message, or after its labels. Anywhere else it may be
+// someone's input, as in `sshd[7]: Invalid user System is rebooting`. It may begin with the tag.
+pub fn says(message: Str, phrases: [Text]) -> Bool {
+  if starts_with_any(message, phrases) { return true }
+  tagged = from_tag(message) else return false
+  written = kernel_text(tagged) else tagged
+  (tag, text) = cut_word(written)
+  starts_with_any(written, phrases)
+    or (is_tag(tag)
+      and (starts_with_any(text, phrases) or phrases.any(phrase => spans_tag(phrase, tag, text))))
+}
+
+// Says whether the phrase is the tag and the start of the text, whatever blanks came between those.
+fn spans_tag(phrase: [u8], tag: Str, text: Str) -> Bool {
+  phrase.get(tag.size) == some(' ')
+    and starts_with_no_case(phrase, tag)
+    and starts_with_no_case(text, phrase[tag.size + 1..])
+}
+
+expect says(each("Oops: 17", "kernel: oops: 17", "pi kernel: Oops: 17"), ["Oops:"])
+expect says(each("systemd[1]: Halted", "pi systemd[1]: Halted"), ["systemd[1]: Halted"])
+expect not says(each("", "Oops", "sshd[7]: user Oops: 1", "app: got: Oops: 1"), ["Oops:"])

@@ -10,16 +10,10 @@ const restore_phrases: List<Text> = [
   "System clock time advanced to",
 ]
 
-// Every line is tested, and looking for this first rules out most of them in one go.
-const common_start = "System "
-
-expect restore_phrases.all(phrase => phrase.starts_with(common_start))
-
 // The user's own phrases count anywhere in a message.
 pub fn is_restore(message: Str, own_phrases: [Text]) -> Bool {
   if own_phrases.any(phrase => message.contains(phrase)) { return true }
-  messages.says(message, common_start)
-    and restore_phrases.any(phrase => messages.says(message, phrase))
+  messages.says(message, restore_phrases)
 }
 
 // Returns the positions of the boot's restore lines, in order.
