@@ -561,6 +561,38 @@ test "so are a banner, and a restore line that the kernel passed on" with scenar
   expect_output("--lines", log, output)
 }
 
+test "a program's oops is no crash, and a suspend is no shutdown" with scenarios {
+  log = """
+    1970-01-01T00:00:00Z [0] kernel: Linux version 6.6.31
+    1970-01-01T00:20:00Z [1200] app[9]: oops: retrying
+    1970-01-01T00:00:00Z [0] kernel: Linux version 6.6.31
+    1970-01-01T00:20:00Z [1200] systemd-logind[290]: The system is going down for suspend NOW!
+    1970-01-01T00:00:00Z [0] kernel: Linux version 6.6.31
+    1970-01-01T00:20:00Z [1200] pi app[9]: Kernel panic count: 0
+    1970-01-01T00:20:01Z [1201] pi daemon.info init: The system is going down NOW!
+    1970-01-01T00:00:00Z [0] kernel: Linux version 6.6.31
+    1970-01-01T00:20:00Z [1200] pi daemon.emerg systemd[1]: Freezing execution.
+    1970-01-01T00:00:00Z [0] kernel: Linux version 6.6.31
+    1970-01-01T00:20:00Z [1200] pi auth.info sshd[7]: Invalid user kernel: Kernel panic
+    """
+
+  output = """
+    BOOT  STARTED     RAN  CLOCK      ENDING       LAST MESSAGE
+       1  ?..?     20m00s  never set  unexplained  app[9]: oops: retrying
+       2  ?..?     20m00s  never set  unexplained  systemd-logind[290]: The system is going down for suspend NOW!
+       3  ?..?     20m01s  never set  clean        pi daemon.info init: The system is going down NOW!
+       4  ?..?     20m00s  never set  crash        pi daemon.emerg systemd[1]: Freezing execution.
+       5  ?..?     20m00s  never set  unexplained  pi auth.info sshd[7]: Invalid user kernel: Kernel panic
+
+    No crash loops.
+
+    5 boots: 1 clean, 1 crash, 3 unexplained. The last one may still be running.
+    Clocks that showed a date before 2001-01-01 or after 2027-12-31 weren't believed.
+    """
+
+  expect_output("", log, output)
+}
+
 // Writes some of the lines of `four_boots`.
 fn write_part(path: Str, from: Int, to: Int) {
   write_file(path, four_boots.lines()[from..to].map(line => "{line}\n").join(""))
