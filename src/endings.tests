@@ -78,3 +78,55 @@ test "a shutdown is clean, whatever its labels" (labels: Labels) {
     expect kind_of(labels.kernel(phrase)) == :clean
   }
 }
+
+table Program  | tag: Str {
+  plain        | "app:"
+  process      | "app[9]:"
+  dotted       | "app.py:"
+  look_alike   | "not-kernel:"
+  user_session | "systemd[812]:"
+}
+
+test "no other program's line is a crash, even if it quotes a whole line" (
+  labels: Labels,
+  program: Program,
+  quoted: Labels,
+) {
+  for phrase in panic_phrases + fault_phrases + ["systemd[1]: Freezing execution"] {
+    for text in [phrase, quoted.kernel(phrase)] {
+      expect kind_of(labels.program(program.tag, text)) == :unexplained
+    }
+  }
+}
+
+test "nor is a fault from systemd, or after a host with no tag" (labels: Labels) {
+  text = each("Kernel panic", "Oops: 17", "watchdog: BUG: soft lockup")
+  expect kind_of(labels.program("systemd[1]:", text)) == :unexplained
+  expect kind_of("pi {text}") == :unexplained
+}
+
+test "the user's own phrase is a crash, whoever wrote it" (labels: Labels, program: Program) {
+  row = "5 {labels.program(program.tag, "oops: retrying")}"
+  expect ending_of([row], Phrases { crash: ["oops"] }).kind == :crash
+}
+
+table Outage | text: Str                    | kind: Kind {
+  unnamed    | "NOW!"                       | :clean
+  reboot     | "for reboot NOW!"            | :clean
+  poweroff   | "for poweroff at 10:00"      | :clean
+  suspend    | "for suspend NOW!"           | :unexplained
+  hibernate  | "for hibernate NOW!"         | :unexplained
+  hybrid     | "for hybrid-sleep NOW!"      | :unexplained
+  both       | "FOR SUSPEND-THEN-HIBERNATE" | :unexplained
+}
+
+test "going down is a sign unless it's to sleep" (labels: Labels, outage: Outage) {
+  text = "The system is going down {outage.text}"
+  message = each(text, labels.program("systemd-logind[290]:", text))
+  expect kind_of(message) == outage.kind
+
+  // A sleep doesn't hide the fault before it, or overrule the user.
+  expect ending_of(["4 Oops: 17", "5 {message}"]).kind
+    == if outage.kind == :clean { :clean } else { :crash }
+  expect ending_of(["5 {message}"], Phrases { clean: [outage.text] }).kind == :clean
+}
