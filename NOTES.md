@@ -15,8 +15,6 @@
 - **Should a missing rotation get a warning?** It gets none. If the uptime doesn't fall across the gap,
   two boots pass for one that was corrected. The first one's lines get wrong dates, and its ending is
   lost. The names could show it, as with `log.3` and `log.1`.
-- **Should fewer writers be allowed for a sign?** Any program's `app[9]: oops: retrying` is a crash, and
-  `The system is going down for suspend` is clean.
 - **Should a timestamp inside a message start a new line?** It doesn't, since it may be a quotation. So
   if a power cut leaves half a line and no zeros, the next boot's first line becomes part of that one.
 - **Is it a correction if a logger stamps old kernel lines as it reads them?** We take it for one. So
@@ -40,6 +38,8 @@
    This has the same exception as rule 8.
 10. Drift of up to 200 parts in a million, fast or slow, never costs a boot its date, however quick
     the restart.
+11. Another program's line never makes a crash, except for systemd freezing and the user's own
+    `--crash` phrases.
 
 ## Other rules
 Reading
@@ -69,11 +69,14 @@ Labels and phrases
 - After `kernel:` may come one number of seconds in square brackets, padded or not, and then a
   program's own tag. The number isn't the uptime.
 - Any run of spaces and tabs may follow each label. Only the number needs none.
+- Panics, the kernel's faults and banners count only straight after `kernel:` and its number, or at
+  the message's very start. systemd's freezing counts only if `systemd[1]:` is the program's own tag,
+  so not where another program passes on a container's.
+- `The system is going down` is no sign if `for suspend`, `for hibernate` or `for hybrid-sleep` follows.
 
 Boots and clocks
-- A second copy of a boot's kernel banner starts a new boot, even if the uptime didn't fall. A banner
-  has the tag `kernel:`, or none. Without a fall or that banner, a gap in the logs can't be told from
-  a clock correction.
+- A second copy of a boot's kernel banner starts a new boot, even if the uptime didn't fall. Without
+  a fall or that banner, a gap in the logs can't be told from a clock correction.
 - A correction is a change in calendar time less uptime of over 2 seconds, plus 200 parts in a
   million of the time since the last one.
 - A jump from a sleep, or from local time that moves with no offset in the log, counts as a correction.

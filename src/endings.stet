@@ -24,7 +24,6 @@ const fault_phrases: List<Text> = [
   "NMI watchdog: Watchdog detected hard LOCKUP",
   "kernel BUG at",
   "general protection fault",
-  "systemd[1]: Freezing execution",
 ]
 
 // Only process 1 speaks for the machine. Each user's systemd reaches these targets at logout.
@@ -40,10 +39,18 @@ const shutdown_phrases: List<Text> = [
   "System is rebooting",
   "System is powering down",
   "System is halting",
-  "The system is going down",
   "procd: - shutdown -",
   "init: Switching to runlevel: 0",
   "init: Switching to runlevel: 6",
+]
+
+// This is a shutdown too, unless it's only to sleep.
+const going_down_phrases: List<Text> = ["The system is going down"]
+
+const sleep_phrases: List<Text> = [
+  "The system is going down for suspend",
+  "The system is going down for hibernate",
+  "The system is going down for hybrid-sleep",
 ]
 
 // The user's own phrases, which count anywhere in a message.
@@ -59,12 +66,22 @@ pub table Kind | word: Str {
 // a panic is the same for every panic, so it would say less.
 pub data Ending { kind: Kind, last_message: Text }
 
+fn is_fault(message: Str) -> Bool {
+  messages.kernel_says(message, fault_phrases)
+    or messages.program_says(message, "systemd[1]:", "Freezing execution")
+}
+
+fn is_shutdown(message: Str) -> Bool {
+  messages.says(message, shutdown_phrases)
+    or (messages.says(message, going_down_phrases) and not messages.says(message, sleep_phrases))
+}
+
 fn sign(message: Str, phrases: Phrases) -> Sign? {
-  if messages.says(message, panic_phrases) { return :panic }
+  if messages.kernel_says(message, panic_phrases) { return :panic }
   if phrases.crash.any(phrase => message.contains(phrase)) { return :fault }
   if phrases.clean.any(phrase => message.contains(phrase)) { return :shutdown }
-  if messages.says(message, fault_phrases) { return :fault }
-  if messages.says(message, shutdown_phrases) { return :shutdown }
+  if is_fault(message) { return :fault }
+  if is_shutdown(message) { return :shutdown }
   none
 }
 

@@ -43,6 +43,13 @@ fn kernel_text(tagged: Str) -> Str? {
   after_seconds(stamped) else stamped
 }
 
+// Returns the message from its program's tag on, even if that came through the kernel's log. For
+// one of the kernel's own, that's just its text.
+fn as_written(message: Str) -> Str? {
+  tagged = try from_tag(message)
+  kernel_text(tagged) else tagged
+}
+
 fn starts_with_no_case(text: [u8], phrase: [u8]) -> Bool {
   text.first_items(phrase.size).equals_no_case_ascii(phrase)
 }
@@ -59,12 +66,17 @@ pub fn kernel_says(message: Str, phrases: [Text]) -> Bool {
   kernel_text(tagged) is some(text) and starts_with_any(text, phrases)
 }
 
+// Says whether the program with this tag wrote the message, and began it with the phrase.
+pub fn program_says(message: Str, tag: Str, phrase: Str) -> Bool {
+  (writer, text) = cut_word(as_written(message) else return false)
+  writer.equals_no_case_ascii(tag) and starts_with_no_case(text, phrase)
+}
+
 // A phrase counts only at the start of a message, or after its labels. Anywhere else it may be
 // someone's input, as in `sshd[7]: Invalid user System is rebooting`. It may begin with the tag.
 pub fn says(message: Str, phrases: [Text]) -> Bool {
   if starts_with_any(message, phrases) { return true }
-  tagged = from_tag(message) else return false
-  written = kernel_text(tagged) else tagged
+  written = as_written(message) else return false
   (tag, text) = cut_word(written)
   starts_with_any(written, phrases)
     or (is_tag(tag)
