@@ -593,6 +593,33 @@ test "a program's oops is no crash, and a suspend is no shutdown" with scenarios
   expect_output("", log, output)
 }
 
+test "a panic is a crash though a reboot comes minutes later, but an oops is outlived"
+    with scenarios {
+  log = """
+    1970-01-01T00:00:00Z [0] kernel: Linux version 6.6.31
+    2026-12-28T08:00:19Z [19] ntpd[340]: step time server
+    2026-12-28T09:00:00Z [3600] kernel: Kernel panic - not syncing: hung task
+    2026-12-28T09:03:00Z [3780] kernel: reboot: Restarting system
+    1970-01-01T00:00:00Z [0] kernel: Linux version 6.6.31
+    2026-12-28T09:04:19Z [19] ntpd[340]: step time server
+    2026-12-28T10:04:00Z [3600] kernel: Oops: 17
+    2026-12-28T10:07:00Z [3780] sensor[412]: battery at 3%
+    """
+
+  output = """
+    BOOT  STARTED                 RAN  CLOCK               ENDING       LAST MESSAGE
+       1  2026-12-28T08:00:00Z  1h03m  corrected +57y010d  crash        kernel: Kernel panic - not syncing: hung task
+       2  2026-12-28T09:04:00Z  1h03m  corrected +57y010d  unexplained  sensor[412]: battery at 3%
+
+    No crash loops.
+
+    2 boots: 0 clean, 1 crash, 1 unexplained. The last one may still be running.
+    Clocks that showed a date before 2001-01-01 or after 2027-12-31 weren't believed.
+    """
+
+  expect_output("", log, output)
+}
+
 // Writes some of the lines of `four_boots`.
 fn write_part(path: Str, from: Int, to: Int) {
   write_file(path, four_boots.lines()[from..to].map(line => "{line}\n").join(""))
