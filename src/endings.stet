@@ -85,6 +85,10 @@ fn sign(message: Str, phrases: Phrases) -> Sign? {
   none
 }
 
+spec fn is_panic_line(line: Line, phrases: Phrases) -> Bool {
+  sign(line.message, phrases) == some(:panic)
+}
+
 // Says whether the line is in the boot's last two minutes, and shows this sign.
 spec fn closes_with(boot: Boot, line: Line, phrases: Phrases, wanted: Sign) -> Bool {
   boot.last_line().uptime - line.uptime <= 120_000_000
@@ -94,7 +98,7 @@ spec fn closes_with(boot: Boot, line: Line, phrases: Phrases, wanted: Sign) -> B
 spec fn supports(boot: Boot, line: Line, phrases: Phrases, kind: Kind) -> Bool {
   match kind {
     :clean => closes_with(boot, line, phrases, :shutdown)
-    :crash => closes_with(boot, line, phrases, :panic) or closes_with(boot, line, phrases, :fault)
+    :crash => is_panic_line(line, phrases) or closes_with(boot, line, phrases, :fault)
     :unexplained => false
   }
 }
@@ -108,7 +112,7 @@ spec fn has_last_word(boot: Boot, at: Int, phrases: Phrases) -> Bool {
   0 <= at < boot.lines.size
     and is_evidence(boot, boot.lines[at], phrases)
     and every later in at + 1..boot.lines.size { not is_evidence(boot, boot.lines[later], phrases) }
-    and every line in boot.lines { not closes_with(boot, line, phrases, :panic) }
+    and every line in boot.lines { not is_panic_line(line, phrases) }
 }
 
 // A panic decides the ending, even if a reboot message follows it. Otherwise the last sign does.
@@ -118,13 +122,14 @@ pub fn decide(boot: Boot, phrases: Phrases) -> Ending {
     line.message == result.last_message and supports(boot, line, phrases, result.kind)
   }
 
-  // No evidence is overlooked, and a panic is never called clean.
+  // No evidence is overlooked.
   claim every line in boot.lines {
     if is_evidence(boot, line, phrases) { result.kind != :unexplained }
   }
 
-  claim every line in boot.lines {
-    if closes_with(boot, line, phrases, :panic) { result.kind == :crash }
+  // A panic is a crash wherever it comes, and the first is quoted.
+  claim if boot.lines.find_where(line => is_panic_line(line, phrases)) is some(first) {
+    result.kind == :crash and result.last_message == boot.lines[first].message
   }
 
   // Of a fault and a shutdown, the later one decides, and is quoted.

@@ -130,3 +130,28 @@ test "going down is a sign unless it's to sleep" (labels: Labels, outage: Outage
     == if outage.kind == :clean { :clean } else { :crash }
   expect ending_of(["5 {message}"], Phrases { clean: [outage.text] }).kind == :clean
 }
+
+table Remark | text: Str {
+  chatter    | "app[9]: all is well"
+  fault      | "kernel: Oops: 17"
+  shutdown   | "kernel: reboot: Restarting system"
+  own_clean  | "app[9]: good night"
+  own_crash  | "app[9]: brownout"
+}
+
+test "the kernel's first panic decides, whatever its labels and whatever follows" (
+  before: List<(u16, Remark)>,
+  uptime: u16,
+  labels: Labels,
+  after: List<(u16, Remark?)>,
+) {
+  first = labels.kernel("Kernel panic - not syncing: good night")
+  var rows = before.map(((seconds, remark)) => "{seconds} {remark.text}")
+  rows.push("{uptime} {first}")
+  for (seconds, remark) in after {
+    rows.push("{seconds} {remark?.text else "Kernel panic again"}")
+  }
+
+  expect ending_of(rows.map(row => row[..]), Phrases { crash: ["brownout"], clean: ["good night"] })
+    == Ending { kind: :crash, last_message: first }
+}
