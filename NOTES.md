@@ -9,9 +9,6 @@
 - **Should a late line be allowed more than 5% near startup?** It isn't, so a line at `[2.3]` after one
   at `[2.5]` starts a new boot. If that parts a restore line from the rest of its boot, the rest gets
   the restored date, which breaks rule 8. Allowing more would join boots that die very early.
-- **Should a panic count if the log goes on for over two minutes?** It doesn't, so a panic with
-  `reboot: Restarting system` three minutes later is `clean`, which breaks rule 6. If it did, a boot
-  that replays the last one's panic at startup would be a crash, however it ended.
 - **Should a missing rotation get a warning?** It gets none. If the uptime doesn't fall across the gap,
   two boots pass for one that was corrected. The first one's lines get wrong dates, and its ending is
   lost. The names could show it, as with `log.3` and `log.1`.
@@ -30,7 +27,8 @@
 5. A boot that never learned the time gets only bounds from its neighbors. If the clock was right at
    each line that dates a boot, and drifted by no more than 200 parts in a million, the bounds on
    every boot and line hold its true time.
-6. A boot is called clean or crashed only if its last lines say so, and a panic is never clean.
+6. A boot whose kernel logged a panic is a crash, with any of the labels below and whatever follows.
+   Any other boot is called clean or crashed only if its last lines say so.
 7. A crash loop holds only boots that failed in a row, with the same last message.
 8. A boot that only restored a stored time never gets an exact date. The exception is a restore whose
    jump first shows over 2 seconds after its line.
@@ -112,6 +110,8 @@ Boots and clocks
 - Times are printed in UTC and rounded down, except that an upper bound is rounded up.
 
 Endings and loops
+- A boot's first panic decides its ending, wherever it comes. Other signs, including the user's own,
+  count only in the last two minutes.
 - Of a fault such as an oops and a shutdown, the one that's later in the log decides, even if it was
   logged late. The last two minutes are counted back from the last line in the log.
 - A boot's last message is the line that decided its ending, or its last line if none did.

@@ -1,4 +1,4 @@
-// Decides how a boot ended, from its last lines.
+// Decides how a boot ended, from a panic or else from its last lines.
 import ./boots { Boot }
 import ./lines { Line, minute }
 import ./messages
@@ -7,8 +7,8 @@ import ./messages
 // cover the 90 seconds that systemd waits for a service to stop.
 const closing_time = 2 * minute
 
-// The kernel can survive a fault, but not a panic.
-type Sign = panic | fault | shutdown
+// What a boot can outlive. A kernel can't survive a panic, so that isn't among them.
+type Sign = fault | shutdown
 
 const panic_phrases: List<Text> = ["Kernel panic"]
 
@@ -66,6 +66,8 @@ pub table Kind | word: Str {
 // a panic is the same for every panic, so it would say less.
 pub data Ending { kind: Kind, last_message: Text }
 
+fn is_panic(message: Str) -> Bool { messages.kernel_says(message, panic_phrases) }
+
 fn is_fault(message: Str) -> Bool {
   messages.kernel_says(message, fault_phrases)
     or messages.program_says(message, "systemd[1]:", "Freezing execution")
@@ -77,16 +79,11 @@ fn is_shutdown(message: Str) -> Bool {
 }
 
 fn sign(message: Str, phrases: Phrases) -> Sign? {
-  if messages.kernel_says(message, panic_phrases) { return :panic }
   if phrases.crash.any(phrase => message.contains(phrase)) { return :fault }
   if phrases.clean.any(phrase => message.contains(phrase)) { return :shutdown }
   if is_fault(message) { return :fault }
   if is_shutdown(message) { return :shutdown }
   none
-}
-
-spec fn is_panic_line(line: Line, phrases: Phrases) -> Bool {
-  sign(line.message, phrases) == some(:panic)
 }
 
 // Says whether the line is in the boot's last two minutes, and shows this sign.
@@ -98,7 +95,7 @@ spec fn closes_with(boot: Boot, line: Line, phrases: Phrases, wanted: Sign) -> B
 spec fn supports(boot: Boot, line: Line, phrases: Phrases, kind: Kind) -> Bool {
   match kind {
     :clean => closes_with(boot, line, phrases, :shutdown)
-    :crash => is_panic_line(line, phrases) or closes_with(boot, line, phrases, :fault)
+    :crash => is_panic(line.message) or closes_with(boot, line, phrases, :fault)
     :unexplained => false
   }
 }
@@ -112,7 +109,7 @@ spec fn has_last_word(boot: Boot, at: Int, phrases: Phrases) -> Bool {
   0 <= at < boot.lines.size
     and is_evidence(boot, boot.lines[at], phrases)
     and every later in at + 1..boot.lines.size { not is_evidence(boot, boot.lines[later], phrases) }
-    and every line in boot.lines { not is_panic_line(line, phrases) }
+    and every line in boot.lines { not is_panic(line.message) }
 }
 
 // A panic decides the ending, even if a reboot message follows it. Otherwise the last sign does.
@@ -128,7 +125,7 @@ pub fn decide(boot: Boot, phrases: Phrases) -> Ending {
   }
 
   // A panic is a crash wherever it comes, and the first is quoted.
-  claim if boot.lines.find_where(line => is_panic_line(line, phrases)) is some(first) {
+  claim if boot.lines.find_where(line => is_panic(line.message)) is some(first) {
     result.kind == :crash and result.last_message == boot.lines[first].message
   }
 
@@ -145,9 +142,9 @@ pub fn decide(boot: Boot, phrases: Phrases) -> Ending {
   closing_from = boot.last_line().uptime - closing_time
   var ending = Ending { kind: :unexplained, last_message: boot.last_line().message }
   for line in boot.lines {
+    if is_panic(line.message) { return Ending { kind: :crash, last_message: line.message } }
     if line.uptime < closing_from { continue }
     match sign(line.message, phrases) else continue {
-      :panic => return Ending { kind: :crash, last_message: line.message }
       :fault => ending = Ending { kind: :crash, last_message: line.message }
       :shutdown => ending = Ending { kind: :clean, last_message: line.message }
     }
