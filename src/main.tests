@@ -620,6 +620,60 @@ test "a panic is a crash though a reboot comes minutes later, but an oops is out
   expect_output("", log, output)
 }
 
+test "a late line near startup doesn't part a boot from its restore line" with scenarios {
+  log = """
+    1970-01-01T00:00:00Z [0] kernel: Linux version 6.6.31
+    2026-12-20T09:17:01Z [2.5] systemd[1]: System time advanced to built-in epoch
+    2026-12-20T09:17:00.8Z [2.3] kernel: usb 1-1: new device
+    2026-12-20T09:18:00.5Z [62] kernel: reboot: Power down
+    """
+
+  output = """
+    BOOT  STARTED    RAN  CLOCK      ENDING  LAST MESSAGE
+       1  ?..?     1m02s  never set  clean   kernel: reboot: Power down
+
+    No crash loops.
+
+    1 boot: 1 clean, 0 crash, 0 unexplained.
+    Clocks that showed a date before 2001-01-01 or after 2027-12-31 weren't believed.
+    """
+
+  expect_output("", log, output)
+}
+
+test "a line may be late by a second and half the uptime, unless it repeats the banner"
+    with scenarios {
+  log = """
+    1970-01-01T00:00:00Z [0] kernel: Linux version 6.6.31
+    1970-01-01T00:00:00.8Z [0.8] app[9]: first
+    1970-01-01T00:00:00.4Z [0.4] app[9]: late by half
+    1970-01-01T00:00:05Z [5] app[9]: second
+    1970-01-01T00:00:04Z [4] app[9]: late by a second
+    1970-01-01T00:00:02.999999Z [2.999999] app[9]: down by over a second
+    1970-01-01T00:00:00.5Z [0.5] kernel: Linux version 6.6.31
+    1970-01-01T00:00:00.9Z [0.9] app[9]: third
+    1970-01-01T00:00:00.5Z [0.5] kernel: Linux version 6.6.31
+    1970-01-01T00:00:00.8Z [0.8] app[9]: fourth
+    1970-01-01T00:00:00.399999Z [0.399999] app[9]: down by over half
+    """
+
+  output = """
+    1 ?..?                      [0.000000] kernel: Linux version 6.6.31
+    1 ?..?                      [0.800000] app[9]: first
+    1 ?..?                      [0.400000] app[9]: late by half
+    1 ?..?                      [5.000000] app[9]: second
+    1 ?..?                      [4.000000] app[9]: late by a second
+    2 ?..?                      [2.999999] app[9]: down by over a second
+    3 ?..?                      [0.500000] kernel: Linux version 6.6.31
+    3 ?..?                      [0.900000] app[9]: third
+    4 ?..?                      [0.500000] kernel: Linux version 6.6.31
+    4 ?..?                      [0.800000] app[9]: fourth
+    5 ?..?                      [0.399999] app[9]: down by over half
+    """
+
+  expect_output("--lines", log, output)
+}
+
 // Writes some of the lines of `four_boots`.
 fn write_part(path: Str, from: Int, to: Int) {
   write_file(path, four_boots.lines()[from..to].map(line => "{line}\n").join(""))
@@ -646,6 +700,23 @@ test "rotations that are named by a Unix time are read oldest first" with scenar
     write_part("log.1799056800", 0, 3)
     write_part("log.1799143200", 3, 6)
     expect_four_boots("log.1799056800 log.1799143200")
+  })
+}
+
+test "a late line between two equal ones doesn't hide their overlap" with scenarios {
+  twice = """
+    2027-01-05T10:00:02.5Z [2.5] retrying
+    2027-01-05T10:00:02.3Z [2.3] late
+    2027-01-05T10:00:02.5Z [2.5] retrying
+
+    """
+
+  log = "1970-01-01T00:00:00Z [0] start\n{twice}2027-01-05T10:01:00Z [60] reboot: Power down\n"
+  with_tool(() => {
+    write_file("whole", log)
+    write_file("excerpt", twice)
+    result = run_command("whole excerpt")
+    expect result == run_command("whole") and result.stdout.contains("1 boot:")
   })
 }
 
