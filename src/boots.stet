@@ -42,10 +42,12 @@ pub fn may_start_boot(previous: Line, line: Line) -> Bool {
 
 spec fn all_lines(boots: [Boot]) -> [Line] { boots.flat_map(boot => boot.lines) }
 
-// Says whether the uptime fell by over 10 seconds, or by over 5%.
+// Says whether the uptime fell by more than a late line's may. That's up to 10 seconds and 5%, or
+// up to 1 second and half.
 spec fn falls_far(previous: Line, line: Line) -> Bool {
   fall = previous.uptime - line.uptime
-  fall > 10_000_000 or 20 * fall > previous.uptime
+  not (fall <= 10_000_000 and 20 * fall <= previous.uptime)
+    and not (fall <= 1_000_000 and 2 * fall <= previous.uptime)
 }
 
 spec fn first_banner(lines: [Line]) -> [u8]? {

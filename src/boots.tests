@@ -14,8 +14,12 @@ expect boot_sizes(["0 a", "0 a", "9 b", "1 a", "2 b"]) == [3, 2]
 test "lines that are slightly out of order stay in their boot" {
   expect boot_sizes(["900 a", "890 b", "901 c"]) == [3]
   expect boot_sizes(["900 a", "889.999999 b"]) == [1, 1]
-  expect boot_sizes(["4 a", "3.8 b"]) == [2]
-  expect boot_sizes(["4 a", "3.799999 b"]) == [1, 1]
+  expect boot_sizes(["40 a", "38 b"]) == [2]
+  expect boot_sizes(["40 a", "37.999999 b"]) == [1, 1]
+  expect boot_sizes(["4 a", "3 b"]) == [2]
+  expect boot_sizes(["4 a", "2.999999 b"]) == [1, 1]
+  expect boot_sizes(["0.8 a", "0.4 b"]) == [2]
+  expect boot_sizes(["0.8 a", "0.399999 b"]) == [1, 1]
 }
 
 test "a boot that dies within a second is still its own boot" {

@@ -129,3 +129,30 @@ test "files that don't overlap are joined end to end, or else there's a warning"
   var doubts = List<Doubt>()
   expect merge(files, believable, [], edit doubts) == log or not doubts.is_empty()
 }
+
+// A step of the uptime, in a boot that knew the time. It may fall as far as a late line's can.
+type Step = same | on | back | furthest_back
+
+test "a copy of any part of a boot adds nothing to it, however late its lines are" (
+  steps: List<Step>,
+  cut: (Position, Position),
+) {
+  var uptime = each(1, 4, 100) * second, log = List<Line>()
+  for step in steps {
+    allowance = max(min(10 * second, uptime / 20), min(second, uptime / 2))
+    uptime += match step {
+      :same => 0
+      :on => second / 10
+      :back => -min(second / 10, allowance)
+      :furthest_back => -allowance
+    }
+
+    log.push(Line { calendar: 57 * year + uptime, uptime, message: "retrying" })
+  }
+
+  excerpt = log.first_items(cut.0).last_items(cut.1)
+  var doubts = List<Doubt>()
+  files: List<Piece> = [Piece { name: "log", lines: log }, Piece { name: "copy", lines: excerpt }]
+  expect merge(files, believable, [], edit doubts) == log
+  expect doubts == []
+}

@@ -37,6 +37,7 @@ data Restore {
   stored: Stored,
   restorer: Restorer,
   delay: Delay,
+  is_early: Bool,       // The jump comes 2 seconds after startup, and not 40.
   is_before_log: Bool,  // The jump came before the first line, so the log doesn't show it.
   late_by: Delay?,      // A line from this long before the jump reaches the log after it.
 }
@@ -86,8 +87,6 @@ pub data Run {
 
 pub fn stamp(seconds: Int) -> Text { time.format_ms(Moment.from_seconds(seconds)) }
 
-const restored_at = 40
-
 // A running computer. Its clock shows `elapsed` plus `offset`, which is `start` while it's right.
 data Computer { number: Int, start: Int, offset: Int, uptime: Int = 0, elapsed: Int = 0 }
 
@@ -105,9 +104,12 @@ fn Computer.line(self, message: Str, seconds_ago: Int = 0) -> Event {
   }
 }
 
+// A line that's any later than this would pass for a restart.
+fn Computer.longest_lag(self) -> Int { max(min(10, @uptime / 20), min(1, @uptime / 2)) }
+
 fn Computer.restore(edit self, restore: Restore, stored: Int) -> List<Event> {
-  @wait(restored_at)
-  late = restore.late_by.map(lag => @line("late", lag))
+  @wait(if restore.is_early { 2 } else { 40 })
+  late = restore.late_by.map(lag => @line("late", min(lag, @longest_lag())))
   if restore.delay == 0 { @offset = stored }
   announcement = @line(restore.restorer.message, restore.delay)
   @offset = stored
@@ -117,14 +119,14 @@ fn Computer.restore(edit self, restore: Restore, stored: Int) -> List<Event> {
   events
 }
 
-// Returns the late line, if there is one. One that's over 5% late would pass for a restart.
+// Returns the late line, if there is one.
 fn Computer.pause(edit self, plan: Plan, line: Int) -> Event? {
   pause = plan.pauses[line - 1]
   @uptime += pause.long_waits * 5000
   @elapsed += pause.long_waits * plan.crystal.seconds
   if plan.clock_drifts { @offset += pause.long_waits * (5000 - plan.crystal.seconds) }
   @wait(pause.seconds)
-  pause.late_by.map(lag => @line("late {line}", min(lag, min(pause.seconds, @uptime / 20))))
+  pause.late_by.map(lag => @line("late {line}", min(lag, min(pause.seconds, @longest_lag()))))
 }
 
 fn run_boot(plan: Plan, number: Int, start: Int, stored: Int) -> Run {
