@@ -6,9 +6,6 @@
   after startup, drift can move it to within 5 seconds of a short boot just before. Whichever of the
   two was never corrected is then `never set`, which breaks rule 10. The same happens with no drift,
   if two boots with right clocks really start within 5 seconds.
-- **Should a late line be allowed more than 5% near startup?** It isn't, so a line at `[2.3]` after one
-  at `[2.5]` starts a new boot. If that parts a restore line from the rest of its boot, the rest gets
-  the restored date, which breaks rule 8. Allowing more would join boots that die very early.
 - **Should a missing rotation get a warning?** It gets none. If the uptime doesn't fall across the gap,
   two boots pass for one that was corrected. The first one's lines get wrong dates, and its ending is
   lost. The names could show it, as with `log.3` and `log.1`.
@@ -30,14 +27,16 @@
 6. A boot whose kernel logged a panic is a crash, with any of the labels below and whatever follows.
    Any other boot is called clean or crashed only if its last lines say so.
 7. A crash loop holds only boots that failed in a row, with the same last message.
-8. A boot that only restored a stored time never gets an exact date. The exception is a restore whose
-   jump first shows over 2 seconds after its line.
+8. A boot that only restored a stored time never gets an exact date. The exceptions are a restore whose
+   jump first shows over 2 seconds after its line, and a line that's later than rule 12 allows.
 9. The time that a boot restored never costs another boot its date, with or without `--not-before`.
-   This has the same exception as rule 8.
+   This has the same exceptions as rule 8.
 10. Drift of up to 200 parts in a million, fast or slow, never costs a boot its date, however quick
     the restart.
 11. Another program's line never makes a crash, except for systemd freezing and the user's own
     `--crash` phrases.
+12. A line that's late within the allowances never splits its boot. Its uptime may be below the
+    previous line's by up to 10 seconds and 5% of that, or by up to 1 second and half of that.
 
 ## Other rules
 Reading
@@ -57,6 +56,7 @@ Reading
 - Overlap that holds a believable date puts files in order, whatever their names or the options say.
   A date that two boots in one file both show doesn't count. Nor does one from before all that count
   toward the range, if it wouldn't be believed had every clock counted. That may be a built-in date.
+- A fall in uptime that rule 12 allows is no restart when overlap is judged, either.
 - Files that share a dated line but don't line up are both kept, with a warning.
 
 Labels and phrases
@@ -73,8 +73,9 @@ Labels and phrases
 - `The system is going down` is no sign if `for suspend`, `for hibernate` or `for hybrid-sleep` follows.
 
 Boots and clocks
-- A second copy of a boot's kernel banner starts a new boot, even if the uptime didn't fall. Without
-  a fall or that banner, a gap in the logs can't be told from a clock correction.
+- A second copy of a boot's kernel banner starts a new boot, even if the uptime didn't fall, or fell
+  no more than rule 12 allows. Without a larger fall or that banner, a gap in the logs can't be told
+  from a clock correction.
 - A correction is a change in calendar time less uptime of over 2 seconds, plus 200 parts in a
   million of the time since the last one.
 - A jump from a sleep, or from local time that moves with no offset in the log, counts as a correction.

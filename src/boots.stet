@@ -24,9 +24,9 @@ pub fn Boot.uptime(self) -> Uptime {
 
 // Lines from different programs reach a log out of order, by seconds if the disk stalls, so a small
 // fall isn't a restart. The allowance shrinks near startup, where a crash loop has only small
-// falls.
+// falls, but stays at a second for as long as that's no more than half the uptime.
 pub fn has_restarted(before: Uptime, after: Uptime) -> Bool {
-  before - after > min(10 * second, before / 20)
+  before - after > max(min(10 * second, before / 20), min(second, before / 2))
 }
 
 const banner_phrases: List<Text> = ["Booting Linux on ", "Linux version "]

@@ -18,12 +18,13 @@ pub type Doubt =
   | kept_twice(name: Text)  // It repeats another part of the log, or boots like those.
   | misaligned(name: Text, line: Line)  // It shares a dated line with a file that it doesn't fit.
 
-// Says whether the line comes up again after the uptime has fallen below its own. A computer that
-// restores a saved time at each startup repeats even believable dates.
+// Says whether the line comes up again after the uptime has fallen below its own, and not just at a
+// late line. A computer that restores a saved time at each startup repeats even believable dates.
 fn recurs(line: Line, log: [Line]) -> Bool {
   first = log.find(line) else return false
   fall = log[first..].find_where(other => other.uptime < line.uptime) else return false
-  log[first + fall..].has(line)
+  again = log[first + fall..].find_last_where(other => other == line) else return false
+  starts_a_boot(log[..=first + fall + again], first + 1)
 }
 
 fn find_dated(run: [Line], believable: Period) -> (Size, Size)? {

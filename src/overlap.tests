@@ -59,6 +59,13 @@ test "a date that's restored at each startup proves no overlap" {
   expect merged(["ABABC", "AB"]).0 == "ABABCAB"
 }
 
+test "nor does one that's shown by boots that only a banner parts" {
+  var boot = lines_of("YZ")
+  expect not recurs(boot[1], boot + boot)
+  boot[0].message = "Linux version 6"
+  expect recurs(boot[1], boot + boot)
+}
+
 test "overlap that only a restored date supports is reported, unless it's in the middle of a boot" {
   expect merged(["aBC", "aBC"], ["B"]) == ("aBC", [:counted_once("aBC", 3)])
   expect merged(["CD", "aBC"], ["B"]) == ("aBCD", [:counted_once("aBC", 1)])
