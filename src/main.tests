@@ -695,6 +695,40 @@ test "rotated files are read oldest first, less their overlap" with scenarios {
   })
 }
 
+fn missing_between(older: Str, newer: Str) -> Text {
+  "boots: a rotation is missing between {older} and {newer}, so two boots may pass for one\n"
+}
+
+test "a missing rotation gets a warning, and changes nothing else" with scenarios {
+  older = """
+    1970-01-01T00:00:00Z [0] kernel: Linux version 6.6.31
+    2026-12-01T08:00:19Z [19] ntpd[340]: step time server
+    2026-12-01T09:00:00Z [3600] sensor[412]: battery at 90%
+    """
+
+  newer = """
+    2026-12-05T09:00:00Z [90000] sensor[412]: battery at 80%
+    2026-12-05T10:00:00Z [93600] kernel: reboot: Power down
+    """
+
+  output = """
+    BOOT  STARTED                 RAN  CLOCK               ENDING  LAST MESSAGE
+       1  2026-12-04T08:00:00Z  1d02h  corrected +56y351d  clean   kernel: reboot: Power down
+
+    No crash loops.
+
+    1 boot: 1 clean, 0 crash, 0 unexplained.
+    Clocks that showed a date before 2001-01-01 or after 2027-12-31 weren't believed.
+    """
+
+  with_tool(() => {
+    write_file("log.3", "{older}\n")
+    write_file("log.1", "{newer}\n")
+    expect run_command("--not-after 2027-12-31 log.1 log.3")
+      == CommandResult { stdout: "{output}\n", stderr: missing_between("log.3", "log.1") }
+  })
+}
+
 test "rotations that are named by a Unix time are read oldest first" with scenarios {
   with_tool(() => {
     write_part("log.1799056800", 0, 3)
