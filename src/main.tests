@@ -1,4 +1,5 @@
 // These tests run the real main on a simulated machine.
+import random
 import server/scenarios { CommandResult, run_command, write_file }
 import ./samples { at }
 import ./simulated_computer { Loop, Plan, Retried, Rotation, Run }
@@ -726,6 +727,48 @@ test "a missing rotation gets a warning, and changes nothing else" with scenario
     write_file("log.1", "{newer}\n")
     expect run_command("--not-after 2027-12-31 log.1 log.3")
       == CommandResult { stdout: "{output}\n", stderr: missing_between("log.3", "log.1") }
+  })
+}
+
+// Says what became of one rotation of a log.
+type Kept = lost | plain | gzipped
+
+test "each gap in a log's counts gets one warning, in whatever order the files are named" (
+  rotations: [Kept; 12],
+  has_current: Bool,
+  zero_is_old: Bool,
+  seed: u32,
+) with scenarios {
+  var names = List<Text>(), expected = "", has_lost_one = false
+  for count, kept in reverse rotations {
+    if kept == :lost {
+      // Many logs begin their counts at 1.
+      if count > 0 { has_lost_one = true }
+      continue
+    }
+
+    suffix = if count == 0 and zero_is_old { "old" } else { "{count}" }
+    name = "log.{suffix}{if kept == :gzipped { ".gz" } else { "" }}"
+    if has_lost_one and names.last() is some(older) { expected.add(missing_between(older, name)) }
+    names.push(name)
+    has_lost_one = false
+  }
+
+  if has_current {
+    if has_lost_one and names.last() is some(older) { expected.add(missing_between(older, "log")) }
+    names.push("log")
+  }
+
+  // These neither fill a gap nor have one.
+  names.append([
+    "other.5", "dated-20270101", "dated-20270105", "dated", "timed.2025", "timed.2027", "timed",
+  ])
+  var rng = random.new(seed)
+  rng.shuffle(edit names)
+  with_tool(() => {
+    for name in names { write_file(name, "") }
+    expect run_command(names.join(" ")) == CommandResult { stdout: "No boots.\n", stderr: expected }
+    expect run_command("--keep-order {names.join(" ")}") == CommandResult { stdout: "No boots.\n" }
   })
 }
 
