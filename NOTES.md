@@ -6,9 +6,6 @@
   after startup, drift can move it to within 5 seconds of a short boot just before. Whichever of the
   two was never corrected is then `never set`, which breaks rule 10. The same happens with no drift,
   if two boots with right clocks really start within 5 seconds.
-- **Should a missing rotation get a warning?** It gets none. If the uptime doesn't fall across the gap,
-  two boots pass for one that was corrected. The first one's lines get wrong dates, and its ending is
-  lost. The names could show it, as with `log.3` and `log.1`.
 - **Should a timestamp inside a message start a new line?** It doesn't, since it may be a quotation. So
   if a power cut leaves half a line and no zeros, the next boot's first line becomes part of that one.
 - **Is it a correction if a logger stamps old kernel lines as it reads them?** We take it for one. So
@@ -47,7 +44,10 @@ Reading
 - A line with an uptime of a billion seconds or more is skipped. Logs whose boots add up to over
   1,000 years are refused. The options' dates must be in the years 1970 to 2999.
 - A number at the end of a file's name counts rotations, so a higher one is older. But if all of a
-  log's numbers are 1970 or more, they're times, and a higher one is newer.
+  log's numbers are 1970 or more, they're times, and a higher one is newer. `.old` counts as 0.
+- Each gap in a log's counts gets one warning, by the names alone, even if another log's files fill
+  it. The file with no number may follow 0 or 1. Dates and times have no gaps, and there's no such
+  warning with `--keep-order`. The output and the exit code are the same.
 - A file's last line, if it has no newline, is completed from another file that has all of it.
 - Where a file begins with the lines that the one before it ends with, they're counted once. There's a
   warning if they hold a boot's start or a banner, and none has a believable date. Any other match

@@ -11,6 +11,7 @@ import ./history
 import ./lines { day, year }
 import ./log_files { LogFile }
 import ./report
+import ./rotation
 
 // Splits system logs into boots, dates their lines and says how each boot ended.
 // Each line is TIME UPTIME MESSAGE, as in: 2027-01-05T10:00:00Z [12.345] eth0: link up
@@ -110,6 +111,9 @@ fn main() -> u8 {
 
   for file in files { warn_of_skipped_lines(file) }
   exit_code: u8 = if files.all(file => file.skipped.is_empty()) { 0 } else { 1 }
+  if not options.keep_order {
+    for gap in rotation.gaps(files.map(file => file.name)) { warn(report.describe_gap(gap)) }
+  }
 
   limits = clock_limits(options.not_before, options.not_after, time.date(Clock.now()))
   Assembled { log, doubts } =

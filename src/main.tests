@@ -692,7 +692,7 @@ test "rotated files are read oldest first, less their overlap" with scenarios {
     write_part("log.2", 2, 3)
     write_part("log.1", 2, 5)
     write_part("log", 4, 6)
-    expect_four_boots("log log.1 log.10 log.2")
+    expect_four_boots("log log.1 log.10 log.2", missing_between("log.10", "log.2"))
   })
 }
 

@@ -8,6 +8,7 @@ import ./history { Entry, History }
 import ./lines { day, minute, second, year }
 import ./loops
 import ./overlap { Doubt }
+import ./rotation { Gap }
 import ./timeline { Bounds }
 
 const hour = 60 * minute
@@ -164,6 +165,10 @@ pub fn dated_lines<E>(entries: [Entry], add: fn([u8]) fails E) {
       add("{position + 1} {when} [{lines.format_uptime(line.uptime)}] {message}\n")
     }
   }
+}
+
+pub fn describe_gap(gap: Gap) -> Text {
+  "a rotation is missing between {gap.older} and {gap.newer}, so two boots may pass for one"
 }
 
 pub fn describe_doubt(doubt: Doubt) -> Text {

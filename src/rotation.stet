@@ -32,9 +32,13 @@ fn cut_suffix(file_name: Str) -> (Str, Suffix) {
   (family, :number(suffix.parse_digits(10) else return (name, :current)))
 }
 
+fn is_counted(family: [Size], names: [Text]) -> Bool {
+  family.any(index => cut_suffix(names[index]).1 is :number(n) and n < lowest_time)
+}
+
 // A higher count is older, and a higher time is newer.
 fn oldest_first(family: [Size], names: [Text]) -> List<Size> {
-  are_counted = family.any(index => cut_suffix(names[index]).1 is :number(n) and n < lowest_time)
+  are_counted = is_counted(family, names)
   family.sorted_by(index => match cut_suffix(names[index]).1 {
     :number(count) if are_counted => (1, -count)
     :number(when) | :date(when) => (0, when)
@@ -60,4 +64,30 @@ pub fn families(names: [Text]) -> List<List<Size>> {
   }
 
   groups.values().map(group => oldest_first(group, names))
+}
+
+// The files on either side of one or more missing rotations.
+pub data Gap { older: Text, newer: Text }
+
+// Takes two counted files that are next to each other. Counts may begin at 0 or at 1.
+fn skips_a_count(older: Suffix, newer: Suffix) -> Bool {
+  :number(count) = older else return false
+  if newer is :number(next) { count - next > 1 } else { count > 1 }
+}
+
+// Only counts can show a gap, since a log needn't be rotated at regular times.
+pub fn gaps(names: [Text]) -> List<Gap> {
+  var found = List<Gap>()
+  for family in families(names) {
+    if not is_counted(family, names) { continue }
+    for at in 1..family.size {
+      older = names[family[at - 1]]
+      newer = names[family[at]]
+      if skips_a_count(cut_suffix(older).1, cut_suffix(newer).1) {
+        found.push(Gap { older, newer })
+      }
+    }
+  }
+
+  found
 }

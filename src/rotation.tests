@@ -10,6 +10,16 @@ expect in_order(["log", "log.2027-01-02", "log.20270101"]) == ["log.20270101 log
 expect in_order(["b/log", "b/log.1", "a/log", "-", "été.txt"])
   == ["b/log.1 b/log", "a/log", "-", "été.txt"]
 
+test "two files with the same count are no gap, and don't double one" {
+  expect gaps(["log", "log.old", "log.0", "log.1", "log.1.gz"]) == []
+  expect gaps(["log.3", "log.3.gz", "log.1", "log.1"])
+    == [Gap { older: "log.3.gz", newer: "log.1" }]
+}
+
+test "a dated file among counted ones is at no gap" {
+  expect gaps(["log", "log.3", "log-20270101"]) == [Gap { older: "log.3", newer: "log" }]
+}
+
 test "every file is in one family" (names: List<Text>) {
   expect families(names).flat_map(group => group).sorted() == List.filled_by(names.size, at => at)
 }
