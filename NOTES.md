@@ -1,15 +1,10 @@
 # Notes
 
 ## Open questions
-- **Should the rule on shared wake times allow for drift?** It doesn't, since the owner asked that it
-  stay as it is. A wake time is a boot's first line's time less its uptime. If that line came hours
-  after startup, drift can move it to within 5 seconds of a short boot just before. Whichever of the
-  two was never corrected is then `never set`, which breaks rule 10. The same happens with no drift,
-  if two boots with right clocks really start within 5 seconds.
-- **Should a timestamp inside a message start a new line?** It doesn't, since it may be a quotation. So
-  if a power cut leaves half a line and no zeros, the next boot's first line becomes part of that one.
-- **Is it a correction if a logger stamps old kernel lines as it reads them?** We take it for one. So
-  a board that wakes to a believable built-in date can be called `corrected`, and get that date.
+- **Should two banners that differ only in their labels count as the same one?** They don't, since the
+  owner left the kernel's seconds out only for crash loops, and two loggers may each write one boot's
+  banner. So `kernel: [0.1] Linux version 6` after `kernel: [0.0] Linux version 6` starts no boot,
+  unless the uptime falls.
 
 ## Rules that must always hold
 1. Removing overlap loses no line, and shows no shared line twice. Where the logs leave that in
@@ -29,7 +24,7 @@
 9. The time that a boot restored never costs another boot its date, with or without `--not-before`.
    This has the same exceptions as rule 8.
 10. Drift of up to 200 parts in a million, fast or slow, never costs a boot its date, however quick
-    the restart.
+    the restart. The exception is shared wake times.
 11. Another program's line never makes a crash, except for systemd freezing and the user's own
     `--crash` phrases.
 12. A line that's late within the allowances never splits its boot. Its uptime may be below the
@@ -40,6 +35,7 @@ Reading
 - A line is `TIME UPTIME MESSAGE`.
 - Blank lines are ignored, zero bytes end a line, and bytes that aren't UTF-8 become U+FFFD. Half a
   character is dropped from the end of a line that has no newline.
+- A timestamp inside a message starts no new line, since it may be a quotation.
 - In a printed message, a tab becomes a space, and any other control character U+FFFD.
 - A line with an uptime of a billion seconds or more is skipped. Logs whose boots add up to over
   1,000 years are refused. The options' dates must be in the years 1970 to 2999.
@@ -79,6 +75,7 @@ Boots and clocks
 - A correction is a change in calendar time less uptime of over 2 seconds, plus 200 parts in a
   million of the time since the last one.
 - A jump from a sleep, or from local time that moves with no offset in the log, counts as a correction.
+  So does one from a logger that stamps old kernel lines as it reads them.
 - A clock that was never corrected is believed unless something in the logs speaks against it, and is
   marked `unconfirmed`. So a lone boot in 2019 is believed.
 - A boot is dated by its last correction to a believable time. If the clock is then lost again, the
@@ -96,6 +93,7 @@ Boots and clocks
 - In a boot with a restore line, only the corrections that could date it count toward that range.
   Nothing else that its clock showed counts, even its wake time.
 - An uncorrected boot never learned the time if another woke within 5 seconds of the same date.
+  A wake time is a boot's first line's time less its uptime, with no allowance for drift.
   A boot with a restore line counts as that other only if its log shows the clock jump away from the
   date, no more than 2 seconds after its first restore line and before any second one.
 - The *least* of a span of time is that span less a 5,000th, which is rounded down to a microsecond.

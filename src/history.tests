@@ -204,7 +204,7 @@ test "drift before a correction doesn't cost a boot its date" {
   ])[1] == :dated(Stretch { first: 1, last: 1 })
 }
 
-// NOTES.md has this as an open question.
+// README.md gives this as a limit.
 test "drift before a boot's first line can make it seem to share a wake time" {
   // The second boot started 15 seconds after the first, and its uptime gained 15 in a day.
   expect datings([
