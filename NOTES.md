@@ -1,15 +1,13 @@
 # Notes
 
 ## Open questions
-- **Should two banners that differ only in their labels count as the same one?** They don't, since the
-  owner left the kernel's seconds out only for crash loops, and two loggers may each write one boot's
-  banner. So `kernel: [0.1] Linux version 6` after `kernel: [0.0] Linux version 6` starts no boot,
-  unless the uptime falls.
+None.
 
 ## Rules that must always hold
 1. Removing overlap loses no line, and shows no shared line twice. Where the logs leave that in
    doubt, there's a warning. The exception is identical lines that pass for overlap.
-2. Lines keep their order within a boot, whatever the calendar clock did.
+2. Lines keep their order within a boot, whatever the calendar clock did. With `--journal`, that's
+   the order of their uptimes, and for ties the order in which they were first read.
 3. A clock correction alone never starts a new boot.
 4. A line from before the clock was set is dated backward from the correction, by its uptime. The
    exception is a sleep that passes for a correction.
@@ -29,10 +27,16 @@
     `--crash` phrases.
 12. A line that's late within the allowances never splits its boot. Its uptime may be below the
     previous line's by up to 10 seconds and 5% of that, or by up to 1 second and half of that.
+13. With `--journal`, two entries are in the same boot exactly when they have the same boot ID,
+    whatever their clocks, uptimes and messages say.
+14. However journal exports overlap, and in whatever order they're named, each entry is shown exactly
+    once. Entries with the same boot ID, time, uptime and tagged message are the same entry.
+15. A journal entry whose `_TRANSPORT` isn't `kernel` never passes for the kernel's, whatever its name
+    or message.
 
 ## Other rules
 Reading
-- A line is `TIME UPTIME MESSAGE`.
+- A plain log's line is `TIME UPTIME MESSAGE`.
 - Blank lines are ignored, zero bytes end a line, and bytes that aren't UTF-8 become U+FFFD. Half a
   character is dropped from the end of a line that has no newline.
 - A timestamp inside a message starts no new line, since it may be a quotation.
@@ -55,6 +59,28 @@ Reading
 - A fall in uptime that rule 12 allows is no restart when overlap is judged, either.
 - Files that share a dated line but don't line up are both kept, with a warning.
 
+The journal
+- With `--journal`, a line is a JSON object. `__REALTIME_TIMESTAMP` is its time and
+  `__MONOTONIC_TIMESTAMP` its uptime, each a string of digits that counts microseconds. `_BOOT_ID` is
+  32 lowercase hex digits. Any other line is skipped, as is one with a time after the year 9999.
+- Blank lines, zero bytes, bytes that aren't UTF-8 and the limits on uptimes are as in a plain log. A
+  cut last line is skipped, even if another file has all of it.
+- `MESSAGE` is a string, or an array of whole numbers from 0 to 255, in which bad UTF-8 becomes U+FFFD.
+  Anything else is an empty message. Newlines become spaces, and then spaces and tabs at either end
+  go. A carriage return stays, like any other control character.
+- Any other field that isn't a non-empty string is missing. If a name comes twice, the last counts.
+- A message gets a tag in front, and a space unless it's empty. The tag is `kernel:` if `_TRANSPORT`
+  and `SYSLOG_IDENTIFIER` are both `kernel`, and otherwise `NAME[PID]:`. NAME is `SYSLOG_IDENTIFIER`,
+  else `_COMM`, else `unknown`, with each space, tab, newline or colon turned into `_`. PID is the
+  first of `_PID` and `SYSLOG_PID` that's all digits, else `?`.
+- The tagged message is what's printed, and what all phrases are looked for in.
+- Files are read in the order of their names, as plain logs are, or as given with `--keep-order`.
+  There are no warnings about overlap or missing rotations, and dates never put files in order.
+- Each file orders its boots by their first entries in it, even ones that another file has too, and
+  the list respects every file's order. Of the boots that could come next, the one that was read first
+  does. If no list can respect every file, all the boots are listed as they were first read, with a
+  warning that doesn't change the exit code.
+
 Labels and phrases
 - A built-in phrase counts only at the start of a message, or after its labels, in any case. The
   user's own count anywhere, and their case has to match.
@@ -69,9 +95,11 @@ Labels and phrases
 - `The system is going down` is no sign if `for suspend`, `for hibernate` or `for hybrid-sleep` follows.
 
 Boots and clocks
-- A second copy of a boot's kernel banner starts a new boot, even if the uptime didn't fall, or fell
-  no more than rule 12 allows. Without a larger fall or that banner, a gap in the logs can't be told
-  from a clock correction.
+- In a plain log, a second copy of a boot's kernel banner starts a new boot, even if the uptime didn't
+  fall, or fell no more than rule 12 allows. Without a larger fall or that banner, a gap in the logs
+  can't be told from a clock correction.
+- That copy has to match whole, labels and all, since two loggers may each write one boot's banner. So
+  `kernel: [0.1] Linux version 6` after `kernel: [0.0] Linux version 6` starts no boot.
 - A correction is a change in calendar time less uptime of over 2 seconds, plus 200 parts in a
   million of the time since the last one.
 - A jump from a sleep, or from local time that moves with no offset in the log, counts as a correction.
