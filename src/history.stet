@@ -6,7 +6,7 @@ import ./clock { Period, Stretch }
 import ./drift { could_count, is_least }
 import ./endings { Ending }
 import ./eras
-import ./lines { Line, Uptime, second, year }
+import ./lines { Uptime, second, year }
 import ./loops
 import ./restores
 import ./timeline { Bounds, Proposal, Slot }
@@ -406,15 +406,13 @@ fn failures(entries: [Entry]) -> List<Text?> {
 
 // `restored` is the user's own phrases for a restore line.
 pub fn reconstruct(
-  take log: List<Line>,
+  take found: List<Boot>,
   limits: eras.Limits,
   phrases: endings.Phrases,
   restored: [Text],
 ) -> History {
-  // Every line is in one boot, in order, and the boots start just where a restart shows.
-  claim if succeeds {
-    boots.is_split(old log, result.entries.map(entry => entry.boot))
-  }
+  // The boots are listed just as they were found.
+  claim if succeeds { result.entries.map(entry => entry.boot) == old found }
 
   // A boot is dated only from lines that show a believable clock, and that begin at a change of the
   // clock or at its first line. After a restore, they begin once the last restore was over.
@@ -461,7 +459,6 @@ pub fn reconstruct(
     every group in result.loops { loops.is_sound(failures(result.entries), group) }
   }
 
-  found = boots.split(log)
   if found.sum(boot => i128(boot.uptime())) > max_years * year { fail TooLong {} }
 
   believable = eras.believable_period(found, limits, restored)

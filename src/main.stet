@@ -5,6 +5,7 @@ import io
 import system
 import time
 import ./assembly { Assembled }
+import ./boots
 import ./endings
 import ./eras
 import ./history
@@ -91,8 +92,8 @@ fn main() -> u8 {
     any read_files(_) returned all { files == all }
   }
 
-  claim before history.reconstruct(log, _, _, _) {
-    any assembly.assemble(_, _, _, _) returned assembled { log == assembled.log }
+  claim before history.reconstruct(found, _, _, _) {
+    any assembly.assemble(_, _, _, _) returned assembled { boots.is_split(assembled.log, found) }
   }
 
   claim before report.summary(past) {
@@ -121,7 +122,7 @@ fn main() -> u8 {
   for doubt in doubts { warn(report.describe_doubt(doubt)) }
 
   phrases = endings.Phrases { crash: options.crash, clean: options.clean }
-  past = history.reconstruct(log, limits, phrases, options.restored) catch _ {
+  past = history.reconstruct(boots.split(log), limits, phrases, options.restored) catch _ {
     warn("the uptimes add up to more than {history.max_years} years")
     return 2
   }
