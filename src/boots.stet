@@ -2,6 +2,9 @@
 import ./lines { Line, Uptime, second }
 import ./messages
 
+// What the journal calls a boot.
+pub type BootId = Text where it.size == 32 and it.bytes.all(byte => byte is '0'..='9' | 'a'..='f')
+
 pub data Boot { lines: List<Line> } where lines.size > 0
 
 pub fn Boot.first_line(self) -> read Line { @lines[0] }

@@ -18,9 +18,13 @@ pub data Line { calendar: Reading, uptime: Uptime, message: Text }
 pub table Problem  | message: Str {
   no_calendar_time | "expected a time such as 2027-01-05T10:00:00Z"
   no_uptime        | "expected the seconds since startup after the time"
+  not_an_object    | "expected a JSON object, as journalctl -o json prints"
+  no_realtime      | "expected __REALTIME_TIMESTAMP, a string of microseconds before the year 10000"
+  no_monotonic     | "expected __MONOTONIC_TIMESTAMP, a string of microseconds under a billion seconds"
+  no_boot_id       | "expected _BOOT_ID, a string of 32 lowercase hex digits"
 }
 
-const blank = ascii_set(" \t")
+pub const blank = ascii_set(" \t")
 
 // Returns the first word, and what follows the blanks after it.
 pub fn cut_word(text: Str) -> (Str, Str) {

@@ -13,7 +13,7 @@ fn from_tag(message: Str) -> Str? {
   if second.has('.') and is_tag(cut_word(from_third).0) { from_third } else { none }
 }
 
-fn is_digits(text: Str) -> Bool {
+pub fn is_digits(text: Str) -> Bool {
   not text.is_empty() and text.bytes.all(byte => byte.is_digit())
 }
 
