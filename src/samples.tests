@@ -1,6 +1,6 @@
 // Short ways for tests to write lines and boots.
 import time
-import ./boots { Boot }
+import ./boots { Boot, BootId }
 import ./lines { Line }
 
 pub fn at(timestamp: Str) -> Int {
@@ -12,3 +12,8 @@ pub fn log_of(rows: [Str]) -> List<Line> {
 }
 
 pub fn boot_of(rows: [Str]) -> Boot { Boot { lines: log_of(rows) } }
+
+// Fills the digits out with zeros.
+pub fn boot_id(digits: Str) -> BootId {
+  BootId.of(digits.pad_end(32, '0')) else panic("bad sample")
+}
