@@ -5,7 +5,8 @@ import ./messages
 // What the journal calls a boot.
 pub type BootId = Text where it.size == 32 and it.bytes.all(byte => byte is '0'..='9' | 'a'..='f')
 
-pub data Boot { lines: List<Line> } where lines.size > 0
+// A plain log's boots have no IDs.
+pub data Boot { id: BootId? = none, lines: List<Line> } where lines.size > 0
 
 pub fn Boot.first_line(self) -> read Line { @lines[0] }
 pub fn Boot.last_line(self) -> read Line { @lines[@lines.size - 1] }
