@@ -2,7 +2,7 @@
 import ./landmarks { Landmarks }
 import ./lines { Line }
 
-const byte_order_mark = "\u{feff}"
+pub const byte_order_mark = "\u{feff}"
 
 pub data Skipped { line_number: Int, problem: lines.Problem }
 

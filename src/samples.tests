@@ -1,4 +1,5 @@
 // Short ways for tests to write lines and boots.
+import json
 import time
 import ./boots { Boot, BootId }
 import ./lines { Line }
@@ -16,4 +17,24 @@ pub fn boot_of(rows: [Str]) -> Boot { Boot { lines: log_of(rows) } }
 // Fills the digits out with zeros.
 pub fn boot_id(digits: Str) -> BootId {
   BootId.of(digits.pad_end(32, '0')) else panic("bad sample")
+}
+
+// A line of `journalctl -o json`, with times in microseconds. Only `kernel` has that transport.
+pub fn journal_row(
+  boot: Str,
+  time: Int,
+  uptime: Int,
+  name: Str,
+  message: Str,
+  pid: Int = 7,
+) -> Text {
+  json.object()
+    .text("__REALTIME_TIMESTAMP", "{time}")
+    .text("__MONOTONIC_TIMESTAMP", "{uptime}")
+    .text("_BOOT_ID", boot_id(boot))
+    .text("_TRANSPORT", if name == "kernel" { "kernel" } else { "syslog" })
+    .text("SYSLOG_IDENTIFIER", name)
+    .text("_PID", "{pid}")
+    .text("MESSAGE", message)
+    .finish()
 }
