@@ -5,12 +5,14 @@ import io
 import system
 import time
 import ./assembly { Assembled }
-import ./boots
+import ./boots { Boot }
 import ./endings
 import ./eras
 import ./history
+import ./journal { Gathered, Journal }
+import ./journal_files { Export }
 import ./lines { day, year }
-import ./log_files { LogFile }
+import ./log_files { LogFile, Skipped }
 import ./report
 import ./rotation
 
@@ -18,6 +20,7 @@ import ./rotation
 // Each line is TIME UPTIME MESSAGE, as in: 2027-01-05T10:00:00Z [12.345] eth0: link up
 data Options {
   files: List<cli.FileOrDash>,  // plain or gzipped logs. With none, standard input is read
+  journal: Bool,  // every input is what journalctl -o json prints, and each boot ID is one boot
   lines: Bool,  // print every line with its boot and true time, in place of the list of boots
   keep_order: Bool,  // the files are given oldest first, whatever their names say
   crash: List<Phrase>,  // a boot that ends with TEXT in a message crashed
@@ -64,14 +67,80 @@ fn read_files(files: [cli.FileOrDash]) -> List<LogFile> {
   files.map(file => read_file(file.text(), file.path()))
 }
 
-fn warn_of_skipped_lines(file: LogFile) {
-  for skipped in file.skipped.first_items(max_skipped_shown) {
-    warn("{file.name}:{skipped.line_number}: skipped: {skipped.problem.message}")
+fn read_export(name: Str, path: Path?) -> Export {
+  {
+    var input = io.reader_or_stdin(path)
+    _ = input.fill(gzip_magic.size)
+    if not input.buffered().starts_with(gzip_magic) {
+      return journal_files.parse(() => input.next())
+    }
+
+    var unpacker = gzip.Decompressor.new(:gzip, system.no_limit)
+    journal_files.parse(() => unpacker.next(() => input.next()))
+  } catch e {
+    match e {
+      io.Error(problem) => fail Unreadable { message: problem.unquoted() }
+      gzip.Error(problem) => fail Unreadable { message: "{name}: {problem}" }
+    }
+  }
+}
+
+fn warn_of_skipped_lines(name: Str, all: [Skipped]) {
+  for skipped in all.first_items(max_skipped_shown) {
+    warn("{name}:{skipped.line_number}: skipped: {skipped.problem.message}")
   }
 
-  if file.skipped.size > max_skipped_shown {
-    warn("{file.name}: skipped {file.skipped.size} lines in all")
+  if all.size > max_skipped_shown { warn("{name}: skipped {all.size} lines in all") }
+}
+
+// The boots that the files hold.
+data Input { found: List<Boot>, has_skipped_lines: Bool }
+
+fn read_logs(options: Options, limits: eras.Limits) -> Input {
+  // The boots are those of the whole log, which is made of all the files.
+  claim before assembly.assemble(files, _, _, _) {
+    any read_files(_) returned all { files == all }
   }
+
+  claim if succeeds {
+    any assembly.assemble(_, _, _, _) returned assembled {
+      boots.is_split(assembled.log, result.found)
+    }
+  }
+
+  files = read_files(options.files)
+  for file in files { warn_of_skipped_lines(file.name, file.skipped) }
+  has_skipped_lines = files.any(file => not file.skipped.is_empty())
+  if not options.keep_order {
+    for gap in rotation.gaps(files.map(file => file.name)) { warn(report.describe_gap(gap)) }
+  }
+
+  Assembled { log, doubts } =
+    take assembly.assemble(files, limits, options.restored, options.keep_order)
+  for doubt in doubts { warn(report.describe_doubt(doubt)) }
+  Input { found: boots.split(log), has_skipped_lines }
+}
+
+// Returns each file's name and path, in the order in which to read them.
+fn export_sources(files: [cli.FileOrDash], keeps_order: Bool) -> List<(Text, Path?)> {
+  if files.is_empty() { return [("-", none)] }
+  sources: List<(Text, Path?)> = files.map(file => (file.text(), file.path()))
+  if keeps_order { return sources }
+  rotation.families(sources.map(source => source.0)).flatten().map(at => sources[at])
+}
+
+fn read_journal(options: Options) -> Input {
+  var so_far = Journal.new(), has_skipped_lines = false
+  for (name, path) in export_sources(options.files, options.keep_order) {
+    Export { entries, skipped } = take read_export(name, path)
+    warn_of_skipped_lines(name, skipped)
+    if not skipped.is_empty() { has_skipped_lines = true }
+    so_far.add_file(entries)
+  }
+
+  Gathered { boots: found, files_agree } = take so_far.gather()
+  if not files_agree { warn("the files disagree on the order of the boots") }
+  Input { found, has_skipped_lines }
 }
 
 fn clock_limits(not_before: Limit?, not_after: Limit?, today: time.Date) -> eras.Limits {
@@ -88,12 +157,9 @@ fn clock_limits(not_before: Limit?, not_after: Limit?, today: time.Date) -> eras
 
 fn main() -> u8 {
   // What's reported is the whole history of the whole log, so the claims on those cover it.
-  claim before assembly.assemble(files, _, _, _) {
-    any read_files(_) returned all { files == all }
-  }
-
   claim before history.reconstruct(found, _, _, _) {
-    any assembly.assemble(_, _, _, _) returned assembled { boots.is_split(assembled.log, found) }
+    any read_logs(_, _) returned input { found == input.found }
+      or any read_journal(_) returned input { found == input.found }
   }
 
   claim before report.summary(past) {
@@ -105,24 +171,18 @@ fn main() -> u8 {
   }
 
   options = cli.read<Options>("boots") catch e { return cli.report(e) }
-  files = read_files(options.files) catch e {
+  limits = clock_limits(options.not_before, options.not_after, time.date(Clock.now()))
+  input = (if options.journal {
+    read_journal(options)
+  } else {
+    read_logs(options, limits)
+  }) catch e {
     warn(e.message)
     return 2
   }
 
-  for file in files { warn_of_skipped_lines(file) }
-  exit_code: u8 = if files.all(file => file.skipped.is_empty()) { 0 } else { 1 }
-  if not options.keep_order {
-    for gap in rotation.gaps(files.map(file => file.name)) { warn(report.describe_gap(gap)) }
-  }
-
-  limits = clock_limits(options.not_before, options.not_after, time.date(Clock.now()))
-  Assembled { log, doubts } =
-    take assembly.assemble(files, limits, options.restored, options.keep_order)
-  for doubt in doubts { warn(report.describe_doubt(doubt)) }
-
   phrases = endings.Phrases { crash: options.crash, clean: options.clean }
-  past = history.reconstruct(boots.split(log), limits, phrases, options.restored) catch _ {
+  past = history.reconstruct(take input.found, limits, phrases, options.restored) catch _ {
     warn("the uptimes add up to more than {history.max_years} years")
     return 2
   }
@@ -134,5 +194,5 @@ fn main() -> u8 {
     return 3
   }
 
-  exit_code
+  if input.has_skipped_lines { 1 } else { 0 }
 }

@@ -1,7 +1,7 @@
 // These tests run the real main on a simulated machine.
 import random
 import server/scenarios { CommandResult, run_command, write_file }
-import ./samples { at }
+import ./samples { at, journal_row }
 import ./simulated_computer { Loop, Plan, Retried, Rotation, Run }
 
 fn with_tool(scene: fn()) { scenarios.run(main, autostart: false, scene) }
@@ -1099,5 +1099,82 @@ test "rotating repeated lines loses none of a file, and any wrong guess has a wa
     printed = without_times(result.stdout).replace(".000000]", "]")
     for file in files { expect printed.contains(without_times(file)) }
     if result.stderr.is_empty() { expect_truth(runs, arguments) }
+  })
+}
+
+// Joins the rows of a journal export.
+fn export(rows: [Text]) -> Text { rows.map(row => "{row}\n").join("") }
+
+// The entry that a boot logs 10 seconds after it wakes in 1970.
+fn undated_row(boot: Str, message: Str) -> Text {
+  journal_row(boot, 10_000_000, 10_000_000, "app", message)
+}
+
+test "a journal is read plain or gzipped, from a file or a pipe" with scenarios {
+  (first, last) = (export([undated_row("a", "one")]), export([undated_row("b", "two")]))
+  with_tool(() => {
+    write_file("plain", first + last)
+    write_file("packed", gzip.compress(first) + gzip.compress(last))
+    expected = CommandResult {
+      stdout: "1 ?..?                      [10.000000] app[7]: one\n"
+        + "2 ?..?                      [10.000000] app[7]: two\n",
+    }
+
+    expect run_command("--journal --lines plain") == expected
+    expect run_command("--journal --lines packed") == expected
+    expect run_command("--journal --lines", input: first + last) == expected
+    expect run_command("--journal --lines - plain", input: last) == expected
+    expect run_command("--journal") == CommandResult { stdout: "No boots.\n" }
+  })
+}
+
+test "an export that can't be read stops the run" with scenarios {
+  with_tool(() => {
+    write_file("cut.gz", gzip.compress(undated_row("a", "one"))[..15])
+    expect run_command("--journal x")
+      == CommandResult { exit_code: 2, stderr: "boots: x: no such file or folder\n" }
+    expect run_command("--journal cut.gz")
+      == CommandResult { exit_code: 2, stderr: "boots: cut.gz: the gzip data is truncated\n" }
+  })
+}
+
+test "exports are read in order of name, with no warning of a gap or of overlap" with scenarios {
+  with_tool(() => {
+    write_file("pi.5", export([undated_row("a", "one")]))
+    write_file("pi.2.gz", export([undated_row("b", "two")]))
+    write_file("pi", export([undated_row("b", "two"), undated_row("c", "three")]))
+    for (option, expected) in [("", "one two three"), (" --keep-order", "two three one")] {
+      result = run_command("--journal --lines{option} pi pi.2.gz pi.5")
+      expect result.exit_code == 0 and result.stderr == ""
+      expect result.stdout.lines().map(row => row.cut_last(' ').1 else "").join(" ") == expected
+    }
+  })
+}
+
+test "files that disagree on the order of the boots get a warning" with scenarios {
+  (one, two, three) = (undated_row("a", "one"), undated_row("b", "two"), undated_row("c", "three"))
+  with_tool(() => {
+    write_file("a.json", export([one, two]))
+    write_file("b.json", export([three, two, one]))
+    expect run_command("--journal --lines a.json b.json") == CommandResult {
+      stdout: export([
+        "1 ?..?                      [10.000000] app[7]: one",
+        "2 ?..?                      [10.000000] app[7]: two",
+        "3 ?..?                      [10.000000] app[7]: three",
+      ]),
+      stderr: "boots: the files disagree on the order of the boots\n",
+    }
+  })
+}
+
+test "a line that's skipped in any export sets the exit code" with scenarios {
+  with_tool(() => {
+    write_file("a.json", one_line)
+    write_file("b.json", undated_row("a", "one"))
+    expect run_command("--journal --lines a.json b.json") == CommandResult {
+      exit_code: 1,
+      stdout: "1 ?..?                      [10.000000] app[7]: one\n",
+      stderr: "boots: a.json:1: skipped: expected a JSON object, as journalctl -o json prints\n",
+    }
   })
 }
