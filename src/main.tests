@@ -1178,3 +1178,116 @@ test "a line that's skipped in any export sets the exit code" with scenarios {
     }
   })
 }
+
+const id_1 = "0cc175b9c0f1b6a831c399e269772661"
+const id_2 = "92eb5ffee6ae2fec3ad71c777531578f"
+const id_3 = "4a8a08f09d37b73795649038408b5f33"
+const id_4 = "8277e0910d750195b448797616e091ad"
+
+// `fields` is the rest of the entry's JSON.
+fn row_with(id: Str, time: Int, uptime: Int, fields: Str) -> Text {
+  stamps = "\"__REALTIME_TIMESTAMP\":\"{time}\",\"__MONOTONIC_TIMESTAMP\":\"{uptime}\""
+  "\{{stamps},\"_BOOT_ID\":\"{id}\",{fields}}"
+}
+
+fn expect_journal_output(options: Str, entries: Str, output: Str) {
+  expect_output("--journal {options}".trim(), entries, output)
+}
+
+test "a journal's boots are listed with their IDs, and dated as a plain log's are" with scenarios {
+  entries = export([
+    row_with(
+      id_1,
+      3_000_000,
+      3_000_000,
+      `"_TRANSPORT":"kernel","SYSLOG_IDENTIFIER":"kernel","MESSAGE":"Linux version 6.6.31","_SOURCE_MONOTONIC_TIMESTAMP":"0","PRIORITY":"5","_HOSTNAME":"pi"`,
+    ),
+    journal_row(id_1, 1_798_444_820_000_000, 20_000_000, "ntpd", "step time server", 340),
+    row_with(
+      id_1,
+      1_798_452_000_000_000,
+      7_200_000_000,
+      `"_TRANSPORT":"kernel","SYSLOG_IDENTIFIER":"systemd-shutdown","SYSLOG_PID":"1","MESSAGE":"Syncing filesystems and block devices."`,
+    ),
+    row_with(
+      id_2,
+      1_798_452_001_000_000,
+      3_000_000,
+      `"_TRANSPORT":"kernel","SYSLOG_IDENTIFIER":"systemd","SYSLOG_PID":"1","MESSAGE":"System time advanced to timestamp on /var/lib/systemd/timesync/clock"`,
+    ),
+    journal_row(id_2, 1_798_454_998_000_000, 3_000_000_000, "sensor", "battery at 3%", 412),
+    row_with(
+      id_3,
+      3_000_000,
+      3_000_000,
+      `"_TRANSPORT":"kernel","SYSLOG_IDENTIFIER":"kernel","MESSAGE":"Linux version 6.6.31","_SOURCE_MONOTONIC_TIMESTAMP":"0"`,
+    ),
+    journal_row(id_3, 1_798_534_825_000_000, 25_000_000, "ntpd", "step time server", 337),
+    journal_row(
+      id_3,
+      1_798_535_400_000_000,
+      600_000_000,
+      "kernel",
+      "Kernel panic - not syncing: hung task",
+    ),
+  ])
+
+  output = """
+    BOOT  ID                                STARTED                                        RAN  CLOCK               ENDING       LAST MESSAGE
+       1  0cc175b9c0f1b6a831c399e269772661  2026-12-28T08:00:00Z                         2h00m  corrected +57y010d  clean        systemd-shutdown[1]: Syncing filesystems and block devices.
+       2  92eb5ffee6ae2fec3ad71c777531578f  2026-12-28T09:59:58Z..2026-12-29T08:10:01Z  50m00s  never set           unexplained  sensor[412]: battery at 3%
+       3  4a8a08f09d37b73795649038408b5f33  2026-12-29T09:00:00Z                        10m00s  corrected +57y011d  crash        kernel: Kernel panic - not syncing: hung task
+
+    No crash loops.
+
+    3 boots: 1 clean, 1 crash, 1 unexplained.
+    Clocks that showed a date before 2001-01-01 or after 2027-12-31 weren't believed.
+    """
+
+  expect_journal_output("", entries, output)
+}
+
+test "three quick crashes are three boots" with scenarios {
+  entries = export([
+    journal_row(
+      id_1,
+      8_300_000,
+      8_300_000,
+      "kernel",
+      "Unable to handle kernel NULL pointer dereference at virtual address 00000010",
+    ),
+    journal_row(
+      id_2,
+      8_300_000,
+      8_300_000,
+      "kernel",
+      "Unable to handle kernel NULL pointer dereference at virtual address 00000010",
+    ),
+    journal_row(
+      id_3,
+      8_400_000,
+      8_400_000,
+      "kernel",
+      "Unable to handle kernel NULL pointer dereference at virtual address 00000018",
+    ),
+    journal_row(id_4, 9_000_000, 9_000_000, "dhcpcd", "eth0: leased 192.0.2.17", 301),
+    journal_row(id_4, 1_798_444_820_000_000, 20_000_000, "ntpd", "step time server", 340),
+  ])
+
+  output = """
+    BOOT  ID                                STARTED                    RAN  CLOCK               ENDING       LAST MESSAGE
+       1  0cc175b9c0f1b6a831c399e269772661  ?..2026-12-28T07:59:36Z   8.3s  never set           crash        kernel: Unable to handle kernel NULL pointer dereference at virtual address 00000010
+       2  92eb5ffee6ae2fec3ad71c777531578f  ?..2026-12-28T07:59:44Z   8.3s  never set           crash        kernel: Unable to handle kernel NULL pointer dereference at virtual address 00000010
+       3  4a8a08f09d37b73795649038408b5f33  ?..2026-12-28T07:59:52Z   8.4s  never set           crash        kernel: Unable to handle kernel NULL pointer dereference at virtual address 00000018
+       4  8277e0910d750195b448797616e091ad  2026-12-28T08:00:00Z     20.0s  corrected +57y010d  unexplained  ntpd[340]: step time server
+
+    Crash loops, by last message:
+      kernel: Unable to handle kernel NULL pointer dereference at virtual address #
+        3 boots: 1-3
+
+    4 boots: 0 clean, 3 crash, 1 unexplained. The last one may still be running.
+    Clocks that showed a date before 2001-01-01 or after 2027-12-31 weren't believed.
+    """
+
+  expect_journal_output("", entries, output)
+}

@@ -92,7 +92,13 @@ fn boot_table(entries: [Entry]) -> Text {
     ])
   }
 
-  unicode.format_table(rows, [:right, :left, :right])
+  if entries.all(entry => entry.boot.id is none) {
+    return unicode.format_table(rows, [:right, :left, :right])
+  }
+
+  rows[0].insert(1, "ID")
+  for index, entry in entries { rows[index + 1].insert(1, entry.boot.id else "") }
+  unicode.format_table(rows, [:right, :left, :left, :right])
 }
 
 // Numbers the boots from 1, and writes those in a row as a range.
