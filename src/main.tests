@@ -1291,3 +1291,171 @@ test "three quick crashes are three boots" with scenarios {
 
   expect_journal_output("", entries, output)
 }
+
+test "each entry is printed with its tag" with scenarios {
+  entries = export([
+    row_with(
+      id_1,
+      3_000_000,
+      3_000_000,
+      `"_TRANSPORT":"kernel","SYSLOG_IDENTIFIER":"kernel","MESSAGE":"Linux version 6.6.31","_SOURCE_MONOTONIC_TIMESTAMP":"0"`,
+    ),
+    row_with(
+      id_1,
+      3_000_000,
+      3_000_000,
+      `"_TRANSPORT":"kernel","SYSLOG_IDENTIFIER":"systemd","SYSLOG_PID":"1","MESSAGE":"Hostname set to <pi>."`,
+    ),
+    row_with(
+      id_1,
+      4_000_000,
+      4_000_000,
+      `"SYSLOG_IDENTIFIER":"","_COMM":"my app:2","_PID":"61","SYSLOG_PID":"1","MESSAGE":" first\nsecond\n"`,
+    ),
+    "",
+    row_with(
+      id_1,
+      1_798_444_820_000_000,
+      20_000_000,
+      `"_SOURCE_REALTIME_TIMESTAMP":"5","MESSAGE":[99,97,102,195,169,32,255],"OTHER":{"MESSAGE":[null,1.5]}`,
+    ),
+    row_with(
+      id_1,
+      1_798_444_821_500_000,
+      21_500_000,
+      `"SYSLOG_IDENTIFIER":["a","b"],"_COMM":"dump","_PID":"x","SYSLOG_PID":"70","MESSAGE":null`,
+    ),
+  ])
+
+  output = """
+    1 2026-12-28T08:00:03.000Z* [3.000000] kernel: Linux version 6.6.31
+    1 2026-12-28T08:00:03.000Z* [3.000000] systemd[1]: Hostname set to <pi>.
+    1 2026-12-28T08:00:04.000Z* [4.000000] my_app_2[61]: first second
+    1 2026-12-28T08:00:20.000Z  [20.000000] unknown[?]: café \u{fffd}
+    1 2026-12-28T08:00:21.500Z  [21.500000] dump[70]:
+    """
+
+  expect_journal_output("--lines", entries, output)
+}
+
+test "neither a fall in uptime nor a banner parts entries with one boot ID" with scenarios {
+  entries = export([
+    journal_row(id_1, 3_000_000, 3_000_000, "kernel", "Linux version 6.6.31"),
+    journal_row(id_2, 5_000_000, 5_000_000, "app", "second boot", 9),
+    journal_row(id_1, 1_798_445_400_000_000, 600_000_000, "app", "zebra"),
+    journal_row(id_1, 1_798_445_400_000_000, 600_000_000, "app", "ant"),
+    journal_row(id_1, 1_798_444_820_000_000, 20_000_000, "ntpd", "step time server", 340),
+    journal_row(id_1, 1_798_445_460_000_000, 660_000_000, "kernel", "Linux version 6.6.31"),
+    journal_row(id_1, 1_798_445_400_000_000, 600_000_000, "app", "zebra"),
+  ])
+
+  output = """
+    1 2026-12-28T08:00:03.000Z* [3.000000] kernel: Linux version 6.6.31
+    1 2026-12-28T08:00:20.000Z  [20.000000] ntpd[340]: step time server
+    1 2026-12-28T08:10:00.000Z  [600.000000] app[7]: zebra
+    1 2026-12-28T08:10:00.000Z  [600.000000] app[7]: ant
+    1 2026-12-28T08:11:00.000Z  [660.000000] kernel: Linux version 6.6.31
+    2 2026-12-28T08:11:04Z..?   [5.000000] app[9]: second boot
+    """
+
+  expect_journal_output("--lines", entries, output)
+}
+
+test "no program passes for the kernel or process 1, and --crash sees the tag" with scenarios {
+  entries = export([
+    row_with(
+      id_1,
+      1_796_112_010_000_000,
+      10_000_000,
+      `"_TRANSPORT":"syslog","SYSLOG_IDENTIFIER":"kernel","_PID":"812","MESSAGE":"Kernel panic - not syncing"`,
+    ),
+    journal_row(id_2, 1_796_198_410_000_000, 10_000_000, "kernel: Kernel panic", "hello", 813),
+    row_with(
+      id_3,
+      1_796_284_810_000_000,
+      10_000_000,
+      `"_TRANSPORT":"journal","SYSLOG_IDENTIFIER":"systemd","_PID":"814","SYSLOG_PID":"1","MESSAGE":"Freezing execution."`,
+    ),
+    journal_row(id_4, 1_796_371_210_000_000, 10_000_000, "watchdog", "giving up", 90),
+  ])
+
+  output = """
+    BOOT  ID                                STARTED                 RAN  CLOCK        ENDING       LAST MESSAGE
+       1  0cc175b9c0f1b6a831c399e269772661  2026-12-01T08:00:00Z  10.0s  unconfirmed  unexplained  kernel[812]: Kernel panic - not syncing
+       2  92eb5ffee6ae2fec3ad71c777531578f  2026-12-02T08:00:00Z  10.0s  unconfirmed  unexplained  kernel__Kernel_panic[813]: hello
+       3  4a8a08f09d37b73795649038408b5f33  2026-12-03T08:00:00Z  10.0s  unconfirmed  unexplained  systemd[814]: Freezing execution.
+       4  8277e0910d750195b448797616e091ad  2026-12-04T08:00:00Z  10.0s  unconfirmed  crash        watchdog[90]: giving up
+
+    No crash loops.
+
+    4 boots: 0 clean, 1 crash, 3 unexplained.
+    Clocks that showed a date before 2001-01-01 or after 2027-12-31 weren't believed.
+    """
+
+  expect_journal_output("--crash 'watchdog[90]: giving'", entries, output)
+}
+
+test "overlap puts exports in order, whatever their names" with scenarios {
+  friday = export([
+    journal_row(id_3, 10_000_000, 10_000_000, "app", "three"),
+    journal_row(id_4, 1_796_803_210_000_000, 10_000_000, "app", "four"),
+  ])
+
+  monday = export([
+    journal_row(id_1, 1_796_112_010_000_000, 10_000_000, "app", "one"),
+    journal_row(id_2, 10_000_000, 10_000_000, "app", "two"),
+  ])
+
+  wednesday = export([
+    journal_row(id_2, 10_000_000, 10_000_000, "app", "two"),
+    journal_row(id_2, 50_000_000, 50_000_000, "app", "two again"),
+    journal_row(id_3, 10_000_000, 10_000_000, "app", "three"),
+  ])
+
+  output = """
+    1 2026-12-01T08:00:10.000Z  [10.000000] app[7]: one
+    2 2026-12-01T08:00:19Z..2026-12-09T07:59:11Z [10.000000] app[7]: two
+    2 2026-12-01T08:00:59Z..2026-12-09T07:59:51Z [50.000000] app[7]: two again
+    3 2026-12-01T08:01:09Z..2026-12-09T08:00:01Z [10.000000] app[7]: three
+    4 2026-12-09T08:00:10.000Z  [10.000000] app[7]: four
+    """
+
+  with_tool(() => {
+    write_file("friday.json", friday)
+    write_file("monday.json", monday)
+    write_file("wednesday.json", wednesday)
+    expect run_command(
+      "--journal --not-after 2027-12-31 --lines friday.json monday.json wednesday.json"
+    ) == CommandResult { stdout: "{output}\n" }
+  })
+}
+
+test "entries that can't be read are skipped, and the rest are still used" with scenarios {
+  time = 1_796_112_010_000_000
+  entries = export([
+    journal_row(id_1, time, 10_000_000, "app", "kept"),
+    "2026-12-01T08:00:11Z [11.0] app: not JSON",
+    journal_row(id_1, time + 2_000_000, 12_000_000, "app", "bad ID").replace(id_1, "ABC"),
+    journal_row(id_1, time + 3_000_000, 13_000_000, "app", "a number")
+      .replace(`"13000000"`, "13000000"),
+    journal_row(id_1, time + 4_000_000, 1_000_000_000_000_000, "app", "too long"),
+    journal_row(id_1, time + 5_000_000, 15_000_000, "app", "kept too"),
+  ])
+
+  cut = journal_row(id_1, time + 6_000_000, 16_000_000, "app", "cut ").trim_suffix(`"}`)
+  with_tool(() => {
+    result = run_command("--journal --not-after 2027-12-31 --lines", input: entries + cut)
+    expect result.exit_code == 1
+    expect result.stdout.lines() == [
+      "1 2026-12-01T08:00:10.000Z  [10.000000] app[7]: kept",
+      "1 2026-12-01T08:00:15.000Z  [15.000000] app[7]: kept too",
+    ]
+    expect result.stderr.lines() == [
+      "boots: -:2: skipped: expected a JSON object, as journalctl -o json prints",
+      "boots: -:3: skipped: expected _BOOT_ID, a string of 32 lowercase hex digits",
+      "boots: -:4: skipped: expected __MONOTONIC_TIMESTAMP, a string of microseconds under a billion seconds",
+      "boots: -:5: skipped: expected __MONOTONIC_TIMESTAMP, a string of microseconds under a billion seconds",
+      "boots: -:7: skipped: expected a JSON object, as journalctl -o json prints",
+    ]
+  })
+}
