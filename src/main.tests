@@ -1028,7 +1028,8 @@ fn expect_truth(runs: [Run], arguments: Str) {
   rows = summary.lines()
   for index, run in runs {
     row = rows[index + 1].words().list().join(" ")
-    expect row.starts_with("{index + 1} {simulated_computer.expected_start(runs, index)} ")
+    id = run.id.map(digits => "{digits} ") else ""
+    expect row.starts_with("{index + 1} {id}{simulated_computer.expected_start(runs, index)} ")
     expect row.contains(" never set ") == (run.set is none)
     expect row.ends_with(" {run.fate.word} {run.last_message()}")
   }
@@ -1457,5 +1458,42 @@ test "entries that can't be read are skipped, and the rest are still used" with 
       "boots: -:5: skipped: expected __MONOTONIC_TIMESTAMP, a string of microseconds under a billion seconds",
       "boots: -:7: skipped: expected a JSON object, as journalctl -o json prints",
     ]
+  })
+}
+
+test "a journal's report matches what really happened, though boots repeat line for line" (
+  first: Retried,
+  rest: List<Retried>,
+  rotations: List<Rotation>,
+) with scenarios {
+  runs = simulated_computer.live_in_loops([first][..] + rest.first_items(6))
+  files = simulated_computer.export(runs, rotations)
+  with_tool(() => {
+    arguments = "--journal {write_logs(runs, files)}"
+    expect_truth(simulated_computer.as_in_journal(runs), arguments)
+    expect run_command(arguments).stderr == ""
+  })
+}
+
+test "each entry is shown once, however exports overlap and in whatever order they're named" (
+  first: Retried,
+  rest: List<Retried>,
+  rotations: List<Rotation>,
+  again: List<Rotation>,
+  seed: u64,
+) with scenarios {
+  runs = simulated_computer.live_in_loops([first][..] + rest.first_items(3))
+  var files = simulated_computer.export(runs, rotations) + simulated_computer.export(runs, again)
+  var rng = random.new(seed)
+  rng.shuffle(edit files)
+  expected = simulated_computer.as_in_journal(runs)
+    .map(run => run.events.map(event => "{event.uptime}.000000] {event.message}").sorted())
+
+  with_tool(() => {
+    result = run_command("--journal --lines {write_logs(runs, files)}")
+    expect result.exit_code == 0 and result.stderr == ""
+    shown = result.stdout.lines().group_by(row => "{row.cut(' ').0}").values()
+    expect shown.map(rows => rows.map(row => "{row.cut('[').1 else ""}").sorted()).sorted()
+      == expected.sorted()
   })
 }

@@ -1,6 +1,7 @@
 // Makes up what a computer really did, and the logs that it would have left. It calls none of the
 // program's code, so that the program's report can be compared with the truth.
 import time
+import ./samples
 
 type Seconds = Int where 1 <= it <= 5000
 type Count = Int where 0 <= it <= 4
@@ -78,6 +79,7 @@ pub data Plan {
 pub data Event { uptime: Int, truth: Int, shown: Int, message: Text }
 
 pub data Run {
+  id: Text? = none,  // Only a journal shows it.
   start: Int,
   uptime: Int,
   set: Event?,  // the first line that shows the right time
@@ -162,8 +164,7 @@ fn Run.end(self) -> Int {
 
 // The sign of the boot's ending, or its last line if it has none.
 pub fn Run.last_message(self) -> Text {
-  event =
-    @events.last_where(event => @fate == :power_cut or event.message.starts_with(@fate.message))
+  event = @events.last_where(event => @fate == :power_cut or event.message.contains(@fate.message))
   (event else panic("no lines")).message
 }
 
@@ -220,6 +221,10 @@ pub fn rotate(runs: [Run], rotations: [Rotation]) -> List<Text> {
     .flat_map(run => run.events)
     .map(event => { "{stamp(event.shown)} [{event.uptime}] {event.message}\n" })
 
+  cut_into_files(log, rotations)
+}
+
+fn cut_into_files(log: [Text], rotations: [Rotation]) -> List<Text> {
   var files = List<Text>(), from = 0, written = 0
   for rotation in rotations {
     written = min(written + rotation.new_lines, log.size)
@@ -228,6 +233,36 @@ pub fn rotate(runs: [Run], rotations: [Rotation]) -> List<Text> {
   }
 
   files + [log[from..].join("")]
+}
+
+// Returns the journal's exports, oldest first. Every message goes through the kernel's log.
+pub fn export(runs: [Run], rotations: [Rotation]) -> List<Text> {
+  var log = List<Text>()
+  for index, run in runs {
+    for event in run.events {
+      (time, uptime) = (event.shown * micros, event.uptime * micros)
+      row = samples.journal_row(boot_id(index), time, uptime, "kernel", without_host(event.message))
+      log.push("{row}\n")
+    }
+  }
+
+  cut_into_files(log, rotations)
+}
+
+// These don't sort in the order of their boots.
+fn boot_id(index: Size) -> Text { samples.boot_id("{index % 3}a{index}a") }
+
+fn without_host(message: Str) -> Str { message.trim_prefix("pi ") }
+
+// The runs as they should be shown from their exports.
+pub fn as_in_journal(take runs: List<Run>) -> List<Run> {
+  for index, edit run in runs {
+    run.id = boot_id(index)
+    run.events.sort_by(event => event.uptime)
+    for edit event in run.events { event.message = "kernel: {without_host(event.message)}" }
+  }
+
+  runs
 }
 
 // When a boot that knew the time started, by its uptime at the line that first showed that.
