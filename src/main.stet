@@ -130,6 +130,16 @@ fn export_sources(files: [cli.FileOrDash], keeps_order: Bool) -> List<(Text, Pat
 }
 
 fn read_journal(options: Options) -> Input {
+  // The boots are gathered from all the entries that were read, and from no others.
+  claim after read_export(_, _) returned export { Journal.add_file(entries: export.entries) called }
+  claim before Journal.add_file(_, entries) {
+    any read_export(_, _) returned export { entries == export.entries }
+  }
+
+  claim if succeeds {
+    any Journal.gather(_) returned gathered { result.found == gathered.boots }
+  }
+
   var so_far = Journal.new(), has_skipped_lines = false
   for (name, path) in export_sources(options.files, options.keep_order) {
     Export { entries, skipped } = take read_export(name, path)
