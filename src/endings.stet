@@ -66,9 +66,17 @@ pub table Kind | word: Str {
 // a panic is the same for every panic, so it would say less.
 pub data Ending { kind: Kind, last_message: Text }
 
-fn is_panic(message: Str) -> Bool { messages.kernel_says(message, panic_phrases) }
+fn is_panic(message: Str) -> Bool {
+  claim if messages.has_program_tag(message) { not result }
+
+  messages.kernel_says(message, panic_phrases)
+}
 
 fn is_fault(message: Str) -> Bool {
+  claim if messages.has_program_tag(message) and result {
+    messages.program_says(message, "systemd[1]:", "Freezing execution")
+  }
+
   messages.kernel_says(message, fault_phrases)
     or messages.program_says(message, "systemd[1]:", "Freezing execution")
 }

@@ -32,8 +32,12 @@ fn read_message(value: json.Node) -> Text? {
 
 // A program chooses its own name, so the name mustn't be able to end the tag and begin a message.
 fn program_tag(name: Str, pid: Str) -> Text {
+  claim if messages.has_no_separator(pid) { messages.is_program_tag(result) }
+
   var tag = ""
   for char in name.chars {
+    invariant messages.has_no_separator(tag)
+
     tag.push_char(if char is ' ' | '\t' | '\n' | ':' { '_' } else { char })
   }
 
@@ -42,6 +46,8 @@ fn program_tag(name: Str, pid: Str) -> Text {
 
 // Any program can call itself `kernel`, but only journald sets the transport.
 fn tag(entry: json.Node) -> Text {
+  claim field(entry, "_TRANSPORT") == some("kernel") or messages.is_program_tag(result)
+
   identifier = field(entry, "SYSLOG_IDENTIFIER")
   if identifier == some("kernel") and field(entry, "_TRANSPORT") == some("kernel") {
     return "kernel:"
@@ -54,6 +60,9 @@ fn tag(entry: json.Node) -> Text {
 }
 
 fn tagged_message(entry: json.Node) -> Text {
+  // Whatever its name or message, any other entry has a tag that can't pass for the kernel's.
+  claim field(entry, "_TRANSPORT") == some("kernel") or messages.has_program_tag(result)
+
   flat = (read_message(entry.at("MESSAGE")) else "").replace("\n", " ")
   message = flat.trim_chars(lines.blank)
   if message.is_empty() { tag(entry) } else { "{tag(entry)} {message}" }

@@ -58,9 +58,33 @@ fn starts_with_any(text: Str, phrases: [Text]) -> Bool {
   phrases.any(phrase => starts_with_no_case(text, phrase))
 }
 
+pub spec fn has_no_separator(text: [u8]) -> Bool {
+  every byte in text { byte != ' ' and byte != '\t' and byte != ':' }
+}
+
+// Says whether this is one word like `NAME[PID]:`, with no other colon in it.
+pub spec fn is_program_tag(tag: [u8]) -> Bool {
+  tag.size >= 2
+    and has_no_separator(tag[..tag.size - 1])
+    and tag[tag.size - 2] == ']'
+    and tag[tag.size - 1] == ':'
+}
+
+pub spec fn has_program_tag(message: [u8]) -> Bool {
+  any end in 0..=message.size {
+    is_program_tag(message[..end]) and (end == message.size or message[end] == ' ')
+  }
+}
+
 // Says whether a phrase is at the message's very start, or straight after `kernel:` and its
 // seconds.
 pub fn kernel_says(message: Str, phrases: [Text]) -> Bool {
+  // A program's line isn't the kernel's, unless the phrase could be part of its tag.
+  claim if has_program_tag(message)
+      and every phrase in phrases { not has_no_separator(phrase) and not phrase.bytes.has(']') } {
+    not result
+  }
+
   if starts_with_any(message, phrases) { return true }
   tagged = from_tag(message) else return false
   kernel_text(tagged) is some(text) and starts_with_any(text, phrases)
