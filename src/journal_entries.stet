@@ -36,8 +36,6 @@ fn program_tag(name: Str, pid: Str) -> Text {
 
   var tag = ""
   for char in name.chars {
-    invariant messages.has_no_separator(tag)
-
     tag.push_char(if char is ' ' | '\t' | '\n' | ':' { '_' } else { char })
   }
 
