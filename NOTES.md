@@ -29,10 +29,14 @@ None.
     previous line's by up to 10 seconds and 5% of that, or by up to 1 second and half of that.
 13. With `--journal`, two entries are in the same boot exactly when they have the same boot ID,
     whatever their clocks, uptimes and messages say.
-14. However journal exports overlap, and in whatever order they're named, each entry is shown exactly
-    once. Entries with the same boot ID, time, uptime and tagged message are the same entry.
+14. However journal exports overlap, and in whatever order they're named, each entry that isn't
+    ignored is shown exactly once. Entries with the same boot ID, time, uptime and tagged message are
+    the same entry.
 15. A journal entry whose `_TRANSPORT` isn't `kernel` never passes for the kernel's, whatever its name
     or message.
+16. `--lines` prints every line that isn't ignored, in the same order as without `--ignore`, and none
+    that is.
+17. An unexplained boot's last message is never an ignored line, so long as the boot has one that isn't.
 
 ## Other rules
 Reading
@@ -94,6 +98,12 @@ Labels and phrases
   so not where another program passes on a container's.
 - `The system is going down` is no sign if `for suspend`, `for hibernate` or `for hybrid-sleep` follows.
 
+Ignored lines
+- A line is ignored if its message has an `--ignore` phrase anywhere in it, in the same case. That's
+  the message as it was logged, with its labels and the kernel's seconds, and with a tab still a tab.
+- An ignored line still counts toward overlap, restarts, restores, dates, RAN and endings. So the last
+  two minutes, and the 10 minutes in which an unexplained ending is a failure, include the chatter.
+
 Boots and clocks
 - In a plain log, a second copy of a boot's kernel banner starts a new boot, even if the uptime didn't
   fall, or fell no more than rule 12 allows. Without a larger fall or that banner, a gap in the logs
@@ -141,7 +151,8 @@ Endings and loops
   count only in the last two minutes.
 - Of a fault such as an oops and a shutdown, the one that's later in the log decides, even if it was
   logged late. The last two minutes are counted back from the last line in the log.
-- A boot's last message is the line that decided its ending, or its last line if none did.
+- A boot's last message is the line that decided its ending, even if that's ignored. If none did, it's
+  the last line in the log that isn't ignored, or the boot's last line if they all are.
 - A crash is a failure, and so is an unexplained ending within 10 minutes of startup.
 - The last boot may still be running. With no sign of an ending it's listed as unexplained, with a
   note that says so, and is kept out of crash loops.
