@@ -1,5 +1,6 @@
 // Decides how a boot ended, from a panic or else from its last lines.
 import ./boots { Boot }
+import ./chatter { is_ignored }
 import ./lines { Line, minute }
 import ./messages
 
@@ -54,7 +55,7 @@ const sleep_phrases: List<Text> = [
 ]
 
 // The user's own phrases, which count anywhere in a message.
-pub data Phrases { crash: List<Text> = [], clean: List<Text> = [] }
+pub data Phrases { crash: List<Text> = [], clean: List<Text> = [], ignored: List<Text> = [] }
 
 pub table Kind | word: Str {
   clean        | "clean"
@@ -62,8 +63,8 @@ pub table Kind | word: Str {
   unexplained  | "unexplained"
 }
 
-// `last_message` is the line that decided the ending, or the boot's last if none did. What follows
-// a panic is the same for every panic, so it would say less.
+// `last_message` is the line that decided the ending, or if none did, the boot's last that isn't
+// ignored. What follows a panic is the same for every panic, so it would say less.
 pub data Ending { kind: Kind, last_message: Text }
 
 fn is_panic(message: Str) -> Bool {
@@ -120,6 +121,12 @@ spec fn has_last_word(boot: Boot, at: Int, phrases: Phrases) -> Bool {
     and every line in boot.lines { not is_panic(line.message) }
 }
 
+spec fn is_last_kept(boot: Boot, at: Int, ignored: [Text]) -> Bool {
+  0 <= at < boot.lines.size
+    and not is_ignored(boot.lines[at].message, ignored)
+    and every later in at + 1..boot.lines.size { is_ignored(boot.lines[later].message, ignored) }
+}
+
 // A panic decides the ending, even if a reboot message follows it. Otherwise the last sign does.
 pub fn decide(boot: Boot, phrases: Phrases) -> Ending {
   // A boot is called clean or crashed only on the evidence of the line that's quoted.
@@ -144,11 +151,29 @@ pub fn decide(boot: Boot, phrases: Phrases) -> Ending {
     }
   }
 
-  // With no sign, the last line is quoted.
-  claim if result.kind == :unexplained { result.last_message == boot.last_line().message }
+  // With no sign, the last line that isn't ignored is quoted.
+  claim every at, line in boot.lines {
+    if result.kind == :unexplained and is_last_kept(boot, at, phrases.ignored) {
+      result.last_message == line.message
+    }
+  }
+
+  // An ignored line is quoted for such a boot only if it has no other kind, and is then its last.
+  claim if result.kind == :unexplained {
+    if every line in boot.lines { is_ignored(line.message, phrases.ignored) } {
+      result.last_message == boot.last_line().message
+    } else {
+      not is_ignored(result.last_message, phrases.ignored)
+    }
+  }
 
   closing_from = boot.last_line().uptime - closing_time
-  var ending = Ending { kind: :unexplained, last_message: boot.last_line().message }
+  last_kept = boot.lines.last_where(line => not is_ignored(line.message, phrases.ignored))
+  var ending = Ending {
+    kind: :unexplained,
+    last_message: (last_kept else boot.last_line()).message,
+  }
+
   for line in boot.lines {
     if is_panic(line.message) { return Ending { kind: :crash, last_message: line.message } }
     if line.uptime < closing_from { continue }

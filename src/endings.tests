@@ -155,3 +155,35 @@ test "the kernel's first panic decides, whatever its labels and whatever follows
   expect ending_of(rows.map(row => row[..]), Phrases { crash: ["brownout"], clean: ["good night"] })
     == Ending { kind: :crash, last_message: first }
 }
+
+const ignoring_beats = Phrases { ignored: ["beat"] }
+
+test "an unexplained boot quotes the last line that isn't ignored, however long ago that was" {
+  expect ending_of(["1 a", "2 beat 1", "3 b", "4 beat 2", "9000 beat 3"], ignoring_beats)
+    == Ending { kind: :unexplained, last_message: "b" }
+}
+
+test "that's the last in the log, even if it was logged late or is empty" {
+  expect ending_of(["100 a", "99 b", "101 beat"], ignoring_beats).last_message == "b"
+  expect ending_of(["100 a", "[101]", "102 beat"], ignoring_beats).last_message == ""
+}
+
+test "a boot of only ignored lines quotes its last" {
+  expect ending_of(["1 beat 1", "2 beat 2"], ignoring_beats)
+    == Ending { kind: :unexplained, last_message: "beat 2" }
+}
+
+test "an ignored sign still decides the ending, and is quoted" {
+  (message, kind) = each(
+    ("Kernel panic - no beat", Kind.crash),
+    ("Oops: no beat", Kind.crash),
+    ("System is rebooting, no beat", Kind.clean),
+  )
+  expect ending_of(["1 a", "5 {message}"], ignoring_beats) == Ending { kind, last_message: message }
+}
+
+test "ignored lines still show that a boot outlived a sign" {
+  message = each("Oops: 17", "System is rebooting")
+  expect ending_of(["5 {message}", "125.000001 beat"], ignoring_beats)
+    == Ending { kind: :unexplained, last_message: message }
+}

@@ -26,6 +26,7 @@ data Options {
   crash: List<Phrase>,  // a boot that ends with TEXT in a message crashed
   clean: List<Phrase>,  // a boot that ends with TEXT in a message shut down cleanly
   restored: List<Phrase>,  // a message with TEXT says that the clock was moved to a stored time
+  ignore: List<Phrase>,  // skip messages with TEXT as an unexplained boot's last message
   not_before: Limit?,  // distrust earlier clocks. The default is worked out from the logs
   not_after: Limit?,  // distrust later clocks. The default is a year from today
 }
@@ -41,6 +42,7 @@ Options is cli.Cli {
   crash as "--crash TEXT"
   clean as "--clean TEXT"
   restored as "--restored TEXT"
+  ignore as "--ignore TEXT"
   not_before as "--not-before DATE"
   not_after as "--not-after DATE"
 }
@@ -191,7 +193,7 @@ fn main() -> u8 {
     return 2
   }
 
-  phrases = endings.Phrases { crash: options.crash, clean: options.clean }
+  phrases = endings.Phrases { crash: options.crash, clean: options.clean, ignored: options.ignore }
   past = history.reconstruct(take input.found, limits, phrases, options.restored) catch _ {
     warn("the uptimes add up to more than {history.max_years} years")
     return 2
