@@ -26,7 +26,7 @@ data Options {
   crash: List<Phrase>,  // a boot that ends with TEXT in a message crashed
   clean: List<Phrase>,  // a boot that ends with TEXT in a message shut down cleanly
   restored: List<Phrase>,  // a message with TEXT says that the clock was moved to a stored time
-  ignore: List<Phrase>,  // skip messages with TEXT as an unexplained boot's last message
+  ignore: List<Phrase>,  // leave messages with TEXT out of --lines and unexplained endings
   not_before: Limit?,  // distrust earlier clocks. The default is worked out from the logs
   not_after: Limit?,  // distrust later clocks. The default is a year from today
 }
@@ -178,7 +178,7 @@ fn main() -> u8 {
     any history.reconstruct(_, _, _, _) returned made { past == made }
   }
 
-  claim before report.dated_lines(entries, _) {
+  claim before report.dated_lines(entries, _, _) {
     any history.reconstruct(_, _, _, _) returned made { entries == made.entries }
   }
 
@@ -200,7 +200,11 @@ fn main() -> u8 {
   }
 
   io.with_stdout(add => {
-    if options.lines { report.dated_lines(past.entries, add) } else { add(report.summary(past)) }
+    if options.lines {
+      report.dated_lines(past.entries, options.ignore, add)
+    } else {
+      add(report.summary(past))
+    }
   }) catch e {
     warn("the output is incomplete: {e.unquoted()}")
     return 3

@@ -1618,3 +1618,70 @@ test "--ignore sees a journal's tags" with scenarios {
 
   expect_journal_output("--ignore 'CRON['", journal_with_cron(), output)
 }
+
+test "--lines leaves out ignored lines, by their messages alone and in the same case"
+    with scenarios {
+  log = """
+    1970-01-01T00:00:00Z [0] kernel: Linux version 6.6.31
+    1970-01-01T00:00:05Z [5] beat[77]: heartbeat 1
+    1970-01-01T00:00:06Z [6] dhcpcd[301]: eth0: leased 192.0.2.17
+    2027-01-05T10:00:20Z [20] ntpd[340]: step time server
+    2027-01-05T10:00:25Z [25] beat[77]: heartbeat 5
+    2027-01-05T10:00:26Z [26] monitor[90]: Heartbeat is slow
+    2027-01-05T10:00:27Z [27] monitor[90]: lost the heartbeat of unit 2
+    2027-01-05T10:00:28Z [28] app[91]: licence runs out on 2027-01-05
+    2027-01-05T10:00:30Z [30] sensor[412]: battery at 80%
+    """
+
+  output = """
+    1 2027-01-05T10:00:00.000Z* [0.000000] kernel: Linux version 6.6.31
+    1 2027-01-05T10:00:06.000Z* [6.000000] dhcpcd[301]: eth0: leased 192.0.2.17
+    1 2027-01-05T10:00:20.000Z  [20.000000] ntpd[340]: step time server
+    1 2027-01-05T10:00:26.000Z  [26.000000] monitor[90]: Heartbeat is slow
+    1 2027-01-05T10:00:30.000Z  [30.000000] sensor[412]: battery at 80%
+    """
+
+  expect_output("--lines --ignore heartbeat --ignore 2027-01-05", log, output)
+  expect_output("--lines --ignore heartbeat --ignore 2027-01-05 --ignore [20", log, output)
+}
+
+test "--lines prints nothing for a boot that's all chatter, which keeps its number" with scenarios {
+  output = """
+    2 2027-01-05T10:00:00.000Z* [0.000000] kernel: Linux version 6.6.31
+    2 2027-01-05T10:00:20.000Z  [20.000000] ntpd[340]: step time server
+    2 2027-01-05T10:00:30.000Z  [30.000000] kernel: reboot: Power down
+    """
+
+  expect_output("--lines --ignore heartbeat", begins_with_chatter, output)
+}
+
+test "--lines leaves out a journal's entries by their tags" with scenarios {
+  output = """
+    1 2027-01-05T10:00:01.000Z* [1.000000] kernel: Linux version 6.6.31
+    1 2027-01-05T10:00:20.000Z  [20.000000] ntpd[340]: step time server
+    1 2027-01-05T10:01:01.000Z  [61.000000] backup[302]: started by CRON, disk is full
+    """
+
+  expect_journal_output("--lines --ignore 'CRON['", journal_with_cron(), output)
+}
+
+test "an ignored line still dates its boot, and may leave nothing to print" with scenarios {
+  with_tool(() => {
+    arguments = "--lines --not-after 2027-12-31"
+    all = run_command(arguments, input: four_boots).stdout
+    expect run_command("{arguments} --ignore 'is set'", input: four_boots).stdout.lines()
+      == all.lines().filter(row => not row.ends_with("the clock is set"))
+    expect run_command("{arguments} --ignore t", input: four_boots) == CommandResult {}
+  })
+}
+
+test "--ignore sees a message as it was logged, and not as it's printed" with scenarios {
+  log = "2027-01-05T10:00:00Z [5] pi kernel: [4.5] a\tb"
+  with_tool(() => {
+    for phrase in ["pi kernel", "[4.5]", "a\tb"] {
+      expect run_command("--lines --ignore '{phrase}'", input: "{log}\n") == CommandResult {}
+    }
+
+    expect run_command("--lines --ignore 'a b'", input: "{log}\n").stdout.ends_with(" a b\n")
+  })
+}

@@ -2,6 +2,7 @@
 import printf
 import time
 import unicode
+import ./chatter { is_ignored }
 import ./clock { Period }
 import ./endings
 import ./history { Entry, History }
@@ -162,10 +163,11 @@ fn describe_line_time(entry: Entry, index: Size) -> Text {
   }
 }
 
-// Passes `add` each line of the log, with its boot's number and its true time.
-pub fn dated_lines<E>(entries: [Entry], add: fn([u8]) fails E) {
+// Passes `add` each line of the log that isn't ignored, with its boot's number and its true time.
+pub fn dated_lines<E>(entries: [Entry], ignored: [Text], add: fn([u8]) fails E) {
   for position, entry in entries {
     for index, line in entry.boot.lines {
+      if is_ignored(line.message, ignored) { continue }
       when = describe_line_time(entry, index).pad_end("0000-00-00T00:00:00.000Z*".size)
       message = format_message(line.message)
       add("{position + 1} {when} [{lines.format_uptime(line.uptime)}] {message}\n")
