@@ -2,7 +2,7 @@
 import random
 import server/scenarios { CommandResult, run_command, write_file }
 import ./samples { at, journal_row }
-import ./simulated_computer { Loop, Plan, Retried, Rotation, Run }
+import ./simulated_computer { Chatter, Loop, Plan, Retried, Rotation, Run }
 
 fn with_tool(scene: fn()) { scenarios.run(main, autostart: false, scene) }
 
@@ -1012,10 +1012,12 @@ fn printed_loops(rows: [Str]) -> List<Loop> {
   loops
 }
 
-fn expect_truth(runs: [Run], arguments: Str) {
+fn expect_truth(runs: [Run], other_arguments: Str, ignored: [Chatter] = []) {
+  arguments = ignored.map(chatter => "--ignore '{chatter.text}' ").join("") + other_arguments
   var expected = ""
   for index, run in runs {
     for event in run.events {
+      if not event.is_shown(ignored) { continue }
       when = simulated_computer.expected_time(runs, index, event).pad_end(25)
       expected.add("{index + 1} {when} [{event.uptime}.000000] {event.message}\n")
     }
@@ -1032,10 +1034,10 @@ fn expect_truth(runs: [Run], arguments: Str) {
     id = run.id.map(digits => "{digits} ") else ""
     expect row.starts_with("{index + 1} {id}{simulated_computer.expected_start(runs, index)} ")
     expect row.contains(" never set ") == (run.set is none)
-    expect row.ends_with(" {run.fate.word} {run.last_message()}")
+    expect row.ends_with(" {run.fate.word} {run.last_message(ignored)}")
   }
 
-  expect printed_loops(rows[runs.size + 1..]) == simulated_computer.expected_loops(runs)
+  expect printed_loops(rows[runs.size + 1..]) == simulated_computer.expected_loops(runs, ignored)
 }
 
 test "the report matches what a simulated computer really did" (
@@ -1683,5 +1685,30 @@ test "--ignore sees a message as it was logged, and not as it's printed" with sc
     }
 
     expect run_command("--lines --ignore 'a b'", input: "{log}\n").stdout.ends_with(" a b\n")
+  })
+}
+
+test "whatever is ignored, the rest of the report matches what really happened" (
+  first: Plan,
+  rest: List<Plan>,
+  rotations: List<Rotation>,
+  ignored: List<Chatter>,
+) with scenarios {
+  runs = simulated_computer.live([first][..] + rest)
+  files = simulated_computer.rotate(runs, rotations)
+  with_tool(() => expect_truth(runs, write_logs(runs, files), ignored))
+}
+
+test "so does a journal's, though boots repeat line for line" (
+  first: Retried,
+  rest: List<Retried>,
+  rotations: List<Rotation>,
+  ignored: List<Chatter>,
+) with scenarios {
+  runs = simulated_computer.live_in_loops([first][..] + rest.first_items(6))
+  files = simulated_computer.export(runs, rotations)
+  with_tool(() => {
+    arguments = "--journal {write_logs(runs, files)}"
+    expect_truth(simulated_computer.as_in_journal(runs), arguments, ignored)
   })
 }

@@ -162,9 +162,32 @@ fn Run.end(self) -> Int {
   @events.map(event => event.truth).max() else panic("no lines")
 }
 
-// The sign of the boot's ending, or its last line if it has none.
-pub fn Run.last_message(self) -> Text {
-  event = @events.last_where(event => @fate == :power_cut or event.message.contains(@fate.message))
+// What a user might ignore. Some of it is in the lines that set a clock or end a boot.
+pub table Chatter | text: Str {
+  numbered        | "line "
+  late            | "late"
+  all_is_well     | "is well"
+  restore         | "System"
+  panic           | "panic"
+  shutdown        | "Power down"
+  other_case      | "power"
+  second_boot     | " in 1"
+  journal_tag     | "kernel: l"
+  time_of_day     | ":00"
+}
+
+pub fn Event.is_shown(self, ignored: [Chatter]) -> Bool {
+  ignored.all(chatter => @message.count(chatter.text) == 0)
+}
+
+// The sign of the boot's ending. If it has none, its last line that's shown, or else its very last.
+pub fn Run.last_message(self, ignored: [Chatter]) -> Text {
+  event = if @fate == :power_cut {
+    @events.filter(event => event.is_shown(ignored)).pop() else @events.last()
+  } else {
+    @events.last_where(event => event.message.contains(@fate.message))
+  }
+
   (event else panic("no lines")).message
 }
 
@@ -334,22 +357,22 @@ fn has_failed(runs: [Run], index: Size) -> Bool {
 }
 
 // Each of the messages' numbers is a word of its own.
-fn Run.loop_message(self) -> Text {
-  @last_message().words().map(word => if word[0].is_digit() { "#" } else { word }).join(" ")
+fn Run.loop_message(self, ignored: [Chatter]) -> Text {
+  @last_message(ignored).words().map(word => if word[0].is_digit() { "#" } else { word }).join(" ")
 }
 
 // The boots are counted from 1.
 pub data Loop { message: Text, boots: List<Int> }
 
 // The loops are in the order of their first boots, but those with the same message are together.
-pub fn expected_loops(runs: [Run]) -> List<Loop> {
+pub fn expected_loops(runs: [Run], ignored: [Chatter]) -> List<Loop> {
   var loops = List<Loop>()
   for first, run in runs {
     if loops.any(known => known.boots.has(first + 1)) { continue }
-    var found = Loop { message: run.loop_message(), boots: [] }
+    var found = Loop { message: run.loop_message(ignored), boots: [] }
     for index in first..runs.size {
       if not has_failed(runs, index) { break }
-      if runs[index].loop_message() == found.message { found.boots.push(index + 1) }
+      if runs[index].loop_message(ignored) == found.message { found.boots.push(index + 1) }
     }
 
     if found.boots.size >= 2 { loops.push(found) }

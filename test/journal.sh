@@ -36,6 +36,10 @@ cmp whole out
 [ "$(wc -l < out)" -eq 1000000 ]
 cut -d ' ' -f 2 out | LC_ALL=C sort -cu
 
+grep 'Kernel panic' out > panics
+"$PROGRAM" --journal --not-after 2027-12-31 --lines --ignore 'app[' ./*.json.gz > out
+cmp panics out
+
 # 200,000 boots of one entry each, which would make a simple search for the next boot crawl.
 entries 0 200000 1 > loop
 tail -n 100000 loop > end

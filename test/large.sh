@@ -26,11 +26,23 @@ grep -qx '    10000 boots: 1-10000' out
 [ "$(wc -l < out)" -eq 1000000 ]
 cut -d ' ' -f 2 out | LC_ALL=C sort -c
 
+# Ignoring all but the panics leaves just their lines, each dated as before.
+grep 'Kernel panic' out > panics
+"$PROGRAM" --not-after 2027-12-31 --lines --ignore heartbeat --ignore 'is running' log.* > out
+cmp panics out
+
 # A restore line before each boot's correction leaves it its date, and one after it doesn't.
 "$PROGRAM" --not-after 2027-12-31 --restored '30 is running' log.* > out
 [ "$(grep -c ' corrected ' out)" = 10000 ]
 "$PROGRAM" --not-after 2027-12-31 --restored 'is running' log.* > out
 [ "$(grep -c ' ?\.\.? .* never set ' out)" = 10000 ]
+
+# One boot, whose only line that matters comes before a million heartbeats.
+awk 'BEGIN {
+  print "1970-01-01T00:00:00Z [0] mmc0: timeout"
+  for (n = 0; n < 1000000; n++) print "1970-01-01T00:00:01Z [1] heartbeat " n
+}' | "$PROGRAM" --ignore heartbeat > out
+grep -q ' 1\.0s .* unexplained  mmc0: timeout$' out
 
 # 100,000 identical boots in each of two files, which would make a simple search for overlap crawl.
 awk 'BEGIN {
