@@ -3,6 +3,10 @@
 
 // The user's phrases count anywhere in a message, and their case has to match.
 pub fn is_ignored(message: Str, phrases: [Text]) -> Bool {
+  claim result == any phrase in phrases {
+    any at in 0..=message.size - phrase.size { message.bytes[at..at + phrase.size] == phrase.bytes }
+  }
+
   phrases.any(phrase => message.contains(phrase))
 }
 

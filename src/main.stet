@@ -174,6 +174,11 @@ fn main() -> u8 {
       or any read_journal(_) returned input { found == input.found }
   }
 
+  // The lines that are ignored are those that the user named.
+  claim before history.reconstruct(_, _, phrases, _) {
+    any cli.read<Options>(_) returned options { phrases.ignored == options.ignore }
+  }
+
   claim before report.summary(past) {
     any history.reconstruct(_, _, _, _) returned made { past == made }
   }
