@@ -179,6 +179,10 @@ fn main() -> u8 {
     any cli.read<Options>(_) returned options { phrases.ignored == options.ignore }
   }
 
+  claim before report.dated_lines(_, ignored, _) {
+    any cli.read<Options>(_) returned options { ignored == options.ignore }
+  }
+
   claim before report.summary(past) {
     any history.reconstruct(_, _, _, _) returned made { past == made }
   }

@@ -163,14 +163,41 @@ fn describe_line_time(entry: Entry, index: Size) -> Text {
   }
 }
 
+fn describe_line(position: Size, entry: Entry, index: Size) -> Text {
+  line = entry.boot.lines[index]
+  when = describe_line_time(entry, index).pad_end("0000-00-00T00:00:00.000Z*".size)
+  "{position + 1} {when} [{lines.format_uptime(line.uptime)}] {format_message(line.message)}\n"
+}
+
 // Passes `add` each line of the log that isn't ignored, with its boot's number and its true time.
 pub fn dated_lines<E>(entries: [Entry], ignored: [Text], add: fn([u8]) fails E) {
+  // No ignored line gets a row, and each row has its own boot's number.
+  claim before describe_line(position, entry, index) {
+    position < entries.size
+      and entry == entries[position]
+      and index < entry.boot.lines.size
+      and not is_ignored(entry.boot.lines[index].message, ignored)
+  }
+
+  // The rows are in the order of the boots and their lines, so none comes twice.
+  claim before describe_line(position, _, index) {
+    every describe_line(earlier_position, _, earlier_index) returned _ {
+      earlier_position < position or (earlier_position == position and earlier_index < index)
+    }
+  }
+
+  // Every other line gets one.
+  claim if succeeds {
+    every position, entry in entries {
+      every index, line in entry.boot.lines {
+        is_ignored(line.message, ignored) or describe_line(position, _, index) called
+      }
+    }
+  }
+
   for position, entry in entries {
     for index, line in entry.boot.lines {
-      if is_ignored(line.message, ignored) { continue }
-      when = describe_line_time(entry, index).pad_end("0000-00-00T00:00:00.000Z*".size)
-      message = format_message(line.message)
-      add("{position + 1} {when} [{lines.format_uptime(line.uptime)}] {message}\n")
+      if not is_ignored(line.message, ignored) { add(describe_line(position, entry, index)) }
     }
   }
 }
