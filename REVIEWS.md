@@ -31,7 +31,7 @@ leave that in doubt. In each case below, standard error is empty and the exit co
 
 `boots copy later` should give 3 boots, 1 crash and no loop, or else warn, as it does if the shared
 lines have believable dates. It gives 5 boots, 2 crashes and the loop `2 boots: 1,3`. Boot 1's latest
-start is 33 seconds too early. The same happens if `later` has half of the fifth line and then zeros.
+start is 09:58:58, not 09:59:27. It's the same if `later` has half of the fifth line and then zeros.
 
 **Two parts of a log, and then all of it.** `wed` is:
 
