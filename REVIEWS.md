@@ -101,3 +101,124 @@ README.md or NOTES.md allows each of these, or is silent. I saw each one, with n
    leaves its boot unexplained.
 7. **Is a MAC address one of the addresses that loops ignore?** Two boots whose last messages differ
    only in `b8:27:eb:01:02:03` and `dc:a6:32:01:02:03` make no loop.
+
+## 2027-01-07, at c21108b
+A second look at the same code. I read the source, and tried what the first review didn't: clocks that
+wake in the future, several old dates at once, sleeps, another machine's messages inside the log, how
+numbers are written, mixed file names, and what a cut line is completed from. The numbers below carry
+on from the first review. In each bug, standard error is empty and the exit code is 0.
+
+Nothing panicked on 30,000 random sets of small files that overlap and repeat, with mixed options.
+The wrong format, xz, UTF-16 and a folder are all reported. Half a million boots, a million restore
+lines, a year of daily copies of the folder, 5,000 journal exports and 300 `--ignore` phrases each
+took under 2 seconds. Half a million boots took 360 MB, where README.md says up to 175.
+
+### Bug 4: One boot that wakes in the future makes every date wrong
+
+    1970-01-01T00:00:00Z [0] kernel: Linux version 6
+    2026-10-01T10:00:20Z [20] ntpd[9]: step time server
+    2027-11-20T03:00:00Z [0] kernel: Linux version 6
+    2026-10-02T10:00:20Z [20] ntpd[9]: step time server
+    1970-01-01T00:00:00Z [0] kernel: Linux version 6
+    2026-10-03T10:00:20Z [20] ntpd[9]: step time server
+
+All three were corrected, so by SPEC.md and NOTES.md's rule 4 they started on 1, 2 and 3 October 2026.
+That's what it says if line 3 has 2027-09-20. As it is, today or with `--not-after 2027-12-31`, boots 1
+and 3 are `never set`, and boot 3's bounds rule out its true time. Boot 2 gets 2027-11-20, which is
+still to come, as `unconfirmed`. README.md says that means "never corrected". NOTES.md's line on gaps
+of over a year allows this, but here it believes the wrong clock over the correction that replaced it.
+
+### Bug 5: A container's or a guest's shutdown turns the host's crash into a clean ending
+
+    2027-01-05T10:00:00Z [0] kernel: Linux version 6
+    2027-01-05T10:01:00Z [60] kernel: Internal error: Oops: 17 [#1] SMP ARM
+    2027-01-05T10:01:05Z [65] conmon[812]: systemd[1]: Shutting down.
+    2027-01-05T10:01:30Z [90] sensor[7]: ok
+    2027-01-05T10:05:00Z [0] kernel: Linux version 6
+    2027-01-05T10:06:00Z [60] kernel: Internal error: Oops: 17 [#1] SMP ARM
+
+The host never shut down, so this is two crashes and a loop, as it is without line 3. NOTES.md already
+sets a container's systemd apart when it freezes. But boot 1 is `clean`, and there's no loop, even
+with `--ignore conmon`. It's `clean` with `--journal` too. So is an oops that's followed by the entry
+`reboot: Power down` from `qemu`, with `_TRANSPORT` `stdout`, which rule 15 says can't pass for the
+kernel's.
+
+### Bug 6: A sleep gives a restored boot an exact date, and costs another boot its own
+
+    2026-12-01T08:00:00Z [0] kernel: Linux version 6
+    2026-12-01T09:00:00Z [3600] kernel: reboot: Power down
+    1970-01-01T00:00:02Z [2] systemd[1]: System time before build time
+    2026-06-01T00:00:00Z [2.5] app: up
+    2026-06-01T00:01:00Z [62.5] kernel: PM: suspend entry (deep)
+    2026-06-01T00:11:00Z [63] kernel: PM: suspend exit
+
+By rules 8 and 9, boot 1 keeps 2026-12-01 and boot 2 is `never set`, as they are without the last
+line. Instead boot 2 is `corrected`, to 2026-06-01T00:09:57Z, and boot 1 is `contradicted`, with
+bounds before June. README.md says that a sleep can move its own boot's lines, and rule 4 has that
+exception, but rules 8 and 9 don't.
+
+### Bug 7: A newer built-in date costs the older boots their corrected dates
+
+    1970-01-01T00:00:00Z [0] kernel: Linux version 6
+    2024-03-01T10:00:20Z [20] ntpd[9]: step time server
+    2025-06-01T00:00:00Z [0] kernel: Linux version 6
+    2027-01-05T10:00:20Z [20] ntpd[9]: step time server
+
+This is a board that came off a shelf with newer firmware. A clock was corrected to 2024-03-01, and no
+boot showed both that and a later date, so by NOTES.md boot 1 started at 2024-03-01T10:00:00Z. It does
+if line 3 has 1970. As it is, it's `never set`. Unlike in question 2, boot 2 never showed boot 1's year.
+
+### Bug 8: Files that are given oldest first are put out of order
+`log.1`, `saved` and `log` each hold `2027-01-0DT10:00:00Z [0] kernel: Linux version 6`, where D is 1,
+2 and 3. README.md says to give files that aren't rotations oldest first, so `boots log.1 saved log`
+should list the three days in order, as it does with `--keep-order`. It lists 1 and 3 January, and then
+2 January as `contradicted`, with bounds from the 3rd. It's the same for one of logrotate's own
+backups, such as `log.1-2027010206.backup`, in place of `saved`.
+
+### Bug 9: A last line with no newline is replaced by a different line
+
+    printf '2027-01-05T10:00:00Z [5] app: a\n2027-01-05T10:00:01Z [6] app: sent 1' > c.1
+    printf '2027-01-05T10:00:01Z [6] app: sent 10\n' > c
+    boots --lines c.1 c
+
+The two aren't identical, and the files share nothing else, so rule 1 asks for three lines or a
+warning. `sent 1` is gone. A line can also be taken from another boot:
+
+    b='1970-01-01T00:00:00Z [0] kernel: Linux version 6\n' k='1970-01-01T00:00:08Z [8] kernel: '
+    printf "1970-01-01T00:00:50Z [50] app: a\n$b$k" > k.1
+    printf "${b}1970-01-01T00:00:09Z [9] app: up\n$b${k}Kernel panic\n" > k
+    boots k.1 k
+
+The logs hold one panic, in boot 4, so by rule 6 boot 2 is unexplained. It's a crash, which quotes
+boot 4's panic and makes a loop with it.
+
+### Bug 10: Some numbers and addresses still keep boots out of a loop
+NOTES.md says that loops ignore them. Take two boots that end at an uptime of 20, and then a third.
+There's no loop if they end with `ups: battery at 3%` and `ups: battery at 2.5%`. Nor is there for
+`temp -1 C` and `temp 1 C`, the padded `rss:  912` and `rss: 1024`, or `2001:db8::a1` and `2001:db8::1`.
+
+### Bug 11: Undated rotations are four times slower still if each lacks its last newline
+
+    awk 'BEGIN { for (k = 0; k < 5000; k++) { f = "log." (5000 - k)
+      for (u = 0; u < 200; u++)
+        printf "%s1970-01-01T00:%02d:%02dZ [%d] app: %d", u ? "\n" : "", u / 60, u % 60, u, k > f
+      close(f) } }'
+    boots log.*
+
+README.md gives about 6 seconds for these. They took 47. With a newline added to each file, the same
+output took 12, which is bug 3's case.
+
+### For the owner to decide
+Questions 1 to 7 are still open. NOTES.md or the report's last line allows each of these, or is silent.
+
+8. **Should dates with dots be sorted as dates?** `sys-2027.01.01` to `sys-2027.01.03` are taken for
+   the counts 1 to 3. So they're read newest first, though they were given oldest first, and two of
+   three corrected boots are `contradicted`.
+9. **Should a log with both counts and dates in its names get a warning?** After a switch to dated
+   names, `m.2 m.1 m-20270103` is read with the newest file first, and its boot is `contradicted`.
+10. **Should an old built-in date cost the boots near it their dates?** Two boots wake to 2025-01-01,
+    and are corrected to 2025-09-01 and 2027-01-05. The first is `never set`. This is question 2 again,
+    but on a board that keeps no time at all.
+11. **Should a boot that runs past `--not-before` be dated?** With a right clock, lines on 2026-12-28
+    and 2027-01-05, and `--not-before 2027-01-01`, it's `never set`, with the bounds `?..?`. README.md
+    says that means it "never showed a believable time".
