@@ -1712,3 +1712,56 @@ test "so does a journal's, though boots repeat line for line" (
     expect_truth(simulated_computer.as_in_journal(runs), arguments, ignored)
   })
 }
+
+test "a boot that woke in the future costs no corrected boot its date" with scenarios {
+  log = """
+    1970-01-01T00:00:00Z [0] kernel: Linux version 6.6
+    2026-10-01T10:00:20Z [20] ntpd[9]: step time server
+    2026-10-01T11:00:00Z [3600] kernel: reboot: Power down
+    2027-11-20T03:00:00Z [0] kernel: Linux version 6.6
+    2026-10-02T10:00:20Z [20] ntpd[9]: step time server
+    2026-10-02T11:00:00Z [3600] kernel: reboot: Power down
+    1970-01-01T00:00:00Z [0] kernel: Linux version 6.6
+    2026-10-03T10:00:20Z [20] ntpd[9]: step time server
+    """
+
+  output = """
+    BOOT  STARTED                 RAN  CLOCK               ENDING       LAST MESSAGE
+       1  2026-10-01T10:00:00Z  1h00m  corrected +56y287d  clean        kernel: reboot: Power down
+       2  2026-10-02T10:00:00Z  1h00m  corrected -1y048d   clean        kernel: reboot: Power down
+       3  2026-10-03T10:00:00Z  20.0s  corrected +56y289d  unexplained  ntpd[9]: step time server
+
+    No crash loops.
+
+    3 boots: 2 clean, 0 crash, 1 unexplained. The last one may still be running.
+    Clocks that showed a date before 2001-01-01 or after 2027-12-31 weren't believed.
+    """
+
+  expect_output("", log, output)
+}
+
+test "nor does newer firmware's built-in date" with scenarios {
+  log = """
+    1970-01-01T00:00:00Z [0] kernel: Linux version 6.6
+    2024-03-01T10:00:20Z [20] ntpd[9]: step time server
+    2024-03-01T11:00:00Z [3600] kernel: reboot: Power down
+    2025-06-01T00:00:00Z [0] kernel: Linux version 6.6
+    2025-06-01T00:01:00Z [60] kernel: reboot: Restarting system
+    2025-06-01T00:00:00Z [0] kernel: Linux version 6.6
+    2027-01-05T10:00:20Z [20] ntpd[9]: step time server
+    """
+
+  output = """
+    BOOT  STARTED                                       RAN  CLOCK               ENDING       LAST MESSAGE
+       1  2024-03-01T10:00:00Z                        1h00m  corrected +54y073d  clean        kernel: reboot: Power down
+       2  2024-03-01T10:59:59Z..2027-01-05T09:59:01Z  1m00s  never set           clean        kernel: reboot: Restarting system
+       3  2027-01-05T10:00:00Z                        20.0s  corrected +1y218d   unexplained  ntpd[9]: step time server
+
+    No crash loops.
+
+    3 boots: 2 clean, 0 crash, 1 unexplained. The last one may still be running.
+    Clocks that showed a date before 2001-01-01 or after 2027-12-31 weren't believed.
+    """
+
+  expect_output("", log, output)
+}
