@@ -49,3 +49,50 @@ test "each correction after a restore counts, and the restored time doesn't" {
   together = [samples.boot_of([restore, to_2019, to_2027])]
   expect believable_period(together, limits, ["swclock"]).from == at("2027-01-05T00:00:00")
 }
+
+// Any two of these years are over a year apart, so each is a group of its own.
+type Group = Int where 0 <= it <= 4
+
+fn year_of(group: Group) -> Int { 2010 + 4 * group }
+
+// A boot wakes in one of the groups, or in 1970, and may then be corrected once.
+data Woken { woke: Group?, corrected: Group? }
+
+test "a year that a clock was corrected to is believed, whatever other years boots woke to" (
+  boots: List<Woken>,
+) {
+  corrected = boots.filter_map(boot => boot.corrected.map(group => year_of(group)))
+  var shown = List<List<Int>>()
+  for boot in boots {
+    woke = boot.woke.map(group => year_of(group)) else 1970
+    shown.push(match boot.corrected {
+      none => [woke]
+      // A boot that's corrected from one real year to another speaks against the older of them.
+      some(group) => [if corrected.has(woke) { 1970 } else { woke }, year_of(group)]
+    })
+  }
+
+  for number in corrected { expect believed(shown).has(number) }
+}
+
+test "the believable years start with the oldest real group" (boots: List<(Group?, List<Group>)>) {
+  shown = boots.first_items(4).map(((woke, changes)) => {
+    var years: List<Int> = [woke.map(group => year_of(group)) else 1970]
+    years.extend(changes.first_items(2).map(group => year_of(group)))
+    years.dedup()
+    years
+  })
+
+  corrected = shown.flat_map(years => copy years[1..])
+  var groups = shown.flatten().filter(number => number != 1970).sorted()
+  groups.dedup()
+  oldest_real = groups.find_where(number => {
+    was_left = shown.any(years => {
+      years.has(number) and years.any(later => later > number and corrected.has(later))
+    })
+
+    groups.last() == some(number) or (corrected.has(number) and not was_left)
+  })
+
+  expect believed(shown) == groups[oldest_real else 0..]
+}
