@@ -126,8 +126,10 @@ Boots and clocks
   only there because a line was logged late isn't such a correction, and nor is one that reached the
   log before the restore line did. A line that still shows the restored time, at the uptime of the
   first change after it, counts as late.
-- Without `--not-before`, no date before 2001 is believed. Nor are dates that a gap of over a year
-  cuts off from the newer ones, unless a clock was corrected to them and no one boot showed both.
+- Without `--not-before`, no date before 2001 is believed, and gaps of over a year part the rest into
+  groups. The newest group is real. An older one is real if a clock was corrected into it, and no one
+  boot showed both it and a later group that some clock was corrected into. The believable range starts
+  with the oldest real group, even if false ones follow it, or in 2001 if that's the oldest of all.
 - In a boot with a restore line, only the corrections that could date it count toward that range.
   Nothing else that its clock showed counts, even its wake time.
 - An uncorrected boot never learned the time if another woke within 5 seconds of the same date.

@@ -51,28 +51,41 @@ fn group_into_eras(take periods: List<Period>) -> List<Period> {
   eras
 }
 
-// An old era is real, as for a computer that spent years on a shelf, if a clock was corrected into
-// it, and no single boot saw both it and a later era.
-fn is_real(era: Period, clocks: [List<Setting>], not_after: Int) -> Bool {
-  later = Period { from: era.to + 1, to: not_after }
-  was_entered = clocks.any(all => all.any(each => each.is_correction and era.has(each.shown.from)))
-  was_left = clocks.any(all => {
-    all.any(each => era.has(each.shown.from)) and all.any(each => later.has(each.shown.from))
-  })
-
-  was_entered and not was_left
+fn find_era(eras: [Period], setting: Setting) -> Size {
+  eras.partition_point(era => era.to < setting.shown.from)
 }
 
-// Covers the newest era, and the real ones that lead up to it.
-fn without_false_eras(widest: Period, clocks: [List<Setting>]) -> Period {
-  eras = group_into_eras(clocks.flat_map(all => all.map(each => each.shown)))
-  for index in reverse 1..eras.size {
-    if not is_real(eras[index - 1], clocks, widest.to) {
-      return Period { ..widest, from: eras[index].from }
+// The newest era is real. So is an older one, as for a computer that spent years on a shelf, if a
+// clock was corrected into it, and no single boot saw both it and a later one like that.
+fn find_oldest_real(eras: [Period], clocks: [List<Setting>]) -> Size {
+  var was_entered = List.filled(eras.size, false), was_left = List.filled(eras.size, false)
+  for all in clocks {
+    for each in all {
+      if each.is_correction { was_entered[find_era(eras, each)] = true }
     }
   }
 
-  widest
+  for all in clocks {
+    seen = all.map(each => find_era(eras, each))
+    newest = seen.filter(at => was_entered[at]).max() else continue
+    for at in seen {
+      if at < newest { was_left[at] = true }
+    }
+  }
+
+  for at in 0..eras.size {
+    if was_entered[at] and not was_left[at] { return at }
+  }
+
+  eras.size - 1
+}
+
+// Begins with the oldest real era, even if false ones follow it.
+fn from_oldest_real_era(widest: Period, clocks: [List<Setting>]) -> Period {
+  eras = group_into_eras(clocks.flat_map(all => all.map(each => each.shown)))
+  if eras.size <= 1 { return widest }
+  oldest = find_oldest_real(eras, clocks)
+  if oldest == 0 { widest } else { Period { ..widest, from: eras[oldest].from } }
 }
 
 // `restored` is the user's own phrases for a restore line.
@@ -82,7 +95,7 @@ pub fn believable_period(boots: [Boot], limits: Limits, restored: [Text]) -> Per
 
   widest = limits.widest()
   if limits.not_before is not none { return widest }
-  without_false_eras(widest, boots.map(boot => counted_settings(boot, widest, restored)))
+  from_oldest_real_era(widest, boots.map(boot => counted_settings(boot, widest, restored)))
 }
 
 // Had one boot woken to or restored other times, the same dates would be believable. It only has to
@@ -117,10 +130,10 @@ pub proof fn only_corrections_count(
 pub fn overlap_period(boots: [Boot], widest: Period, restored: [Text]) -> Period {
   counted = boots.map(boot => counted_settings(boot, widest, restored))
   every_clock = boots.map(boot => settings(boot, clock.possible_anchors(boot, widest, [])))
-  var from = without_false_eras(widest, every_clock).from
+  var from = from_oldest_real_era(widest, every_clock).from
   for all in counted {
     for each in all { from = min(from, each.shown.from) }
   }
 
-  Period { ..widest, from: max(from, without_false_eras(widest, counted).from) }
+  Period { ..widest, from: max(from, from_oldest_real_era(widest, counted).from) }
 }

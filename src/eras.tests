@@ -3,7 +3,8 @@ import ./samples { at }
 // Each boot is the years that its clock showed. Returns those years that are believed.
 fn believed(years_shown: [List<Int>], not_before: Int? = none) -> List<Int> {
   found = years_shown.map(years => {
-    Boot { lines: years.flat_map(number => samples.log_of(["{number}-01-05T00:00:00Z [1] a"])) }
+    rows = List.filled_by(years.size, index => "{years[index]}-01-05T00:00:00Z [{index}] a")
+    samples.boot_of(rows.map(row => row[..]))
   })
 
   limits = Limits { not_before, not_after: at("2028-01-01T00:00:00") }
