@@ -1765,3 +1765,68 @@ test "nor does newer firmware's built-in date" with scenarios {
 
   expect_output("", log, output)
 }
+
+test "a container's shutdown doesn't hide the host's crash" with scenarios {
+  log = """
+    2027-01-05T10:00:00Z [0] kernel: Linux version 6.6
+    2027-01-05T10:01:00Z [60] kernel: Internal error: Oops: 17 [#1] SMP ARM
+    2027-01-05T10:01:05Z [65] conmon[812]: systemd[1]: Shutting down.
+    2027-01-05T10:01:30Z [90] sensor[7]: ok
+    2027-01-05T10:05:00Z [0] kernel: Linux version 6.6
+    2027-01-05T10:06:00Z [60] kernel: Internal error: Oops: 17 [#1] SMP ARM
+    2027-01-05T10:10:00Z [0] kernel: Linux version 6.6
+    2027-01-05T10:11:00Z [60] kernel: Internal error: Oops: 17 [#1] SMP ARM
+    2027-01-05T10:11:05Z [65] pi daemon.info systemd[1]: Shutting down.
+    2027-01-05T10:15:00Z [0] kernel: Linux version 6.6
+    2027-01-05T10:16:00Z [60] pi kernel: [   60.000000] systemd-shutdown[1]: Syncing filesystems
+    2027-01-05T10:20:00Z [0] kernel: Linux version 6.6
+    2027-01-05T10:21:00Z [60] conmon[812]: systemd-shutdown[1]: Syncing filesystems
+    2027-01-05T10:21:30Z [90] sensor[7]: ok
+    """
+
+  output = """
+    BOOT  STARTED                 RAN  CLOCK        ENDING       LAST MESSAGE
+       1  2027-01-05T10:00:00Z  1m30s  unconfirmed  crash        kernel: Internal error: Oops: 17 [#1] SMP ARM
+       2  2027-01-05T10:05:00Z  1m00s  unconfirmed  crash        kernel: Internal error: Oops: 17 [#1] SMP ARM
+       3  2027-01-05T10:10:00Z  1m05s  unconfirmed  clean        pi daemon.info systemd[1]: Shutting down.
+       4  2027-01-05T10:15:00Z  1m00s  unconfirmed  clean        pi kernel: [   60.000000] systemd-shutdown[1]: Syncing filesystems
+       5  2027-01-05T10:20:00Z  1m30s  unconfirmed  unexplained  sensor[7]: ok
+
+    Crash loops, by last message:
+      kernel: Internal error: Oops: # [##] SMP ARM
+        2 boots: 1-2
+
+    5 boots: 2 clean, 2 crash, 1 unexplained. The last one may still be running.
+    Clocks that showed a date before 2001-01-01 or after 2027-12-31 weren't believed.
+    """
+
+  expect_output("", log, output)
+}
+
+test "nor does a guest's, in a journal" with scenarios {
+  (first, second) = ("a".repeat(32), "b".repeat(32))
+  oops = "Internal error: Oops: 17 [#1] SMP ARM"
+  guest =
+    `"_TRANSPORT":"stdout","SYSLOG_IDENTIFIER":"qemu","_PID":"640","MESSAGE":"reboot: Power down"`
+  entries = export([
+    journal_row(first, 1_799_143_200_000_000, 0, "kernel", "Linux version 6.6"),
+    journal_row(first, 1_799_143_260_000_000, 60_000_000, "kernel", oops),
+    row_with(first, 1_799_143_265_000_000, 65_000_000, guest),
+    journal_row(second, 1_799_143_500_000_000, 0, "kernel", "Linux version 6.6"),
+    journal_row(second, 1_799_143_560_000_000, 60_000_000, "kernel", oops),
+    journal_row(second, 1_799_143_565_000_000, 65_000_000, "kernel", "reboot: Power down"),
+  ])
+
+  output = """
+    BOOT  ID                                STARTED                 RAN  CLOCK        ENDING  LAST MESSAGE
+       1  aaaaaaaaaaaaaaaaaaaaaaaaaaaaaaaa  2027-01-05T10:00:00Z  1m05s  unconfirmed  crash   kernel: Internal error: Oops: 17 [#1] SMP ARM
+       2  bbbbbbbbbbbbbbbbbbbbbbbbbbbbbbbb  2027-01-05T10:05:00Z  1m05s  unconfirmed  clean   kernel: reboot: Power down
+
+    No crash loops.
+
+    2 boots: 1 clean, 1 crash, 0 unexplained.
+    Clocks that showed a date before 2001-01-01 or after 2027-12-31 weren't believed.
+    """
+
+  expect_journal_output("", entries, output)
+}
