@@ -65,15 +65,15 @@ test "so is systemd freezing" (labels: Labels) {
   expect kind_of(labels.program("systemd[1]:", "Freezing execution.")) == :crash
 }
 
+// Returns the tag and the text of a line that has the sign.
+fn as_tagged(phrase: Str) -> (Str, Str) {
+  (first, rest) = phrase.cut(' ')
+  if first.ends_with(":") { (first, rest else "bye") } else { ("init:", phrase) }
+}
+
 test "a shutdown is clean, whatever its labels" (labels: Labels) {
   for phrase in shutdown_phrases {
-    (first, rest) = phrase.cut(' ')
-    (tag, text) = if first.ends_with(":") {
-      (first, rest else "bye")
-    } else {
-      ("init:", phrase[..])
-    }
-
+    (tag, text) = as_tagged(phrase)
     expect kind_of(labels.program(tag, text)) == :clean
     expect kind_of(labels.kernel(phrase)) == :clean
   }
@@ -154,6 +154,24 @@ test "the kernel's first panic decides, whatever its labels and whatever follows
 
   expect ending_of(rows.map(row => row[..]), Phrases { crash: ["brownout"], clean: ["good night"] })
     == Ending { kind: :crash, last_message: first }
+}
+
+test "a shutdown line that another program passes on changes no ending, unless the user named it" (
+  before: Remark,
+  labels: Labels,
+  program: Program,
+  quoted: Labels,
+) {
+  own = Phrases { crash: ["brownout"], clean: ["good night"] }
+  earlier = "4 {before.text}"
+  for phrase in shutdown_phrases + going_down_phrases {
+    (tag, text) = as_tagged(phrase)
+    for line in ["{tag} {text}", quoted.program(tag, text)] {
+      rows: [Str] = [earlier, "5 {labels.program(program.tag, line)}"]
+      expect ending_of(rows, own).kind == ending_of([earlier], own).kind
+      expect ending_of(rows, Phrases { clean: [text] }).kind == :clean
+    }
+  }
 }
 
 const ignoring_beats = Phrases { ignored: ["beat"] }
