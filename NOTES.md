@@ -37,6 +37,8 @@ None.
 16. `--lines` prints every line that isn't ignored, in the same order as without `--ignore`, and none
     that is.
 17. An unexplained boot's last message is never an ignored line, so long as the boot has one that isn't.
+18. A shutdown line that another program passes on, tag and all, never changes how a boot ended, unless
+    the user named it. It's a line like any other, which shows that the boot was still running.
 
 ## Other rules
 Reading
@@ -96,6 +98,9 @@ Labels and phrases
 - Panics, the kernel's faults and banners count only straight after `kernel:` and its number, or at
   the message's very start. systemd's freezing counts only if `systemd[1]:` is the program's own tag,
   so not where another program passes on a container's.
+- A built-in sign of a shutdown that begins with a tag, such as `systemd[1]:`, `init:` or `reboot:`,
+  counts only where that's the line's own tag, or comes straight after `kernel:` and its number. One
+  with no tag, such as `System is rebooting`, counts after any program's tag.
 - `The system is going down` is no sign if `for suspend`, `for hibernate` or `for hybrid-sleep` follows.
 
 Ignored lines

@@ -27,8 +27,9 @@ const fault_phrases: List<Text> = [
   "general protection fault",
 ]
 
-// Only process 1 speaks for the machine. Each user's systemd reaches these targets at logout.
-const shutdown_phrases: List<Text> = [
+// Only process 1 speaks for the machine. Each user's systemd reaches these targets at logout, and
+// another program may pass on a container's or a guest's lines.
+const tagged_shutdown_phrases: List<Text> = [
   "reboot: Restarting system",
   "reboot: Power down",
   "reboot: System halted",
@@ -37,16 +38,17 @@ const shutdown_phrases: List<Text> = [
   "systemd[1]: Reached target Shutdown",
   "systemd[1]: Reached target System Shutdown",
   "systemd[1]: Reached target shutdown.target",
-  "System is rebooting",
-  "System is powering down",
-  "System is halting",
   "procd: - shutdown -",
   "init: Switching to runlevel: 0",
   "init: Switching to runlevel: 6",
 ]
 
-// This is a shutdown too, unless it's only to sleep.
-const going_down_phrases: List<Text> = ["The system is going down"]
+const untagged_shutdown_phrases: List<Text> = [
+  "System is rebooting",
+  "System is powering down",
+  "System is halting",
+  "The system is going down",
+]
 
 const sleep_phrases: List<Text> = [
   "The system is going down for suspend",
@@ -83,8 +85,9 @@ fn is_fault(message: Str) -> Bool {
 }
 
 fn is_shutdown(message: Str) -> Bool {
-  messages.says(message, shutdown_phrases)
-    or (messages.says(message, going_down_phrases) and not messages.says(message, sleep_phrases))
+  messages.says_with_own_tag(message, tagged_shutdown_phrases)
+    or (messages.says(message, untagged_shutdown_phrases)
+      and not messages.says(message, sleep_phrases))
 }
 
 fn sign(message: Str, phrases: Phrases) -> Sign? {

@@ -72,7 +72,7 @@ fn as_tagged(phrase: Str) -> (Str, Str) {
 }
 
 test "a shutdown is clean, whatever its labels" (labels: Labels) {
-  for phrase in shutdown_phrases {
+  for phrase in tagged_shutdown_phrases + untagged_shutdown_phrases {
     (tag, text) = as_tagged(phrase)
     expect kind_of(labels.program(tag, text)) == :clean
     expect kind_of(labels.kernel(phrase)) == :clean
@@ -164,7 +164,7 @@ test "a shutdown line that another program passes on changes no ending, unless t
 ) {
   own = Phrases { crash: ["brownout"], clean: ["good night"] }
   earlier = "4 {before.text}"
-  for phrase in shutdown_phrases + going_down_phrases {
+  for phrase in tagged_shutdown_phrases + untagged_shutdown_phrases {
     (tag, text) = as_tagged(phrase)
     for line in ["{tag} {text}", quoted.program(tag, text)] {
       rows: [Str] = [earlier, "5 {labels.program(program.tag, line)}"]

@@ -97,14 +97,21 @@ pub fn program_says(message: Str, tag: Str, phrase: Str) -> Bool {
 }
 
 // A phrase counts only at the start of a message, or after its labels. Anywhere else it may be
-// someone's input, as in `sshd[7]: Invalid user System is rebooting`. It may begin with the tag.
+// someone's input, as in `sshd[7]: Invalid user System is rebooting`.
 pub fn says(message: Str, phrases: [Text]) -> Bool {
   if starts_with_any(message, phrases) { return true }
   written = as_written(message) else return false
   (tag, text) = cut_word(written)
-  starts_with_any(written, phrases)
-    or (is_tag(tag)
-      and (starts_with_any(text, phrases) or phrases.any(phrase => spans_tag(phrase, tag, text))))
+  starts_with_any(written, phrases) or (is_tag(tag) and starts_with_any(text, phrases))
+}
+
+// For phrases that begin with a tag. That has to be the line's own, or come straight after
+// `kernel:` and its seconds, so it doesn't count in `conmon[812]: systemd[1]: Shutting down.`
+pub fn says_with_own_tag(message: Str, phrases: [Text]) -> Bool {
+  if starts_with_any(message, phrases) { return true }
+  written = as_written(message) else return false
+  (tag, text) = cut_word(written)
+  starts_with_any(written, phrases) or phrases.any(phrase => spans_tag(phrase, tag, text))
 }
 
 // Says whether the phrase is the tag and the start of the text, whatever blanks came between those.
@@ -115,5 +122,9 @@ fn spans_tag(phrase: [u8], tag: Str, text: Str) -> Bool {
 }
 
 expect says(each("Oops: 17", "kernel: oops: 17", "pi kernel: Oops: 17"), ["Oops:"])
-expect says(each("systemd[1]: Halted", "pi systemd[1]: Halted"), ["systemd[1]: Halted"])
+
+expect says_with_own_tag(each("systemd[1]: Halted", "pi systemd[1]: Halted"), [
+  "systemd[1]: Halted",
+])
+
 expect not says(each("", "Oops", "sshd[7]: user Oops: 1", "app: got: Oops: 1"), ["Oops:"])
