@@ -1830,3 +1830,41 @@ test "nor does a guest's, in a journal" with scenarios {
 
   expect_journal_output("", entries, output)
 }
+
+test "a built-in date doesn't reorder rotations that are rightly named" with scenarios {
+  files = each("log log.1 log.2", "--keep-order log.2 log.1 log")
+  oldest = """
+    2026-02-14T10:12:00Z [0] kernel: Linux version 6.6
+    2026-10-01T00:00:00Z [20] sntp: done
+    """
+
+  older = """
+    2026-10-01T01:00:00Z [3620] kernel: reboot: Restarting system
+    2026-02-14T10:12:00Z [0] kernel: Linux version 6.6
+    """
+
+  newest = """
+    2026-10-01T01:00:30Z [20] sntp: done
+    2026-10-01T02:00:00Z [3590] kernel: Kernel panic - not syncing
+    """
+
+  output = """
+    1 2026-09-30T23:59:40.000Z* [0.000000] kernel: Linux version 6.6
+    1 2026-10-01T00:00:00.000Z  [20.000000] sntp: done
+    1 2026-10-01T01:00:00.000Z  [3620.000000] kernel: reboot: Restarting system
+    2 2026-10-01T01:00:10.000Z* [0.000000] kernel: Linux version 6.6
+    2 2026-10-01T01:00:30.000Z  [20.000000] sntp: done
+    2 2026-10-01T02:00:00.000Z  [3590.000000] kernel: Kernel panic - not syncing
+    """
+
+  with_tool(() => {
+    write_file("log.2", "{oldest}\n")
+    write_file("log.1", "{older}\n")
+    write_file("log", "{newest}\n")
+    result = run_command("--not-after 2027-12-31 --lines {files}")
+    expect result.exit_code == 0 and result.stdout == "{output}\n"
+
+    // The names could be wrong, and the banner then be one boot's.
+    expect result.stderr.contains("log.1: kept, though it may repeat lines of an earlier file")
+  })
+}
