@@ -1,0 +1,107 @@
+import ./lines { second }
+
+const limits = eras.Limits { not_after: 58 * year }
+
+// This is within a year of the right time, so it can be believed.
+const built_in = 57 * year - year / 2
+
+type Count = Int where 0 <= it <= 3
+
+// A boot logs its banner, and then a line every 4 seconds. Until its clock is set, those are the
+// same as any other boot's.
+data Plan { lines: Count, set_before_line: Count? }
+
+fn line_at(start: Int, seconds: Int, message: Str) -> Line {
+  Line { calendar: start + seconds * second, uptime: seconds * second, message }
+}
+
+fn log_of(plans: [Plan], wakes_to: Int) -> List<Line> {
+  var log = List<Line>()
+  for number, plan in plans {
+    log.push(line_at(wakes_to, 0, "Linux version 6"))
+    for index in 0..plan.lines {
+      is_set = plan.set_before_line is some(first) and first <= index
+      start = if is_set { 57 * year + number * 60 * second } else { wakes_to }
+      log.push(line_at(start, 4 * (index + 1), "line {index}"))
+    }
+  }
+
+  log
+}
+
+// Cuts the log into parts that don't overlap, and aren't empty.
+fn rotate(log: [Line], sizes: [Count]) -> List<List<Line>> {
+  var parts = List<List<Line>>(), written = 0
+  for size in sizes {
+    parts.push(copy log[written..].first_items(size))
+    written = min(written + size, log.size)
+  }
+
+  parts.push(copy log[written..])
+  parts.filter(part => not part.is_empty())
+}
+
+// What says which file is oldest.
+type Naming = counts | command_line | kept_order
+
+fn named(parts: [List<Line>], naming: Naming) -> List<LogFile> {
+  List.filled_by(parts.size, index => {
+    name = match naming {
+      :counts => "log.{parts.size - index}"
+      :command_line => "part{index}"
+      :kept_order => "log.{index}"
+    }
+
+    LogFile { name, lines: parts[index] }
+  })
+}
+
+// Says whether the log is the files in their order, each less some lines that it already ended
+// with.
+fn is_in_order(log: [Line], files: [LogFile]) -> Bool {
+  var ends = Set.of([0])
+  for file in files {
+    var next = Set<Int>()
+    for end in ends {
+      for at in max(end - file.lines.size, 0)..=end {
+        if log[at..].starts_with(file.lines) { next.add(at + file.lines.size) }
+      }
+    }
+
+    ends = next
+  }
+
+  ends.has(log.size)
+}
+
+// How a file shows that the built-in date is false.
+type Evidence = corrected | corrected_after_drift | restored | restored_after_its_line
+
+fn Evidence.lines(self) -> List<Line> {
+  right = 57 * year + year / 4
+  match self {
+    :corrected => [line_at(built_in, 0, "Linux version 6"), line_at(right, 9, "set")]
+    :corrected_after_drift => [
+      line_at(built_in + 90 * second, 500_000, "offline"),
+      line_at(right, 500_009, "set"),
+    ]
+    :restored => [line_at(0, 0, "Linux version 6"), line_at(built_in, 2, "System time advanced to")]
+    :restored_after_its_line => [
+      line_at(0, 1, "System time advanced to"),
+      line_at(built_in, 2, "up"),
+    ]
+  }
+}
+
+test "a date that any file shows to be false moves no file out of order" (
+  plans: List<Plan>,
+  sizes: List<Count>,
+  evidence: Evidence,
+  is_evidence_first: Bool,
+) {
+  naming = each(Naming.all)
+  var files = named(rotate(log_of(plans, built_in), sizes), naming)
+  other = LogFile { name: "other", lines: evidence.lines() }
+  files.insert(if is_evidence_first { 0 } else { files.size }, other)
+  expect is_in_order(assemble(files, limits, [], naming == :kept_order).log, files)
+}
