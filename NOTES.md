@@ -39,6 +39,7 @@ None.
 17. An unexplained boot's last message is never an ignored line, so long as the boot has one that isn't.
 18. A shutdown line that another program passes on, tag and all, never changes how a boot ended, unless
     the user named it. It's a line like any other, which shows that the boot was still running.
+19. A date that a clock was corrected from never reorders files, so long as some file shows the correction.
 
 ## Other rules
 Reading
@@ -57,9 +58,13 @@ Reading
 - A file's last line, if it has no newline, is completed from another file that has all of it.
 - Where a file begins with the lines that the one before it ends with, they're counted once. There's a
   warning if they hold a boot's start or a banner, and none has a believable date. Any other match
-  needs such a date. One that a boot restored, showed before its restore line, or was corrected from
-  within one file, is enough to join files, but not to spare the warning.
-- Overlap that holds a believable date puts files in order, whatever their names or the options say.
+  needs such a date.
+- A date is *false* if any file shows a boot restoring it, showing it before its restore line, or being
+  corrected from it to a believable one. Between logs, a log's rotations count as one file.
+- A false date never moves a file out of the order that the names or the command line give. It joins a
+  file only to the one before it, and doesn't spare the warning. A rotation, or any file with
+  `--keep-order`, then has to reach that one's end. Any other file may also lie inside it, as a copy.
+- Overlap that holds any other believable date puts files in order, whatever the names or options say.
   A date that two boots in one file both show doesn't count. Nor does one from before all that count
   toward the range, if it wouldn't be believed had every clock counted. That may be a built-in date.
 - A fall in uptime that rule 12 allows is no restart when overlap is judged, either.

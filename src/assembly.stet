@@ -2,6 +2,7 @@
 import ./boots
 import ./clock { Period }
 import ./eras
+import ./false_dates { FalseDates }
 import ./lines { Line, year }
 import ./log_files { LogFile }
 import ./matching { holds_run }
@@ -35,6 +36,13 @@ fn join(
     rotation.families(files.map(file => file.name))
   }
 
+  // Any file can show that a date is false, even one of another log.
+  shown_by_files = if families.size < files.size {
+    false_dates.find(families.flatten().map(index => files[index].lines[..]), believable, restored)
+  } else {
+    FalseDates()
+  }
+
   var doubts = List<Doubt>(), joined = List<Piece>()
   for count, family in families {
     invariant every done in families[..count] {
@@ -56,7 +64,7 @@ fn join(
 
     name = (pieces.first() else continue).name
     spec parts = pieces
-    lines = overlap.merge(pieces, believable, restored, edit doubts)
+    lines = overlap.merge(pieces, :rotations, believable, shown_by_files, edit doubts)
     prove every file in whole {
       if has_run(parts, file.lines) { holds_run(lines, file.lines) }
     }
@@ -64,8 +72,14 @@ fn join(
     joined.push(Piece { name, lines })
   }
 
+  shown_by_logs = if joined.size > 1 {
+    false_dates.find(joined.map(piece => piece.lines[..]), believable, restored)
+  } else {
+    FalseDates()
+  }
+
   spec parts = joined
-  log = overlap.merge(joined, believable, restored, edit doubts)
+  log = overlap.merge(joined, :separate_logs, believable, shown_by_logs, edit doubts)
   prove every file in whole { holds_run(log, file.lines) } by {
     overlap.holds_their_runs(log, parts, file.lines)
   }

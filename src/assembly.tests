@@ -56,31 +56,26 @@ fn named(parts: [List<Line>], naming: Naming) -> List<LogFile> {
   })
 }
 
-// Says whether the log is the files in their order, each less some lines that it already ended
-// with.
-fn is_in_order(log: [Line], files: [LogFile]) -> Bool {
-  var ends = Set.of([0])
+// Says whether the log is the files in their order, with each beginning no later than the last one
+// ends. A file that isn't a rotation may instead be a copy of earlier lines.
+fn is_in_order(log: [Line], files: [LogFile], naming: Naming) -> Bool {
+  var end = 0
   for file in files {
-    var next = Set<Int>()
-    for end in ends {
-      for at in max(end - file.lines.size, 0)..=end {
-        if log[at..].starts_with(file.lines) { next.add(at + file.lines.size) }
-      }
-    }
-
-    ends = next
+    starts = List.filled_by(end + 1, at => at)
+    at = starts.last_where(start => log[start..].starts_with(file.lines)) else return false
+    end = max(at + file.lines.size, if naming == :command_line { end } else { 0 })
   }
 
-  ends.has(log.size)
+  end == log.size
 }
 
-// How a file shows that the built-in date is false.
+// How a file shows that the built-in date is false. It shares no line with the others.
 type Evidence = corrected | corrected_after_drift | restored | restored_after_its_line
 
 fn Evidence.lines(self) -> List<Line> {
   right = 57 * year + year / 4
   match self {
-    :corrected => [line_at(built_in, 0, "Linux version 6"), line_at(right, 9, "set")]
+    :corrected => [line_at(built_in, 0, "start"), line_at(right, 9, "set")]
     :corrected_after_drift => [
       line_at(built_in + 90 * second, 500_000, "offline"),
       line_at(right, 500_009, "set"),
@@ -103,5 +98,5 @@ test "a date that any file shows to be false moves no file out of order" (
   var files = named(rotate(log_of(plans, built_in), sizes), naming)
   other = LogFile { name: "other", lines: evidence.lines() }
   files.insert(if is_evidence_first { 0 } else { files.size }, other)
-  expect is_in_order(assemble(files, limits, [], naming == :kept_order).log, files)
+  expect is_in_order(assemble(files, limits, [], naming == :kept_order).log, files, naming)
 }

@@ -876,8 +876,8 @@ test "a boot that only its banner shows isn't taken for overlap without a warnin
 test "nor is a built-in date that a boot was corrected from" with scenarios {
   woke = "2026-11-03T17:16:42Z [0] start\n"
   with_tool(() => {
-    write_file("log.1", "{woke}2027-01-01T00:00:20Z [20] set\n")
-    write_file("log", "2027-01-01T02:00:00Z [7200] reboot: Restarting system\n{woke}")
+    write_file("log.1", "2026-12-31T02:00:00Z [7200] reboot: Restarting system\n{woke}")
+    write_file("log", "{woke}2027-01-01T00:00:20Z [20] set\n")
     expect run_command("log log.1").stderr
       == "boots: log: took 1 line for overlap, but two boots may have logged the same\n"
   })

@@ -4,13 +4,17 @@
 // match is certain only if it holds a line that two boots couldn't both have written.
 import ./boots
 import ./clock { Period }
+import ./false_dates { FalseDates }
 import ./landmarks { Landmarks, Stamp, stamp }
 import ./lines { Line }
 import ./matching { holds_run }
-import ./restores
 
 // Lines that are known to be consecutive. It's named after the file that it begins with.
 pub data Piece { name: Text, lines: List<Line> }
+
+// What the files are to each other. A rotation reaches at least as far as the one before it, but
+// another log may be a copy of any part of the last.
+pub type Kinship = rotations | separate_logs
 
 // A choice that the logs didn't settle.
 pub type Doubt =
@@ -32,34 +36,51 @@ fn find_dated(run: [Line], believable: Period) -> (Size, Size)? {
   (first, try run.find_last_where(line => believable.has(line.calendar)))
 }
 
+fn find_first_true(run: [Line], believable: Period, known_false: FalseDates) -> Size? {
+  run.find_where(line => believable.has(line.calendar) and not known_false.has(line))
+}
+
 // Dated overlap holds the later piece's first dated line, and the last dated line of one of the
-// two.
-fn dated_ends(files: [Piece], believable: Period) -> Set<Stamp> {
+// two. If it holds any date that isn't false, it holds the later piece's first of those.
+fn dated_ends(files: [Piece], believable: Period, first_trues: [Size?]) -> Set<Stamp> {
   var ends = Set<Stamp>()
-  for file in files {
+  for index, file in files {
     (first, last) = find_dated(file.lines, believable) else continue
     ends.extend([stamp(file.lines[first]), stamp(file.lines[last])])
+    if first_trues[index] is some(at) { ends.add(stamp(file.lines[at])) }
   }
 
   ends
 }
 
-// Where a piece's own first and last dated lines are, and where it has any file's dated ends.
-data Guide { dated: (Size, Size)?, landmarks: Landmarks }
+// Where a piece's own first and last dated lines are, and its first with a date that isn't false,
+// and where it has any file's dated ends.
+data Guide { dated: (Size, Size)?, first_true: Size?, landmarks: Landmarks }
 
 fn Guide.splice(edit self, later: Guide, at: Size) {
   if edit @dated is some(own) and later.dated is some((_, last)) { own.1 = max(own.1, at + last) }
+  if @first_true is none and later.first_true is some(first) { @first_true = at + first }
   @landmarks.splice(later.landmarks, at)
 }
 
-// Returns the position in `earlier` at which a dated line shows that `later` begins.
+// Says whether the piece's first lines have a date that isn't false.
+fn Guide.has_true_date(self, count: Size) -> Bool { @first_true is some(first) and first < count }
+
+// Returns the position in `earlier` at which a dated line shows that `later` begins. A false date
+// moves no file, so it's enough only if `later` comes next anyway, and then `next_among` is given.
 fn dated_start(
   earlier: [Line],
   earlier_guide: Guide,
   later: [Line],
   later_guide: Guide,
   believable: Period,
+  next_among: Kinship?,
 ) -> Size? {
+  if next_among is none
+      and earlier_guide.landmarks.find(later[try later_guide.first_true]) is none {
+    return none
+  }
+
   (first, last) = try later_guide.dated
   from = try earlier_guide.landmarks.earliest_start(later, first)
   (_, earlier_last) = try earlier_guide.dated
@@ -70,6 +91,13 @@ fn dated_start(
 
   alignment = matching.align(earlier[from..], later)
   at = alignment.inside.map(inside => from + inside) else (earlier.size - alignment.shared)
+  stays_in_order = match next_among {
+    none => false
+    some(:rotations) => at + later.size >= earlier.size
+    some(:separate_logs) => true
+  }
+
+  if not stays_in_order and not later_guide.has_true_date(earlier.size - at) { return none }
   witness =
     try later.first_items(earlier.size - at).last_where(line => believable.has(line.calendar))
   first_shown = earlier_guide.landmarks.find(witness) else panic("a witness is a dated end")
@@ -79,65 +107,6 @@ fn dated_start(
 // Says whether a boot may start at or after the position.
 fn starts_a_boot(log: [Line], at: Size) -> Bool {
   at == 0 or any index in at..log.size { boots.may_start_boot(log[index - 1], log[index]) }
-}
-
-// Returns the lines at the end of the log that no fall of the uptime parts from its last one.
-fn since_restart(log: [Line]) -> [Line] {
-  for at in reverse 1..log.size {
-    if boots.has_restarted(log[at - 1].uptime, log[at].uptime) { return log[at..] }
-  }
-
-  log
-}
-
-// Says whether the clock was set to a believable time between two lines of one boot.
-fn is_correction(previous: Line, line: Line, believable: Period) -> Bool {
-  clock.was_corrected(previous, line)
-    and previous.uptime <= line.uptime
-    and believable.has(line.calendar)
-    and not boots.may_start_boot(previous, line)
-}
-
-// The starts implied by restored clocks, and by those that a restore or a correction replaced, in
-// ascending order. A restore's jump may show in the file after the one that announces it.
-fn find_false_starts(files: [Piece], believable: Period, phrases: [Text]) -> List<Int> {
-  var starts = List<Int>(), last_restore: Line? = none
-  for file in files {
-    var unseen = 0
-    for index, line in file.lines {
-      if index > 0 and is_correction(file.lines[index - 1], line, believable) {
-        starts.push(clock.implied_start(file.lines[index - 1]))
-      }
-
-      if restores.is_restore(line.message, phrases) {
-        for earlier in since_restart(file.lines[unseen..index + 1]) {
-          starts.push(clock.implied_start(earlier))
-        }
-
-        unseen = index + 1
-        last_restore = line
-      } else if last_restore is some(restore)
-          and line.uptime >= restore.uptime
-          and not clock.is_after_restore(line, restore) {
-        starts.push(clock.implied_start(line))
-      }
-    }
-  }
-
-  starts.sort()
-  starts
-}
-
-// Every boot of a crash loop may wake to and restore the same times, so those don't tell them
-// apart.
-fn has_only_false_dates(shared: [Line], believable: Period, false_starts: [Int]) -> Bool {
-  shared.all(line => {
-    if not believable.has(line.calendar) { return true }
-    own = clock.implied_start(line)
-    allowance = clock.allowance(line.uptime)
-    nearest = false_starts.get(false_starts.partition_point(start => start < own - allowance))
-    nearest is some(start) and start <= own + allowance
-  })
 }
 
 // Says whether one of the pieces holds all of the run.
@@ -164,8 +133,9 @@ pub proof fn holds_their_runs(log: [Line], pieces: [Piece], run: [Line]) {
 // takes the place of the first of its files.
 fn join_dated(
   take files: List<Piece>,
+  kinship: Kinship,
   believable: Period,
-  false_starts: [Int],
+  known_false: FalseDates,
   edit doubts: List<Doubt>,
 ) -> List<Piece> {
   claim every file in old files { has_run(result, file.lines) }
@@ -173,7 +143,8 @@ fn join_dated(
     every line in piece.lines { has_line(old files, line) }
   }
 
-  ends = dated_ends(files, believable)
+  first_trues = files.map(file => find_first_true(file.lines, believable, known_false))
+  ends = dated_ends(files, believable, first_trues)
   var pieces = List<Piece>(), guides = List<Guide>()
   for count, file in take files {
     invariant every done in (old files)[..count] { has_run(pieces, done.lines) }
@@ -182,6 +153,7 @@ fn join_dated(
     name = file.name
     var guide = Guide {
       dated: find_dated(file.lines, believable),
+      first_true: first_trues[count],
       landmarks: Landmarks(file.lines, ends),
     }
 
@@ -197,11 +169,12 @@ fn join_dated(
 
       invariant every line in piece.lines { has_line(old files, line) }
 
-      forward = dated_start(pieces[index].lines, guides[index], piece.lines, guide, believable)
+      next_among = if place == index + 1 { kinship } else { none }
+      forward =
+        dated_start(pieces[index].lines, guides[index], piece.lines, guide, believable, next_among)
       at = forward
-        else dated_start(piece.lines, guide, pieces[index].lines, guides[index], believable)
+        else dated_start(piece.lines, guide, pieces[index].lines, guides[index], believable, none)
         else continue
-      is_next = forward is not none and index == pieces.size - 1
       spec own = piece.lines
       var later = pieces.remove(index), later_guide = guides.remove(index)
       if forward is not none {
@@ -210,11 +183,11 @@ fn join_dated(
       }
 
       // As in `append`, a file that carries on from the middle of the last boot isn't in doubt.
-      shared = later.lines.first_items(piece.lines.size - at)
-      reaches_end = at + shared.size == piece.lines.size
-      if has_only_false_dates(shared, believable, false_starts)
-          and (not is_next or not reaches_end or starts_a_boot(piece.lines, at)) {
-        doubts.push(:counted_once(name, shared.size))
+      shared = min(later.lines.size, piece.lines.size - at)
+      reaches_end = at + shared == piece.lines.size
+      if not later_guide.has_true_date(shared)
+          and (not reaches_end or starts_a_boot(piece.lines, at)) {
+        doubts.push(:counted_once(name, shared))
       }
 
       guide.splice(later_guide, at)
@@ -285,11 +258,11 @@ fn find_misaligned(pieces: [Piece], believable: Period) -> List<Doubt> {
 }
 
 // The files come oldest first, and stay in that order unless their overlap proves another.
-// `restored` is the user's own phrases for a restore line.
 pub fn merge(
   take files: List<Piece>,
+  kinship: Kinship,
   believable: Period,
-  restored: [Text],
+  known_false: FalseDates,
   edit doubts: List<Doubt>,
 ) -> List<Line> {
   // The log has all of each file's lines, in their order and with nothing between them. A line that
@@ -300,14 +273,9 @@ pub fn merge(
   claim every line in result { has_line(old files, line) }
 
   files.retain(file => not file.lines.is_empty())
+  if files.size == 1 { return files.remove(0).lines }
   spec filled = files
-  false_starts = if files.size > 1 {
-    find_false_starts(files, believable, restored)
-  } else {
-    List<Int>()
-  }
-
-  pieces = join_dated(files, believable, false_starts, edit doubts)
+  pieces = join_dated(files, kinship, believable, known_false, edit doubts)
   doubts.append(find_misaligned(pieces, believable))
 
   last_lines = Set.of(pieces.filter_map(piece => piece.lines.last().map(line => stamp(line))))

@@ -11,14 +11,15 @@ fn lines_of(letters: Str) -> List<Line> {
   })
 }
 
-fn merged(files: [Str], restored: [Text] = []) -> (Text, List<Doubt>) {
+fn merge_pieces(files: [Piece], restored: [Text] = []) -> (List<Line>, List<Doubt>) {
   var doubts = List<Doubt>()
-  log = merge(
-    files.map(name => Piece { name, lines: lines_of(name) }),
-    believable,
-    restored,
-    edit doubts,
-  )
+  known_false = false_dates.find(files.map(file => file.lines[..]), believable, restored)
+  log = merge(copy files, :separate_logs, believable, known_false, edit doubts)
+  (log, doubts)
+}
+
+fn merged(files: [Str], restored: [Text] = []) -> (Text, List<Doubt>) {
+  (log, doubts) = merge_pieces(files.map(name => Piece { name, lines: lines_of(name) }), restored)
   (log.map(line => line.message).join(""), doubts)
 }
 
@@ -68,7 +69,6 @@ test "nor does one that's shown by boots that only a banner parts" {
 
 test "overlap that only a restored date supports is reported, unless it's in the middle of a boot" {
   expect merged(["aBC", "aBC"], ["B"]) == ("aBC", [:counted_once("aBC", 3)])
-  expect merged(["CD", "aBC"], ["B"]) == ("aBCD", [:counted_once("aBC", 1)])
   expect merged(["aBCD", "C"], ["B"]) == ("aBCD", [:counted_once("C", 1)])
   expect merged(["aBC", "CD"], ["B"]) == ("aBCD", [])
 
@@ -76,7 +76,14 @@ test "overlap that only a restored date supports is reported, unless it's in the
   expect merged(["aBZ", "aBZ"], ["B"]) == ("aBZ", [])
 }
 
-test "so is overlap at a date that a boot woke to before its restore" {
+test "a restored date puts no file before another, though a true one beside it does" {
+  expect merged(["CD", "aBC"], ["B"])
+    == ("CDaBC", [:misaligned("aBC", lines_of("C")[0]), :kept_twice("aBC")])
+  expect merged(["aBC", "x", "CD"], ["B"]) == ("aBCxCD", [:misaligned("CD", lines_of("C")[0])])
+  expect merged(["CYZ", "aBCY"], ["B"]) == ("aBCYZ", [])
+}
+
+test "overlap at a date that a boot woke to before its restore is reported" {
   expect merged(["AMN", "AMN"], ["M"]) == ("AMN", [:counted_once("AMN", 3)])
 
   // Z is from the boot before.
@@ -133,8 +140,8 @@ test "files that don't overlap are joined end to end, or else there's a warning"
   }
 
   files.push(Piece { name: "log", lines: log[written..] })
-  var doubts = List<Doubt>()
-  expect merge(files, believable, [], edit doubts) == log or not doubts.is_empty()
+  (joined, doubts) = merge_pieces(files)
+  expect joined == log or not doubts.is_empty()
 }
 
 // A step of the uptime, in a boot that knew the time. It may fall as far as a late line's can.
@@ -158,8 +165,6 @@ test "a copy of any part of a boot adds nothing to it, however late its lines ar
   }
 
   excerpt = log.first_items(cut.0).last_items(cut.1)
-  var doubts = List<Doubt>()
   files: List<Piece> = [Piece { name: "log", lines: log }, Piece { name: "copy", lines: excerpt }]
-  expect merge(files, believable, [], edit doubts) == log
-  expect doubts == []
+  expect merge_pieces(files) == (log, [])
 }
