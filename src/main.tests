@@ -1868,3 +1868,84 @@ test "a built-in date doesn't reorder rotations that are rightly named" with sce
     expect result.stderr.contains("log.1: kept, though it may repeat lines of an earlier file")
   })
 }
+
+fn listed_twice(name: Str, uptime: Str) -> Text {
+  "boots: {name}: its line at [{uptime}] was kept from another file too, so boots may be listed twice\n"
+}
+
+test "a copy, and the same log after it lost its last line, get a warning" with scenarios {
+  earlier = """
+    1970-01-01T00:00:00Z [0.000101] kernel: Linux version 6.6
+    1970-01-01T00:00:08Z [8.234200] kernel: Kernel panic - not syncing: hung task
+    1970-01-01T00:00:00Z [0.000202] kernel: Linux version 6.6
+    1970-01-01T00:00:20Z [20.481516] sensor[7]: battery low
+    1970-01-01T00:00:25Z [25.161803] sensor[7]: battery at 1%
+    """
+
+  later = """
+    1970-01-01T00:00:00Z [0.000101] kernel: Linux version 6.6
+    1970-01-01T00:00:08Z [8.234200] kernel: Kernel panic - not syncing: hung task
+    1970-01-01T00:00:00Z [0.000202] kernel: Linux version 6.6
+    1970-01-01T00:00:20Z [20.481516] sensor[7]: battery low
+    1970-01-01T00:00:00Z [0.000303] kernel: Linux version 6.6
+    2027-01-05T10:00:20Z [20.314159] ntpd[9]: step time server
+    """
+
+  output = """
+    BOOT  STARTED                    RAN  CLOCK               ENDING       LAST MESSAGE
+       1  ?..2027-01-05T09:58:58Z   8.2s  never set           crash        kernel: Kernel panic - not syncing: hung task
+       2  ?..2027-01-05T09:59:06Z  25.1s  never set           unexplained  sensor[7]: battery at 1%
+       3  ?..2027-01-05T09:59:31Z   8.2s  never set           crash        kernel: Kernel panic - not syncing: hung task
+       4  ?..2027-01-05T09:59:40Z  20.4s  never set           unexplained  sensor[7]: battery low
+       5  2027-01-05T09:59:59Z     20.3s  corrected +57y018d  unexplained  ntpd[9]: step time server
+
+    Crash loops, by last message:
+      kernel: Kernel panic - not syncing: hung task
+        2 boots: 1,3
+
+    5 boots: 0 clean, 2 crash, 3 unexplained. The last one may still be running.
+    Clocks that showed a date before 2001-01-01 or after 2027-12-31 weren't believed.
+    """
+
+  with_tool(() => {
+    write_file("copy", "{earlier}\n")
+    write_file("later", "{later}\n")
+    expect run_command("--not-after 2027-12-31 copy later") == CommandResult {
+      stdout: "{output}\n",
+      stderr: listed_twice("copy", "8.234200") + listed_twice("later", "8.234200"),
+    }
+  })
+}
+
+test "so does a kernel log beside the full log" with scenarios {
+  full = """
+    1970-01-01T00:00:00Z [0.000000] kernel: Linux version 6.6
+    1970-01-01T00:00:06Z [6.210044] dhcpcd[301]: eth0: no carrier
+    1970-01-01T00:00:08Z [8.234200] kernel: Kernel panic - not syncing: hung task
+    """
+
+  kernel = """
+    1970-01-01T00:00:00Z [0.000000] kernel: Linux version 6.6
+    1970-01-01T00:00:08Z [8.234200] kernel: Kernel panic - not syncing: hung task
+    """
+
+  output = """
+    BOOT  STARTED   RAN  CLOCK      ENDING  LAST MESSAGE
+       1  ?..?     8.2s  never set  crash   kernel: Kernel panic - not syncing: hung task
+       2  ?..?     8.2s  never set  crash   kernel: Kernel panic - not syncing: hung task
+
+    Crash loops, by last message:
+      kernel: Kernel panic - not syncing: hung task
+        2 boots: 1-2
+
+    2 boots: 0 clean, 2 crash, 0 unexplained.
+    Clocks that showed a date before 2001-01-01 or after 2027-12-31 weren't believed.
+    """
+
+  with_tool(() => {
+    write_file("syslog", "{full}\n")
+    write_file("kern.log", "{kernel}\n")
+    expect run_command("--not-after 2027-12-31 syslog kern.log")
+      == CommandResult { stdout: "{output}\n", stderr: listed_twice("kern.log", "8.234200") }
+  })
+}
