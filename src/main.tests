@@ -1949,3 +1949,52 @@ test "so does a kernel log beside the full log" with scenarios {
       == CommandResult { stdout: "{output}\n", stderr: listed_twice("kern.log", "8.234200") }
   })
 }
+
+// A file has the log's lines from one position to another, less those that another logger took.
+data Excerpt { from: u8, to: u8, left_out: List<u8> }
+
+fn Excerpt.text(self, rows: [Text]) -> Text {
+  (a, b) = (Int(@from) % (rows.size + 1), Int(@to) % (rows.size + 1))
+  var text = ""
+  for at in min(a, b)..max(a, b) {
+    if not @left_out.first_items(2).any(skip => Int(skip) % rows.size == at) { text.add(rows[at]) }
+  }
+
+  text
+}
+
+test "a file is named once if its first line from 5 seconds on is shown for another file too" (
+  first: Retried,
+  rest: List<Retried>,
+  excerpts: [Excerpt; 3],
+  are_rotations: Bool,
+) with scenarios {
+  runs = simulated_computer.live_in_loops([first][..] + rest.first_items(2))
+  rows = simulated_computer.rotate(runs, [])[0].lines().map(row => "{row}\n")
+  names: [Str] = if are_rotations { ["log.2", "log.1", "log"] } else { ["mon", "tue", "wed"] }
+
+  // Each message says what the clock showed, so that --lines tells which lines are identical.
+  marked = rows.map(row => "{row.trim()} at {row.cut(' ').0}\n")
+  files = excerpts.map(excerpt => excerpt.text(marked))
+  with_tool(() => {
+    for index, name in names { write_file(name, files[index]) }
+    result = run_command("--lines {names.join(" ")}")
+    expect result.exit_code == 0
+    shown = without_times(result.stdout).replace(".000000]", "]")
+    for index, name in names {
+      own = without_times(files[index])
+      probe = own.lines().first_where(
+        row => not ["[0]", "[1]", "[2]", "[3]", "[4]"].any(early => row.starts_with(early))
+      )
+      is_doubled = probe is some(row) and shown.count("{row}\n") > own.count("{row}\n")
+      warnings = result.stderr.lines().filter(
+        row => row.starts_with("boots: {name}: ") and row.ends_with("boots may be listed twice")
+      )
+      if is_doubled {
+        expect warnings.size == 1
+      } else {
+        expect warnings.all(row => row.contains("doesn't line up"))
+      }
+    }
+  })
+}
