@@ -6,11 +6,12 @@ import ./false_dates { FalseDates }
 import ./lines { Line, year }
 import ./log_files { LogFile }
 import ./matching { holds_run }
-import ./overlap { Doubt, Piece, has_run }
+import ./overlap { Doubt, Piece, Span, has_run }
 import ./restores
 import ./rotation
 
-pub data Assembled { log: List<Line>, doubts: List<Doubt> }
+// Each file that has any lines has a span, in the order in which they were named.
+pub data Assembled { log: List<Line>, spans: List<Span>, doubts: List<Doubt> }
 
 // Says whether all of the file's lines are in the log, one straight after another.
 spec fn holds_file(log: [Line], file: LogFile) -> Bool {
@@ -59,17 +60,18 @@ fn join(
         at < whole.size and (has_run(joined, whole[at].lines) or has_run(pieces, whole[at].lines))
       }
 
-      pieces.push(Piece { name: files[index].name, lines: replace(edit files[index].lines, []) })
+      lines = replace(edit files[index].lines, [])
+      span = Span { file: index, from: 0, size: lines.size }
+      pieces.push(Piece { name: files[index].name, lines, spans: [span] })
     }
 
-    name = (pieces.first() else continue).name
     spec parts = pieces
-    lines = overlap.merge(pieces, :rotations, believable, shown_by_files, edit doubts)
+    merged = overlap.merge(pieces, :rotations, believable, shown_by_files, edit doubts)
     prove every file in whole {
-      if has_run(parts, file.lines) { holds_run(lines, file.lines) }
+      if has_run(parts, file.lines) { holds_run(merged.lines, file.lines) }
     }
 
-    joined.push(Piece { name, lines })
+    joined.push(merged)
   }
 
   shown_by_logs = if joined.size > 1 {
@@ -79,12 +81,13 @@ fn join(
   }
 
   spec parts = joined
-  log = overlap.merge(joined, :separate_logs, believable, shown_by_logs, edit doubts)
+  Piece { lines: log, spans, .. } =
+    take overlap.merge(joined, :separate_logs, believable, shown_by_logs, edit doubts)
   prove every file in whole { holds_run(log, file.lines) } by {
     overlap.holds_their_runs(log, parts, file.lines)
   }
 
-  Assembled { log, doubts }
+  Assembled { log, spans: spans.sorted_by(span => span.file), doubts }
 }
 
 // The boots whose clocks decide which dates can show overlap. A rotation can part a restored time

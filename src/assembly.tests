@@ -100,3 +100,18 @@ test "a date that any file shows to be false moves no file out of order" (
   files.insert(if is_evidence_first { 0 } else { files.size }, other)
   expect is_in_order(assemble(files, limits, [], naming == :kept_order).log, files, naming)
 }
+
+test "each file's span is where its lines are, however the files overlap" (
+  plans: List<Plan>,
+  cuts: List<(u8, Count)>,
+  naming: Naming,
+) {
+  log = log_of(plans, each(0, built_in))
+  parts = cuts.map(((from, size)) => copy log[Int(from) % (log.size + 1)..].first_items(size))
+  assembled = assemble(named(parts, naming), limits, [], naming == :kept_order)
+  expect assembled.spans.map(span => span.file)
+    == List.filled_by(parts.size, at => Size(at)).filter(at => not parts[at].is_empty())
+  for span in assembled.spans {
+    expect assembled.log[span.from..span.from + span.size] == parts[span.file]
+  }
+}

@@ -117,7 +117,7 @@ fn read_logs(options: Options, limits: eras.Limits) -> Input {
     for gap in rotation.gaps(files.map(file => file.name)) { warn(report.describe_gap(gap)) }
   }
 
-  Assembled { log, doubts } =
+  Assembled { log, doubts, .. } =
     take assembly.assemble(files, limits, options.restored, options.keep_order)
   for doubt in doubts { warn(report.describe_doubt(doubt)) }
   Input { found: boots.split(log), has_skipped_lines }

@@ -9,8 +9,15 @@ import ./landmarks { Landmarks, Stamp, stamp }
 import ./lines { Line }
 import ./matching { holds_run }
 
+// Where a file's lines are in a longer run. `file` is its position among those that the user named.
+pub data Span { file: Size, from: Size, size: Size }
+
+fn shifted(spans: [Span], by: Size) -> List<Span> {
+  spans.map(span => Span { ..span, from: span.from + by })
+}
+
 // Lines that are known to be consecutive. It's named after the file that it begins with.
-pub data Piece { name: Text, lines: List<Line> }
+pub data Piece { name: Text, lines: List<Line>, spans: List<Span> = [] }
 
 // What the files are to each other. A rotation reaches at least as far as the one before it, but
 // another log may be a copy of any part of the last.
@@ -191,6 +198,7 @@ fn join_dated(
       }
 
       guide.splice(later_guide, at)
+      piece.spans.append(shifted(later.spans, at))
       matching.splice(edit piece.lines, later.lines, at)
       prove every done in (old files)[..count + 1] {
         has_run(pieces, done.lines) or holds_run(piece.lines, done.lines)
@@ -264,28 +272,32 @@ pub fn merge(
   believable: Period,
   known_false: FalseDates,
   edit doubts: List<Doubt>,
-) -> List<Line> {
+) -> Piece {
   // The log has all of each file's lines, in their order and with nothing between them. A line that
   // a file repeats is there as many times.
-  claim every file in old files { holds_run(result, file.lines) }
+  claim every file in old files { holds_run(result.lines, file.lines) }
 
   // It has no other lines.
-  claim every line in result { has_line(old files, line) }
+  claim every line in result.lines { has_line(old files, line) }
 
+  name: Text = files.first()?.name else ""
   files.retain(file => not file.lines.is_empty())
-  if files.size == 1 { return files.remove(0).lines }
+  if files.size == 1 { return Piece { ..files.remove(0), name } }
   spec filled = files
   pieces = join_dated(files, kinship, believable, known_false, edit doubts)
   doubts.append(find_misaligned(pieces, believable))
 
   last_lines = Set.of(pieces.filter_map(piece => piece.lines.last().map(line => stamp(line))))
-  var log = List<Line>(), landmarks = Landmarks([], last_lines)
+  var log = List<Line>(), spans = List<Span>(), landmarks = Landmarks([], last_lines)
   spec joined = pieces
   for count, piece in take pieces {
     invariant every done in joined[..count] { holds_run(log, done.lines) }
 
     spec before = log
+    size = piece.lines.size
+    own_spans = copy piece.spans
     if append(edit log, edit landmarks, last_lines, piece) is some(doubt) { doubts.push(doubt) }
+    spans.append(shifted(own_spans, log.size - size))
     prove every done in joined[..count] { holds_run(log, done.lines) } by {
       matching.holds_inner_run(log, before, done.lines)
     }
@@ -293,5 +305,5 @@ pub fn merge(
 
   prove every file in filled { holds_run(log, file.lines) }
 
-  log
+  Piece { name, lines: log, spans }
 }

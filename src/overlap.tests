@@ -14,7 +14,7 @@ fn lines_of(letters: Str) -> List<Line> {
 fn merge_pieces(files: [Piece], restored: [Text] = []) -> (List<Line>, List<Doubt>) {
   var doubts = List<Doubt>()
   known_false = false_dates.find(files.map(file => file.lines[..]), believable, restored)
-  log = merge(copy files, :separate_logs, believable, known_false, edit doubts)
+  log = merge(copy files, :separate_logs, believable, known_false, edit doubts).lines
   (log, doubts)
 }
 
