@@ -5,7 +5,8 @@ None.
 
 ## Rules that must always hold
 1. Removing overlap loses no line, and shows no shared line twice. Where the logs leave that in
-   doubt, there's a warning. The exception is identical lines that pass for overlap.
+   doubt, there's a warning. The exceptions are identical lines that pass for overlap, and shared
+   undated lines that don't line up and aren't any file's first from an uptime of 5 seconds.
 2. Lines keep their order within a boot, whatever the calendar clock did. With `--journal`, that's
    the order of their uptimes, and for ties the order in which they were first read.
 3. A clock correction alone never starts a new boot.
@@ -69,6 +70,10 @@ Reading
   toward the range, if it wouldn't be believed had every clock counted. That may be a built-in date.
 - A fall in uptime that rule 12 allows is no restart when overlap is judged, either.
 - Files that share a dated line but don't line up are both kept, with a warning.
+- Each file's first line with an uptime of 5 seconds or more is looked for in the joined log. If an
+  identical line from another file is kept as well, a warning names the file and says that `boots may be
+  listed twice`, even for a chance match. A line that the file has itself doesn't count. No file gets
+  that warning twice, and the output and the exit code are the same.
 
 The journal
 - With `--journal`, a line is a JSON object. `__REALTIME_TIMESTAMP` is its time and

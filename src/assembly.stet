@@ -7,6 +7,7 @@ import ./lines { Line, year }
 import ./log_files { LogFile }
 import ./matching { holds_run }
 import ./overlap { Doubt, Piece, Span, has_run }
+import ./repeats
 import ./restores
 import ./rotation
 
@@ -119,6 +120,22 @@ fn spans_over_a_year(files: [LogFile], widest: Period) -> Bool {
   newest - oldest > year
 }
 
+// A file gets one warning at most that boots may be listed twice.
+fn find_repeated(assembled: Assembled, names: [Text]) -> List<Doubt> {
+  var warned = Set<Str>(), doubts = List<Doubt>()
+  for doubt in assembled.doubts {
+    if doubt is :misaligned(name, _) { warned.add(name) }
+  }
+
+  for repeat in repeats.find(assembled.log, assembled.spans) {
+    name = names[repeat.file]
+    if not warned.has(name) { doubts.push(:repeated(name, repeat.line)) }
+    warned.add(name)
+  }
+
+  doubts
+}
+
 pub fn assemble(
   take files: List<LogFile>,
   limits: eras.Limits,
@@ -138,5 +155,8 @@ pub fn assemble(
     )
   }
 
-  join(files, believable, restored, keeps_order)
+  names = files.map(file => file.name)
+  var assembled = join(files, believable, restored, keeps_order)
+  assembled.doubts.append(find_repeated(assembled, names))
+  assembled
 }

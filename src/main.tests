@@ -841,6 +841,7 @@ test "files that may repeat lines, but weren't joined, are reported" with scenar
     write_file("gappy", "{four_boots.lines()[2]}\n{four_boots.lines()[4]}\n")
     expect run_command("whole undated").stderr
       == "boots: undated: kept, though it may repeat lines of an earlier file\n"
+        + listed_twice("undated", "20.000000")
     expect run_command("whole gappy").stderr
       == "boots: gappy: shares a line at 2027-01-05T10:00:00Z with a file that it doesn't line up with, so boots may be listed twice\n"
   })
@@ -870,6 +871,7 @@ test "a boot that only its banner shows isn't taken for overlap without a warnin
     write_file("log", boot)
     expect run_command("log log.1").stderr
       == "boots: log: took 2 lines for overlap, but two boots may have logged the same\n"
+        + listed_twice("log", "9.000000")
   })
 }
 
@@ -1102,7 +1104,11 @@ test "rotating repeated lines loses none of a file, and any wrong guess has a wa
     expect result.exit_code == 0
     printed = without_times(result.stdout).replace(".000000]", "]")
     for file in files { expect printed.contains(without_times(file)) }
-    if result.stderr.is_empty() { expect_truth(runs, arguments) }
+
+    // Repeated boots often get this warning by chance, so it excuses no wrong guess.
+    if result.stderr.lines().all(row => row.contains("was kept from another file too")) {
+      expect_truth(runs, arguments)
+    }
   })
 }
 
@@ -1996,5 +2002,16 @@ test "a file is named once if its first line from 5 seconds on is shown for anot
         expect warnings.all(row => row.contains("doesn't line up"))
       }
     }
+  })
+}
+
+test "only a file's first line from 5 seconds on is looked for in the others" with scenarios {
+  (uptime, is_named) = each(("4.999999", false), ("5.000000", true))
+  shared = "1970-01-01T00:00:05Z [{uptime}] shared\n"
+  with_tool(() => {
+    write_file("log.1", "1970-01-01T00:00:00Z [0] a\n{shared}1970-01-01T00:00:09Z [9] b\n")
+    write_file("log", "1970-01-01T00:00:00Z [0] c\n{shared}1970-01-01T00:00:09Z [9] d\n")
+    both = listed_twice("log", uptime) + listed_twice("log.1", uptime)
+    expect run_command("log log.1").stderr == if is_named { both } else { "" }
   })
 }

@@ -28,6 +28,7 @@ pub type Doubt =
   | counted_once(name: Text, count: Size)  // It begins with the end of the log, or a boot like it.
   | kept_twice(name: Text)  // It repeats another part of the log, or boots like those.
   | misaligned(name: Text, line: Line)  // It shares a dated line with a file that it doesn't fit.
+  | repeated(name: Text, line: Line)  // A line of it was kept from another file as well.
 
 // Says whether the line comes up again after the uptime has fallen below its own, and not just at a
 // late line. A computer that restores a saved time at each startup repeats even believable dates.

@@ -211,5 +211,6 @@ pub fn describe_doubt(doubt: Doubt) -> Text {
     :counted_once(name, count) => "{name}: took {count.with_noun("line", "lines")} for overlap, but two boots may have logged the same"
     :kept_twice(name) => "{name}: kept, though it may repeat lines of an earlier file"
     :misaligned(name, line) => "{name}: shares a line at {format_time(line.calendar)} with a file that it doesn't line up with, so boots may be listed twice"
+    :repeated(name, line) => "{name}: its line at [{lines.format_uptime(line.uptime)}] was kept from another file too, so boots may be listed twice"
   }
 }
