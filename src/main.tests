@@ -2015,3 +2015,37 @@ test "only a file's first line from 5 seconds on is looked for in the others" wi
     expect run_command("log log.1").stderr == if is_named { both } else { "" }
   })
 }
+
+test "a cut line isn't completed from another boot" with scenarios {
+  older = """
+    1970-01-01T00:00:50Z [50] app[7]: started
+    1970-01-01T00:00:00Z [0] kernel: Linux version 6.6
+    1970-01-01T00:00:08Z [8] kernel:
+    """
+
+  newer = """
+    1970-01-01T00:00:00Z [0] kernel: Linux version 6.6
+    1970-01-01T00:00:09Z [9] app[7]: up
+    1970-01-01T00:00:00Z [0] kernel: Linux version 6.6
+    1970-01-01T00:00:08Z [8] kernel: Kernel panic - not syncing
+    """
+
+  output = """
+    BOOT  STARTED    RAN  CLOCK      ENDING       LAST MESSAGE
+       1  ?..?     50.0s  never set  unexplained  app[7]: started
+       2  ?..?      8.0s  never set  unexplained  kernel:
+       3  ?..?      9.0s  never set  unexplained  app[7]: up
+       4  ?..?      8.0s  never set  crash        kernel: Kernel panic - not syncing
+
+    No crash loops.
+
+    4 boots: 0 clean, 1 crash, 3 unexplained.
+    Clocks that showed a date before 2001-01-01 or after 2027-12-31 weren't believed.
+    """
+
+  with_tool(() => {
+    write_file("log.1", older)
+    write_file("log", "{newer}\n")
+    expect run_command("--not-after 2027-12-31 log.1 log") == CommandResult { stdout: "{output}\n" }
+  })
+}
