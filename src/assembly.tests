@@ -115,3 +115,44 @@ test "each file's span is where its lines are, however the files overlap" (
     expect assembled.log[span.from..span.from + span.size] == parts[span.file]
   }
 }
+
+// What a boot's one line after its banner says. Each of these begins with the one before it.
+table Outcome | message: Str {
+  bare        | "kernel:"
+  begun       | "kernel: Kernel"
+  panic       | "kernel: Kernel panic"
+  longer      | "kernel: Kernel panic - not syncing"
+}
+
+fn short_boots(outcomes: [Outcome], wakes_to: Int) -> List<Line> {
+  outcomes.flat_map(outcome => {
+    var boot: List<Line> = [line_at(wakes_to, 0, "Linux version 6")]
+    boot.push(line_at(wakes_to, 8, outcome.message))
+    boot
+  })
+}
+
+// A file of short boots, which may begin after the first one's banner.
+data Short { outcomes: [Outcome; 3], boots: Count, has_banner: Bool, may_be_cut: Bool }
+
+test "each line that's shown is one that a file has, and is shown for no other" (
+  shorts: List<Short>,
+  naming: Naming,
+) {
+  wakes_to = each(0, built_in)
+  parts = shorts.first_items(5).map(short => {
+    log = short_boots(short.outcomes[..short.boots], wakes_to)
+    copy log.last_items(if short.has_banner { log.size } else { max(log.size - 1, 0) })
+  })
+
+  var files = named(parts, naming)
+  for index, edit file in files { file.may_be_cut = shorts[index].may_be_cut }
+  Assembled { log, spans, .. } = assemble(files, limits, [], naming == :kept_order)
+  for at, line in log {
+    expect spans.any(span => parts[span.file].get(at - span.from) == some(line))
+  }
+
+  for line in log {
+    expect log.count(other => other == line) <= parts.flatten().count(other => other == line)
+  }
+}
