@@ -41,6 +41,7 @@ None.
 18. A shutdown line that another program passes on, tag and all, never changes how a boot ended, unless
     the user named it. It's a line like any other, which shows that the boot was still running.
 19. A date that a clock was corrected from never reorders files, so long as some file shows the correction.
+20. Completing a cut line never adds a panic, or any other line, to the log.
 
 ## Other rules
 Reading
@@ -56,7 +57,10 @@ Reading
 - Each gap in a log's counts gets one warning, by the names alone, even if another log's files fill
   it. The file with no number may follow 0 or 1. Dates and times have no gaps, and there's no such
   warning with `--keep-order`. The output and the exit code are the same.
-- A file's last line, if it has no newline, is completed from another file that has all of it.
+- A file's last line, if it has no newline, is completed from another file that has more of it, but only
+  where the two are then joined at that line, so that it's shown once. Otherwise it stays as it is.
+- Two completions are tried: the one whose earlier lines line up furthest back, and then the one in the
+  nearest file that lines up at all. None is if the line, whole and as it is, lines up at least as far.
 - Where a file begins with the lines that the one before it ends with, they're counted once. There's a
   warning if they hold a boot's start or a banner, and none has a believable date. Any other match
   needs such a date.

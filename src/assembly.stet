@@ -1,6 +1,7 @@
 // Makes one log out of the files that the user named.
 import ./boots
 import ./clock { Period }
+import ./cut_lines
 import ./eras
 import ./false_dates { FalseDates }
 import ./lines { Line, year }
@@ -17,8 +18,14 @@ pub data Assembled { log: List<Line>, spans: List<Span>, doubts: List<Doubt> }
 // Says whether all of the file's lines are in the log, one straight after another.
 spec fn holds_file(log: [Line], file: LogFile) -> Bool {
   any at in 0..=log.size {
-    at + file.lines.size <= log.size and log_files.are_lines_of(file, log[at..at + file.lines.size])
+    at + file.lines.size <= log.size and cut_lines.are_lines_of(file, log[at..at + file.lines.size])
   }
+}
+
+// Returns the positions of each log's files, oldest first.
+fn find_families(files: [LogFile], keeps_order: Bool) -> List<List<Size>> {
+  if keeps_order { return [List.filled_by(files.size, index => Size(index))] }
+  rotation.families(files.map(file => file.name))
 }
 
 // Each log's rotations are joined first. Then a set that was copied on another day can be placed as
@@ -32,11 +39,7 @@ fn join(
   claim every file in old files { holds_run(result.log, file.lines) }
 
   spec whole = files
-  families = if keeps_order {
-    [List.filled_by(files.size, index => Size(index))]
-  } else {
-    rotation.families(files.map(file => file.name))
-  }
+  families = find_families(files, keeps_order)
 
   // Any file can show that a date is false, even one of another log.
   shown_by_files = if families.size < files.size {
@@ -136,16 +139,14 @@ fn find_repeated(assembled: Assembled, names: [Text]) -> List<Doubt> {
   doubts
 }
 
-pub fn assemble(
+fn assemble_as_they_are(
   take files: List<LogFile>,
   limits: eras.Limits,
   restored: [Text],
   keeps_order: Bool,
 ) -> Assembled {
-  // Whatever the files are called, and however they overlap, no line of any of them is lost.
-  claim every file in old files { holds_file(result.log, file) }
+  claim every file in old files { holds_run(result.log, file.lines) }
 
-  log_files.complete_cut_lines(edit files)
   var believable = limits.widest()
   if files.size > 1 and limits.not_before is none and spans_over_a_year(files, believable) {
     believable = eras.overlap_period(
@@ -159,4 +160,25 @@ pub fn assemble(
   var assembled = join(files, believable, restored, keeps_order)
   assembled.doubts.append(find_repeated(assembled, names))
   assembled
+}
+
+pub fn assemble(
+  take files: List<LogFile>,
+  limits: eras.Limits,
+  restored: [Text],
+  keeps_order: Bool,
+) -> Assembled {
+  // Whatever the files are called, and however they overlap, no line of any of them is lost.
+  claim every file in old files { holds_file(result.log, file) }
+
+  var guesses = cut_lines.guess(files, find_families(files, keeps_order).flatten())
+  while guesses.any(own => not own.is_empty()) {
+    completed = cut_lines.complete(files, guesses)
+    assembled = assemble_as_they_are(completed, limits, restored, keeps_order)
+    unjoined = cut_lines.find_unjoined(guesses, assembled.spans, assembled.log.size)
+    if unjoined.is_empty() { return assembled }
+    cut_lines.take_back(edit guesses, unjoined, files)
+  }
+
+  assemble_as_they_are(files, limits, restored, keeps_order)
 }

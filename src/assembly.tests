@@ -156,3 +156,71 @@ test "each line that's shown is one that a file has, and is shown for no other" 
     expect log.count(other => other == line) <= parts.flatten().count(other => other == line)
   }
 }
+
+// Each word is a message that begins with its uptime. A file that doesn't end with a full stop has
+// no last newline. Returns the log's messages.
+fn completed(texts: [Str], date: Str = "1970-01-01") -> Text {
+  files = List.filled_by(texts.size, index => {
+    rows = texts[index].trim_suffix(".")
+      .words()
+      .map(word => "{date}T00:00:0{word[..1]}Z [{word[..1]}] {word}")
+    ending = if texts[index].ends_with(".") { "\n" } else { "" }
+    log_files.parse("log.{texts.size - index}", rows.join("\n") + ending)
+  })
+
+  assemble(files, limits, [], false).log.map(line => line.message).join(" ")
+}
+
+test "half a line is completed from a file that has all of it" {
+  expect completed(["1a 2caf", "1a 2café."]) == "1a 2café"
+  expect completed(["1a 2caf", "2café."]) == "1a 2café"
+  expect completed(["1a 2caf", "1b 2café."]) == "1a 2caf 1b 2café"
+  expect completed(["1a 2caf.", "1a 2café."]) == "1a 2caf 1a 2café"
+}
+
+test "that takes a date, unless the files are joined at their ends" {
+  files: [Str] = ["1a 2caf", "9z.", "1a 2café 3b."]
+  expect completed(files) == "1a 2caf 9z 1a 2café 3b"
+  expect completed(files, "2026-12-01") == "1a 2café 3b 9z"
+}
+
+test "of several boots' lines, it's completed by the one that it's joined at" {
+  expect completed(["0a 8kx 0a 8k", "0a 8kx 0a 8ky."]) == "0a 8kx 0a 8ky"
+  expect completed(["0a 8kx.", "9z 0a 8k", "0a 8ky."]) == "0a 8kx 9z 0a 8ky"
+  expect completed(["0a 8kx 0a 8ky.", "0a 8k"]) == "0a 8kx 0a 8ky"
+}
+
+test "copies that are cut at different places are completed as far as they're joined" {
+  expect completed(["0a 8k", "0a 8ke", "0a 8kernel."]) == "0a 8kernel"
+  expect completed(["0a 8kernel.", "8ke", "8k"], "2026-12-01") == "0a 8kernel"
+  expect completed(["0a 8k", "0a 8k", "8kernel."]) == "0a 8kernel"
+  expect completed(["0a 8k", "0a 8ke", "9z.", "0a 8kernel."]) == "0a 8ke 9z 0a 8kernel"
+  expect completed(["0a 8k", "0a 8k", "9z.", "0a 8kernel."]) == "0a 8k 9z 0a 8kernel"
+}
+
+test "a boot that lines up for longer is passed over if its file isn't joined" {
+  expect completed(["0a 8kx 9z.", "0a 8k", "8ky."]) == "0a 8kx 9z 0a 8ky"
+}
+
+test "a copy's cut line isn't completed from a boot that it repeats" {
+  expect completed(["0a 8kx 0a 8k", "0a 8kx 0a 8k"]) == "0a 8kx 0a 8k"
+  expect completed(["0a 8kx 0a 8k", "0a 8kx 0a 8k 0a 9y."]) == "0a 8kx 0a 8k 0a 9y"
+  expect completed(["9z 0a 8kx 0a 8k", "0a 8kx 0a 8k"]) == "9z 0a 8kx 0a 8k"
+  expect completed(["0a 8kx 0a 8k.", "0a 8kx 0a 8k", "0a 8ky."]) == "0a 8kx 0a 8k 0a 8ky"
+}
+
+test "a cut copy adds nothing to the log that it was made from" (
+  outcomes: List<Outcome>,
+  copied: u8,
+  is_whole: Bool,
+) {
+  log = short_boots(outcomes, each(0, built_in))
+  var lines = copy log.first_items(Int(copied) % (log.size + 1))
+  if not is_whole and edit lines.last() is some(last) { last.message.truncate(3) }
+  files: List<LogFile> = [
+    LogFile { name: "copy", lines, may_be_cut: true },
+    LogFile { name: "log", lines: log },
+  ]
+
+  expect assemble(files, limits, [], false).log == log
+}

@@ -25,17 +25,3 @@ test "lines that can't be read are skipped and listed" {
     Skipped { line_number: 4, problem: :no_uptime },
   ]
 }
-
-fn last_message_beside(contents: Str, other: Str) -> Text? {
-  var files: List<LogFile> = [parse("log.1", contents), parse("log", other)]
-  complete_cut_lines(edit files)
-  files[0].lines.last()?.message
-}
-
-test "half a line is completed from a file that has all of it" {
-  cut = "{stamp} a\n{stamp} caf"
-  expect last_message_beside(cut, "{stamp} a\n{stamp} café\n") == "café"
-  expect last_message_beside(cut, "{stamp} café\n") == "café"
-  expect last_message_beside(cut, "{stamp} b\n{stamp} café\n") == "caf"
-  expect last_message_beside("{cut}\n", "{stamp} a\n{stamp} café\n") == "caf"
-}

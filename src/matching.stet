@@ -37,6 +37,27 @@ pub fn align(earlier: [Line], later: [Line]) -> Alignment {
   Alignment { inside, shared }
 }
 
+// Returns the positions in `other` of the lines that could come straight after the run, since the
+// lines before them are the run's last, as far back as both go. First come those where `other`
+// begins within the run, from the most overlap to none, and then the rest in order.
+pub fn find_sequels(run: [Line], other: [Line]) -> List<Size> {
+  var found = List<Size>(), shared = align(run, other).shared
+  other_fallbacks = find_fallbacks(other[..shared])
+  while shared > 0 {
+    found.push(shared)
+    shared = other_fallbacks[shared - 1]
+  }
+
+  found.push(0)
+  fallbacks = find_fallbacks(run)
+  for index, line in other {
+    shared = advance(run, fallbacks, shared, line)
+    if shared == run.size and index >= run.size { found.push(index + 1) }
+  }
+
+  found.filter(at => at < other.size)
+}
+
 // Says whether all of the run's lines are in the log, one straight after another.
 pub spec fn holds_run(log: [Line], run: [Line]) -> Bool {
   any at in 0..=log.size { at + run.size <= log.size and log[at..at + run.size] == run }

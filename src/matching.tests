@@ -22,3 +22,12 @@ test "a splice adds only what reaches past the end" {
   splice(edit log, run_of([false, true, true]), 1)
   expect log == run_of([true, false, true, true])
 }
+
+test "sequels agree with trying every position" (first: List<Bool>, second: List<Bool>) {
+  (run, other) = (run_of(first), run_of(second))
+  fitting = List
+    .filled_by(other.size, at => Size(at))
+    .filter(at => run.last_items(at) == other[..at].last_items(run.size))
+  expect find_sequels(run, other)
+    == fitting.filter(at => at <= run.size).reversed() + fitting.filter(at => at > run.size)
+}
