@@ -37,6 +37,18 @@ pub fn align(earlier: [Line], later: [Line]) -> Alignment {
   Alignment { inside, shared }
 }
 
+// Says whether `align` would find `later` inside, but stops as soon as it does.
+pub fn is_inside(earlier: [Line], later: [Line]) -> Bool {
+  fallbacks = find_fallbacks(later)
+  var matched: Size = 0
+  for line in earlier {
+    matched = advance(later, fallbacks, matched, line)
+    if matched == later.size { return true }
+  }
+
+  false
+}
+
 // Returns the positions in `other` of the lines that could come straight after the run, since the
 // lines before them are the run's last, as far back as both go. First come those where `other`
 // begins within the run, from the most overlap to none, and then the rest in order.

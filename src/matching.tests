@@ -13,6 +13,7 @@ test "the search agrees with trying every position" (first: List<Bool>, second: 
   }
 
   expect align(earlier, later) == expected
+  expect is_inside(earlier, later) == (expected.inside is not none)
 }
 
 test "a splice adds only what reaches past the end" {

@@ -222,16 +222,17 @@ fn may_repeat(log: [Line], landmarks: Landmarks, piece: [Line]) -> Bool {
   if log.is_empty() { return false }
   reversed = matching.align(piece, log)
   if reversed.inside is not none or reversed.shared > 0 { return true }
-  from = landmarks.earliest_start(piece, piece.size - 1) else return false
-  matching.align(log[from..], piece).inside is not none
+  by_first = landmarks.earliest_start(piece, 0) else return false
+  by_last = landmarks.earliest_start(piece, piece.size - 1) else return false
+  matching.is_inside(log[max(by_first, by_last)..], piece)
 }
 
 // Adds a piece to the end of the log, less the lines that it begins with and the log ends with.
-// `landmarks` has where the log shows the `last_lines` of all the pieces.
+// `landmarks` has where the log shows the `end_lines` of all the pieces.
 fn append(
   edit log: List<Line>,
   edit landmarks: Landmarks,
-  last_lines: Set<Stamp>,
+  end_lines: Set<Stamp>,
   take piece: Piece,
 ) -> Doubt? {
   claim holds_run(log, old log) and holds_run(log, (old piece).lines)
@@ -245,7 +246,7 @@ fn append(
     if may_repeat(log, landmarks, piece.lines) { :kept_twice(piece.name) } else { none }
   }
 
-  landmarks.splice(Landmarks(piece.lines, last_lines), at)
+  landmarks.splice(Landmarks(piece.lines, end_lines), at)
   matching.splice(edit log, piece.lines, at)
   doubt
 }
@@ -288,8 +289,14 @@ pub fn merge(
   pieces = join_dated(files, kinship, believable, known_false, edit doubts)
   doubts.append(find_misaligned(pieces, believable))
 
-  last_lines = Set.of(pieces.filter_map(piece => piece.lines.last().map(line => stamp(line))))
-  var log = List<Line>(), spans = List<Span>(), landmarks = Landmarks([], last_lines)
+  end_lines = Set.of(
+    pieces.flat_map(
+      piece => [piece.lines.first(), piece.lines.last()].filter_map(
+        end => end.map(line => stamp(line))
+      )
+    )
+  )
+  var log = List<Line>(), spans = List<Span>(), landmarks = Landmarks([], end_lines)
   spec joined = pieces
   for count, piece in take pieces {
     invariant every done in joined[..count] { holds_run(log, done.lines) }
@@ -297,7 +304,7 @@ pub fn merge(
     spec before = log
     size = piece.lines.size
     own_spans = copy piece.spans
-    if append(edit log, edit landmarks, last_lines, piece) is some(doubt) { doubts.push(doubt) }
+    if append(edit log, edit landmarks, end_lines, piece) is some(doubt) { doubts.push(doubt) }
     spans.append(shifted(own_spans, log.size - size))
     prove every done in joined[..count] { holds_run(log, done.lines) } by {
       matching.holds_inner_run(log, before, done.lines)

@@ -60,3 +60,36 @@ awk 'BEGIN {
   }
 }'
 expect_quick 'a built-in date'
+
+# Every other boot logs its banner at that date just before a rotation.
+awk 'BEGIN {
+  for (n = 0; n < 5000; n++) {
+    file = "log." (4999 - n); boot = int((n + 2) / 3) * 2 - (n % 3 != 0)
+    banner = "2026-11-03T00:00:00Z [0] kernel: Linux version 6"
+    if (n % 3 == 1) { print banner > file; print banner > "whole" }
+    for (step = 1; step < 200; step++) {
+      uptime = step + (n % 3 == 2 ? 200 : 0); at = boot % 200 * 420 + uptime
+      line = sprintf("2026-12-%02dT%02d:%02d:%02dZ [%d] running", 1 + boot / 200, at / 3600, at / 60 % 60, at % 60, uptime)
+      print line > file
+      print line > "whole"
+    }
+    if (n % 3 == 2) { print banner > file; print banner > "whole" }
+    close(file)
+  }
+}'
+expect_quick 'a built-in date on both sides of rotations'
+
+# Two kinds of boot take turns, and each restores the same time and never learns the right one.
+awk 'BEGIN {
+  for (boot = 0; boot < 5000; boot++) {
+    file = "log." (4999 - boot)
+    for (uptime = 0; uptime < 200; uptime++) {
+      message = uptime == 0 ? "System time advanced to a stored time" : "running " boot % 2
+      line = sprintf("2026-12-01T00:%02d:%02dZ [%d] %s", uptime / 60, uptime % 60, uptime, message)
+      print line > file
+      print line > "whole"
+    }
+    close(file)
+  }
+}'
+expect_quick 'a restored date'
