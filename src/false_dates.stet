@@ -90,10 +90,23 @@ fn nearest(sorted: [Shown], own: Shown) -> Shown? {
 
 // Says whether the line shows one of these dates. After days of uptime, drift could explain a small
 // correction, so a line that's plainly nearer to the corrected clock doesn't.
-pub fn FalseDates.has(self, line: Line) -> Bool {
+fn FalseDates.has(self, line: Line) -> Bool {
   own = shown_by(line)
   wrong = nearest(@wrong, own) else return false
   if not wrong.is_like(own) { return false }
   set = nearest(@set, own) else return true
   wrong.distance(own) <= set.distance(own) + 2 * second
+}
+
+// Returns the position of the run's first believable date that isn't false.
+pub fn FalseDates.find_first_true(self, run: [Line], believable: Period) -> Size? {
+  var last_false: Size? = none
+  for at, line in run {
+    if not believable.has(line.calendar) { continue }
+    keeps_false_clock = last_false is some(last) and not clock.was_corrected(run[last], line)
+    if not keeps_false_clock and not @has(line) { return at }
+    last_false = at
+  }
+
+  none
 }

@@ -1,14 +1,13 @@
 import ./samples
 
+fn believable() -> Period {
+  Period { from: samples.at("2001-01-01T00:00:00"), to: samples.at("2028-01-01T00:00:00") }
+}
+
 // Says which of the last file's lines show a false date, with an x for each that does.
 fn marks(files: [List<Str>]) -> Text {
   logs = files.map(rows => samples.log_of(rows))
-  believable = Period {
-    from: samples.at("2001-01-01T00:00:00"),
-    to: samples.at("2028-01-01T00:00:00"),
-  }
-
-  found = find(logs.map(log => log[..]), believable, ["swclock"])
+  found = find(logs.map(log => log[..]), believable(), ["swclock"])
   logs[logs.size - 1].map(line => if found.has(line) { "x" } else { "." }).join("")
 }
 
@@ -50,4 +49,17 @@ test "a restore's jump may show in the next file, but not in the next boot" {
     ["1970-01-01T00:00:03Z [3] swclock"],
     ["2026-12-01T00:00:04Z [4] a", "2026-12-01T00:01:00Z [60] b", "2026-12-02T00:00:04Z [4] a"],
   ]) == "xx."
+}
+
+test "the first true date comes once a false clock is changed" {
+  log = samples.log_of([
+    "1970-01-01T00:00:00Z [0] a",
+    "2026-12-01T00:00:03Z [3] swclock",
+    "2026-12-01T00:01:00Z [60] b",
+    "2026-12-01T00:01:04Z [61] set",
+  ])
+
+  found = find([log[..]], believable(), ["swclock"])
+  expect found.find_first_true(log, believable()) == some(3)
+  expect found.find_first_true(log[..3], believable()) is none
 }

@@ -44,10 +44,6 @@ fn find_dated(run: [Line], believable: Period) -> (Size, Size)? {
   (first, try run.find_last_where(line => believable.has(line.calendar)))
 }
 
-fn find_first_true(run: [Line], believable: Period, known_false: FalseDates) -> Size? {
-  run.find_where(line => believable.has(line.calendar) and not known_false.has(line))
-}
-
 // Dated overlap holds the later piece's first dated line, and the last dated line of one of the
 // two. If it holds any date that isn't false, it holds the later piece's first of those.
 fn dated_ends(files: [Piece], believable: Period, first_trues: [Size?]) -> Set<Stamp> {
@@ -151,7 +147,7 @@ fn join_dated(
     every line in piece.lines { has_line(old files, line) }
   }
 
-  first_trues = files.map(file => find_first_true(file.lines, believable, known_false))
+  first_trues = files.map(file => known_false.find_first_true(file.lines, believable))
   ends = dated_ends(files, believable, first_trues)
   var pieces = List<Piece>(), guides = List<Guide>()
   for count, file in take files {
@@ -289,13 +285,11 @@ pub fn merge(
   pieces = join_dated(files, kinship, believable, known_false, edit doubts)
   doubts.append(find_misaligned(pieces, believable))
 
-  end_lines = Set.of(
-    pieces.flat_map(
-      piece => [piece.lines.first(), piece.lines.last()].filter_map(
-        end => end.map(line => stamp(line))
-      )
-    )
-  )
+  var end_lines = Set<Stamp>()
+  for piece in pieces {
+    end_lines.extend([stamp(piece.lines[0]), stamp(piece.lines[piece.lines.size - 1])])
+  }
+
   var log = List<Line>(), spans = List<Span>(), landmarks = Landmarks([], end_lines)
   spec joined = pieces
   for count, piece in take pieces {
