@@ -40,7 +40,8 @@ None.
 17. An unexplained boot's last message is never an ignored line, so long as the boot has one that isn't.
 18. A shutdown line that another program passes on, tag and all, never changes how a boot ended, unless
     the user named it. It's a line like any other, which shows that the boot was still running.
-19. A date that a clock was corrected from never reorders files, so long as some file shows the correction.
+19. A date that a clock was corrected from never reorders files. The exception is a correction that no
+    file shows, and that can't be told from files being out of order.
 20. Completing a cut line never adds a panic, or any other line, to the log.
 
 ## Other rules
@@ -65,7 +66,9 @@ Reading
   warning if they hold a boot's start or a banner, and none has a believable date. Any other match
   needs such a date.
 - A date is *false* if any file shows a boot restoring it, showing it before its restore line, or being
-  corrected from it to a believable one. Between logs, a log's rotations count as one file.
+  corrected from it to a believable one. A correction from one file's last line to the next one's first
+  counts too, if that clock is behind an earlier one in its file. Between logs, a log's rotations count
+  as one file.
 - A false date never moves a file out of the order that the names or the command line give. It joins a
   file only to the one before it, and doesn't spare the warning. A rotation, or any file with
   `--keep-order`, then has to reach that one's end. Any other file may also lie inside it, as a copy.

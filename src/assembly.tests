@@ -224,3 +224,17 @@ test "a cut copy adds nothing to the log that it was made from" (
 
   expect assemble(files, limits, [], false).log == log
 }
+
+test "a built-in date moves no file though each correction from it comes at a rotation" {
+  naming = each(Naming.all)
+  log = log_of(List.filled(2, Plan { lines: 2, set_before_line: 0 }), built_in)
+  files = named(rotate(log, [1, 3]), naming)
+  expect assemble(files, limits, [], naming == :kept_order).log == log
+}
+
+test "a right date still orders files whose wrong order looks like a correction from it" {
+  naming = each(Naming.all)
+  log = log_of(List.filled(2, Plan { lines: 3, set_before_line: 0 }), 0)
+  files = named([copy log[1..6], copy log[..2], copy log[6..]], naming)
+  expect assemble(files, limits, [], naming == :kept_order).log == log
+}

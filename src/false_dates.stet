@@ -42,6 +42,16 @@ fn is_correction(previous: Line, line: Line, believable: Period) -> Bool {
     and not boots.may_start_boot(previous, line)
 }
 
+// A rotation can part a correction from the line before it. Files that are out of order can look
+// the same, so this asks that the clock had also fallen behind one that its own file shows earlier.
+fn is_correction_between(file: [Line], next: [Line], believable: Period) -> Bool {
+  last = file.last() else return false
+  first = next.first() else return false
+  is_correction(last, first, believable) and file.any(line => {
+    last.calendar < line.calendar <= believable.to and clock.was_corrected(line, last)
+  })
+}
+
 fn FalseDates.add_correction(edit self, from: Shown, to: Shown) {
   is_late = from.uptime == to.uptime and @wrong.last() is some(replaced) and replaced.is_like(to)
   if is_late { return }
@@ -54,7 +64,11 @@ fn FalseDates.add_correction(edit self, from: Shown, to: Shown) {
 // `restored` is the user's own phrases for a restore line.
 pub fn find(files: [[Line]], believable: Period, restored: [Text]) -> FalseDates {
   var found = FalseDates(), last_restore: Line? = none, last_uptime = 0
-  for file in files {
+  for count, file in files {
+    if files.get(count - 1) is some(older) and is_correction_between(older, file, believable) {
+      found.add_correction(shown_by(older[older.size - 1]), shown_by(file[0]))
+    }
+
     var unseen = 0
     for index, line in file {
       if boots.has_restarted(last_uptime, line.uptime) { last_restore = none }
