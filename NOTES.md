@@ -19,7 +19,8 @@ None.
    Any other boot is called clean or crashed only if its last lines say so.
 7. A crash loop holds only boots that failed in a row, with the same last message.
 8. A boot that only restored a stored time never gets an exact date. The exceptions are a restore whose
-   jump first shows over 2 seconds after its line, and a line that's later than rule 12 allows.
+   jump first shows over 2 seconds after its line, a line that's later than rule 12 allows, and a sleep
+   that passes for a correction.
 9. The time that a boot restored never costs another boot its date, with or without `--not-before`.
    This has the same exceptions as rule 8.
 10. Drift of up to 200 parts in a million, fast or slow, never costs a boot its date, however quick
@@ -180,5 +181,6 @@ Endings and loops
 - A crash is a failure, and so is an unexplained ending within 10 minutes of startup.
 - The last boot may still be running. With no sign of an ending it's listed as unexplained, with a
   note that says so, and is kept out of crash loops.
-- Two boots are enough for a loop. Numbers and addresses in their messages are ignored. The kernel's
-  seconds, and the blanks after them, are left out of the message that's compared and printed.
+- Two boots are enough for a loop. Numbers and addresses in their messages are ignored, with the limits
+  that README.md gives. The kernel's seconds, and the blanks after them, are left out of the message
+  that's compared and printed.

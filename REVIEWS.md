@@ -1,5 +1,9 @@
 # Reviews
 
+Bugs 4, 5 and 7 are fixed, and so is the second case of bug 9. The cases of bug 1 now get a warning,
+and bug 11 is down to bug 3's time. The other bugs stay, and the owner has settled the eleven questions
+as the program answers them. README.md lists both among its limits.
+
 ## 2027-01-07, at c8b966b
 I read all of the source, and tried these on the built program:
 
