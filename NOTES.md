@@ -43,7 +43,8 @@ None.
     the user named it. It's a line like any other, which shows that the boot was still running.
 19. A date that a clock was corrected from never reorders files. The exception is a correction that no
     file shows, and that can't be told from files being out of order.
-20. Completing a cut line never adds a panic, or any other line, to the log.
+20. Completing a cut line never adds a panic to the log: the whole line is shown once, where another
+    file has it anyway. As in rule 1, the lines at that join may only pass for overlap.
 
 ## Other rules
 Reading
