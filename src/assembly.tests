@@ -178,13 +178,13 @@ test "half a line is completed from a file that has all of it" {
   expect completed(["1a 2caf.", "1a 2café."]) == "1a 2caf 1a 2café"
 }
 
-test "that takes a date, unless the files are joined at their ends" {
+test "completing half a line takes a date, unless the files are joined at their ends" {
   files: [Str] = ["1a 2caf", "9z.", "1a 2café 3b."]
   expect completed(files) == "1a 2caf 9z 1a 2café 3b"
   expect completed(files, "2026-12-01") == "1a 2café 3b 9z"
 }
 
-test "of several boots' lines, it's completed by the one that it's joined at" {
+test "of several boots' lines, a cut line is completed by the one that it's joined at" {
   expect completed(["0a 8kx 0a 8k", "0a 8kx 0a 8ky."]) == "0a 8kx 0a 8ky"
   expect completed(["0a 8kx.", "9z 0a 8k", "0a 8ky."]) == "0a 8kx 9z 0a 8ky"
   expect completed(["0a 8kx 0a 8ky.", "0a 8k"]) == "0a 8kx 0a 8ky"
@@ -198,7 +198,7 @@ test "copies that are cut at different places are completed as far as they're jo
   expect completed(["0a 8k", "0a 8k", "9z.", "0a 8kernel."]) == "0a 8k 9z 0a 8kernel"
 }
 
-test "a boot that lines up for longer is passed over if its file isn't joined" {
+test "a cut line isn't completed from the boot that lines up longest if its file isn't joined" {
   expect completed(["0a 8kx 9z.", "0a 8k", "8ky."]) == "0a 8kx 9z 0a 8ky"
 }
 

@@ -61,7 +61,7 @@ test "the kernel's panics and faults are crashes, whatever their labels" (labels
   }
 }
 
-test "so is systemd freezing" (labels: Labels) {
+test "systemd freezing is a crash, whatever its labels" (labels: Labels) {
   expect kind_of(labels.program("systemd[1]:", "Freezing execution.")) == :crash
 }
 
@@ -99,7 +99,9 @@ test "no other program's line is a crash, even if it quotes a whole line" (
   }
 }
 
-test "nor is a fault from systemd, or after a host with no tag" (labels: Labels) {
+test "a kernel's fault is no crash if it comes from systemd, or after a host with no tag" (
+  labels: Labels,
+) {
   text = each("Kernel panic", "Oops: 17", "watchdog: BUG: soft lockup")
   expect kind_of(labels.program("systemd[1]:", text)) == :unexplained
   expect kind_of("pi {text}") == :unexplained
@@ -181,7 +183,7 @@ test "an unexplained boot quotes the last line that isn't ignored, however long 
     == Ending { kind: :unexplained, last_message: "b" }
 }
 
-test "that's the last in the log, even if it was logged late or is empty" {
+test "an unexplained boot quotes the last line in the log, even if it was late or is empty" {
   expect ending_of(["100 a", "99 b", "101 beat"], ignoring_beats).last_message == "b"
   expect ending_of(["100 a", "[101]", "102 beat"], ignoring_beats).last_message == ""
 }

@@ -23,7 +23,7 @@ test "a date that's years before the rest isn't believed" {
   expect believed([[2027], [2019], [2019], [2019]]) == [2027]
 }
 
-test "nor is a correction to a date that another boot was corrected away from" {
+test "a correction to a date that another boot was corrected away from isn't believed" {
   expect believed([[1970, 2019], [1970, 2019, 2027]]) == [2027]
 }
 

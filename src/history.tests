@@ -127,7 +127,7 @@ test "a log that begins at a restored time doesn't make that a built-in date" {
   expect dating_before(rows + ["2027-01-05T10:01:00Z [4] {restore}"]) == dated
 }
 
-test "nor does a late line after it" {
+test "a late line after a restore doesn't make the restored time a built-in date" {
   late = each(
     "1970-01-01T00:00:02.9Z [2.9] late",
     "1970-01-01T00:00:03Z [3] late",
@@ -164,7 +164,7 @@ test "nothing that a boot showed before its last restore was over hides an old d
   expect datings_after_shelf(rows).all(dating => dating is :dated(_))
 }
 
-test "nor does a restored time that late lines make look like a correction" {
+test "a restored time that late lines make look like a correction hides no old date" {
   begun: List<Str> = ["2025-10-02T00:00:03Z [3] {restore}", "1970-01-01T00:00:03Z [3] late"]
   set = "2026-12-20T09:00:20Z [20] set"
   rest: List<Str> = each(

@@ -31,7 +31,7 @@ test "the time and the uptime have to be strings of digits" {
   expect parse(row(uptime: value)) fails :no_monotonic
 }
 
-test "they have the same limits as in a plain log" {
+test "an entry's time and uptime have the same limits as in a plain log" {
   line = parse(row(`"253402300799999999"`, `"999999999999999"`)).line
   expect line == lines.parse("9999-12-31T23:59:59.999999Z [999999999.999999] unknown[?]:")
   expect parse(row(time: `"253402300800000000"`)) fails :no_realtime
@@ -49,7 +49,7 @@ expect parse(row().replace("__REALTIME", "_SOURCE_REALTIME")) fails :no_realtime
 expect parse(row().replace("__MONOTONIC", "_SOURCE_MONOTONIC")) fails :no_monotonic
 expect parse(row().replace("_BOOT_ID", "_MACHINE_ID")) fails :no_boot_id
 
-test "other fields are ignored, whatever they hold" {
+test "an entry's unknown fields are ignored, whatever they hold" {
   deep = "[".repeat(200) + "]".repeat(200)
   more = each(`"A":{"MESSAGE":"a"}`, `"A":1,"A":2`, `"A":1e999`, `"message":"a"`, "\"A\":{deep}")
   expect parse(row(more: more)) == parse(row())
@@ -61,7 +61,7 @@ expect message_with(`"MESSAGE":"caf\u00e9 \ud83d"`) == "unknown[?]: café \u{fff
 expect message_with(`"MESSAGE":[10,195,169,10,0,255,195,32]`) == "unknown[?]: é \0\u{fffd}\u{fffd}"
 expect message_with(`"MESSAGE":"a","MESSAGE":"b"`) == "unknown[?]: b"
 
-test "any other message is empty" {
+test "a message that's blank, or is neither a string nor an array of bytes, is empty" {
   value = each(`" \n"`, "null", "97", `{}`, "[]", "[97,256]", "[-1]", "[97.5]", `["97"]`, "[[97]]")
   expect message_with("\"MESSAGE\":{value}") == "unknown[?]:"
 }

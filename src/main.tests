@@ -330,7 +330,7 @@ test "a fast crystal and a quick restart cost no boot its date" with scenarios {
   expect_output("", log, output)
 }
 
-test "nor does a month offline, whose bounds allow for its drift" with scenarios {
+test "a month offline costs no boot its date, and its bounds allow for its drift" with scenarios {
   log = """
     1970-01-01T00:00:00Z [0] kernel: Linux version 6.6.31
     2026-10-01T00:00:20Z [20] sntp[340]: clock set
@@ -544,7 +544,8 @@ test "a crash is seen after a priority, the kernel's seconds or a tab" with scen
   expect_output("", log, output)
 }
 
-test "so are a banner, and a restore line that the kernel passed on" with scenarios {
+test "a banner, and a restore line that the kernel passed on, are seen behind labels"
+    with scenarios {
   log = """
     1970-01-01T00:00:05Z [5] pi kern.notice kernel: [    0.000000] Linux version 6.6.31
     1970-01-01T00:00:06Z [6] pi kern.notice kernel: [    0.000000] Linux version 6.6.31
@@ -875,7 +876,7 @@ test "a boot that only its banner shows isn't taken for overlap without a warnin
   })
 }
 
-test "nor is a built-in date that a boot was corrected from" with scenarios {
+test "overlap at a built-in date that a boot was corrected from gets a warning" with scenarios {
   woke = "2026-11-03T17:16:42Z [0] start\n"
   with_tool(() => {
     write_file("log.1", "2026-12-31T02:00:00Z [7200] reboot: Restarting system\n{woke}")
@@ -1705,7 +1706,7 @@ test "whatever is ignored, the rest of the report matches what really happened" 
   with_tool(() => expect_truth(runs, write_logs(runs, files), ignored))
 }
 
-test "so does a journal's, though boots repeat line for line" (
+test "whatever is ignored, a journal's report matches what really happened" (
   first: Retried,
   rest: List<Retried>,
   rotations: List<Rotation>,
@@ -1746,7 +1747,7 @@ test "a boot that woke in the future costs no corrected boot its date" with scen
   expect_output("", log, output)
 }
 
-test "nor does newer firmware's built-in date" with scenarios {
+test "newer firmware's built-in date costs no corrected boot its date" with scenarios {
   log = """
     1970-01-01T00:00:00Z [0] kernel: Linux version 6.6
     2024-03-01T10:00:20Z [20] ntpd[9]: step time server
@@ -1809,7 +1810,7 @@ test "a container's shutdown doesn't hide the host's crash" with scenarios {
   expect_output("", log, output)
 }
 
-test "nor does a guest's, in a journal" with scenarios {
+test "a guest's shutdown in a journal doesn't hide the host's crash" with scenarios {
   (first, second) = ("a".repeat(32), "b".repeat(32))
   oops = "Internal error: Oops: 17 [#1] SMP ARM"
   guest =
@@ -1923,7 +1924,8 @@ test "a copy, and the same log after it lost its last line, get a warning" with 
   })
 }
 
-test "so does a kernel log beside the full log" with scenarios {
+test "a kernel log beside the full log gets a warning that boots may be listed twice"
+    with scenarios {
   full = """
     1970-01-01T00:00:00Z [0.000000] kernel: Linux version 6.6
     1970-01-01T00:00:06Z [6.210044] dhcpcd[301]: eth0: no carrier

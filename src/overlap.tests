@@ -60,7 +60,7 @@ test "a date that's restored at each startup proves no overlap" {
   expect merged(["ABABC", "AB"]).0 == "ABABCAB"
 }
 
-test "nor does one that's shown by boots that only a banner parts" {
+test "a date that's shown by boots that only a banner parts proves no overlap" {
   var boot = lines_of("YZ")
   expect not recurs(boot[1], boot + boot)
   boot[0].message = "Linux version 6"
