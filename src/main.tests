@@ -1,73 +1,11 @@
 // These tests run the real main on a simulated machine.
 import random
 import server/scenarios { CommandResult, run_command, write_file }
+import ./end_to_end/command { expect_output, four_boots, one_line }
 import ./samples { at, journal_row }
 import ./simulated_computer { Chatter, Loop, Plan, Retried, Rotation, Run }
 
-fn with_tool(scene: fn()) { scenarios.run(main, autostart: false, scene) }
-
-const one_line = "2027-01-05T10:00:00Z [5] hello\n"
-
-test "a plain file, a gzipped one and standard input give the same report" with scenarios {
-  with_tool(() => {
-    write_file("log", one_line)
-    write_file("log.gz", gzip.compress(one_line))
-    expected = run_command("log")
-    expect expected.exit_code == 0 and expected.stdout.contains("hello")
-    expect run_command("log.gz") == expected
-    expect run_command("", input: one_line) == expected
-    expect run_command("-", input: one_line) == expected
-  })
-}
-
-test "a file that can't be read stops the run" with scenarios {
-  with_tool(() => {
-    write_file("cut.gz", gzip.compress(one_line)[..15])
-    expect run_command("x")
-      == CommandResult { exit_code: 2, stderr: "boots: x: no such file or folder\n" }
-    expect run_command("cut.gz")
-      == CommandResult { exit_code: 2, stderr: "boots: cut.gz: the gzip data is truncated\n" }
-  })
-}
-
-test "skipped lines are reported, and the rest is still used" with scenarios {
-  with_tool(() => {
-    result = run_command("", input: one_line + "junk\n".repeat(7))
-    expect result.exit_code == 1
-    expect result.stdout == run_command("", input: one_line).stdout
-    warnings = result.stderr.lines()
-    expect warnings.size == 6
-    expect warnings[0] == "boots: -:2: skipped: expected a time such as 2027-01-05T10:00:00Z"
-    expect warnings[5] == "boots: -: skipped 7 lines in all"
-  })
-}
-
-const four_boots = """
-  2027-01-05T09:00:00Z [600] reboot: Restarting system
-  1970-01-01T00:00:01Z [1] start
-  1970-01-01T00:00:20Z [20] brownout
-  1970-01-01T00:00:01Z [1.25] start
-  2027-01-05T10:00:00Z [90] the clock is set
-  2019-02-14T10:12:00Z [1] start
-  """
-
-test "each boot has a row" with scenarios {
-  with_tool(() => {
-    expect run_command("--crash brownout --not-after 2027-12-31", input: four_boots).stdout.lines()
-      == [
-        "BOOT  STARTED                                        RAN  CLOCK               ENDING       LAST MESSAGE",
-        "   1  2027-01-05T08:50:00Z                        10m00s  unconfirmed         clean        reboot: Restarting system",
-        "   2  2027-01-05T09:00:00Z..2027-01-05T09:58:11Z   20.0s  never set           crash        brownout",
-        "   3  2027-01-05T09:58:30Z                         1m30s  corrected +57y018d  unexplained  the clock is set",
-        "   4  2027-01-05T10:00:00Z..?                       1.0s  never set           unexplained  start",
-        "",
-        "No crash loops.",
-        "",
-        "4 boots: 1 clean, 1 crash, 2 unexplained. The last one may still be running.",
-        "Clocks that showed a date before 2027-01-05 or after 2027-12-31 weren't believed.",
-      ]
-  })
-}
+pub fn with_tool(scene: fn()) { scenarios.run(main, autostart: false, scene) }
 
 test "crash loops are grouped by their last message" with scenarios {
   var input = ""
@@ -86,27 +24,6 @@ test "crash loops are grouped by their last message" with scenarios {
       "  a",
       "    2 boots: 6-7",
     ]
-  })
-}
-
-test "each line gets its true time, or bounds" with scenarios {
-  with_tool(() => {
-    expect run_command("--lines --not-after 2027-12-31", input: four_boots).stdout.lines() == [
-      "1 2027-01-05T09:00:00.000Z  [600.000000] reboot: Restarting system",
-      "2 2027-01-05T09:00:00Z..2027-01-05T09:58:12Z [1.000000] start",
-      "2 2027-01-05T09:00:19Z..2027-01-05T09:58:31Z [20.000000] brownout",
-      "3 2027-01-05T09:58:31.250Z* [1.250000] start",
-      "3 2027-01-05T10:00:00.000Z  [90.000000] the clock is set",
-      "4 2027-01-05T10:00:00Z..?   [1.000000] start",
-    ]
-  })
-}
-
-fn expect_output(options: Str, log: Str, output: Str) {
-  with_tool(() => {
-    write_file("syslog", "{log}\n")
-    expect run_command("{options} --not-after 2027-12-31 syslog".trim())
-      == CommandResult { stdout: "{output}\n" }
   })
 }
 
@@ -265,24 +182,6 @@ test "a restored clock was never set, even if it began at a believable date" wit
     """
 
   expect_output("", log, output)
-}
-
-test "a contradicted boot is printed with bounds, which are rounded outward" with scenarios {
-  log = """
-    1970-01-01T00:00:00Z [0] start
-    2027-01-05T10:00:00.5Z [60] set
-    2027-01-01T00:00:00Z [0] start
-    2027-01-01T00:00:30Z [30] still wrong
-    1970-01-01T00:00:00Z [0] start
-    2027-01-05T11:00:00.5Z [60] set
-    """
-
-  with_tool(() => {
-    expect run_command("", input: log).stdout.lines()[2].words().list().join(" ")
-      == "2 2027-01-05T10:00:00Z..2027-01-05T10:58:31Z 30.0s contradicted unexplained still wrong"
-    expect run_command("--lines", input: log).stdout.lines()[3]
-      == "2 2027-01-05T10:00:30Z..2027-01-05T10:59:01Z [30.000000] still wrong"
-  })
 }
 
 test "--restored adds the user's own restore lines" with scenarios {
@@ -916,31 +815,6 @@ test "an old built-in date is no sign of overlap, though every boot has a restor
   })
 }
 
-test "a log can't send escape codes to the terminal" with scenarios {
-  options = each("", "--lines")
-  with_tool(() => {
-    output = run_command(options, input: "2027-01-05T10:00:00Z [5] a\u{1b}[2Jb\n").stdout
-    expect output.contains("a\u{fffd}[2Jb")
-  })
-}
-
-test "a tab in a message is shown as a space" with scenarios {
-  with_tool(() => {
-    expect run_command("", input: "2027-01-05T10:00:00Z [5] a\tb\n").stdout.contains("a b")
-  })
-}
-
-test "a message is shown in the same way in the list, in a loop and under --lines" with scenarios {
-  control = Char(u8(each(1..32)))
-  if control == '\n' { return }
-  boot = "1970-01-01T00:00:00Z [0] start\n1970-01-01T00:00:09Z [9] Oops: a{control}z\n"
-  with_tool(() => {
-    shown = run_command("--lines", input: boot).stdout.lines()[1].cut_text("] ").1
-      else panic("no message")
-    expect run_command("", input: boot.repeat(2)).stdout.count(shown) == 3
-  })
-}
-
 test "by default, a clock is believed until a year from today" {
   expect clock_limits(none, none, time.Date { year: 2027, month: 1, day: 6 })
     == eras.Limits { not_after: at("2028-01-07T00:00:00") - 1 }
@@ -957,22 +831,6 @@ test "--restored and --ignore can't be empty" with scenarios {
   with_tool(() => {
     result = run_command(options, input: one_line)
     expect result.exit_code == 2 and result.stdout == "" and result.stderr.contains("empty")
-  })
-}
-
-test "uptimes that add up to too much stop the run" with scenarios {
-  log = "1970-01-01T00:00:00Z [0] a\n1970-01-01T00:00:00Z [999999999] b\n".repeat(32)
-  with_tool(() => {
-    expect run_command("", input: log) == CommandResult {
-      exit_code: 2,
-      stderr: "boots: the uptimes add up to more than 1000 years\n",
-    }
-  })
-}
-
-test "an empty log has no boots" with scenarios {
-  with_tool(() => {
-    expect run_command("") == CommandResult { stdout: "No boots.\n" }
   })
 }
 
