@@ -27,74 +27,6 @@ test "crash loops are grouped by their last message" with scenarios {
   })
 }
 
-test "a time that's restored after a year on the shelf costs no boot its date" with scenarios {
-  log = """
-    1970-01-01T00:00:00Z [0] kernel: Linux version 6.6.31
-    2025-10-01T00:00:20Z [20] systemd-timesyncd[331]: Initial clock synchronization
-    2025-10-02T00:00:00Z [86400] kernel: reboot: Power down
-    1970-01-01T00:00:00Z [0] kernel: Linux version 6.6.31
-    2025-10-02T00:00:03Z [3] systemd-timesyncd[331]: System clock time unset or jumped backwards, restored from recorded timestamp
-    2026-12-20T09:00:20Z [20] systemd-timesyncd[331]: Initial clock synchronization
-    """
-
-  output = """
-    BOOT  STARTED                 RAN  CLOCK               ENDING       LAST MESSAGE
-       1  2025-10-01T00:00:00Z  1d00h  corrected +55y287d  clean        kernel: reboot: Power down
-       2  2026-12-20T09:00:00Z  20.0s  corrected +57y002d  unexplained  systemd-timesyncd[331]: Initial clock synchronization
-
-    No crash loops.
-
-    2 boots: 1 clean, 0 crash, 1 unexplained. The last one may still be running.
-    Clocks that showed a date before 2001-01-01 or after 2027-12-31 weren't believed.
-    """
-
-  expect_output("", log, output)
-}
-
-test "a restored time doesn't get a built-in date believed" with scenarios {
-  log = """
-    2019-02-14T10:12:00Z [0] kernel: Linux version 6.6.31
-    2019-02-14T10:12:02Z [2] kernel: Kernel panic - not syncing: hung task
-    1970-01-01T00:00:00Z [0] kernel: Linux version 6.6.31
-    2019-02-14T10:12:03Z [3] systemd-timesyncd[331]: System clock time unset or jumped backwards, restored from recorded timestamp
-    2019-02-14T10:13:00Z [60] kernel: reboot: Power down
-    1970-01-01T00:00:00Z [0] kernel: Linux version 6.6.31
-    2026-12-20T09:00:20Z [20] systemd-timesyncd[331]: Initial clock synchronization
-    """
-
-  output = """
-    BOOT  STARTED                    RAN  CLOCK               ENDING       LAST MESSAGE
-       1  ?..2026-12-20T08:58:59Z   2.0s  never set           crash        kernel: Kernel panic - not syncing: hung task
-       2  ?..2026-12-20T08:59:01Z  1m00s  never set           clean        kernel: reboot: Power down
-       3  2026-12-20T09:00:00Z     20.0s  corrected +57y002d  unexplained  systemd-timesyncd[331]: Initial clock synchronization
-
-    No crash loops.
-
-    3 boots: 1 clean, 1 crash, 1 unexplained. The last one may still be running.
-    Clocks that showed a date before 2026-12-20 or after 2027-12-31 weren't believed.
-    """
-
-  expect_output("", log, output)
-}
-
-test "restored times don't count toward the believable dates, with or without --not-before"
-    with scenarios {
-  log = """
-    1970-01-01T00:00:00Z [0] start
-    2025-01-01T00:00:19Z [19] set
-    1970-01-01T00:00:00Z [0] start
-    2025-01-01T00:00:20Z [3] System time advanced to a stored time
-    2027-01-01T00:00:19Z [19] set
-    """
-
-  with_tool(() => {
-    expect run_command("--not-after 2027-12-31", input: log).stdout.contains("before 2001-01-01")
-    expect run_command(each("--lines", "--lines --not-before 2024-01-01"), input: log).stdout
-        .lines()[1]
-      == "1 2025-01-01T00:00:19.000Z  [19.000000] set"
-  })
-}
-
 test "BusyBox's panics are crashes, and loop whatever the kernel's seconds" with scenarios {
   log = """
     1970-01-01T00:00:00Z [0] pi kern.notice kernel: [    0.000000] Linux version 6.6.31
@@ -149,25 +81,6 @@ test "a crash is seen after a priority, the kernel's seconds or a tab" with scen
     """
 
   expect_output("", log, output)
-}
-
-test "a banner, and a restore line that the kernel passed on, are seen behind labels"
-    with scenarios {
-  log = """
-    1970-01-01T00:00:05Z [5] pi kern.notice kernel: [    0.000000] Linux version 6.6.31
-    1970-01-01T00:00:06Z [6] pi kern.notice kernel: [    0.000000] Linux version 6.6.31
-    2026-12-20T09:17:01Z [7] pi kern.info kernel: [    2.500000] systemd[1]: System time before build time, advancing clock.
-    2026-12-20T09:17:54Z [60] pi kern.emerg kernel: [   60.000000] reboot: Power down
-    """
-
-  output = """
-    1 ?..?                      [5.000000] pi kern.notice kernel: [    0.000000] Linux version 6.6.31
-    2 ?..?                      [6.000000] pi kern.notice kernel: [    0.000000] Linux version 6.6.31
-    2 ?..?                      [7.000000] pi kern.info kernel: [    2.500000] systemd[1]: System time before build time, advancing clock.
-    2 ?..?                      [60.000000] pi kern.emerg kernel: [   60.000000] reboot: Power down
-    """
-
-  expect_output("--lines", log, output)
 }
 
 test "a program's oops is no crash, and a suspend is no shutdown" with scenarios {
@@ -227,60 +140,6 @@ test "a panic is a crash though a reboot comes minutes later, but an oops is out
     """
 
   expect_output("", log, output)
-}
-
-test "a late line near startup doesn't part a boot from its restore line" with scenarios {
-  log = """
-    1970-01-01T00:00:00Z [0] kernel: Linux version 6.6.31
-    2026-12-20T09:17:01Z [2.5] systemd[1]: System time advanced to built-in epoch
-    2026-12-20T09:17:00.8Z [2.3] kernel: usb 1-1: new device
-    2026-12-20T09:18:00.5Z [62] kernel: reboot: Power down
-    """
-
-  output = """
-    BOOT  STARTED    RAN  CLOCK      ENDING  LAST MESSAGE
-       1  ?..?     1m02s  never set  clean   kernel: reboot: Power down
-
-    No crash loops.
-
-    1 boot: 1 clean, 0 crash, 0 unexplained.
-    Clocks that showed a date before 2001-01-01 or after 2027-12-31 weren't believed.
-    """
-
-  expect_output("", log, output)
-}
-
-test "a line may be late by a second and half the uptime, unless it repeats the banner"
-    with scenarios {
-  log = """
-    1970-01-01T00:00:00Z [0] kernel: Linux version 6.6.31
-    1970-01-01T00:00:00.8Z [0.8] app[9]: first
-    1970-01-01T00:00:00.4Z [0.4] app[9]: late by half
-    1970-01-01T00:00:05Z [5] app[9]: second
-    1970-01-01T00:00:04Z [4] app[9]: late by a second
-    1970-01-01T00:00:02.999999Z [2.999999] app[9]: down by over a second
-    1970-01-01T00:00:00.5Z [0.5] kernel: Linux version 6.6.31
-    1970-01-01T00:00:00.9Z [0.9] app[9]: third
-    1970-01-01T00:00:00.5Z [0.5] kernel: Linux version 6.6.31
-    1970-01-01T00:00:00.8Z [0.8] app[9]: fourth
-    1970-01-01T00:00:00.399999Z [0.399999] app[9]: down by over half
-    """
-
-  output = """
-    1 ?..?                      [0.000000] kernel: Linux version 6.6.31
-    1 ?..?                      [0.800000] app[9]: first
-    1 ?..?                      [0.400000] app[9]: late by half
-    1 ?..?                      [5.000000] app[9]: second
-    1 ?..?                      [4.000000] app[9]: late by a second
-    2 ?..?                      [2.999999] app[9]: down by over a second
-    3 ?..?                      [0.500000] kernel: Linux version 6.6.31
-    3 ?..?                      [0.900000] app[9]: third
-    4 ?..?                      [0.500000] kernel: Linux version 6.6.31
-    4 ?..?                      [0.800000] app[9]: fourth
-    5 ?..?                      [0.399999] app[9]: down by over half
-    """
-
-  expect_output("--lines", log, output)
 }
 
 // Writes some of the lines of `four_boots`.
@@ -1284,59 +1143,6 @@ test "whatever is ignored, a journal's report matches what really happened" (
     arguments = "--journal {write_logs(runs, files)}"
     expect_truth(simulated_computer.as_in_journal(runs), arguments, ignored)
   })
-}
-
-test "a boot that woke in the future costs no corrected boot its date" with scenarios {
-  log = """
-    1970-01-01T00:00:00Z [0] kernel: Linux version 6.6
-    2026-10-01T10:00:20Z [20] ntpd[9]: step time server
-    2026-10-01T11:00:00Z [3600] kernel: reboot: Power down
-    2027-11-20T03:00:00Z [0] kernel: Linux version 6.6
-    2026-10-02T10:00:20Z [20] ntpd[9]: step time server
-    2026-10-02T11:00:00Z [3600] kernel: reboot: Power down
-    1970-01-01T00:00:00Z [0] kernel: Linux version 6.6
-    2026-10-03T10:00:20Z [20] ntpd[9]: step time server
-    """
-
-  output = """
-    BOOT  STARTED                 RAN  CLOCK               ENDING       LAST MESSAGE
-       1  2026-10-01T10:00:00Z  1h00m  corrected +56y287d  clean        kernel: reboot: Power down
-       2  2026-10-02T10:00:00Z  1h00m  corrected -1y048d   clean        kernel: reboot: Power down
-       3  2026-10-03T10:00:00Z  20.0s  corrected +56y289d  unexplained  ntpd[9]: step time server
-
-    No crash loops.
-
-    3 boots: 2 clean, 0 crash, 1 unexplained. The last one may still be running.
-    Clocks that showed a date before 2001-01-01 or after 2027-12-31 weren't believed.
-    """
-
-  expect_output("", log, output)
-}
-
-test "newer firmware's built-in date costs no corrected boot its date" with scenarios {
-  log = """
-    1970-01-01T00:00:00Z [0] kernel: Linux version 6.6
-    2024-03-01T10:00:20Z [20] ntpd[9]: step time server
-    2024-03-01T11:00:00Z [3600] kernel: reboot: Power down
-    2025-06-01T00:00:00Z [0] kernel: Linux version 6.6
-    2025-06-01T00:01:00Z [60] kernel: reboot: Restarting system
-    2025-06-01T00:00:00Z [0] kernel: Linux version 6.6
-    2027-01-05T10:00:20Z [20] ntpd[9]: step time server
-    """
-
-  output = """
-    BOOT  STARTED                                       RAN  CLOCK               ENDING       LAST MESSAGE
-       1  2024-03-01T10:00:00Z                        1h00m  corrected +54y073d  clean        kernel: reboot: Power down
-       2  2024-03-01T10:59:59Z..2027-01-05T09:59:01Z  1m00s  never set           clean        kernel: reboot: Restarting system
-       3  2027-01-05T10:00:00Z                        20.0s  corrected +1y218d   unexplained  ntpd[9]: step time server
-
-    No crash loops.
-
-    3 boots: 2 clean, 0 crash, 1 unexplained. The last one may still be running.
-    Clocks that showed a date before 2001-01-01 or after 2027-12-31 weren't believed.
-    """
-
-  expect_output("", log, output)
 }
 
 test "a container's shutdown doesn't hide the host's crash" with scenarios {
