@@ -21,3 +21,14 @@ pub fn expect_output(options: Str, log: Str, output: Str) {
       == CommandResult { stdout: "{output}\n" }
   })
 }
+
+// Writes some of the lines of `four_boots`.
+pub fn write_part(path: Str, from: Int, to: Int) {
+  write_file(path, four_boots.lines()[from..to].map(line => "{line}\n").join(""))
+}
+
+pub fn expect_four_boots(files: Str, stderr: Str = "") {
+  options = "--lines --not-after 2027-12-31"
+  expect run_command("{options} {files}")
+    == CommandResult { ..run_command(options, input: four_boots), stderr }
+}
