@@ -32,3 +32,8 @@ pub fn expect_four_boots(files: Str, stderr: Str = "") {
   expect run_command("{options} {files}")
     == CommandResult { ..run_command(options, input: four_boots), stderr }
 }
+
+// Leaves only the uptime and the message of each row.
+pub fn without_times(rows: Str) -> Text {
+  rows.lines().map(row => "[{row.cut('[').1 else ""}\n").join("")
+}
