@@ -1,58 +1,58 @@
 import ./boots { Boot }
 import ./endings
+import ./samples { journal_row }
 
 const id = "0123456789abcdef0123456789abcdef"
-const quoted_id = "\"{id}\""
 
-// Each argument is JSON.
-fn row(
-  time: Str = `"2"`,
-  uptime: Str = `"1"`,
-  boot_id: Str = quoted_id,
-  more: Str = `"A":0`,
-) -> Text {
-  stamps = "\"__REALTIME_TIMESTAMP\":{time},\"__MONOTONIC_TIMESTAMP\":{uptime}"
-  "\{{stamps},\"_BOOT_ID\":{boot_id},{more}}"
-}
+fn plain_row() -> Text { journal_row(id, 2, 1, `"A":0`) }
 
-fn message_with(fields: Str) -> Text { parse(row(more: fields)).line.message }
+// These put any JSON at all in place of one of the plain row's values.
+fn with_time(value: Str) -> Text { plain_row().replace(`"2"`, value) }
+fn with_uptime(value: Str) -> Text { plain_row().replace(`"1"`, value) }
+fn with_boot_id(value: Str) -> Text { plain_row().replace(json.quote(id), value) }
 
-expect parse(row())
+fn entry_with(fields: Str) -> JournalEntry { parse(journal_row(id, 2, 1, fields)) }
+
+fn message_with(fields: Str) -> Text { entry_with(fields).line.message }
+
+expect parse(plain_row())
   == JournalEntry { boot_id: id, line: Line { calendar: 2, uptime: 1, message: "unknown[?]:" } }
 
 test "a line has to be one JSON object" {
-  text = each("", "hello", "null", "5", `"a"`, "[{row()}]", row() + row(), row().trim_suffix("}"))
+  row = plain_row()
+  text = each("", "hello", "null", "5", `"a"`, "[{row}]", row + row, row.trim_suffix("}"))
   expect parse(text) fails :not_an_object
 }
 
 test "the time and the uptime have to be strings of digits" {
   value = each("5", "null", `["5"]`, `""`, `"-5"`, `"+5"`, `" 5"`, `"5.0"`, `"5e3"`, `"5_0"`, `"٥"`)
-  expect parse(row(time: value)) fails :no_realtime
-  expect parse(row(uptime: value)) fails :no_monotonic
+  expect parse(with_time(value)) fails :no_realtime
+  expect parse(with_uptime(value)) fails :no_monotonic
 }
 
 test "an entry's time and uptime have the same limits as in a plain log" {
-  line = parse(row(`"253402300799999999"`, `"999999999999999"`)).line
+  line = parse(journal_row(id, 253_402_300_799_999_999, 999_999_999_999_999, `"A":0`)).line
   expect line == lines.parse("9999-12-31T23:59:59.999999Z [999999999.999999] unknown[?]:")
-  expect parse(row(time: `"253402300800000000"`)) fails :no_realtime
-  expect parse(row(time: `"18446744073709551617"`)) fails :no_realtime
-  expect parse(row(uptime: `"1000000000000000"`)) fails :no_monotonic
-  expect parse(row(`"000000000000000000000000000002"`, `"01"`)) == parse(row())
+  expect parse(with_time(`"253402300800000000"`)) fails :no_realtime
+  expect parse(with_time(`"18446744073709551617"`)) fails :no_realtime
+  expect parse(with_uptime(`"1000000000000000"`)) fails :no_monotonic
+  padded = with_time(`"000000000000000000000000000002"`).replace(`"1"`, `"01"`)
+  expect parse(padded) == parse(plain_row())
 }
 
 test "a boot ID is 32 lowercase hex digits" {
   text = each("", id[1..], "{id}0", id.upper_ascii(), id.replace("f", "g"), id.replace("0", "-"))
-  expect parse(row(boot_id: json.quote(text))) fails :no_boot_id
+  expect parse(with_boot_id(json.quote(text))) fails :no_boot_id
 }
 
-expect parse(row().replace("__REALTIME", "_SOURCE_REALTIME")) fails :no_realtime
-expect parse(row().replace("__MONOTONIC", "_SOURCE_MONOTONIC")) fails :no_monotonic
-expect parse(row().replace("_BOOT_ID", "_MACHINE_ID")) fails :no_boot_id
+expect parse(plain_row().replace("__REALTIME", "_SOURCE_REALTIME")) fails :no_realtime
+expect parse(plain_row().replace("__MONOTONIC", "_SOURCE_MONOTONIC")) fails :no_monotonic
+expect parse(plain_row().replace("_BOOT_ID", "_MACHINE_ID")) fails :no_boot_id
 
 test "an entry's unknown fields are ignored, whatever they hold" {
   deep = "[".repeat(200) + "]".repeat(200)
   more = each(`"A":{"MESSAGE":"a"}`, `"A":1,"A":2`, `"A":1e999`, `"message":"a"`, "\"A\":{deep}")
-  expect parse(row(more: more)) == parse(row())
+  expect entry_with(more) == parse(plain_row())
 }
 
 expect message_with(`"MESSAGE":" \t\na\n\nb\tc \n"`) == "unknown[?]: a  b\tc"
@@ -104,6 +104,6 @@ test "no name or message makes a crash of an entry that isn't the kernel's" (
 ) {
   transport = each("null", `"syslog"`, `"stdout"`, `"Kernel"`, `["kernel"]`)
   source = "\"{each("SYSLOG_IDENTIFIER", "_COMM")}\":{joined(name)},\"SYSLOG_PID\":{joined(pid)}"
-  entry = parse(row(more: "\"_TRANSPORT\":{transport},{source},\"MESSAGE\":{joined(message)}"))
+  entry = entry_with("\"_TRANSPORT\":{transport},{source},\"MESSAGE\":{joined(message)}")
   expect endings.decide(Boot { lines: [entry.line] }, endings.Phrases {}).kind == :unexplained
 }

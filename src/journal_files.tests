@@ -1,4 +1,4 @@
-import ./samples
+import ./samples { journal_row, logged_by }
 
 // The chunks end in the middle of lines and of characters.
 fn read(contents: [u8]) -> Export {
@@ -8,14 +8,15 @@ fn read(contents: [u8]) -> Export {
 
 fn messages(contents: [u8]) -> List<Text> { read(contents).entries.map(each => each.line.message) }
 
-fn row(message: Str) -> Text { samples.journal_row("a", 0, 0, "app", message) }
+fn app_row(message: Str) -> Text { journal_row("a", 0, 0, logged_by("app", message)) }
 
 expect read("\u{feff}\n \t\r\n\0\0\n") == Export {}
-expect messages("\u{feff}{row("é")}\r\n\n {row("b")}") == ["app[7]: é", "app[7]: b"]
-expect messages(row("a~b").bytes.replace("~", [0xff])) == ["app[7]: a\u{fffd}b"]
+expect messages("\u{feff}{app_row("é")}\r\n\n {app_row("b")}") == ["app[7]: é", "app[7]: b"]
+expect messages(app_row("a~b").bytes.replace("~", [0xff])) == ["app[7]: a\u{fffd}b"]
 
 test "lines that can't be read are skipped and listed" {
-  export = read("{row("a")}\n\n\{}\n{row("cut")[..90]}\0\0{row("b")}\n{row("cut")[..90]}")
+  export =
+    read("{app_row("a")}\n\n\{}\n{app_row("cut")[..90]}\0\0{app_row("b")}\n{app_row("cut")[..90]}")
   expect export.entries.map(entry => entry.line.message) == ["app[7]: a", "app[7]: b"]
   expect export.skipped == [
     Skipped { line_number: 3, problem: :no_realtime },

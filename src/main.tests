@@ -1,7 +1,7 @@
 // These tests run the real main on a simulated machine.
 import server/scenarios { CommandResult, run_command, write_file }
 import ./end_to_end/command { expect_output, four_boots, one_line }
-import ./samples { at, journal_row }
+import ./samples { at, journal_row, logged_by, with_newlines }
 
 pub fn with_tool(scene: fn()) { scenarios.run(main, autostart: false, scene) }
 
@@ -159,16 +159,14 @@ test "--restored and --ignore can't be empty" with scenarios {
   })
 }
 
-// Joins the rows of a journal export.
-fn export(rows: [Text]) -> Text { rows.map(row => "{row}\n").join("") }
-
 // The entry that a boot logs 10 seconds after it wakes in 1970.
 fn undated_row(boot: Str, message: Str) -> Text {
-  journal_row(boot, 10_000_000, 10_000_000, "app", message)
+  journal_row(boot, 10_000_000, 10_000_000, logged_by("app", message))
 }
 
 test "a journal is read plain or gzipped, from a file or a pipe" with scenarios {
-  (first, last) = (export([undated_row("a", "one")]), export([undated_row("b", "two")]))
+  (first, last) =
+    (with_newlines([undated_row("a", "one")]), with_newlines([undated_row("b", "two")]))
   with_tool(() => {
     write_file("plain", first + last)
     write_file("packed", gzip.compress(first) + gzip.compress(last))
@@ -197,9 +195,9 @@ test "an export that can't be read stops the run" with scenarios {
 
 test "exports are read in order of name, with no warning of a gap or of overlap" with scenarios {
   with_tool(() => {
-    write_file("pi.5", export([undated_row("a", "one")]))
-    write_file("pi.2.gz", export([undated_row("b", "two")]))
-    write_file("pi", export([undated_row("b", "two"), undated_row("c", "three")]))
+    write_file("pi.5", with_newlines([undated_row("a", "one")]))
+    write_file("pi.2.gz", with_newlines([undated_row("b", "two")]))
+    write_file("pi", with_newlines([undated_row("b", "two"), undated_row("c", "three")]))
     for (option, expected) in [("", "one two three"), (" --keep-order", "two three one")] {
       result = run_command("--journal --lines{option} pi pi.2.gz pi.5")
       expect result.exit_code == 0 and result.stderr == ""
@@ -211,10 +209,10 @@ test "exports are read in order of name, with no warning of a gap or of overlap"
 test "files that disagree on the order of the boots get a warning" with scenarios {
   (one, two, three) = (undated_row("a", "one"), undated_row("b", "two"), undated_row("c", "three"))
   with_tool(() => {
-    write_file("a.json", export([one, two]))
-    write_file("b.json", export([three, two, one]))
+    write_file("a.json", with_newlines([one, two]))
+    write_file("b.json", with_newlines([three, two, one]))
     expect run_command("--journal --lines a.json b.json") == CommandResult {
-      stdout: export([
+      stdout: with_newlines([
         "1 ?..?                      [10.000000] app[7]: one",
         "2 ?..?                      [10.000000] app[7]: two",
         "3 ?..?                      [10.000000] app[7]: three",
@@ -241,51 +239,59 @@ const id_2 = "92eb5ffee6ae2fec3ad71c777531578f"
 const id_3 = "4a8a08f09d37b73795649038408b5f33"
 const id_4 = "8277e0910d750195b448797616e091ad"
 
-// `fields` is the rest of the entry's JSON.
-fn row_with(id: Str, time: Int, uptime: Int, fields: Str) -> Text {
-  stamps = "\"__REALTIME_TIMESTAMP\":\"{time}\",\"__MONOTONIC_TIMESTAMP\":\"{uptime}\""
-  "\{{stamps},\"_BOOT_ID\":\"{id}\",{fields}}"
-}
-
 fn expect_journal_output(options: Str, entries: Str, output: Str) {
   expect_output("--journal {options}".trim(), entries, output)
 }
 
 test "a journal's boots are listed with their IDs, and dated as a plain log's are" with scenarios {
-  entries = export([
-    row_with(
+  entries = with_newlines([
+    journal_row(
       id_1,
       3_000_000,
       3_000_000,
       `"_TRANSPORT":"kernel","SYSLOG_IDENTIFIER":"kernel","MESSAGE":"Linux version 6.6.31","_SOURCE_MONOTONIC_TIMESTAMP":"0","PRIORITY":"5","_HOSTNAME":"pi"`,
     ),
-    journal_row(id_1, 1_798_444_820_000_000, 20_000_000, "ntpd", "step time server", 340),
-    row_with(
+    journal_row(
+      id_1,
+      1_798_444_820_000_000,
+      20_000_000,
+      logged_by("ntpd", "step time server", 340),
+    ),
+    journal_row(
       id_1,
       1_798_452_000_000_000,
       7_200_000_000,
       `"_TRANSPORT":"kernel","SYSLOG_IDENTIFIER":"systemd-shutdown","SYSLOG_PID":"1","MESSAGE":"Syncing filesystems and block devices."`,
     ),
-    row_with(
+    journal_row(
       id_2,
       1_798_452_001_000_000,
       3_000_000,
       `"_TRANSPORT":"kernel","SYSLOG_IDENTIFIER":"systemd","SYSLOG_PID":"1","MESSAGE":"System time advanced to timestamp on /var/lib/systemd/timesync/clock"`,
     ),
-    journal_row(id_2, 1_798_454_998_000_000, 3_000_000_000, "sensor", "battery at 3%", 412),
-    row_with(
+    journal_row(
+      id_2,
+      1_798_454_998_000_000,
+      3_000_000_000,
+      logged_by("sensor", "battery at 3%", 412),
+    ),
+    journal_row(
       id_3,
       3_000_000,
       3_000_000,
       `"_TRANSPORT":"kernel","SYSLOG_IDENTIFIER":"kernel","MESSAGE":"Linux version 6.6.31","_SOURCE_MONOTONIC_TIMESTAMP":"0"`,
     ),
-    journal_row(id_3, 1_798_534_825_000_000, 25_000_000, "ntpd", "step time server", 337),
+    journal_row(
+      id_3,
+      1_798_534_825_000_000,
+      25_000_000,
+      logged_by("ntpd", "step time server", 337),
+    ),
     journal_row(
       id_3,
       1_798_535_400_000_000,
       600_000_000,
-      "kernel",
-      "Kernel panic - not syncing: hung task",
+      logged_by("kernel", "Kernel panic - not syncing: hung task"),
     ),
   ])
 
@@ -305,30 +311,41 @@ test "a journal's boots are listed with their IDs, and dated as a plain log's ar
 }
 
 test "three quick crashes are three boots" with scenarios {
-  entries = export([
+  entries = with_newlines([
     journal_row(
       id_1,
       8_300_000,
       8_300_000,
-      "kernel",
-      "Unable to handle kernel NULL pointer dereference at virtual address 00000010",
+      logged_by(
+        "kernel",
+        "Unable to handle kernel NULL pointer dereference at virtual address 00000010",
+      ),
     ),
     journal_row(
       id_2,
       8_300_000,
       8_300_000,
-      "kernel",
-      "Unable to handle kernel NULL pointer dereference at virtual address 00000010",
+      logged_by(
+        "kernel",
+        "Unable to handle kernel NULL pointer dereference at virtual address 00000010",
+      ),
     ),
     journal_row(
       id_3,
       8_400_000,
       8_400_000,
-      "kernel",
-      "Unable to handle kernel NULL pointer dereference at virtual address 00000018",
+      logged_by(
+        "kernel",
+        "Unable to handle kernel NULL pointer dereference at virtual address 00000018",
+      ),
     ),
-    journal_row(id_4, 9_000_000, 9_000_000, "dhcpcd", "eth0: leased 192.0.2.17", 301),
-    journal_row(id_4, 1_798_444_820_000_000, 20_000_000, "ntpd", "step time server", 340),
+    journal_row(id_4, 9_000_000, 9_000_000, logged_by("dhcpcd", "eth0: leased 192.0.2.17", 301)),
+    journal_row(
+      id_4,
+      1_798_444_820_000_000,
+      20_000_000,
+      logged_by("ntpd", "step time server", 340),
+    ),
   ])
 
   output = """
@@ -350,33 +367,33 @@ test "three quick crashes are three boots" with scenarios {
 }
 
 test "each entry is printed with its tag" with scenarios {
-  entries = export([
-    row_with(
+  entries = with_newlines([
+    journal_row(
       id_1,
       3_000_000,
       3_000_000,
       `"_TRANSPORT":"kernel","SYSLOG_IDENTIFIER":"kernel","MESSAGE":"Linux version 6.6.31","_SOURCE_MONOTONIC_TIMESTAMP":"0"`,
     ),
-    row_with(
+    journal_row(
       id_1,
       3_000_000,
       3_000_000,
       `"_TRANSPORT":"kernel","SYSLOG_IDENTIFIER":"systemd","SYSLOG_PID":"1","MESSAGE":"Hostname set to <pi>."`,
     ),
-    row_with(
+    journal_row(
       id_1,
       4_000_000,
       4_000_000,
       `"SYSLOG_IDENTIFIER":"","_COMM":"my app:2","_PID":"61","SYSLOG_PID":"1","MESSAGE":" first\nsecond\n"`,
     ),
     "",
-    row_with(
+    journal_row(
       id_1,
       1_798_444_820_000_000,
       20_000_000,
       `"_SOURCE_REALTIME_TIMESTAMP":"5","MESSAGE":[99,97,102,195,169,32,255],"OTHER":{"MESSAGE":[null,1.5]}`,
     ),
-    row_with(
+    journal_row(
       id_1,
       1_798_444_821_500_000,
       21_500_000,
@@ -396,14 +413,24 @@ test "each entry is printed with its tag" with scenarios {
 }
 
 test "neither a fall in uptime nor a banner parts entries with one boot ID" with scenarios {
-  entries = export([
-    journal_row(id_1, 3_000_000, 3_000_000, "kernel", "Linux version 6.6.31"),
-    journal_row(id_2, 5_000_000, 5_000_000, "app", "second boot", 9),
-    journal_row(id_1, 1_798_445_400_000_000, 600_000_000, "app", "zebra"),
-    journal_row(id_1, 1_798_445_400_000_000, 600_000_000, "app", "ant"),
-    journal_row(id_1, 1_798_444_820_000_000, 20_000_000, "ntpd", "step time server", 340),
-    journal_row(id_1, 1_798_445_460_000_000, 660_000_000, "kernel", "Linux version 6.6.31"),
-    journal_row(id_1, 1_798_445_400_000_000, 600_000_000, "app", "zebra"),
+  entries = with_newlines([
+    journal_row(id_1, 3_000_000, 3_000_000, logged_by("kernel", "Linux version 6.6.31")),
+    journal_row(id_2, 5_000_000, 5_000_000, logged_by("app", "second boot", 9)),
+    journal_row(id_1, 1_798_445_400_000_000, 600_000_000, logged_by("app", "zebra")),
+    journal_row(id_1, 1_798_445_400_000_000, 600_000_000, logged_by("app", "ant")),
+    journal_row(
+      id_1,
+      1_798_444_820_000_000,
+      20_000_000,
+      logged_by("ntpd", "step time server", 340),
+    ),
+    journal_row(
+      id_1,
+      1_798_445_460_000_000,
+      660_000_000,
+      logged_by("kernel", "Linux version 6.6.31"),
+    ),
+    journal_row(id_1, 1_798_445_400_000_000, 600_000_000, logged_by("app", "zebra")),
   ])
 
   output = """
@@ -419,21 +446,26 @@ test "neither a fall in uptime nor a banner parts entries with one boot ID" with
 }
 
 test "no program passes for the kernel or process 1, and --crash sees the tag" with scenarios {
-  entries = export([
-    row_with(
+  entries = with_newlines([
+    journal_row(
       id_1,
       1_796_112_010_000_000,
       10_000_000,
       `"_TRANSPORT":"syslog","SYSLOG_IDENTIFIER":"kernel","_PID":"812","MESSAGE":"Kernel panic - not syncing"`,
     ),
-    journal_row(id_2, 1_796_198_410_000_000, 10_000_000, "kernel: Kernel panic", "hello", 813),
-    row_with(
+    journal_row(
+      id_2,
+      1_796_198_410_000_000,
+      10_000_000,
+      logged_by("kernel: Kernel panic", "hello", 813),
+    ),
+    journal_row(
       id_3,
       1_796_284_810_000_000,
       10_000_000,
       `"_TRANSPORT":"journal","SYSLOG_IDENTIFIER":"systemd","_PID":"814","SYSLOG_PID":"1","MESSAGE":"Freezing execution."`,
     ),
-    journal_row(id_4, 1_796_371_210_000_000, 10_000_000, "watchdog", "giving up", 90),
+    journal_row(id_4, 1_796_371_210_000_000, 10_000_000, logged_by("watchdog", "giving up", 90)),
   ])
 
   output = """
@@ -453,20 +485,20 @@ test "no program passes for the kernel or process 1, and --crash sees the tag" w
 }
 
 test "overlap puts exports in order, whatever their names" with scenarios {
-  friday = export([
-    journal_row(id_3, 10_000_000, 10_000_000, "app", "three"),
-    journal_row(id_4, 1_796_803_210_000_000, 10_000_000, "app", "four"),
+  friday = with_newlines([
+    journal_row(id_3, 10_000_000, 10_000_000, logged_by("app", "three")),
+    journal_row(id_4, 1_796_803_210_000_000, 10_000_000, logged_by("app", "four")),
   ])
 
-  monday = export([
-    journal_row(id_1, 1_796_112_010_000_000, 10_000_000, "app", "one"),
-    journal_row(id_2, 10_000_000, 10_000_000, "app", "two"),
+  monday = with_newlines([
+    journal_row(id_1, 1_796_112_010_000_000, 10_000_000, logged_by("app", "one")),
+    journal_row(id_2, 10_000_000, 10_000_000, logged_by("app", "two")),
   ])
 
-  wednesday = export([
-    journal_row(id_2, 10_000_000, 10_000_000, "app", "two"),
-    journal_row(id_2, 50_000_000, 50_000_000, "app", "two again"),
-    journal_row(id_3, 10_000_000, 10_000_000, "app", "three"),
+  wednesday = with_newlines([
+    journal_row(id_2, 10_000_000, 10_000_000, logged_by("app", "two")),
+    journal_row(id_2, 50_000_000, 50_000_000, logged_by("app", "two again")),
+    journal_row(id_3, 10_000_000, 10_000_000, logged_by("app", "three")),
   ])
 
   output = """
@@ -489,17 +521,18 @@ test "overlap puts exports in order, whatever their names" with scenarios {
 
 test "entries that can't be read are skipped, and the rest are still used" with scenarios {
   time = 1_796_112_010_000_000
-  entries = export([
-    journal_row(id_1, time, 10_000_000, "app", "kept"),
+  entries = with_newlines([
+    journal_row(id_1, time, 10_000_000, logged_by("app", "kept")),
     "2026-12-01T08:00:11Z [11.0] app: not JSON",
-    journal_row(id_1, time + 2_000_000, 12_000_000, "app", "bad ID").replace(id_1, "ABC"),
-    journal_row(id_1, time + 3_000_000, 13_000_000, "app", "a number")
+    journal_row(id_1, time + 2_000_000, 12_000_000, logged_by("app", "bad ID"))
+      .replace(id_1, "ABC"),
+    journal_row(id_1, time + 3_000_000, 13_000_000, logged_by("app", "a number"))
       .replace(`"13000000"`, "13000000"),
-    journal_row(id_1, time + 4_000_000, 1_000_000_000_000_000, "app", "too long"),
-    journal_row(id_1, time + 5_000_000, 15_000_000, "app", "kept too"),
+    journal_row(id_1, time + 4_000_000, 1_000_000_000_000_000, logged_by("app", "too long")),
+    journal_row(id_1, time + 5_000_000, 15_000_000, logged_by("app", "kept too")),
   ])
 
-  cut = journal_row(id_1, time + 6_000_000, 16_000_000, "app", "cut ").trim_suffix(`"}`)
+  cut = journal_row(id_1, time + 6_000_000, 16_000_000, logged_by("app", "cut ")).trim_suffix(`"}`)
   with_tool(() => {
     result = run_command("--journal --not-after 2027-12-31 --lines", input: entries + cut)
     expect result.exit_code == 1
@@ -607,19 +640,27 @@ test "a boot that's all chatter keeps its row and its last line" with scenarios 
 
 fn journal_with_cron() -> Text {
   id = "3f1c9a7e5b2d48c6a0e4f8b1d7c3956e"
-  export([
-    journal_row(id, 1_000_000, 1_000_000, "kernel", "Linux version 6.6.31"),
-    journal_row(id, 1_799_143_220_000_000, 20_000_000, "ntpd", "step time server", 340),
-    journal_row(id, 1_799_143_260_000_000, 60_000_000, "CRON", "session opened for user root", 301),
+  with_newlines([
+    journal_row(id, 1_000_000, 1_000_000, logged_by("kernel", "Linux version 6.6.31")),
+    journal_row(id, 1_799_143_220_000_000, 20_000_000, logged_by("ntpd", "step time server", 340)),
+    journal_row(
+      id,
+      1_799_143_260_000_000,
+      60_000_000,
+      logged_by("CRON", "session opened for user root", 301),
+    ),
     journal_row(
       id,
       1_799_143_261_000_000,
       61_000_000,
-      "backup",
-      "started by CRON, disk is full",
-      302,
+      logged_by("backup", "started by CRON, disk is full", 302),
     ),
-    journal_row(id, 1_799_143_262_000_000, 62_000_000, "CRON", "session closed for user root", 301),
+    journal_row(
+      id,
+      1_799_143_262_000_000,
+      62_000_000,
+      logged_by("CRON", "session closed for user root", 301),
+    ),
   ])
 }
 
@@ -746,13 +787,18 @@ test "a guest's shutdown in a journal doesn't hide the host's crash" with scenar
   oops = "Internal error: Oops: 17 [#1] SMP ARM"
   guest =
     `"_TRANSPORT":"stdout","SYSLOG_IDENTIFIER":"qemu","_PID":"640","MESSAGE":"reboot: Power down"`
-  entries = export([
-    journal_row(first, 1_799_143_200_000_000, 0, "kernel", "Linux version 6.6"),
-    journal_row(first, 1_799_143_260_000_000, 60_000_000, "kernel", oops),
-    row_with(first, 1_799_143_265_000_000, 65_000_000, guest),
-    journal_row(second, 1_799_143_500_000_000, 0, "kernel", "Linux version 6.6"),
-    journal_row(second, 1_799_143_560_000_000, 60_000_000, "kernel", oops),
-    journal_row(second, 1_799_143_565_000_000, 65_000_000, "kernel", "reboot: Power down"),
+  entries = with_newlines([
+    journal_row(first, 1_799_143_200_000_000, 0, logged_by("kernel", "Linux version 6.6")),
+    journal_row(first, 1_799_143_260_000_000, 60_000_000, logged_by("kernel", oops)),
+    journal_row(first, 1_799_143_265_000_000, 65_000_000, guest),
+    journal_row(second, 1_799_143_500_000_000, 0, logged_by("kernel", "Linux version 6.6")),
+    journal_row(second, 1_799_143_560_000_000, 60_000_000, logged_by("kernel", oops)),
+    journal_row(
+      second,
+      1_799_143_565_000_000,
+      65_000_000,
+      logged_by("kernel", "reboot: Power down"),
+    ),
   ])
 
   output = """

@@ -19,22 +19,23 @@ pub fn boot_id(digits: Str) -> BootId {
   BootId.of(digits.pad_end(32, '0')) else panic("bad sample")
 }
 
-// A line of `journalctl -o json`, with times in microseconds. Only `kernel` has that transport.
-pub fn journal_row(
-  boot: Str,
-  time: Int,
-  uptime: Int,
-  name: Str,
-  message: Str,
-  pid: Int = 7,
-) -> Text {
-  json.object()
-    .text("__REALTIME_TIMESTAMP", "{time}")
-    .text("__MONOTONIC_TIMESTAMP", "{uptime}")
-    .text("_BOOT_ID", boot_id(boot))
+// A line of `journalctl -o json`, with times in microseconds. `fields` is the rest of its JSON.
+pub fn journal_row(boot: Str, time: Int, uptime: Int, fields: Str) -> Text {
+  stamps = "\"__REALTIME_TIMESTAMP\":\"{time}\",\"__MONOTONIC_TIMESTAMP\":\"{uptime}\""
+  "\{{stamps},\"_BOOT_ID\":\"{boot_id(boot)}\",{fields}}"
+}
+
+// The usual fields of a `journal_row`. Only `kernel` has the kernel's transport.
+pub fn logged_by(name: Str, message: Str, pid: Int = 7) -> Text {
+  object = json.object()
     .text("_TRANSPORT", if name == "kernel" { "kernel" } else { "syslog" })
     .text("SYSLOG_IDENTIFIER", name)
     .text("_PID", "{pid}")
     .text("MESSAGE", message)
     .finish()
+
+  object[1..object.size - 1]
 }
+
+// Joins the rows into a file's contents.
+pub fn with_newlines(rows: [Text]) -> Text { rows.map(row => "{row}\n").join("") }

@@ -264,8 +264,8 @@ pub fn export(runs: [Run], rotations: [Rotation]) -> List<Text> {
   for index, run in runs {
     for event in run.events {
       (time, uptime) = (event.shown * micros, event.uptime * micros)
-      row = samples.journal_row(boot_id(index), time, uptime, "kernel", without_host(event.message))
-      log.push("{row}\n")
+      fields = samples.logged_by("kernel", without_host(event.message))
+      log.push("{samples.journal_row(boot_id(index), time, uptime, fields)}\n")
     }
   }
 
