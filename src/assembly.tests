@@ -1,44 +1,18 @@
 import ./lines { second }
+import ./sketches { Count, Sketch, cut_into_parts, line_at }
 
 const limits = eras.Limits { not_after: 58 * year }
 
 // This is within a year of the right time, so it can be believed.
 const built_in = 57 * year - year / 2
 
-type Count = Int where 0 <= it <= 3
-
-// A boot logs its banner, and then a line every 4 seconds. Until its clock is set, those are the
-// same as any other boot's.
-data Plan { lines: Count, set_before_line: Count? }
-
-fn line_at(start: Int, seconds: Int, message: Str) -> Line {
-  Line { calendar: start + seconds * second, uptime: seconds * second, message }
+// Each boot logs a line every 4 seconds.
+fn steady_boots(drawn: [Sketch], wakes_to: Int) -> List<Line> {
+  List.filled_by(drawn.size, at => drawn[at].log(at, wakes_to, [4, 4, 4])).flatten()
 }
 
-fn log_of(plans: [Plan], wakes_to: Int) -> List<Line> {
-  var log = List<Line>()
-  for number, plan in plans {
-    log.push(line_at(wakes_to, 0, "Linux version 6"))
-    for index in 0..plan.lines {
-      is_set = plan.set_before_line is some(first) and first <= index
-      start = if is_set { 57 * year + number * 60 * second } else { wakes_to }
-      log.push(line_at(start, 4 * (index + 1), "line {index}"))
-    }
-  }
-
-  log
-}
-
-// Cuts the log into parts that don't overlap, and aren't empty.
-fn rotate(log: [Line], sizes: [Count]) -> List<List<Line>> {
-  var parts = List<List<Line>>(), written = 0
-  for size in sizes {
-    parts.push(copy log[written..].first_items(size))
-    written = min(written + size, log.size)
-  }
-
-  parts.push(copy log[written..])
-  parts.filter(part => not part.is_empty())
+fn filled_parts(log: [Line], sizes: [Count]) -> List<List<Line>> {
+  cut_into_parts(log, sizes).filter(part => not part.is_empty())
 }
 
 // What says which file is oldest.
@@ -89,24 +63,24 @@ fn Evidence.lines(self) -> List<Line> {
 }
 
 test "a date that any file shows to be false moves no file out of order" (
-  plans: List<Plan>,
+  drawn: List<Sketch>,
   sizes: List<Count>,
   evidence: Evidence,
   is_evidence_first: Bool,
 ) {
   naming = each(Naming.all)
-  var files = named(rotate(log_of(plans, built_in), sizes), naming)
+  var files = named(filled_parts(steady_boots(drawn, built_in), sizes), naming)
   other = LogFile { name: "other", lines: evidence.lines() }
   files.insert(if is_evidence_first { 0 } else { files.size }, other)
   expect is_in_order(assemble(files, limits, [], naming == :kept_order).log, files, naming)
 }
 
 test "each file's span is where its lines are, however the files overlap" (
-  plans: List<Plan>,
+  drawn: List<Sketch>,
   cuts: List<(u8, Count)>,
   naming: Naming,
 ) {
-  log = log_of(plans, each(0, built_in))
+  log = steady_boots(drawn, each(0, built_in))
   parts = cuts.map(((from, size)) => copy log[Int(from) % (log.size + 1)..].first_items(size))
   assembled = assemble(named(parts, naming), limits, [], naming == :kept_order)
   expect assembled.spans.map(span => span.file)
@@ -227,14 +201,14 @@ test "a cut copy adds nothing to the log that it was made from" (
 
 test "a built-in date moves no file though each correction from it comes at a rotation" {
   naming = each(Naming.all)
-  log = log_of(List.filled(2, Plan { lines: 2, set_before_line: 0 }), built_in)
-  files = named(rotate(log, [1, 3]), naming)
+  log = steady_boots(List.filled(2, Sketch { lines: 2, set_before_line: 0 }), built_in)
+  files = named(filled_parts(log, [1, 3]), naming)
   expect assemble(files, limits, [], naming == :kept_order).log == log
 }
 
 test "a right date still orders files whose wrong order looks like a correction from it" {
   naming = each(Naming.all)
-  log = log_of(List.filled(2, Plan { lines: 3, set_before_line: 0 }), 0)
+  log = steady_boots(List.filled(2, Sketch { lines: 3, set_before_line: 0 }), 0)
   files = named([copy log[1..6], copy log[..2], copy log[6..]], naming)
   expect assemble(files, limits, [], naming == :kept_order).log == log
 }

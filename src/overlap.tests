@@ -1,4 +1,5 @@
 import ./lines { second, year }
+import ./sketches { Count, Sketch, cut_into_parts }
 
 const believable = Period { from: 50 * year, to: 60 * year }
 
@@ -106,42 +107,19 @@ test "dated excerpts in any order add nothing to a log" (
   expect merged(files) == (whole, [])
 }
 
-type Count = Int where 0 <= it <= 3
-
-// A boot logs its banner, and then a line after each pause. Until its clock is set, those are the
-// same as any other boot's.
-data Plan { pauses: [Count; 3], lines: Count, set_before_line: Count? }
-
-fn Plan.log(self, number: Int, wakes_to: Int) -> List<Line> {
-  var log: List<Line> = [Line { calendar: wakes_to, uptime: 0, message: "Linux version 6" }]
-  var uptime = 0
-  for index, pause in @pauses[..@lines] {
-    uptime += pause * second
-    is_set = @set_before_line is some(first) and first <= index
-    start = if is_set { 57 * year + number * 60 * second } else { wakes_to }
-    log.push(Line { calendar: start + uptime, uptime, message: "line {index}" })
-  }
-
-  log
-}
-
 test "files that don't overlap are joined end to end, or else there's a warning" (
-  plans: List<Plan>,
+  drawn: List<(Sketch, [Count; 3])>,
   sizes: List<Count>,
 ) {
   // The first file shows that the date at startup is wrong, even if it's believable.
   wakes_to = each(0, 56 * year)
-  var log = Plan { pauses: [1, 1, 1], lines: 1, set_before_line: 0 }.log(0, wakes_to)
-  var files: List<Piece> = [Piece { name: "log", lines: log }], written = log.size
-  for index, plan in plans { log.append(plan.log(index + 1, wakes_to)) }
-  for size in sizes {
-    files.push(Piece { name: "log", lines: log[written..].first_items(size) })
-    written = min(written + size, log.size)
-  }
-
-  files.push(Piece { name: "log", lines: log[written..] })
+  first = Sketch { lines: 1, set_before_line: 0 }.log(0, wakes_to, [1])
+  var rest = List<Line>()
+  for index, (sketch, pauses) in drawn { rest.append(sketch.log(index + 1, wakes_to, pauses)) }
+  var files = cut_into_parts(rest, sizes).map(lines => Piece { name: "log", lines })
+  files.insert(0, Piece { name: "log", lines: first })
   (joined, doubts) = merge_pieces(files)
-  expect joined == log or not doubts.is_empty()
+  expect joined == first + rest or not doubts.is_empty()
 }
 
 // A step of the uptime, in a boot that knew the time. It may fall as far as a late line's can.
