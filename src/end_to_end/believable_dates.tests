@@ -123,3 +123,26 @@ test "restored times don't count toward the believable dates, with or without --
       == "1 2025-01-01T00:00:19.000Z  [19.000000] set"
   })
 }
+
+test "a clock from before --not-before was never set" with scenarios {
+  log = """
+    2026-06-01T00:00:00Z [0] kernel: Linux version 6.6
+    2026-06-01T00:20:00Z [1200] kernel: reboot: Restarting system
+    1970-01-01T00:00:00Z [0] kernel: Linux version 6.6
+    2027-01-05T08:00:30Z [30] ntpd[9]: step time server
+    2027-01-05T08:10:00Z [600] sensor[7]: battery at 90%
+    """
+
+  output = """
+    BOOT  STARTED                     RAN  CLOCK               ENDING       LAST MESSAGE
+       1  ?..2027-01-05T07:40:01Z  20m00s  never set           clean        kernel: reboot: Restarting system
+       2  2027-01-05T08:00:00Z     10m00s  corrected +57y018d  unexplained  sensor[7]: battery at 90%
+
+    No crash loops.
+
+    2 boots: 1 clean, 0 crash, 1 unexplained. The last one may still be running.
+    Clocks that showed a date before 2026-12-01 or after 2027-12-31 weren't believed.
+    """
+
+  expect_output("--not-before 2026-12-01", log, output)
+}

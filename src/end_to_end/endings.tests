@@ -32,6 +32,40 @@ test "a crash is seen after a priority, the kernel's seconds or a tab" with scen
   expect_output("", log, output)
 }
 
+test "each kind of sign counts only in its own place among the labels" with scenarios {
+  log = """
+    2027-01-05T10:00:00Z [0] kernel: Linux version 6.6
+    2027-01-05T10:01:00Z [60] pi daemon.info systemd[1]:   Shutting down.
+    2027-01-05T11:00:00Z [0] kernel: Linux version 6.6
+    2027-01-05T11:01:00Z [60] pi kernel: [   60.000000] systemd[1]: Freezing execution.
+    2027-01-05T12:00:00Z [0] kernel: Linux version 6.6
+    2027-01-05T12:01:00Z [60] conmon[812]: systemd[1]: Freezing execution.
+    2027-01-05T13:00:00Z [0] kernel: Linux version 6.6
+    2027-01-05T13:01:00Z [60] pi conmon[812]: System is rebooting
+    2027-01-05T14:00:00Z [0] kernel: Linux version 6.6
+    2027-01-05T14:01:00Z [60] app[5]: Kernel panic - not syncing
+    2027-01-05T15:00:00Z [0] kernel: Linux version 6.6
+    2027-01-05T15:01:00Z [60] pi kern.emerg kernel: [60.0] kernel PANIC - not syncing
+    """
+
+  output = """
+    BOOT  STARTED                 RAN  CLOCK        ENDING       LAST MESSAGE
+       1  2027-01-05T10:00:00Z  1m00s  unconfirmed  clean        pi daemon.info systemd[1]:   Shutting down.
+       2  2027-01-05T11:00:00Z  1m00s  unconfirmed  crash        pi kernel: [   60.000000] systemd[1]: Freezing execution.
+       3  2027-01-05T12:00:00Z  1m00s  unconfirmed  unexplained  conmon[812]: systemd[1]: Freezing execution.
+       4  2027-01-05T13:00:00Z  1m00s  unconfirmed  clean        pi conmon[812]: System is rebooting
+       5  2027-01-05T14:00:00Z  1m00s  unconfirmed  unexplained  app[5]: Kernel panic - not syncing
+       6  2027-01-05T15:00:00Z  1m00s  unconfirmed  crash        pi kern.emerg kernel: [60.0] kernel PANIC - not syncing
+
+    No crash loops.
+
+    6 boots: 2 clean, 2 crash, 2 unexplained.
+    Clocks that showed a date before 2001-01-01 or after 2027-12-31 weren't believed.
+    """
+
+  expect_output("", log, output)
+}
+
 test "a program's oops is no crash, and a suspend is no shutdown" with scenarios {
   log = """
     1970-01-01T00:00:00Z [0] kernel: Linux version 6.6.31
@@ -89,6 +123,37 @@ test "a panic is a crash though a reboot comes minutes later, but an oops is out
     """
 
   expect_output("", log, output)
+}
+
+test "--crash wins over --clean in one line, and their case has to match" with scenarios {
+  log = """
+    2027-01-05T08:00:00Z [0] kernel: Linux version 6.6
+    2027-01-05T08:01:00Z [60] kernel: Oops: 17
+    2027-01-05T08:01:05Z [65] ups[3]: powering off
+    2027-01-05T09:00:00Z [0] kernel: Linux version 6.6
+    2027-01-05T09:01:00Z [60] watchdog[90]: giving up, powering off
+    2027-01-05T10:00:00Z [0] kernel: Linux version 6.6
+    2027-01-05T10:01:00Z [60] ups[3]: Powering off
+    2027-01-05T11:00:00Z [0] kernel: Linux version 6.6
+    2027-01-05T11:01:00Z [60] watchdog[91]: giving up, powering off
+    """
+
+  output = """
+    BOOT  STARTED                 RAN  CLOCK        ENDING       LAST MESSAGE
+       1  2027-01-05T08:00:00Z  1m05s  unconfirmed  clean        ups[3]: powering off
+       2  2027-01-05T09:00:00Z  1m00s  unconfirmed  crash        watchdog[90]: giving up, powering off
+       3  2027-01-05T10:00:00Z  1m00s  unconfirmed  unexplained  ups[3]: Powering off
+       4  2027-01-05T11:00:00Z  1m00s  unconfirmed  crash        watchdog[91]: giving up, powering off
+
+    Crash loops, by last message:
+      watchdog[#]: giving up, powering off
+        2 boots: 2,4
+
+    4 boots: 1 clean, 2 crash, 1 unexplained.
+    Clocks that showed a date before 2001-01-01 or after 2027-12-31 weren't believed.
+    """
+
+  expect_output("--clean 'powering off' --crash 'giving up'", log, output)
 }
 
 test "a container's shutdown doesn't hide the host's crash" with scenarios {

@@ -34,6 +34,29 @@ test "a journal is read plain or gzipped, from a file or a pipe" with scenarios 
   })
 }
 
+test "an export may have byte order marks, blank lines and the zeros of a power cut"
+    with scenarios {
+  (first, second) = ("a".repeat(32), "b".repeat(32))
+  (up, set) = (logged_by("app", "up"), logged_by("app", "clock set"))
+  first_set = journal_row(first, 1_798_963_220_000_000, 20_000_000, set)
+  entries = """
+    \u{feff}{journal_row(first, 3_000_000, 3_000_000, up)}
+    {first_set}
+
+    \u{feff}{first_set}\0\0\0{journal_row(second, 3_000_000, 3_000_000, up)}
+    {journal_row(second, 1_799_136_030_000_000, 30_000_000, set)}
+    """
+
+  output = """
+    1 2027-01-03T08:00:03.000Z* [3.000000] app[7]: up
+    1 2027-01-03T08:00:20.000Z  [20.000000] app[7]: clock set
+    2 2027-01-05T08:00:03.000Z* [3.000000] app[7]: up
+    2 2027-01-05T08:00:30.000Z  [30.000000] app[7]: clock set
+    """
+
+  expect_output("--journal --lines", entries, output)
+}
+
 test "an export that can't be read stops the run" with scenarios {
   with_tool(() => {
     write_file("cut.gz", gzip.compress(undated_row("a", "one"))[..15])

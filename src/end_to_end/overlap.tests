@@ -115,6 +115,51 @@ test "a copy that ends in half a line still overlaps" with scenarios {
   })
 }
 
+test "a cut copy and an excerpt are placed by their dates, though they're named late"
+    with scenarios {
+  monday = """
+    1970-01-01T00:00:00Z [0] kernel: Linux version 6.6
+    2027-01-03T08:00:20Z [20] ntpd[9]: step time server
+    2027-01-03T09:00:00Z [3600] sensor[7]: battery at 40%
+    2027-01-03T10:00:00Z [7200] kernel: reboot: Power
+    """
+
+  friday = """
+    2027-01-03T09:00:00Z [3600] sensor[7]: battery at 40%
+    2027-01-03T10:00:00Z [7200] kernel: reboot: Power down
+    1970-01-01T00:00:00Z [0] kernel: Linux version 6.6
+    1970-01-01T00:00:08Z [8] kernel: Kernel panic - not syncing: hung task
+    1970-01-01T00:00:00Z [0] kernel: Linux version 6.6
+    2027-01-05T08:00:30Z [30] ntpd[9]: step time server
+    2027-01-05T08:10:00Z [600] sensor[7]: battery at 90%
+    """
+
+  excerpt = """
+    2027-01-03T08:00:20Z [20] ntpd[9]: step time server
+    2027-01-03T09:00:00Z [3600] sensor[7]: battery at 40%
+    """
+
+  output = """
+    1 2027-01-03T08:00:00.000Z* [0.000000] kernel: Linux version 6.6
+    1 2027-01-03T08:00:20.000Z  [20.000000] ntpd[9]: step time server
+    1 2027-01-03T09:00:00.000Z  [3600.000000] sensor[7]: battery at 40%
+    1 2027-01-03T10:00:00.000Z  [7200.000000] kernel: reboot: Power down
+    2 2027-01-03T09:59:58Z..2027-01-05T07:59:53Z [0.000000] kernel: Linux version 6.6
+    2 2027-01-03T10:00:06Z..2027-01-05T08:00:01Z [8.000000] kernel: Kernel panic - not syncing: hung task
+    3 2027-01-05T08:00:00.000Z* [0.000000] kernel: Linux version 6.6
+    3 2027-01-05T08:00:30.000Z  [30.000000] ntpd[9]: step time server
+    3 2027-01-05T08:10:00.000Z  [600.000000] sensor[7]: battery at 90%
+    """
+
+  with_tool(() => {
+    write_file("monday", monday)
+    write_file("friday", "{friday}\n")
+    write_file("excerpt", "{excerpt}\n")
+    expect run_command("--not-after 2027-12-31 --lines friday monday excerpt")
+      == CommandResult { stdout: "{output}\n" }
+  })
+}
+
 test "a cut line isn't completed from another boot" with scenarios {
   older = """
     1970-01-01T00:00:50Z [50] app[7]: started

@@ -44,6 +44,37 @@ test "skipped lines are reported, and the rest is still used" with scenarios {
   })
 }
 
+test "a plain log may have a byte order mark, blank lines and the zeros of a power cut"
+    with scenarios {
+  log = """
+    \u{feff}1970-01-01T00:00:00Z [0] kernel: Linux version 6.6
+    2027-01-03T08:00:20Z [20] ntpd[9]: step time server
+
+    logger restarted
+    2027-01-03T09:00:00Z [3600] sensor[7]: battery at 40%\0\0\01970-01-01T00:00:00Z [0] kernel: Linux version 6.6
+    2027-01-05T08:00:30Z [30] ntpd[9]: step time server
+    2027-01-05T08:10:00Z [600] sensor[7]: battery at 90%
+    """
+
+  output = """
+    1 2027-01-03T08:00:00.000Z* [0.000000] kernel: Linux version 6.6
+    1 2027-01-03T08:00:20.000Z  [20.000000] ntpd[9]: step time server
+    1 2027-01-03T09:00:00.000Z  [3600.000000] sensor[7]: battery at 40%
+    2 2027-01-05T08:00:00.000Z* [0.000000] kernel: Linux version 6.6
+    2 2027-01-05T08:00:30.000Z  [30.000000] ntpd[9]: step time server
+    2 2027-01-05T08:10:00.000Z  [600.000000] sensor[7]: battery at 90%
+    """
+
+  with_tool(() => {
+    write_file("syslog", "{log}\n")
+    expect run_command("--not-after 2027-12-31 --lines syslog") == CommandResult {
+      exit_code: 1,
+      stdout: "{output}\n",
+      stderr: "boots: syslog:4: skipped: expected a time such as 2027-01-05T10:00:00Z\n",
+    }
+  })
+}
+
 test "uptimes that add up to too much stop the run" with scenarios {
   log = "1970-01-01T00:00:00Z [0] a\n1970-01-01T00:00:00Z [999999999] b\n".repeat(32)
   with_tool(() => {

@@ -18,6 +18,48 @@ test "rotated files are read oldest first, less their overlap" with scenarios {
   })
 }
 
+test "rotations that are named by a date are read oldest first, less their overlap" with scenarios {
+  oldest = """
+    1970-01-01T00:00:00Z [0] kernel: Linux version 6.6
+    2027-01-03T08:00:20Z [20] ntpd[9]: step time server
+    2027-01-03T09:00:00Z [3600] sensor[7]: battery at 40%
+    """
+
+  older = """
+    2027-01-03T08:00:20Z [20] ntpd[9]: step time server
+    2027-01-03T09:00:00Z [3600] sensor[7]: battery at 40%
+    2027-01-03T10:00:00Z [7200] kernel: reboot: Power down
+    1970-01-01T00:00:00Z [0] kernel: Linux version 6.6
+    1970-01-01T00:00:08Z [8] kernel: Kernel panic - not syncing: hung task
+    """
+
+  newest = """
+    1970-01-01T00:00:00Z [0] kernel: Linux version 6.6
+    2027-01-05T08:00:30Z [30] ntpd[9]: step time server
+    2027-01-05T08:10:00Z [600] sensor[7]: battery at 90%
+    """
+
+  output = """
+    1 2027-01-03T08:00:00.000Z* [0.000000] kernel: Linux version 6.6
+    1 2027-01-03T08:00:20.000Z  [20.000000] ntpd[9]: step time server
+    1 2027-01-03T09:00:00.000Z  [3600.000000] sensor[7]: battery at 40%
+    1 2027-01-03T10:00:00.000Z  [7200.000000] kernel: reboot: Power down
+    2 2027-01-03T09:59:58Z..2027-01-05T07:59:53Z [0.000000] kernel: Linux version 6.6
+    2 2027-01-03T10:00:06Z..2027-01-05T08:00:01Z [8.000000] kernel: Kernel panic - not syncing: hung task
+    3 2027-01-05T08:00:00.000Z* [0.000000] kernel: Linux version 6.6
+    3 2027-01-05T08:00:30.000Z  [30.000000] ntpd[9]: step time server
+    3 2027-01-05T08:10:00.000Z  [600.000000] sensor[7]: battery at 90%
+    """
+
+  with_tool(() => {
+    write_file("log-20270103", "{oldest}\n")
+    write_file("log-20270104", "{older}\n")
+    write_file("log", "{newest}\n")
+    expect run_command("--not-after 2027-12-31 --lines log log-20270104 log-20270103")
+      == CommandResult { stdout: "{output}\n" }
+  })
+}
+
 test "rotations that are named by a Unix time are read oldest first" with scenarios {
   with_tool(() => {
     write_part("log.1799056800", 0, 3)
@@ -31,6 +73,42 @@ test "--keep-order overrules the names" with scenarios {
     write_part("part.1", 0, 3)
     write_part("part.2", 3, 6)
     expect_four_boots("--keep-order part.1 part.2")
+  })
+}
+
+test "--keep-order can put a log before its own rotation" with scenarios {
+  older = """
+    1970-01-01T00:00:00Z [0] kernel: Linux version 6.6
+    2027-01-03T08:00:20Z [20] ntpd[9]: step time server
+    2027-01-03T09:00:00Z [3600] sensor[7]: battery at 40%
+    2027-01-03T10:00:00Z [7200] kernel: reboot: Power down
+    1970-01-01T00:00:00Z [0] kernel: Linux version 6.6
+    1970-01-01T00:00:08Z [8] kernel: Kernel panic - not syncing: hung task
+    """
+
+  newer = """
+    1970-01-01T00:00:00Z [0] kernel: Linux version 6.6
+    2027-01-05T08:00:30Z [30] ntpd[9]: step time server
+    2027-01-05T08:10:00Z [600] sensor[7]: battery at 90%
+    """
+
+  output = """
+    BOOT  STARTED                                        RAN  CLOCK               ENDING       LAST MESSAGE
+       1  2027-01-03T08:00:00Z                         2h00m  corrected +57y016d  clean        kernel: reboot: Power down
+       2  2027-01-03T09:59:58Z..2027-01-05T07:59:53Z    8.0s  never set           crash        kernel: Kernel panic - not syncing: hung task
+       3  2027-01-05T08:00:00Z                        10m00s  corrected +57y018d  unexplained  sensor[7]: battery at 90%
+
+    No crash loops.
+
+    3 boots: 1 clean, 1 crash, 1 unexplained. The last one may still be running.
+    Clocks that showed a date before 2001-01-01 or after 2027-12-31 weren't believed.
+    """
+
+  with_tool(() => {
+    write_file("log", "{older}\n")
+    write_file("log.1", "{newer}\n")
+    expect run_command("--not-after 2027-12-31 --keep-order log log.1")
+      == CommandResult { stdout: "{output}\n" }
   })
 }
 
