@@ -8,6 +8,7 @@ import ./lines { Line, year }
 import ./log_files { LogFile }
 import ./matching { holds_run }
 import ./overlap { Doubt, Piece, Span, has_run }
+import ./phrases { Phrases }
 import ./repeats
 import ./restores
 import ./rotation
@@ -33,7 +34,7 @@ fn find_families(files: [LogFile], keeps_order: Bool) -> List<List<Size>> {
 fn join(
   take files: List<LogFile>,
   believable: Period,
-  restored: [Text],
+  phrases: Phrases,
   keeps_order: Bool,
 ) -> Assembled {
   claim every file in old files { holds_run(result.log, file.lines) }
@@ -43,7 +44,7 @@ fn join(
 
   // Any file can show that a date is false, even one of another log.
   shown_by_files = if families.size < files.size {
-    false_dates.find(families.flatten().map(index => files[index].lines[..]), believable, restored)
+    false_dates.find(families.flatten().map(index => files[index].lines[..]), believable, phrases)
   } else {
     FalseDates()
   }
@@ -79,7 +80,7 @@ fn join(
   }
 
   shown_by_logs = if joined.size > 1 {
-    false_dates.find(joined.map(piece => piece.lines[..]), believable, restored)
+    false_dates.find(joined.map(piece => piece.lines[..]), believable, phrases)
   } else {
     FalseDates()
   }
@@ -99,11 +100,11 @@ fn join(
 fn draft_boots(
   files: [LogFile],
   widest: Period,
-  restored: [Text],
+  phrases: Phrases,
   keeps_order: Bool,
 ) -> List<boots.Boot> {
-  if files.any(file => file.lines.any(line => restores.is_restore(line.message, restored))) {
-    boots.split(join(copy files, widest, restored, keeps_order).log)
+  if files.any(file => file.lines.any(line => restores.is_restore(line.message, phrases))) {
+    boots.split(join(copy files, widest, phrases, keeps_order).log)
   } else {
     files.flat_map(file => boots.split(file.lines))
   }
@@ -142,22 +143,19 @@ fn find_repeated(assembled: Assembled, names: [Text]) -> List<Doubt> {
 fn assemble_as_they_are(
   take files: List<LogFile>,
   limits: eras.Limits,
-  restored: [Text],
+  phrases: Phrases,
   keeps_order: Bool,
 ) -> Assembled {
   claim every file in old files { holds_run(result.log, file.lines) }
 
   var believable = limits.widest()
   if files.size > 1 and limits.not_before is none and spans_over_a_year(files, believable) {
-    believable = eras.overlap_period(
-      draft_boots(files, believable, restored, keeps_order),
-      believable,
-      restored,
-    )
+    believable =
+      eras.overlap_period(draft_boots(files, believable, phrases, keeps_order), believable, phrases)
   }
 
   names = files.map(file => file.name)
-  var assembled = join(files, believable, restored, keeps_order)
+  var assembled = join(files, believable, phrases, keeps_order)
   assembled.doubts.append(find_repeated(assembled, names))
   assembled
 }
@@ -165,7 +163,7 @@ fn assemble_as_they_are(
 pub fn assemble(
   take files: List<LogFile>,
   limits: eras.Limits,
-  restored: [Text],
+  phrases: Phrases,
   keeps_order: Bool,
 ) -> Assembled {
   // Whatever the files are called, and however they overlap, no line of any of them is lost.
@@ -174,11 +172,11 @@ pub fn assemble(
   var guesses = cut_lines.guess(files, find_families(files, keeps_order).flatten())
   while guesses.any(own => not own.is_empty()) {
     completed = cut_lines.complete(files, guesses)
-    assembled = assemble_as_they_are(completed, limits, restored, keeps_order)
+    assembled = assemble_as_they_are(completed, limits, phrases, keeps_order)
     unjoined = cut_lines.find_unjoined(guesses, assembled.spans, assembled.log.size)
     if unjoined.is_empty() { return assembled }
     cut_lines.take_back(edit guesses, unjoined, files)
   }
 
-  assemble_as_they_are(files, limits, restored, keeps_order)
+  assemble_as_they_are(files, limits, phrases, keeps_order)
 }

@@ -3,6 +3,7 @@ import ./boots { Boot }
 import ./chatter { is_ignored }
 import ./lines { Line, minute }
 import ./messages
+import ./phrases { Phrases }
 
 // A boot that went on logging for longer than this survived whatever was said before. It has to
 // cover the 90 seconds that systemd waits for a service to stop.
@@ -55,9 +56,6 @@ const sleep_phrases: List<Text> = [
   "The system is going down for hibernate",
   "The system is going down for hybrid-sleep",
 ]
-
-// The user's own phrases, which count anywhere in a message.
-pub data Phrases { crash: List<Text> = [], clean: List<Text> = [], ignored: List<Text> = [] }
 
 pub table Kind | word: Str {
   clean        | "clean"
@@ -124,10 +122,10 @@ spec fn has_last_word(boot: Boot, at: Int, phrases: Phrases) -> Bool {
     and every line in boot.lines { not is_panic(line.message) }
 }
 
-spec fn is_last_kept(boot: Boot, at: Int, ignored: [Text]) -> Bool {
+spec fn is_last_kept(boot: Boot, at: Int, phrases: Phrases) -> Bool {
   0 <= at < boot.lines.size
-    and not is_ignored(boot.lines[at].message, ignored)
-    and every later in at + 1..boot.lines.size { is_ignored(boot.lines[later].message, ignored) }
+    and not is_ignored(boot.lines[at].message, phrases)
+    and every later in at + 1..boot.lines.size { is_ignored(boot.lines[later].message, phrases) }
 }
 
 // A panic decides the ending, even if a reboot message follows it. Otherwise the last sign does.
@@ -156,22 +154,22 @@ pub fn decide(boot: Boot, phrases: Phrases) -> Ending {
 
   // With no sign, the last line that isn't ignored is quoted.
   claim every at, line in boot.lines {
-    if result.kind == :unexplained and is_last_kept(boot, at, phrases.ignored) {
+    if result.kind == :unexplained and is_last_kept(boot, at, phrases) {
       result.last_message == line.message
     }
   }
 
   // An ignored line is quoted for such a boot only if it has no other kind, and is then its last.
   claim if result.kind == :unexplained {
-    if every line in boot.lines { is_ignored(line.message, phrases.ignored) } {
+    if every line in boot.lines { is_ignored(line.message, phrases) } {
       result.last_message == boot.last_line().message
     } else {
-      not is_ignored(result.last_message, phrases.ignored)
+      not is_ignored(result.last_message, phrases)
     }
   }
 
   closing_from = boot.last_line().uptime - closing_time
-  last_kept = boot.lines.last_where(line => not is_ignored(line.message, phrases.ignored))
+  last_kept = boot.lines.last_where(line => not is_ignored(line.message, phrases))
   var ending = Ending {
     kind: :unexplained,
     last_message: (last_kept else boot.last_line()).message,

@@ -3,6 +3,7 @@
 import ./boots { Boot }
 import ./clock { Period, Stretch }
 import ./lines { second, year }
+import ./phrases { Phrases }
 import ./restores
 
 // Clocks without a battery commonly start in 1970, 1980 or 2000.
@@ -28,12 +29,12 @@ fn settings(boot: Boot, stretches: [Stretch]) -> List<Setting> {
 }
 
 // Only what could date a boot counts, so in one with a restore line, that's its later corrections.
-fn counted_stretches(boot: Boot, widest: Period, restored: [Text]) -> List<Stretch> {
-  clock.possible_anchors(boot, widest, restores.find(boot, restored))
+fn counted_stretches(boot: Boot, widest: Period, phrases: Phrases) -> List<Stretch> {
+  clock.possible_anchors(boot, widest, restores.find(boot, phrases))
 }
 
-fn counted_settings(boot: Boot, widest: Period, restored: [Text]) -> List<Setting> {
-  settings(boot, counted_stretches(boot, widest, restored))
+fn counted_settings(boot: Boot, widest: Period, phrases: Phrases) -> List<Setting> {
+  settings(boot, counted_stretches(boot, widest, phrases))
 }
 
 // Joins the periods that are within a year of each other into eras, oldest first.
@@ -88,14 +89,13 @@ fn from_oldest_real_era(widest: Period, clocks: [List<Setting>]) -> Period {
   if oldest == 0 { widest } else { Period { ..widest, from: eras[oldest].from } }
 }
 
-// `restored` is the user's own phrases for a restore line.
-pub fn believable_period(boots: [Boot], limits: Limits, restored: [Text]) -> Period {
+pub fn believable_period(boots: [Boot], limits: Limits, phrases: Phrases) -> Period {
   claim result.to == limits.not_after
   claim if limits.not_before is some(from) { result.from == from }
 
   widest = limits.widest()
   if limits.not_before is not none { return widest }
-  from_oldest_real_era(widest, boots.map(boot => counted_settings(boot, widest, restored)))
+  from_oldest_real_era(widest, boots.map(boot => counted_settings(boot, widest, phrases)))
 }
 
 // Had one boot woken to or restored other times, the same dates would be believable. It only has to
@@ -105,30 +105,30 @@ pub proof fn only_corrections_count(
   at: Size,
   other: Boot,
   limits: Limits,
-  restored: [Text],
+  phrases: Phrases,
 ) {
   require at < boots.size
-  claim if believable_period(boots, limits, restored) returns _
-      and believable_period(boots.with_item_at(at, other), limits, restored) returns _
-      and counted_settings(boots[at], limits.widest(), restored) returns _
-      and counted_settings(other, limits.widest(), restored) returns _
-      and counted_stretches(boots[at], limits.widest(), restored) returns corrections
-      and counted_stretches(other, limits.widest(), restored) == corrections
+  claim if believable_period(boots, limits, phrases) returns _
+      and believable_period(boots.with_item_at(at, other), limits, phrases) returns _
+      and counted_settings(boots[at], limits.widest(), phrases) returns _
+      and counted_settings(other, limits.widest(), phrases) returns _
+      and counted_stretches(boots[at], limits.widest(), phrases) returns corrections
+      and counted_stretches(other, limits.widest(), phrases) == corrections
       and every stretch in corrections {
         stretch.last < min(other.lines.size, boots[at].lines.size)
           and other.lines[stretch.first].calendar == boots[at].lines[stretch.first].calendar
           and other.lines[stretch.last].calendar == boots[at].lines[stretch.last].calendar
       } {
-    believable_period(boots.with_item_at(at, other), limits, restored)
-      == believable_period(boots, limits, restored)
+    believable_period(boots.with_item_at(at, other), limits, phrases)
+      == believable_period(boots, limits, phrases)
   }
 }
 
 // The believable times that can show two files to overlap. A built-in date that only boots with a
 // restore line show doesn't narrow the believable ones, but each boot may log the same lines at it.
 // So a time before all that count has to be believable by every clock in the logs, too.
-pub fn overlap_period(boots: [Boot], widest: Period, restored: [Text]) -> Period {
-  counted = boots.map(boot => counted_settings(boot, widest, restored))
+pub fn overlap_period(boots: [Boot], widest: Period, phrases: Phrases) -> Period {
+  counted = boots.map(boot => counted_settings(boot, widest, phrases))
   every_clock = boots.map(boot => settings(boot, clock.possible_anchors(boot, widest, [])))
   var from = from_oldest_real_era(widest, every_clock).from
   for all in counted {

@@ -8,7 +8,7 @@ fn believed(years_shown: [List<Int>], not_before: Int? = none) -> List<Int> {
   })
 
   limits = Limits { not_before, not_after: at("2028-01-01T00:00:00") }
-  period = believable_period(found, limits, [])
+  period = believable_period(found, limits, Phrases {})
   var years = years_shown.flat_map(shown => shown).sorted()
   years.dedup()
   years.filter(number => period.has(at("{number}-01-05T00:00:00")))
@@ -41,14 +41,15 @@ test "the user's limit replaces the guess" {
 
 test "each correction after a restore counts, and the restored time doesn't" {
   limits = Limits { not_after: at("2028-01-01T00:00:00") }
+  phrases = Phrases { restored: ["swclock"] }
   restore = "2010-01-05T00:00:00Z [3] swclock"
   to_2019 = "2019-01-05T00:00:00Z [10] set"
   to_2027 = "2027-01-05T00:00:00Z [20] set"
   apart = [samples.boot_of([restore, to_2019]), samples.boot_of([restore, to_2027])]
-  expect believable_period(apart, limits, ["swclock"]).from == start_of_2001
+  expect believable_period(apart, limits, phrases).from == start_of_2001
 
   together = [samples.boot_of([restore, to_2019, to_2027])]
-  expect believable_period(together, limits, ["swclock"]).from == at("2027-01-05T00:00:00")
+  expect believable_period(together, limits, phrases).from == at("2027-01-05T00:00:00")
 }
 
 // Any two of these years are over a year apart, so each is a group of its own.

@@ -3,6 +3,7 @@
 import ./boots
 import ./clock { Period }
 import ./lines { Line, second }
+import ./phrases { Phrases }
 import ./restores
 
 // What a clock showed at an uptime, as the start that it implies.
@@ -61,8 +62,7 @@ fn FalseDates.add_correction(edit self, from: Shown, to: Shown) {
 }
 
 // The files come oldest first, since a restore's jump may show in the one after its line.
-// `restored` is the user's own phrases for a restore line.
-pub fn find(files: [[Line]], believable: Period, restored: [Text]) -> FalseDates {
+pub fn find(files: [[Line]], believable: Period, phrases: Phrases) -> FalseDates {
   var found = FalseDates(), last_restore: Line? = none, last_uptime = 0
   for count, file in files {
     if files.get(count - 1) is some(older) and is_correction_between(older, file, believable) {
@@ -77,7 +77,7 @@ pub fn find(files: [[Line]], believable: Period, restored: [Text]) -> FalseDates
         found.add_correction(shown_by(file[index - 1]), shown_by(line))
       }
 
-      if restores.is_restore(line.message, restored) {
+      if restores.is_restore(line.message, phrases) {
         for earlier in since_restart(file[unseen..index + 1]) {
           found.wrong.push(shown_by(earlier))
         }

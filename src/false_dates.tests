@@ -1,5 +1,7 @@
 import ./samples
 
+const swclock = Phrases { restored: ["swclock"] }
+
 fn believable() -> Period {
   Period { from: samples.at("2001-01-01T00:00:00"), to: samples.at("2028-01-01T00:00:00") }
 }
@@ -7,7 +9,7 @@ fn believable() -> Period {
 // Says which of the last file's lines show a false date, with an x for each that does.
 fn marks(files: [List<Str>]) -> Text {
   logs = files.map(rows => samples.log_of(rows))
-  found = find(logs.map(log => log[..]), believable(), ["swclock"])
+  found = find(logs.map(log => log[..]), believable(), swclock)
   logs[logs.size - 1].map(line => if found.has(line) { "x" } else { "." }).join("")
 }
 
@@ -59,7 +61,7 @@ test "the first true date comes once a false clock is changed" {
     "2026-12-01T00:01:04Z [61] set",
   ])
 
-  found = find([log[..]], believable(), ["swclock"])
+  found = find([log[..]], believable(), swclock)
   expect found.find_first_true(log, believable()) == some(3)
   expect found.find_first_true(log[..3], believable()) is none
 }

@@ -8,6 +8,7 @@ import ./endings { Ending }
 import ./eras
 import ./lines { Uptime, second, year }
 import ./loops
+import ./phrases { Phrases }
 import ./restores
 import ./timeline { Bounds, Proposal, Slot }
 
@@ -87,9 +88,9 @@ data Placement { dating: Dating, slot: Slot }
 
 // Says whether the anchor begins over 2 seconds after each of the boot's restore lines, and the
 // clock didn't just stay at a restored time.
-spec fn follows_restores(boot: Boot, anchor: Stretch, restored: [Text]) -> Bool {
+spec fn follows_restores(boot: Boot, anchor: Stretch, phrases: Phrases) -> Bool {
   every at in 0..boot.lines.size {
-    if restores.is_restore(boot.lines[at].message, restored) {
+    if restores.is_restore(boot.lines[at].message, phrases) {
       at < anchor.first < boot.lines.size
         and boot.lines[anchor.first].uptime > boot.lines[at].uptime + 2_000_000
         and not clock.stays_restored(boot.lines, boot.lines[at])
@@ -183,10 +184,10 @@ pub proof fn line_bounds_hold(
 
 // Says whether the boot's clock began at this time, and not at one that it restored. After a
 // restore line, that takes a change of the clock before the restore was over.
-spec fn woke_at(boot: Boot, woke: Int, restored: [Text]) -> Bool {
+spec fn woke_at(boot: Boot, woke: Int, phrases: Phrases) -> Bool {
   woke == boot.lines[0].calendar - boot.lines[0].uptime and every at, line in boot.lines {
-    if restores.is_restore(line.message, restored) and every earlier in 0..at {
-      not restores.is_restore(boot.lines[earlier].message, restored)
+    if restores.is_restore(line.message, phrases) and every earlier in 0..at {
+      not restores.is_restore(boot.lines[earlier].message, phrases)
     } {
       any jump in 0..boot.lines.size {
         clock.changes_at(boot.lines, 0, jump) and boot.lines[jump].uptime <= line.uptime + 2_000_000
@@ -195,22 +196,22 @@ spec fn woke_at(boot: Boot, woke: Int, restored: [Text]) -> Bool {
   }
 }
 
-spec fn never_restores(boot: Boot, restored: [Text]) -> Bool {
-  every line in boot.lines { not restores.is_restore(line.message, restored) }
+spec fn never_restores(boot: Boot, phrases: Phrases) -> Bool {
+  every line in boot.lines { not restores.is_restore(line.message, phrases) }
 }
 
-fn examine(boot: Boot, believable: Period, restored: [Text]) -> Clues {
+fn examine(boot: Boot, believable: Period, phrases: Phrases) -> Clues {
   claim is_least_uptime(result.least_uptime, boot)
   claim if result.own is some(own) {
     clock.is_anchor(boot, own.anchor, believable)
-      and follows_restores(boot, own.anchor, restored)
+      and follows_restores(boot, own.anchor, phrases)
       and spans(own.slot, boot, own.anchor)
   }
 
-  claim if result.wake_time is some(woke) { woke_at(boot, woke, restored) }
+  claim if result.wake_time is some(woke) { woke_at(boot, woke, phrases) }
 
   // A boot that restores nothing offers the date of its last believable stretch.
-  claim if never_restores(boot, restored) {
+  claim if never_restores(boot, phrases) {
     result.wake_time is not none and every stretch in clock.stretches(boot) {
       if believable.has(boot.lines[stretch.first].calendar) {
         result.own is some(own) and stretch.first <= own.anchor.first
@@ -218,7 +219,7 @@ fn examine(boot: Boot, believable: Period, restored: [Text]) -> Clues {
     }
   }
 
-  restore_lines = restores.find(boot, restored)
+  restore_lines = restores.find(boot, phrases)
   own = clock.find_anchor(boot, believable, restore_lines).map(anchor => {
     span = clock.least_span(boot, anchor)
     OwnDate { anchor, slot: Slot { length: span.to - span.from, start: span.from } }
@@ -319,28 +320,28 @@ fn place(clues: [Clues]) -> List<Placement> {
   placements
 }
 
-fn date_boots(found: [Boot], believable: Period, restored: [Text]) -> List<Placement> {
-  claim loses_no_date(found.map(boot => examine(boot, believable, restored)), result)
+fn date_boots(found: [Boot], believable: Period, phrases: Phrases) -> List<Placement> {
+  claim loses_no_date(found.map(boot => examine(boot, believable, phrases)), result)
 
-  place(found.map(boot => examine(boot, believable, restored)))
+  place(found.map(boot => examine(boot, believable, phrases)))
 }
 
 // However quick the restarts, no boot is contradicted if drift can explain the dates on offer.
 pub proof fn drift_costs_no_date(
   found: [Boot],
   believable: Period,
-  restored: [Text],
+  phrases: Phrases,
   starts: [Int],
 ) {
   require starts.size == found.size + 1
-  claim if date_boots(found, believable, restored) returns placements and every at, boot in found {
-    own = examine(boot, believable, restored).own
+  claim if date_boots(found, believable, phrases) returns placements and every at, boot in found {
+    own = examine(boot, believable, phrases).own
     offered = if placements[at].dating is :never_set(_) { none } else { own?.anchor }
     could_run(boot, offered, starts[at], starts[at + 1])
   } {
     every placed in placements { placed.dating is not :contradicted(_) }
   } by {
-    clues = found.map(boot => examine(boot, believable, restored))
+    clues = found.map(boot => examine(boot, believable, phrases))
     wake_times = clues.filter_map(each => each.wake_time)
     slots = clues.map(each => offered_slot(each, wake_times))
     prove every at in 0..found.size {
@@ -372,21 +373,21 @@ pub proof fn restored_times_cost_nothing(
   at: Size,
   other: Boot,
   believable: Period,
-  restored: [Text],
+  phrases: Phrases,
 ) {
   require at < found.size
-  claim if date_boots(found, believable, restored) returns _
-      and date_boots(found.with_item_at(at, other), believable, restored) returns _
-      and examine(found[at], believable, restored) returns a
-      and examine(other, believable, restored) returns b
+  claim if date_boots(found, believable, phrases) returns _
+      and date_boots(found.with_item_at(at, other), believable, phrases) returns _
+      and examine(found[at], believable, phrases) returns a
+      and examine(other, believable, phrases) returns b
       and a.wake_time == b.wake_time
       and a.own?.anchor == b.own?.anchor
       and differ_only_before(found[at], other, a.own?.anchor) {
-    date_boots(found.with_item_at(at, other), believable, restored)
-      == date_boots(found, believable, restored)
+    date_boots(found.with_item_at(at, other), believable, phrases)
+      == date_boots(found, believable, phrases)
   } by {
-    a = examine(found[at], believable, restored)
-    b = examine(other, believable, restored)
+    a = examine(found[at], believable, phrases)
+    b = examine(other, believable, phrases)
     if a.own is some(own) and b.own is some(others) {
       same_spans(found[at], other, own.anchor, own.slot, others.slot)
     }
@@ -404,13 +405,7 @@ fn failures(entries: [Entry]) -> List<Text?> {
   })
 }
 
-// `restored` is the user's own phrases for a restore line.
-pub fn reconstruct(
-  take found: List<Boot>,
-  limits: eras.Limits,
-  phrases: endings.Phrases,
-  restored: [Text],
-) -> History {
+pub fn reconstruct(take found: List<Boot>, limits: eras.Limits, phrases: Phrases) -> History {
   // The boots are listed just as they were found.
   claim if succeeds { result.entries.map(entry => entry.boot) == old found }
 
@@ -420,7 +415,7 @@ pub fn reconstruct(
     every entry in result.entries {
       if entry.dating is :dated(anchor) {
         clock.is_anchor(entry.boot, anchor, result.believable)
-          and follows_restores(entry.boot, anchor, restored)
+          and follows_restores(entry.boot, anchor, phrases)
       }
     }
   }
@@ -429,14 +424,14 @@ pub fn reconstruct(
 
   // The dates are the ones that `restored_times_cost_nothing` and `loses_no_date` are about.
   claim if succeeds {
-    placements = date_boots(result.entries.map(entry => entry.boot), result.believable, restored)
+    placements = date_boots(result.entries.map(entry => entry.boot), result.believable, phrases)
     every at, entry in result.entries { entry.dating == placements[at].dating }
   }
 
   // The believable dates are the ones that `eras.only_corrections_count` is about.
   claim if succeeds {
     result.believable
-      == eras.believable_period(result.entries.map(entry => entry.boot), limits, restored)
+      == eras.believable_period(result.entries.map(entry => entry.boot), limits, phrases)
   }
 
   // With the user's own limit, no time in the logs affects which dates are believable.
@@ -461,8 +456,8 @@ pub fn reconstruct(
 
   if found.sum(boot => i128(boot.uptime())) > max_years * year { fail TooLong {} }
 
-  believable = eras.believable_period(found, limits, restored)
-  placements = date_boots(found, believable, restored)
+  believable = eras.believable_period(found, limits, phrases)
+  placements = date_boots(found, believable, phrases)
 
   spec all = found
   var entries = List<Entry>()

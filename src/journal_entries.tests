@@ -1,5 +1,6 @@
 import ./boots { Boot }
 import ./endings
+import ./phrases { Phrases }
 import ./samples { journal_row }
 
 const id = "0123456789abcdef0123456789abcdef"
@@ -105,5 +106,5 @@ test "no name or message makes a crash of an entry that isn't the kernel's" (
   transport = each("null", `"syslog"`, `"stdout"`, `"Kernel"`, `["kernel"]`)
   source = "\"{each("SYSLOG_IDENTIFIER", "_COMM")}\":{joined(name)},\"SYSLOG_PID\":{joined(pid)}"
   entry = entry_with("\"_TRANSPORT\":{transport},{source},\"MESSAGE\":{joined(message)}")
-  expect endings.decide(Boot { lines: [entry.line] }, endings.Phrases {}).kind == :unexplained
+  expect endings.decide(Boot { lines: [entry.line] }, Phrases {}).kind == :unexplained
 }

@@ -6,13 +6,13 @@ import system
 import time
 import ./assembly { Assembled }
 import ./boots { Boot }
-import ./endings
 import ./eras
 import ./history
 import ./journal { Gathered, Journal }
 import ./journal_files { Export }
 import ./lines { day, year }
 import ./log_files { LogFile, Skipped }
+import ./phrases { Phrases }
 import ./report
 import ./rotation
 
@@ -98,7 +98,7 @@ fn warn_of_skipped_lines(name: Str, all: [Skipped]) {
 // The boots that the files hold.
 data Input { found: List<Boot>, has_skipped_lines: Bool }
 
-fn read_logs(options: Options, limits: eras.Limits) -> Input {
+fn read_logs(options: Options, limits: eras.Limits, phrases: Phrases) -> Input {
   // The boots are those of the whole log, which is made of all the files.
   claim before assembly.assemble(files, _, _, _) {
     any read_files(_) returned all { files == all }
@@ -117,8 +117,7 @@ fn read_logs(options: Options, limits: eras.Limits) -> Input {
     for gap in rotation.gaps(files.map(file => file.name)) { warn(report.describe_gap(gap)) }
   }
 
-  Assembled { log, doubts, .. } =
-    take assembly.assemble(files, limits, options.restored, options.keep_order)
+  Assembled { log, doubts, .. } = take assembly.assemble(files, limits, phrases, options.keep_order)
   for doubt in doubts { warn(report.describe_doubt(doubt)) }
   Input { found: boots.split(log), has_skipped_lines }
 }
@@ -169,48 +168,54 @@ fn clock_limits(not_before: Limit?, not_after: Limit?, today: time.Date) -> eras
 
 fn main() -> u8 {
   // What's reported is the whole history of the whole log, so the claims on those cover it.
-  claim before history.reconstruct(found, _, _, _) {
-    any read_logs(_, _) returned input { found == input.found }
+  claim before history.reconstruct(found, _, _) {
+    any read_logs(_, _, _) returned input { found == input.found }
       or any read_journal(_) returned input { found == input.found }
   }
 
   // The lines that are ignored are those that the user named.
-  claim before history.reconstruct(_, _, phrases, _) {
+  claim before history.reconstruct(_, _, phrases) {
     any cli.read<Options>(_) returned options { phrases.ignored == options.ignore }
   }
 
-  claim before report.dated_lines(_, ignored, _) {
-    any cli.read<Options>(_) returned options { ignored == options.ignore }
+  claim before report.dated_lines(_, phrases, _) {
+    any cli.read<Options>(_) returned options { phrases.ignored == options.ignore }
   }
 
   claim before report.summary(past) {
-    any history.reconstruct(_, _, _, _) returned made { past == made }
+    any history.reconstruct(_, _, _) returned made { past == made }
   }
 
   claim before report.dated_lines(entries, _, _) {
-    any history.reconstruct(_, _, _, _) returned made { entries == made.entries }
+    any history.reconstruct(_, _, _) returned made { entries == made.entries }
   }
 
   options = cli.read<Options>("boots") catch e { return cli.report(e) }
   limits = clock_limits(options.not_before, options.not_after, time.date(Clock.now()))
+  phrases = Phrases {
+    crash: options.crash,
+    clean: options.clean,
+    restored: options.restored,
+    ignored: options.ignore,
+  }
+
   input = (if options.journal {
     read_journal(options)
   } else {
-    read_logs(options, limits)
+    read_logs(options, limits, phrases)
   }) catch e {
     warn(e.message)
     return 2
   }
 
-  phrases = endings.Phrases { crash: options.crash, clean: options.clean, ignored: options.ignore }
-  past = history.reconstruct(take input.found, limits, phrases, options.restored) catch _ {
+  past = history.reconstruct(take input.found, limits, phrases) catch _ {
     warn("the uptimes add up to more than {history.max_years} years")
     return 2
   }
 
   io.with_stdout(add => {
     if options.lines {
-      report.dated_lines(past.entries, options.ignore, add)
+      report.dated_lines(past.entries, phrases, add)
     } else {
       add(report.summary(past))
     }

@@ -1,4 +1,5 @@
 import ./lines { second, year }
+import ./phrases { Phrases }
 import ./sketches { Count, Sketch, cut_into_parts }
 
 const believable = Period { from: 50 * year, to: 60 * year }
@@ -14,7 +15,8 @@ fn lines_of(letters: Str) -> List<Line> {
 
 fn merge_pieces(files: [Piece], restored: [Text] = []) -> (List<Line>, List<Doubt>) {
   var doubts = List<Doubt>()
-  known_false = false_dates.find(files.map(file => file.lines[..]), believable, restored)
+  known_false =
+    false_dates.find(files.map(file => file.lines[..]), believable, Phrases { restored })
   log = merge(copy files, :separate_logs, believable, known_false, edit doubts).lines
   (log, doubts)
 }

@@ -9,6 +9,7 @@ import ./history { Entry, History }
 import ./lines { day, minute, second, year }
 import ./loops
 import ./overlap { Doubt }
+import ./phrases { Phrases }
 import ./rotation { Gap }
 import ./timeline { Bounds }
 
@@ -170,13 +171,13 @@ fn describe_line(position: Size, entry: Entry, index: Size) -> Text {
 }
 
 // Passes `add` each line of the log that isn't ignored, with its boot's number and its true time.
-pub fn dated_lines<E>(entries: [Entry], ignored: [Text], add: fn([u8]) fails E) {
+pub fn dated_lines<E>(entries: [Entry], phrases: Phrases, add: fn([u8]) fails E) {
   // No ignored line gets a row, and each row has its own boot's number.
   claim before describe_line(position, entry, index) {
     position < entries.size
       and entry == entries[position]
       and index < entry.boot.lines.size
-      and not is_ignored(entry.boot.lines[index].message, ignored)
+      and not is_ignored(entry.boot.lines[index].message, phrases)
   }
 
   // The rows are in the order of the boots and their lines, so none comes twice.
@@ -190,14 +191,14 @@ pub fn dated_lines<E>(entries: [Entry], ignored: [Text], add: fn([u8]) fails E) 
   claim if succeeds {
     every position, entry in entries {
       every index, line in entry.boot.lines {
-        is_ignored(line.message, ignored) or describe_line(position, _, index) called
+        is_ignored(line.message, phrases) or describe_line(position, _, index) called
       }
     }
   }
 
   for position, entry in entries {
     for index, line in entry.boot.lines {
-      if not is_ignored(line.message, ignored) { add(describe_line(position, entry, index)) }
+      if not is_ignored(line.message, phrases) { add(describe_line(position, entry, index)) }
     }
   }
 }

@@ -2,6 +2,7 @@
 // correction, but the computer may have been off for any length of time since it stored that.
 import ./boots { Boot }
 import ./messages
+import ./phrases { Phrases }
 
 const restore_phrases: List<Text> = [
   "System time before build time",
@@ -10,25 +11,24 @@ const restore_phrases: List<Text> = [
   "System clock time advanced to",
 ]
 
-// The user's own phrases count anywhere in a message.
-pub fn is_restore(message: Str, own_phrases: [Text]) -> Bool {
-  if own_phrases.any(phrase => message.contains(phrase)) { return true }
+pub fn is_restore(message: Str, phrases: Phrases) -> Bool {
+  if phrases.restored.any(phrase => message.contains(phrase)) { return true }
   messages.says(message, restore_phrases)
 }
 
 // Returns the positions of the boot's restore lines, in order.
-pub fn find(boot: Boot, own_phrases: [Text]) -> List<Size> {
+pub fn find(boot: Boot, phrases: Phrases) -> List<Size> {
   claim every at in result {
-    at < boot.lines.size and is_restore(boot.lines[at].message, own_phrases)
+    at < boot.lines.size and is_restore(boot.lines[at].message, phrases)
   }
 
   claim every at in 0..boot.lines.size {
-    if is_restore(boot.lines[at].message, own_phrases) { result.has(at) and result[0] <= at }
+    if is_restore(boot.lines[at].message, phrases) { result.has(at) and result[0] <= at }
   }
 
   var found = List<Size>()
   for index, line in boot.lines {
-    if is_restore(line.message, own_phrases) { found.push(index) }
+    if is_restore(line.message, phrases) { found.push(index) }
   }
 
   found
