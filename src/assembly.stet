@@ -1,5 +1,6 @@
 // Makes one log out of the files that the user named.
 import ./boots
+import ./choices { Choices }
 import ./clock { Period }
 import ./cut_lines
 import ./eras
@@ -8,7 +9,6 @@ import ./lines { Line, year }
 import ./log_files { LogFile }
 import ./matching { holds_run }
 import ./overlap { Doubt, Piece, Span, has_run }
-import ./phrases { Phrases }
 import ./repeats
 import ./restores
 import ./rotation
@@ -23,28 +23,25 @@ spec fn holds_file(log: [Line], file: LogFile) -> Bool {
   }
 }
 
-// Returns the positions of each log's files, oldest first.
-fn find_families(files: [LogFile], keeps_order: Bool) -> List<List<Size>> {
-  if keeps_order { return [List.filled_by(files.size, index => Size(index))] }
-  rotation.families(files.map(file => file.name))
+fn arrange(files: [LogFile], choices: Choices) -> rotation.Arrangement {
+  rotation.arrange(files.map(file => file.name), choices.file_order)
 }
 
 // Each log's rotations are joined first. Then a set that was copied on another day can be placed as
 // a whole, though only some of its files overlap the others.
-fn join(
-  take files: List<LogFile>,
-  believable: Period,
-  phrases: Phrases,
-  keeps_order: Bool,
-) -> Assembled {
+fn join(take files: List<LogFile>, believable: Period, choices: Choices) -> Assembled {
   claim every file in old files { holds_run(result.log, file.lines) }
 
   spec whole = files
-  families = find_families(files, keeps_order)
+  families = arrange(files, choices).families
 
   // Any file can show that a date is false, even one of another log.
   shown_by_files = if families.size < files.size {
-    false_dates.find(families.flatten().map(index => files[index].lines[..]), believable, phrases)
+    false_dates.find(
+      families.flatten().map(index => files[index].lines[..]),
+      believable,
+      choices.phrases,
+    )
   } else {
     FalseDates()
   }
@@ -80,7 +77,7 @@ fn join(
   }
 
   shown_by_logs = if joined.size > 1 {
-    false_dates.find(joined.map(piece => piece.lines[..]), believable, phrases)
+    false_dates.find(joined.map(piece => piece.lines[..]), believable, choices.phrases)
   } else {
     FalseDates()
   }
@@ -97,14 +94,9 @@ fn join(
 
 // The boots whose clocks decide which dates can show overlap. A rotation can part a restored time
 // from the line that announces it, so logs with such a line are first joined by any date at all.
-fn draft_boots(
-  files: [LogFile],
-  widest: Period,
-  phrases: Phrases,
-  keeps_order: Bool,
-) -> List<boots.Boot> {
-  if files.any(file => file.lines.any(line => restores.is_restore(line.message, phrases))) {
-    boots.split(join(copy files, widest, phrases, keeps_order).log)
+fn draft_boots(files: [LogFile], widest: Period, choices: Choices) -> List<boots.Boot> {
+  if files.any(file => file.lines.any(line => restores.is_restore(line.message, choices.phrases))) {
+    boots.split(join(copy files, widest, choices).log)
   } else {
     files.flat_map(file => boots.split(file.lines))
   }
@@ -140,43 +132,33 @@ fn find_repeated(assembled: Assembled, names: [Text]) -> List<Doubt> {
   doubts
 }
 
-fn assemble_as_they_are(
-  take files: List<LogFile>,
-  limits: eras.Limits,
-  phrases: Phrases,
-  keeps_order: Bool,
-) -> Assembled {
+fn assemble_as_they_are(take files: List<LogFile>, choices: Choices) -> Assembled {
   claim every file in old files { holds_run(result.log, file.lines) }
 
-  var believable = limits.widest()
-  if files.size > 1 and limits.not_before is none and spans_over_a_year(files, believable) {
+  var believable = choices.limits.widest()
+  if files.size > 1 and choices.limits.not_before is none and spans_over_a_year(files, believable) {
     believable =
-      eras.overlap_period(draft_boots(files, believable, phrases, keeps_order), believable, phrases)
+      eras.overlap_period(draft_boots(files, believable, choices), believable, choices.phrases)
   }
 
   names = files.map(file => file.name)
-  var assembled = join(files, believable, phrases, keeps_order)
+  var assembled = join(files, believable, choices)
   assembled.doubts.append(find_repeated(assembled, names))
   assembled
 }
 
-pub fn assemble(
-  take files: List<LogFile>,
-  limits: eras.Limits,
-  phrases: Phrases,
-  keeps_order: Bool,
-) -> Assembled {
+pub fn assemble(take files: List<LogFile>, choices: Choices) -> Assembled {
   // Whatever the files are called, and however they overlap, no line of any of them is lost.
   claim every file in old files { holds_file(result.log, file) }
 
-  var guesses = cut_lines.guess(files, find_families(files, keeps_order).flatten())
+  var guesses = cut_lines.guess(files, arrange(files, choices).sequence())
   while guesses.any(own => not own.is_empty()) {
     completed = cut_lines.complete(files, guesses)
-    assembled = assemble_as_they_are(completed, limits, phrases, keeps_order)
+    assembled = assemble_as_they_are(completed, choices)
     unjoined = cut_lines.find_unjoined(guesses, assembled.spans, assembled.log.size)
     if unjoined.is_empty() { return assembled }
     cut_lines.take_back(edit guesses, unjoined, files)
   }
 
-  assemble_as_they_are(files, limits, phrases, keeps_order)
+  assemble_as_they_are(files, choices)
 }

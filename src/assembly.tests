@@ -18,6 +18,10 @@ fn filled_parts(log: [Line], sizes: [Count]) -> List<List<Line>> {
 // What says which file is oldest.
 type Naming = counts | command_line | kept_order
 
+fn Naming.choices(self) -> Choices {
+  Choices { limits, file_order: if self == :kept_order { :as_given } else { :by_name } }
+}
+
 fn named(parts: [List<Line>], naming: Naming) -> List<LogFile> {
   List.filled_by(parts.size, index => {
     name = match naming {
@@ -72,7 +76,7 @@ test "a date that any file shows to be false moves no file out of order" (
   var files = named(filled_parts(steady_boots(drawn, built_in), sizes), naming)
   other = LogFile { name: "other", lines: evidence.lines() }
   files.insert(if is_evidence_first { 0 } else { files.size }, other)
-  expect is_in_order(assemble(files, limits, Phrases {}, naming == :kept_order).log, files, naming)
+  expect is_in_order(assemble(files, naming.choices()).log, files, naming)
 }
 
 test "each file's span is where its lines are, however the files overlap" (
@@ -82,7 +86,7 @@ test "each file's span is where its lines are, however the files overlap" (
 ) {
   log = steady_boots(drawn, each(0, built_in))
   parts = cuts.map(((from, size)) => copy log[Int(from) % (log.size + 1)..].first_items(size))
-  assembled = assemble(named(parts, naming), limits, Phrases {}, naming == :kept_order)
+  assembled = assemble(named(parts, naming), naming.choices())
   expect assembled.spans.map(span => span.file)
     == List.filled_by(parts.size, at => Size(at)).filter(at => not parts[at].is_empty())
   for span in assembled.spans {
@@ -121,7 +125,7 @@ test "each line that's shown is one that a file has, and is shown for no other" 
 
   var files = named(parts, naming)
   for index, edit file in files { file.may_be_cut = shorts[index].may_be_cut }
-  Assembled { log, spans, .. } = assemble(files, limits, Phrases {}, naming == :kept_order)
+  Assembled { log, spans, .. } = assemble(files, naming.choices())
   for at, line in log {
     expect spans.any(span => parts[span.file].get(at - span.from) == some(line))
   }
@@ -142,7 +146,7 @@ fn completed(texts: [Str], date: Str = "1970-01-01") -> Text {
     log_files.parse("log.{texts.size - index}", rows.join("\n") + ending)
   })
 
-  assemble(files, limits, Phrases {}, false).log.map(line => line.message).join(" ")
+  assemble(files, Choices { limits }).log.map(line => line.message).join(" ")
 }
 
 test "half a line is completed from a file that has all of it" {
@@ -196,19 +200,19 @@ test "a cut copy adds nothing to the log that it was made from" (
     LogFile { name: "log", lines: log },
   ]
 
-  expect assemble(files, limits, Phrases {}, false).log == log
+  expect assemble(files, Choices { limits }).log == log
 }
 
 test "a built-in date moves no file though each correction from it comes at a rotation" {
   naming = each(Naming.all)
   log = steady_boots(List.filled(2, Sketch { lines: 2, set_before_line: 0 }), built_in)
   files = named(filled_parts(log, [1, 3]), naming)
-  expect assemble(files, limits, Phrases {}, naming == :kept_order).log == log
+  expect assemble(files, naming.choices()).log == log
 }
 
 test "a right date still orders files whose wrong order looks like a correction from it" {
   naming = each(Naming.all)
   log = steady_boots(List.filled(2, Sketch { lines: 3, set_before_line: 0 }), 0)
   files = named([copy log[1..6], copy log[..2], copy log[6..]], naming)
-  expect assemble(files, limits, Phrases {}, naming == :kept_order).log == log
+  expect assemble(files, naming.choices()).log == log
 }

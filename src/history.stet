@@ -2,6 +2,7 @@
 part history_lemmas
 
 import ./boots { Boot }
+import ./choices { Choices }
 import ./clock { Period, Stretch }
 import ./drift { could_count, is_least }
 import ./endings { Ending }
@@ -405,7 +406,7 @@ fn failures(entries: [Entry]) -> List<Text?> {
   })
 }
 
-pub fn reconstruct(take found: List<Boot>, limits: eras.Limits, phrases: Phrases) -> History {
+pub fn reconstruct(take found: List<Boot>, choices: Choices) -> History {
   // The boots are listed just as they were found.
   claim if succeeds { result.entries.map(entry => entry.boot) == old found }
 
@@ -415,7 +416,7 @@ pub fn reconstruct(take found: List<Boot>, limits: eras.Limits, phrases: Phrases
     every entry in result.entries {
       if entry.dating is :dated(anchor) {
         clock.is_anchor(entry.boot, anchor, result.believable)
-          and follows_restores(entry.boot, anchor, phrases)
+          and follows_restores(entry.boot, anchor, choices.phrases)
       }
     }
   }
@@ -424,19 +425,23 @@ pub fn reconstruct(take found: List<Boot>, limits: eras.Limits, phrases: Phrases
 
   // The dates are the ones that `restored_times_cost_nothing` and `loses_no_date` are about.
   claim if succeeds {
-    placements = date_boots(result.entries.map(entry => entry.boot), result.believable, phrases)
+    placements =
+      date_boots(result.entries.map(entry => entry.boot), result.believable, choices.phrases)
     every at, entry in result.entries { entry.dating == placements[at].dating }
   }
 
   // The believable dates are the ones that `eras.only_corrections_count` is about.
   claim if succeeds {
-    result.believable
-      == eras.believable_period(result.entries.map(entry => entry.boot), limits, phrases)
+    result.believable == eras.believable_period(
+      result.entries.map(entry => entry.boot),
+      choices.limits,
+      choices.phrases,
+    )
   }
 
   // With the user's own limit, no time in the logs affects which dates are believable.
-  claim if succeeds and limits.not_before is some(from) {
-    result.believable == Period { from, to: limits.not_after }
+  claim if succeeds and choices.limits.not_before is some(from) {
+    result.believable == Period { from, to: choices.limits.not_after }
   }
 
   // The bounds never rule out a time at which a boot could have started.
@@ -447,7 +452,7 @@ pub fn reconstruct(take found: List<Boot>, limits: eras.Limits, phrases: Phrases
   }
 
   claim if succeeds {
-    every entry in result.entries { entry.ending == endings.decide(entry.boot, phrases) }
+    every entry in result.entries { entry.ending == endings.decide(entry.boot, choices.phrases) }
   }
 
   claim if succeeds {
@@ -456,8 +461,8 @@ pub fn reconstruct(take found: List<Boot>, limits: eras.Limits, phrases: Phrases
 
   if found.sum(boot => i128(boot.uptime())) > max_years * year { fail TooLong {} }
 
-  believable = eras.believable_period(found, limits, phrases)
-  placements = date_boots(found, believable, phrases)
+  believable = eras.believable_period(found, choices.limits, choices.phrases)
+  placements = date_boots(found, believable, choices.phrases)
 
   spec all = found
   var entries = List<Entry>()
@@ -467,11 +472,11 @@ pub fn reconstruct(take found: List<Boot>, limits: eras.Limits, phrases: Phrases
       entries[at].boot == all[at]
         and entries[at].dating == placements[at].dating
         and entries[at].slot == placements[at].slot
-        and entries[at].ending == endings.decide(all[at], phrases)
+        and entries[at].ending == endings.decide(all[at], choices.phrases)
     }
 
     Placement { dating, slot } = placements[index]
-    ending = endings.decide(boot, phrases)
+    ending = endings.decide(boot, choices.phrases)
     entries.push(Entry { boot, dating, slot, ending })
   }
 

@@ -2,7 +2,8 @@ import ./samples { at }
 
 fn datings(rows: [Str], restored: [Text] = []) -> List<Dating> {
   limits = eras.Limits { not_after: at("2028-01-01T00:00:00") }
-  history = reconstruct(boots.split(samples.log_of(rows)), limits, Phrases { restored })
+  choices = Choices { limits, phrases: Phrases { restored } }
+  history = reconstruct(boots.split(samples.log_of(rows)), choices)
   history.entries.map(entry => entry.dating)
 }
 

@@ -6,6 +6,7 @@ import system
 import time
 import ./assembly { Assembled }
 import ./boots { Boot }
+import ./choices { Choices }
 import ./eras
 import ./history
 import ./journal { Gathered, Journal }
@@ -98,39 +99,36 @@ fn warn_of_skipped_lines(name: Str, all: [Skipped]) {
 // The boots that the files hold.
 data Input { found: List<Boot>, has_skipped_lines: Bool }
 
-fn read_logs(options: Options, limits: eras.Limits, phrases: Phrases) -> Input {
+fn read_logs(named: [cli.FileOrDash], choices: Choices) -> Input {
   // The boots are those of the whole log, which is made of all the files.
-  claim before assembly.assemble(files, _, _, _) {
+  claim before assembly.assemble(files, _) {
     any read_files(_) returned all { files == all }
   }
 
   claim if succeeds {
-    any assembly.assemble(_, _, _, _) returned assembled {
-      boots.is_split(assembled.log, result.found)
-    }
+    any assembly.assemble(_, _) returned assembled { boots.is_split(assembled.log, result.found) }
   }
 
-  files = read_files(options.files)
+  files = read_files(named)
   for file in files { warn_of_skipped_lines(file.name, file.skipped) }
   has_skipped_lines = files.any(file => not file.skipped.is_empty())
-  if not options.keep_order {
-    for gap in rotation.gaps(files.map(file => file.name)) { warn(report.describe_gap(gap)) }
+  for gap in rotation.arrange(files.map(file => file.name), choices.file_order).gaps {
+    warn(report.describe_gap(gap))
   }
 
-  Assembled { log, doubts, .. } = take assembly.assemble(files, limits, phrases, options.keep_order)
+  Assembled { log, doubts, .. } = take assembly.assemble(files, choices)
   for doubt in doubts { warn(report.describe_doubt(doubt)) }
   Input { found: boots.split(log), has_skipped_lines }
 }
 
 // Returns each file's name and path, in the order in which to read them.
-fn export_sources(files: [cli.FileOrDash], keeps_order: Bool) -> List<(Text, Path?)> {
+fn export_sources(files: [cli.FileOrDash], order: rotation.Order) -> List<(Text, Path?)> {
   if files.is_empty() { return [("-", none)] }
   sources: List<(Text, Path?)> = files.map(file => (file.text(), file.path()))
-  if keeps_order { return sources }
-  rotation.families(sources.map(source => source.0)).flatten().map(at => sources[at])
+  rotation.arrange(sources.map(source => source.0), order).sequence().map(at => sources[at])
 }
 
-fn read_journal(options: Options) -> Input {
+fn read_journal(named: [cli.FileOrDash], choices: Choices) -> Input {
   // The boots are gathered from all the entries that were read, and from no others.
   claim after read_export(_, _) returned export { Journal.add_file(entries: export.entries) called }
   claim before Journal.add_file(_, entries) {
@@ -142,7 +140,7 @@ fn read_journal(options: Options) -> Input {
   }
 
   var so_far = Journal.new(), has_skipped_lines = false
-  for (name, path) in export_sources(options.files, options.keep_order) {
+  for (name, path) in export_sources(named, choices.file_order) {
     Export { entries, skipped } = take read_export(name, path)
     warn_of_skipped_lines(name, skipped)
     if not skipped.is_empty() { has_skipped_lines = true }
@@ -166,16 +164,24 @@ fn clock_limits(not_before: Limit?, not_after: Limit?, today: time.Date) -> eras
   }
 }
 
+fn Options.choices(self, today: time.Date) -> Choices {
+  Choices {
+    limits: clock_limits(@not_before, @not_after, today),
+    phrases: Phrases { crash: @crash, clean: @clean, restored: @restored, ignored: @ignore },
+    file_order: if @keep_order { :as_given } else { :by_name },
+  }
+}
+
 fn main() -> u8 {
   // What's reported is the whole history of the whole log, so the claims on those cover it.
-  claim before history.reconstruct(found, _, _) {
-    any read_logs(_, _, _) returned input { found == input.found }
-      or any read_journal(_) returned input { found == input.found }
+  claim before history.reconstruct(found, _) {
+    any read_logs(_, _) returned input { found == input.found }
+      or any read_journal(_, _) returned input { found == input.found }
   }
 
   // The lines that are ignored are those that the user named.
-  claim before history.reconstruct(_, _, phrases) {
-    any cli.read<Options>(_) returned options { phrases.ignored == options.ignore }
+  claim before history.reconstruct(_, choices) {
+    any cli.read<Options>(_) returned options { choices.phrases.ignored == options.ignore }
   }
 
   claim before report.dated_lines(_, phrases, _) {
@@ -183,39 +189,32 @@ fn main() -> u8 {
   }
 
   claim before report.summary(past) {
-    any history.reconstruct(_, _, _) returned made { past == made }
+    any history.reconstruct(_, _) returned made { past == made }
   }
 
   claim before report.dated_lines(entries, _, _) {
-    any history.reconstruct(_, _, _) returned made { entries == made.entries }
+    any history.reconstruct(_, _) returned made { entries == made.entries }
   }
 
   options = cli.read<Options>("boots") catch e { return cli.report(e) }
-  limits = clock_limits(options.not_before, options.not_after, time.date(Clock.now()))
-  phrases = Phrases {
-    crash: options.crash,
-    clean: options.clean,
-    restored: options.restored,
-    ignored: options.ignore,
-  }
-
+  choices = options.choices(time.date(Clock.now()))
   input = (if options.journal {
-    read_journal(options)
+    read_journal(options.files, choices)
   } else {
-    read_logs(options, limits, phrases)
+    read_logs(options.files, choices)
   }) catch e {
     warn(e.message)
     return 2
   }
 
-  past = history.reconstruct(take input.found, limits, phrases) catch _ {
+  past = history.reconstruct(take input.found, choices) catch _ {
     warn("the uptimes add up to more than {history.max_years} years")
     return 2
   }
 
   io.with_stdout(add => {
     if options.lines {
-      report.dated_lines(past.entries, phrases, add)
+      report.dated_lines(past.entries, choices.phrases, add)
     } else {
       add(report.summary(past))
     }

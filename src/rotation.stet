@@ -46,9 +46,8 @@ fn oldest_first(family: [Size], names: [Text]) -> List<Size> {
   })
 }
 
-// Groups the rotations of each log, and returns their positions in `names`, oldest first. The
-// groups stay in the order in which they were first named.
-pub fn families(names: [Text]) -> List<List<Size>> {
+// The families stay in the order in which they were first named.
+fn families(names: [Text]) -> List<List<Size>> {
   // No file is left out.
   claim every index in 0..names.size {
     any family in result { family.has(index) }
@@ -76,18 +75,42 @@ fn skips_a_count(older: Suffix, newer: Suffix) -> Bool {
 }
 
 // Only counts can show a gap, since a log needn't be rotated at regular times.
-pub fn gaps(names: [Text]) -> List<Gap> {
+fn find_gaps(family: [Size], names: [Text]) -> List<Gap> {
+  if not is_counted(family, names) { return [] }
   var found = List<Gap>()
-  for family in families(names) {
-    if not is_counted(family, names) { continue }
-    for at in 1..family.size {
-      older = names[family[at - 1]]
-      newer = names[family[at]]
-      if skips_a_count(cut_suffix(older).1, cut_suffix(newer).1) {
-        found.push(Gap { older, newer })
-      }
-    }
+  for at in 1..family.size {
+    older = names[family[at - 1]]
+    newer = names[family[at]]
+    if skips_a_count(cut_suffix(older).1, cut_suffix(newer).1) { found.push(Gap { older, newer }) }
   }
 
   found
+}
+
+// What says which file is oldest.
+pub type Order = by_name | as_given
+
+// A family is one log's rotations, as positions among the names, oldest first.
+pub data Arrangement { families: List<List<Size>>, gaps: List<Gap> }
+
+// The positions of all the files, in the order in which to read them.
+pub fn Arrangement.sequence(self) -> List<Size> { @families.flatten() }
+
+// Files that are kept as given count as one log's rotations, with none missing.
+pub fn arrange(names: [Text], order: Order) -> Arrangement {
+  // No file is left out.
+  claim every index in 0..names.size {
+    any family in result.families { family.has(index) }
+  }
+
+  match order {
+    :as_given => Arrangement {
+      families: [List.filled_by(names.size, index => Size(index))],
+      gaps: [],
+    }
+    :by_name => {
+      found = families(names)
+      Arrangement { gaps: found.flat_map(family => find_gaps(family, names)), families: found }
+    }
+  }
 }

@@ -10,6 +10,8 @@ expect in_order(["log", "log.2027-01-02", "log.20270101"]) == ["log.20270101 log
 expect in_order(["b/log", "b/log.1", "a/log", "-", "été.txt"])
   == ["b/log.1 b/log", "a/log", "-", "été.txt"]
 
+fn gaps(names: [Text]) -> List<Gap> { arrange(names, :by_name).gaps }
+
 test "two files with the same count are no gap, and don't double one" {
   expect gaps(["log", "log.old", "log.0", "log.1", "log.1.gz"]) == []
   expect gaps(["log.3", "log.3.gz", "log.1", "log.1"])
@@ -22,6 +24,11 @@ test "a dated file among counted ones is at no gap" {
 
 test "every file is in one family" (names: List<Text>) {
   expect families(names).flat_map(group => group).sorted() == List.filled_by(names.size, at => at)
+}
+
+test "files that are kept as given are one family, with no gaps" {
+  expect arrange(["log", "other", "log.3"], :as_given)
+    == Arrangement { families: [[0, 1, 2]], gaps: [] }
 }
 
 // Each way that a rotation is named after the time when it was made.
