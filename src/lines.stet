@@ -15,6 +15,11 @@ pub type Uptime = Int where 0 <= it < 1_000_000_000 * second
 
 pub data Line { calendar: Reading, uptime: Uptime, message: Text }
 
+// Equal for identical lines. It borrows the message, so that a set of lines needn't copy them.
+pub type LineKey = (Int, Int, Str)
+
+pub fn Line.key(self) -> LineKey { (@calendar, @uptime, @message[..]) }
+
 pub table Problem  | message: Str {
   no_calendar_time | "expected a time such as 2027-01-05T10:00:00Z"
   no_uptime        | "expected the seconds since startup after the time"

@@ -6,7 +6,7 @@ import ./boots
 import ./clock { Period }
 import ./false_dates { FalseDates }
 import ./landmarks { Landmarks, Stamp, stamp }
-import ./lines { Line }
+import ./lines { Line, LineKey }
 import ./matching { holds_run }
 
 // Where a file's lines are in a longer run. `file` is its position among those that the user named.
@@ -249,14 +249,13 @@ fn append(
 
 // Finds the first dated line of each piece that an earlier piece has too.
 fn find_misaligned(pieces: [Piece], believable: Period) -> List<Doubt> {
-  var doubts = List<Doubt>(), seen = Set<(Int, Int, Str)>()
+  var doubts = List<Doubt>(), seen = Set<LineKey>()
   for index, piece in pieces {
-    repeated =
-      piece.lines.first_where(line => seen.has((line.calendar, line.uptime, line.message[..])))
+    repeated = piece.lines.first_where(line => seen.has(line.key()))
     if repeated is some(line) { doubts.push(:misaligned(piece.name, line)) }
     if index == pieces.size - 1 { break }
     for line in piece.lines {
-      if believable.has(line.calendar) { seen.add((line.calendar, line.uptime, line.message[..])) }
+      if believable.has(line.calendar) { seen.add(line.key()) }
     }
   }
 

@@ -1,7 +1,7 @@
 // Looks for boots that may be in the joined log twice. With no date, lines can't show that files
 // overlap unless they line up at their ends, so this only tries one line of each file.
 import ./landmarks { stamp }
-import ./lines { Line, second }
+import ./lines { Line, LineKey, second }
 import ./overlap { Span }
 
 // Before this uptime, every boot may log the same lines.
@@ -20,18 +20,17 @@ pub fn find(log: [Line], spans: [Span]) -> List<Repeat> {
 
   // The first and last positions of each line that has a sample's time and uptime.
   stamps = Set.of(samples.filter_map(sample => sample.map(at => stamp(log[at]))))
-  var extents = Map<(Int, Int, Str), (Size, Size)>()
+  var extents = Map<LineKey, (Size, Size)>()
   for at, line in log {
     if not stamps.has(stamp(line)) { continue }
-    edit extent = extents.get_or_insert((line.calendar, line.uptime, line.message[..]), (at, at))
+    edit extent = extents.get_or_insert(line.key(), (at, at))
     extent.1 = at
   }
 
   var found = List<Repeat>()
   for index, span in spans {
     line = log[samples[index] else continue]
-    (first, last) = extents.get((line.calendar, line.uptime, line.message[..]))
-      else panic("a sample is in the log")
+    (first, last) = extents.get(line.key()) else panic("a sample is in the log")
     if first < span.from or last >= span.from + span.size {
       found.push(Repeat { file: span.file, line })
     }
