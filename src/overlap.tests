@@ -124,6 +124,27 @@ test "files that don't overlap are joined end to end, or else there's a warning"
   expect joined == first + rest or not doubts.is_empty()
 }
 
+test "the shortcuts in the search for dated overlap change no answer" (
+  drawn: [Sketch; 3],
+  cuts: [(Position, Position); 2],
+  kinship: Kinship,
+  comes_next: Bool,
+) {
+  wakes_to = each(0, 56 * year)
+  log = List.filled_by(3, at => drawn[at].log(at, wakes_to, [4, 4, 4])).flatten()
+  files = cuts.map(((a, b)) => Piece { name: "log", lines: log.first_items(a).last_items(b) })
+  known_false = false_dates.find([log[..]], believable, Phrases {})
+  first_trues = files.map(file => known_false.find_first_true(file.lines, believable))
+  ends = dated_ends(files, believable, first_trues)
+  earlier = Indexed(files[0], believable, first_trues[0], ends)
+  later = Indexed(files[1], believable, first_trues[1], ends)
+
+  rules = Rules { kinship, believable }
+  at = line_up(files[0].lines, files[1].lines)
+  expect dated_start(earlier, later, comes_next, rules)
+    == if rules.accept(earlier, later, at, comes_next) { some(at) } else { none }
+}
+
 // A step of the uptime, in a boot that knew the time. It may fall as far as a late line's can.
 type Step = same | on | back | furthest_back
 
