@@ -29,6 +29,12 @@ fn has_more_of(cut: Line, whole: Line) -> Bool {
 // A file that has lines with a cut line's time and uptime. `rank` counts from the oldest file.
 data Holder { file: Size, rank: Size, positions: List<Size> }
 
+// Counts outward from the file with this rank. Of two that are as near, the later comes first.
+fn Holder.remoteness(self, rank: Size) -> Int {
+  is_earlier = @rank < rank
+  2 * (@rank - rank).abs() + if is_earlier { 1 } else { 0 }
+}
+
 fn find_holders(files: [LogFile], order: [Size], cut: Set<Stamp>) -> Map<Stamp, List<Holder>> {
   var holders = Map<Stamp, List<Holder>>()
   for rank, file in order {
@@ -84,27 +90,40 @@ fn find_nearest(
   none
 }
 
-// A copy lines up further back than a boot that only began the same way, and best of all to the
-// start of both files. It may show that the cut line was whole already, and then there's no source.
+// How well a line of another file suits a cut line. Earlier fields count for more.
+data Likelihood {
+  lines_back: Size,       // A copy lines up further back than a boot that only began the same way,
+  starts_together: Bool,  // and best of all to the start of both files.
+  is_identical: Bool,     // In a tie, the cut line was whole already.
+}
+
+Likelihood is Ordered
+
+// Rates the line at `at`, which follows the same lines as the cut line does.
+fn rate(before: [Line], cut: Line, lines: [Line], at: Size) -> Likelihood {
+  Likelihood {
+    lines_back: min(at, before.size),
+    starts_together: at == before.size,
+    is_identical: lines[at] == cut,
+  }
+}
+
+// Finds the likeliest line to be the whole of the cut one. If that's identical, there's no source.
 fn find_likeliest(before: [Line], cut: Line, others: [read Holder], files: [LogFile]) -> Source? {
-  var likeliest: Source? = none, best = (-1, false, false)
+  var likeliest: Source? = none, best: Likelihood? = none
   for other in others {
     lines = files[other.file].lines
     found = other.line_up(lines, before, at => {
       (has_more_of(cut, lines[at]) or lines[at] == cut)
-        and likelihood(before.size, at, lines[at] == cut) > best
+        and not (best is some(so_far) and rate(before, cut, lines, at) <= so_far)
     })
 
-    at = found.max_by(each => likelihood(before.size, each, lines[each] == cut)) else continue
-    best = likelihood(before.size, at, lines[at] == cut)
+    at = found.max_by(each => rate(before, cut, lines, each)) else continue
+    best = rate(before, cut, lines, at)
     likeliest = if lines[at] == cut { none } else { Source { file: other.file, at } }
   }
 
   likeliest
-}
-
-fn likelihood(own_at: Size, at: Size, is_same: Bool) -> (Int, Bool, Bool) {
-  (min(at, own_at), at == own_at, is_same)
 }
 
 // Says whether the other file seems to be a copy that was cut at the same place, and so has no
@@ -134,8 +153,7 @@ pub fn guess(files: [LogFile], order: [Size]) -> List<Guesses> {
       }
     }
 
-    // The nearest come first, and of two as near, the later.
-    others.sort_by_int(other => (4 * (other.rank - rank) - 1).abs())
+    others.sort_by_int(other => other.remoteness(rank))
     nearest = find_nearest(before, cut, rank, others, files) else continue
     likeliest = find_likeliest(before, cut, others, files) else continue
     guesses[index].push(nearest)
