@@ -134,7 +134,7 @@ fn is_cut_alike(before: [Line], cut: Line, other: LogFile) -> Bool {
     and may_end_alike(before, other.lines[..other.lines.size - 1])
 }
 
-// The sources to try for one file's cut line, with the next at the end.
+// The sources to try for one file's cut line, with the next at the end. There are two at most.
 pub type Guesses = List<Source>
 
 // Returns each file's guesses. `order` is the files' positions, oldest first.
@@ -183,7 +183,7 @@ pub fn complete(files: [LogFile], guesses: [Guesses]) -> List<LogFile> {
 }
 
 // Returns the files whose completed line isn't also a line that some file had, in a log of `size`.
-pub fn find_unjoined(guesses: [Guesses], spans: [Span], size: Size) -> Set<Size> {
+fn find_unjoined(guesses: [Guesses], spans: [Span], size: Size) -> Set<Size> {
   var was_read = List.filled(size, false)
   for span in spans {
     own = if guesses[span.file].is_empty() { span.size } else { span.size - 1 }
@@ -193,10 +193,22 @@ pub fn find_unjoined(guesses: [Guesses], spans: [Span], size: Size) -> Set<Size>
   Set.of(spans.filter(span => not was_read[span.from + span.size - 1]).map(span => span.file))
 }
 
-// Drops those files' guesses. One whose source was wrongly completed itself gets another try.
-pub fn take_back(edit guesses: List<Guesses>, unjoined: Set<Size>, files: [LogFile]) {
+// Checks the guesses against the log that they led to, and returns whether they all held.
+//
+// If not, it drops each that didn't, except one whose source is a wrongly completed line itself,
+// which gets another try. A source is longer than its cut line, so the longest of the cut lines
+// that failed can't have such a source. That's why at least one guess is always dropped.
+pub fn confirm(
+  edit guesses: List<Guesses>,
+  files: [LogFile],
+  spans: [Span],
+  log_size: Size,
+) -> Bool {
+  unjoined = find_unjoined(guesses, spans, log_size)
   for index in unjoined {
     source = guesses[index].last() else panic("only a completed line can be unjoined")
     if not (source.may_be_cut(files) and unjoined.has(source.file)) { _ = guesses[index].pop() }
   }
+
+  unjoined.is_empty()
 }

@@ -93,15 +93,19 @@ pub type Order = by_name | as_given
 // A family is one log's rotations, as positions among the names, oldest first.
 pub data Arrangement { families: List<List<Size>>, gaps: List<Gap> }
 
+// Says whether none of the files is left out.
+pub spec fn Arrangement.has_all(self, count: Int) -> Bool {
+  every index in 0..count {
+    any family in @families { family.has(index) }
+  }
+}
+
 // The positions of all the files, in the order in which to read them.
 pub fn Arrangement.sequence(self) -> List<Size> { @families.flatten() }
 
 // Files that are kept as given count as one log's rotations, with none missing.
 pub fn arrange(names: [Text], order: Order) -> Arrangement {
-  // No file is left out.
-  claim every index in 0..names.size {
-    any family in result.families { family.has(index) }
-  }
+  claim result.has_all(names.size)
 
   match order {
     :as_given => Arrangement {
