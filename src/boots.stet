@@ -37,7 +37,7 @@ const banner_phrases: List<Text> = ["Booting Linux on ", "Linux version "]
 
 // The kernel prints this once in each boot. A second one shows a restart even if the uptime didn't
 // fall, as when a boot dies before its logger has written a later line than the next boot's first.
-fn is_banner(message: Str) -> Bool { messages.kernel_says(message, banner_phrases) }
+fn is_banner(message: Str) -> Bool { messages.says(message, :kernel_only, banner_phrases) }
 
 // Says whether the line could be the first of a boot, whatever came before `previous`.
 pub fn may_start_boot(previous: Line, line: Line) -> Bool {

@@ -28,6 +28,8 @@ const fault_phrases: List<Text> = [
   "general protection fault",
 ]
 
+const freezing_phrases: List<Text> = ["systemd[1]: Freezing execution"]
+
 // Only process 1 speaks for the machine. Each user's systemd reaches these targets at logout, and
 // another program may pass on a container's or a guest's lines.
 const tagged_shutdown_phrases: List<Text> = [
@@ -70,22 +72,22 @@ pub data Ending { kind: Kind, last_message: Text }
 fn is_panic(message: Str) -> Bool {
   claim if messages.has_program_tag(message) { not result }
 
-  messages.kernel_says(message, panic_phrases)
+  messages.says(message, :kernel_only, panic_phrases)
 }
 
 fn is_fault(message: Str) -> Bool {
   claim if messages.has_program_tag(message) and result {
-    messages.program_says(message, "systemd[1]:", "Freezing execution")
+    messages.says(message, :tagged, freezing_phrases)
   }
 
-  messages.kernel_says(message, fault_phrases)
-    or messages.program_says(message, "systemd[1]:", "Freezing execution")
+  messages.says(message, :kernel_only, fault_phrases)
+    or messages.says(message, :tagged, freezing_phrases)
 }
 
 fn is_shutdown(message: Str) -> Bool {
-  messages.says_with_own_tag(message, tagged_shutdown_phrases)
-    or (messages.says(message, untagged_shutdown_phrases)
-      and not messages.says(message, sleep_phrases))
+  messages.says(message, :tagged, tagged_shutdown_phrases)
+    or (messages.says(message, :untagged, untagged_shutdown_phrases)
+      and not messages.says(message, :untagged, sleep_phrases))
 }
 
 fn sign(message: Str, phrases: Phrases) -> Sign? {

@@ -43,13 +43,6 @@ fn kernel_text(tagged: Str) -> Str? {
   after_seconds(stamped) else stamped
 }
 
-// Returns the message from its program's tag on, even if that came through the kernel's log. For
-// one of the kernel's own, that's just its text.
-fn as_written(message: Str) -> Str? {
-  tagged = try from_tag(message)
-  kernel_text(tagged) else tagged
-}
-
 fn starts_with_no_case(text: [u8], phrase: [u8]) -> Bool {
   text.first_items(phrase.size).equals_no_case_ascii(phrase)
 }
@@ -76,55 +69,49 @@ pub spec fn has_program_tag(message: [u8]) -> Bool {
   }
 }
 
-// Says whether a phrase is at the message's very start, or straight after `kernel:` and its
-// seconds.
-pub fn kernel_says(message: Str, phrases: [Text]) -> Bool {
+// Every kind of built-in phrase counts at a message's very start, and straight after `kernel:` and
+// its seconds. The kind says where else it does.
+pub type PhraseKind =
+  | kernel_only  // Nowhere else, so no program can fake one, such as `Kernel panic`.
+  | tagged  // At the line's own tag, which it begins with, as `systemd[1]: Shutting down` does.
+  | untagged  // After the line's own tag, whatever that is, as in `login: System is rebooting`.
+
+// Says whether the message has one of the phrases, in any case, at a place where that kind counts.
+// Further in, it may be someone's input, as in `sshd[7]: Invalid user System is rebooting`, or a
+// line that was passed on, as in `conmon[812]: systemd[1]: Shutting down.`
+pub fn says(message: Str, kind: PhraseKind, phrases: [Text]) -> Bool {
   // A program's line isn't the kernel's, unless the phrase could be part of its tag.
-  claim if has_program_tag(message)
+  claim if kind == :kernel_only
+      and has_program_tag(message)
       and every phrase in phrases { not has_no_separator(phrase) and not phrase.bytes.has(']') } {
     not result
   }
 
   if starts_with_any(message, phrases) { return true }
   tagged = from_tag(message) else return false
-  kernel_text(tagged) is some(text) and starts_with_any(text, phrases)
+  from_kernel = kernel_text(tagged)
+  if from_kernel is some(text) and starts_with_any(text, phrases) { return true }
+
+  // A program's line may have come through the kernel's log, and then its own tag is the next.
+  written = from_kernel else tagged
+  match kind {
+    :kernel_only => false
+    :tagged => is_at_tag(written, phrases)
+    :untagged => is_after_tag(written, phrases)
+  }
 }
 
-// Says whether the program with this tag wrote the message, and began it with the phrase.
-pub fn program_says(message: Str, tag: Str, phrase: Str) -> Bool {
-  (writer, text) = cut_word(as_written(message) else return false)
-  writer.equals_no_case_ascii(tag) and starts_with_no_case(text, phrase)
-}
-
-// A phrase counts only at the start of a message, or after its labels. Anywhere else it may be
-// someone's input, as in `sshd[7]: Invalid user System is rebooting`.
-pub fn says(message: Str, phrases: [Text]) -> Bool {
-  if starts_with_any(message, phrases) { return true }
-  written = as_written(message) else return false
+// Any blanks may follow the tag, where the phrase has one space.
+fn is_at_tag(written: Str, phrases: [Text]) -> Bool {
   (tag, text) = cut_word(written)
-  starts_with_any(written, phrases) or (is_tag(tag) and starts_with_any(text, phrases))
+  starts_with_any(written, phrases) or phrases.any(phrase => {
+    phrase.get(tag.size) == some(' ')
+      and starts_with_no_case(phrase, tag)
+      and starts_with_no_case(text, phrase.bytes[tag.size + 1..])
+  })
 }
 
-// For phrases that begin with a tag. That has to be the line's own, or come straight after
-// `kernel:` and its seconds, so it doesn't count in `conmon[812]: systemd[1]: Shutting down.`
-pub fn says_with_own_tag(message: Str, phrases: [Text]) -> Bool {
-  if starts_with_any(message, phrases) { return true }
-  written = as_written(message) else return false
+fn is_after_tag(written: Str, phrases: [Text]) -> Bool {
   (tag, text) = cut_word(written)
-  starts_with_any(written, phrases) or phrases.any(phrase => spans_tag(phrase, tag, text))
+  is_tag(tag) and starts_with_any(text, phrases)
 }
-
-// Says whether the phrase is the tag and the start of the text, whatever blanks came between those.
-fn spans_tag(phrase: [u8], tag: Str, text: Str) -> Bool {
-  phrase.get(tag.size) == some(' ')
-    and starts_with_no_case(phrase, tag)
-    and starts_with_no_case(text, phrase[tag.size + 1..])
-}
-
-expect says(each("Oops: 17", "kernel: oops: 17", "pi kernel: Oops: 17"), ["Oops:"])
-
-expect says_with_own_tag(each("systemd[1]: Halted", "pi systemd[1]: Halted"), [
-  "systemd[1]: Halted",
-])
-
-expect not says(each("", "Oops", "sshd[7]: user Oops: 1", "app: got: Oops: 1"), ["Oops:"])

@@ -13,7 +13,7 @@ const restore_phrases: List<Text> = [
 
 pub fn is_restore(message: Str, phrases: Phrases) -> Bool {
   if phrases.restored.any(phrase => message.contains(phrase)) { return true }
-  messages.says(message, restore_phrases)
+  messages.says(message, :untagged, restore_phrases)
 }
 
 // Returns the positions of the boot's restore lines, in order.
