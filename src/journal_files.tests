@@ -24,3 +24,8 @@ test "lines that can't be read are skipped and listed" {
     Skipped { line_number: 5, problem: :not_an_object },
   ]
 }
+
+test "half a character isn't dropped from an export, so its entry is skipped" {
+  expect read(concat([app_row("a"), [0xc3]]))
+    == Export { skipped: [Skipped { line_number: 1, problem: :not_an_object }] }
+}

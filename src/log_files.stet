@@ -1,9 +1,6 @@
 // Reads the lines of one log file.
 import ./lines { Line }
-
-pub const byte_order_mark = "\u{feff}"
-
-pub data Skipped { line_number: Int, problem: lines.Problem }
+import ./rows { Skipped }
 
 pub data LogFile {
   name: Text,
@@ -12,29 +9,28 @@ pub data LogFile {
   may_be_cut: Bool = false,  // No newline follows the last of the lines.
 }
 
+// A line that no newline ends may have been cut in the middle of a character. That half is dropped,
+// so that the message is still the start of the whole one, which another file may have.
+fn LogFile.add_row(edit self, line_number: Int, row: [u8], has_newline: Bool) {
+  rows.read(row, line_number, edit @lines, edit @skipped, (piece, ends_at_zeros) => {
+    kept = if has_newline and not ends_at_zeros { piece } else { piece.trim_partial_char() }
+    lines.parse(kept.utf8_lossy())
+  })
+}
+
+// Unlike an export, a plain log may have a byte order mark only at its very start.
 pub fn parse(name: Str, contents: [u8]) -> LogFile {
-  var file = LogFile { name }, line_number = 0, next_piece = 0
-  text = contents.strip_prefix(byte_order_mark) else contents
-  for row in text.split('\n') {
+  var file = LogFile { name }, line_number = 1, rest = rows.without_byte_order_mark(contents)
+  while rest.cut('\n') is (row, some(after)) {
+    file.add_row(line_number, row, has_newline: true)
     line_number += 1
-    file.may_be_cut = false
-
-    // A power cut leaves zeros in place of lost text, and the next boot writes straight after them.
-    for piece in row.split(0) {
-      is_whole = text.get(next_piece + piece.size) == some('\n')
-      next_piece += piece.size + 1
-      if piece.trim().is_empty() { continue }
-      kept = if is_whole { piece } else { piece.trim_partial_char() }
-      line = lines.parse(kept.utf8_lossy()) catch problem {
-        file.skipped.push(Skipped { line_number, problem })
-        continue
-      }
-
-      file.lines.push(line)
-      file.may_be_cut = true
-    }
+    rest = after
   }
 
+  // What's left had no newline yet when the file was copied, so its logger may have written more.
+  finished = file.lines.size
+  file.add_row(line_number, rest, has_newline: false)
+  file.may_be_cut = file.lines.size > finished
   file
 }
 

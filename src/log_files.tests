@@ -25,3 +25,13 @@ test "lines that can't be read are skipped and listed" {
     Skipped { line_number: 4, problem: :no_uptime },
   ]
 }
+
+test "a byte order mark after the start of a plain log gets its line skipped" {
+  expect parse("log", "{stamp} a\n\u{feff}{stamp} b\n").skipped
+    == [Skipped { line_number: 2, problem: :no_calendar_time }]
+}
+
+test "the last line may be cut just if no newline follows it" {
+  expect parse("log", "{stamp} a\n{stamp} b{each("", "\0\0", "\0junk")}").may_be_cut
+  expect not parse("log", "{stamp} a{each("\n", "\0\n", "\n ", "\n\0", "\njunk")}").may_be_cut
+}

@@ -12,10 +12,11 @@ import ./history
 import ./journal { Gathered, Journal }
 import ./journal_files { Export }
 import ./lines { day, year }
-import ./log_files { LogFile, Skipped }
+import ./log_files { LogFile }
 import ./phrases { Phrases }
 import ./report
 import ./rotation
+import ./rows { Skipped }
 
 // Splits system logs into boots, dates their lines and says how each boot ended.
 // Each line is TIME UPTIME MESSAGE, as in: 2027-01-05T10:00:00Z [12.345] eth0: link up
