@@ -79,7 +79,9 @@ pub type PhraseKind =
 // Says whether the message has one of the phrases, in any case, at a place where that kind counts.
 // Further in, it may be someone's input, as in `sshd[7]: Invalid user System is rebooting`, or a
 // line that was passed on, as in `conmon[812]: systemd[1]: Shutting down.`
-pub fn says(message: Str, kind: PhraseKind, phrases: [Text]) -> Bool {
+//
+// It's inline because it runs on every line, and each caller's kind and phrases are constants.
+pub inline fn says(message: Str, kind: PhraseKind, phrases: [Text]) -> Bool {
   // A program's line isn't the kernel's, unless the phrase could be part of its tag.
   claim if kind == :kernel_only
       and has_program_tag(message)

@@ -66,7 +66,7 @@ fn Indexed.splice(edit self, take later: Indexed, at: Size) {
 
 // Only for speed. Returns the first position in `earlier` at which `dated_start`'s rules could let
 // `later` begin, or none if they can't anywhere.
-fn search_from(earlier: Indexed, later: Indexed, comes_next: Bool) -> Size? {
+inline fn search_from(earlier: Indexed, later: Indexed, comes_next: Bool) -> Size? {
   // Overlap with any true date holds the later piece's first.
   if not comes_next and not earlier.may_have(later, try later.first_true) { return none }
 
@@ -122,8 +122,9 @@ fn Rules.accept(self, earlier: Indexed, later: Indexed, at: Size, comes_next: Bo
     and has_witness(earlier, later, at, @believable)
 }
 
-// Returns the position in `earlier` at which a dated line shows that `later` begins.
-fn dated_start(earlier: Indexed, later: Indexed, comes_next: Bool, rules: Rules) -> Size? {
+// Returns the position in `earlier` at which a dated line shows that `later` begins. It's inline,
+// like `search_from`, because it runs for every pair of files and nearly always stops there.
+inline fn dated_start(earlier: Indexed, later: Indexed, comes_next: Bool, rules: Rules) -> Size? {
   from = try search_from(earlier, later, comes_next)
   at = from + line_up(earlier.piece.lines[from..], later.piece.lines)
   if rules.accept(earlier, later, at, comes_next) { at } else { none }
