@@ -80,10 +80,10 @@ pub const max_years = 1000
 const same_wake_time = 5 * second
 
 // What a boot's own clock says about when it ran.
-data OwnDate { anchor: Stretch, slot: Slot } where slot.start is not none
+data ClockDate { anchor: Stretch, slot: Slot } where slot.start is not none
 
 // All that's used of a boot when the boots are dated together. No restored time is among it.
-data Clues { least_uptime: Uptime, wake_time: Int?, own: OwnDate? }
+data Clues { least_uptime: Uptime, wake_time: Int?, date: ClockDate? }
 
 data Placement { dating: Dating, slot: Slot }
 
@@ -203,10 +203,10 @@ spec fn never_restores(boot: Boot, phrases: Phrases) -> Bool {
 
 fn examine(boot: Boot, believable: Period, phrases: Phrases) -> Clues {
   claim is_least_uptime(result.least_uptime, boot)
-  claim if result.own is some(own) {
-    clock.is_anchor(boot, own.anchor, believable)
-      and follows_restores(boot, own.anchor, phrases)
-      and spans(own.slot, boot, own.anchor)
+  claim if result.date is some(date) {
+    clock.is_anchor(boot, date.anchor, believable)
+      and follows_restores(boot, date.anchor, phrases)
+      and spans(date.slot, boot, date.anchor)
   }
 
   claim if result.wake_time is some(woke) { woke_at(boot, woke, phrases) }
@@ -215,32 +215,32 @@ fn examine(boot: Boot, believable: Period, phrases: Phrases) -> Clues {
   claim if never_restores(boot, phrases) {
     result.wake_time is not none and every stretch in clock.stretches(boot) {
       if believable.has(boot.lines[stretch.first].calendar) {
-        result.own is some(own) and stretch.first <= own.anchor.first
+        result.date is some(date) and stretch.first <= date.anchor.first
       }
     }
   }
 
   restore_lines = restores.find(boot, phrases)
-  own = clock.find_anchor(boot, believable, restore_lines).map(anchor => {
+  date = clock.find_anchor(boot, believable, restore_lines).map(anchor => {
     span = clock.least_span(boot, anchor)
-    OwnDate { anchor, slot: Slot { length: span.to - span.from, start: span.from } }
+    ClockDate { anchor, slot: Slot { length: span.to - span.from, start: span.from } }
   })
 
   wake_time = clock.wake_time(boot, believable, restore_lines)
-  Clues { least_uptime: drift.least(boot.uptime()), wake_time, own }
+  Clues { least_uptime: drift.least(boot.uptime()), wake_time, date }
 }
 
-spec fn count_near(wake_times: [Int], own: Int) -> Int {
-  wake_times.count(other => own - 5_000_000 <= other <= own + 5_000_000)
+spec fn count_near(wake_times: [Int], woke: Int) -> Int {
+  wake_times.count(other => woke - 5_000_000 <= other <= woke + 5_000_000)
 }
 
-fn shares_wake_time(own: Int, sorted_wake_times: [Int]) -> Bool {
-  claim if sorted_wake_times.is_sorted() { result == (count_near(sorted_wake_times, own) > 1) }
+fn shares_wake_time(woke: Int, sorted_wake_times: [Int]) -> Bool {
+  claim if sorted_wake_times.is_sorted() { result == (count_near(sorted_wake_times, woke) > 1) }
 
-  from = sorted_wake_times.partition_point(other => other < own - same_wake_time)
-  to = sorted_wake_times.partition_point(other => other <= own + same_wake_time)
-  prove if sorted_wake_times.is_sorted() { count_near(sorted_wake_times, own) == to - from } by {
-    near_ones_are_counted(sorted_wake_times, own, from, to)
+  from = sorted_wake_times.partition_point(other => other < woke - same_wake_time)
+  to = sorted_wake_times.partition_point(other => other <= woke + same_wake_time)
+  prove if sorted_wake_times.is_sorted() { count_near(sorted_wake_times, woke) == to - from } by {
+    near_ones_are_counted(sorted_wake_times, woke, from, to)
   }
 
   to - from > 1
@@ -248,41 +248,42 @@ fn shares_wake_time(own: Int, sorted_wake_times: [Int]) -> Bool {
 
 fn propose(clues: Clues, sorted_wake_times: [Int]) -> Proposal {
   least_uptime = clues.least_uptime
-  if clues.own is some(own) {
-    is_corrected = own.anchor.first > 0
+  if clues.date is some(date) {
+    is_corrected = date.anchor.first > 0
     is_built_in = clues.wake_time is some(woke) and shares_wake_time(woke, sorted_wake_times)
     if is_corrected or not is_built_in {
-      return Proposal { slot: own.slot, is_corrected, least_uptime }
+      return Proposal { slot: date.slot, is_corrected, least_uptime }
     }
   }
 
   Proposal { slot: Slot { length: least_uptime, start: none }, is_corrected: false, least_uptime }
 }
 
-fn choose_dating(own: OwnDate?, proposed: Slot, settled: Slot, bounds: Bounds) -> Dating {
-  date = own else return :never_set(bounds)
+fn choose_dating(offered: ClockDate?, proposed: Slot, settled: Slot, bounds: Bounds) -> Dating {
+  date = offered else return :never_set(bounds)
   if proposed.start is none { return :never_set(bounds) }
   if settled.start is none { :contradicted(bounds) } else { :dated(date.anchor) }
 }
 
 spec fn comes_from(placed: Placement, clues: Clues) -> Bool {
   match placed.dating {
-    :dated(anchor) => clues.own is some(own) and own.anchor == anchor and own.slot == placed.slot
+    :dated(anchor) =>
+      clues.date is some(date) and date.anchor == anchor and date.slot == placed.slot
     :never_set(_) => placed.slot.start is none and placed.slot.length == clues.least_uptime
     :contradicted(_) => placed.slot.start is none
-      and clues.own is some(own)
-      and placed.slot.length == min(own.slot.length, clues.least_uptime)
+      and clues.date is some(date)
+      and placed.slot.length == min(date.slot.length, clues.least_uptime)
   }
 }
 
 // The boot's own date, unless its clock was never corrected and another boot woke to the same time.
-spec fn offered_slot(own: Clues, wake_times: [Int]) -> Slot {
-  if own.own is some(date) {
-    is_built_in = own.wake_time is some(woke) and count_near(wake_times, woke) > 1
+spec fn offered_slot(clues: Clues, wake_times: [Int]) -> Slot {
+  if clues.date is some(date) {
+    is_built_in = clues.wake_time is some(woke) and count_near(wake_times, woke) > 1
     if date.anchor.first > 0 or not is_built_in { return date.slot }
   }
 
-  Slot { length: own.least_uptime, start: none }
+  Slot { length: clues.least_uptime, start: none }
 }
 
 // Says whether every boot that offers a date keeps it, unless the offered dates are in conflict.
@@ -313,7 +314,7 @@ fn place(clues: [Clues]) -> List<Placement> {
   slots = timeline.settle(proposals)
   bounds = timeline.bounds(slots)
   placements = List.filled_by(clues.size, at => Placement {
-    dating: choose_dating(clues[at].own, proposals[at].slot, slots[at], bounds[at]),
+    dating: choose_dating(clues[at].date, proposals[at].slot, slots[at], bounds[at]),
     slot: slots[at],
   })
 
@@ -336,8 +337,8 @@ pub proof fn drift_costs_no_date(
 ) {
   require starts.size == found.size + 1
   claim if date_boots(found, believable, phrases) returns placements and every at, boot in found {
-    own = examine(boot, believable, phrases).own
-    offered = if placements[at].dating is :never_set(_) { none } else { own?.anchor }
+    date = examine(boot, believable, phrases).date
+    offered = if placements[at].dating is :never_set(_) { none } else { date?.anchor }
     could_run(boot, offered, starts[at], starts[at + 1])
   } {
     every placed in placements { placed.dating is not :contradicted(_) }
@@ -348,7 +349,7 @@ pub proof fn drift_costs_no_date(
     prove every at in 0..found.size {
       timeline.is_inside(slots[at], starts[at], starts[at + 1])
     } by {
-      if slots[at].start is not none and clues[at].own is some(date) {
+      if slots[at].start is not none and clues[at].date is some(date) {
         dated_slot_is_inside(found[at], date.anchor, date.slot, starts[at], starts[at + 1])
       }
     }
@@ -382,15 +383,15 @@ pub proof fn restored_times_cost_nothing(
       and examine(found[at], believable, phrases) returns a
       and examine(other, believable, phrases) returns b
       and a.wake_time == b.wake_time
-      and a.own?.anchor == b.own?.anchor
-      and differ_only_before(found[at], other, a.own?.anchor) {
+      and a.date?.anchor == b.date?.anchor
+      and differ_only_before(found[at], other, a.date?.anchor) {
     date_boots(found.with_item_at(at, other), believable, phrases)
       == date_boots(found, believable, phrases)
   } by {
     a = examine(found[at], believable, phrases)
     b = examine(other, believable, phrases)
-    if a.own is some(own) and b.own is some(others) {
-      same_spans(found[at], other, own.anchor, own.slot, others.slot)
+    if a.date is some(of_a) and b.date is some(of_b) {
+      same_spans(found[at], other, of_a.anchor, of_a.slot, of_b.slot)
     }
   }
 }

@@ -227,12 +227,12 @@ data Offer { start: Small?, length: Small, least_uptime: Small, is_corrected: Bo
 
 fn Offer.clues(self) -> Clues {
   first = if @is_corrected { 1 } else { 0 }
-  own = @start.map(start => OwnDate {
+  date = @start.map(start => ClockDate {
     anchor: Stretch { first, last: first },
     slot: Slot { length: @length, start: start * 6 },
   })
 
-  Clues { least_uptime: @least_uptime, wake_time: none, own }
+  Clues { least_uptime: @least_uptime, wake_time: none, date }
 }
 
 // Says whether there's room for every boot, if just these keep their dates.
@@ -240,7 +240,7 @@ fn leaves_room(offers: [Offer], kept: [Bool]) -> Bool {
   var end: Int? = none
   for at, offer in offers {
     if kept[at] {
-      start = offer.clues().own?.slot.start else return false
+      start = offer.clues().date?.slot.start else return false
       if start < (end else start) { return false }
       end = start + offer.length
     } else {

@@ -18,13 +18,13 @@ proof fn possible_starts_are_allowed(entries: [Entry], starts: [Int]) {
   timeline.inner_slots_hold(slots, found, starts)
 }
 
-proof fn near_ones_are_counted(times: [Int], own: Int, from: Int, to: Int) {
+proof fn near_ones_are_counted(times: [Int], woke: Int, from: Int, to: Int) {
   require times.is_sorted(), 0 <= from <= times.size, 0 <= to <= times.size
-  require from == 0 or times[from - 1] < own - 5_000_000
-  require from == times.size or times[from] >= own - 5_000_000
-  require to == 0 or times[to - 1] <= own + 5_000_000
-  require to == times.size or times[to] > own + 5_000_000
-  claim count_near(times, own) == to - from
+  require from == 0 or times[from - 1] < woke - 5_000_000
+  require from == times.size or times[from] >= woke - 5_000_000
+  require to == 0 or times[to - 1] <= woke + 5_000_000
+  require to == times.size or times[to] > woke + 5_000_000
+  claim count_near(times, woke) == to - from
 
   prove every a in 0..times.size {
     every b in a..times.size { times[a] <= times[b] }
