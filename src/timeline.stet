@@ -83,16 +83,6 @@ pub spec fn could_have_happened(slots: [Slot], starts: [Int]) -> Bool {
     and every at in 1..slots.size { starts[at - 1] + slots[at - 1].length <= starts[at] }
 }
 
-// The bounds never rule out a time at which a boot could have started.
-pub proof fn bounds_hold(slots: [Slot], starts: [Int], at: Size) {
-  require could_have_happened(slots, starts), at < slots.size
-  claim is_within(starts[at], bounds(slots)[at])
-
-  // The earliest start holds by induction from the first boot, and the latest from the last.
-  earliest_holds(slots, bounds(slots), starts, at)
-  latest_holds(slots, bounds(slots), starts, at)
-}
-
 // Says whether each dated boot leaves time for itself, and for the boots after it, before any later
 // dated one starts.
 pub spec fn fit_together(slots: [Slot]) -> Bool {

@@ -18,6 +18,7 @@ proof fn latest_holds(slots: [Slot], found: [Bounds], starts: [Int], at: Int) {
   if at + 1 < slots.size { latest_holds(slots, found, starts, at + 1) }
 }
 
+// The bounds never rule out a time at which a boot could have started.
 pub proof fn start_is_within(slots: [Slot], found: [Bounds], starts: [Int], at: Int) {
   require could_have_happened(slots, starts), are_bounds(slots, found), 0 <= at < slots.size
   claim is_within(starts[at], found[at])
