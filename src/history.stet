@@ -4,13 +4,13 @@ part history_lemmas
 import ./boots { Boot }
 import ./choices { Choices }
 import ./clock { Period, Stretch }
+import ./clues { ClockDate, Clues, examine, follows_restores, is_least_uptime, spans }
 import ./drift { could_count, is_least }
 import ./endings { Ending }
 import ./eras
-import ./lines { Uptime, second, year }
+import ./lines { second, year }
 import ./loops
 import ./phrases { Phrases }
-import ./restores
 import ./timeline { Bounds, Proposal, Slot }
 
 // A boot is dated by its own clock, or else has only bounds on its start. Its clock is contradicted
@@ -79,35 +79,7 @@ pub const max_years = 1000
 // No computer restarts this fast, so boots that began this close together woke to a built-in date.
 const same_wake_time = 5 * second
 
-// What a boot's own clock says about when it ran.
-data ClockDate { anchor: Stretch, slot: Slot } where slot.start is not none
-
-// All that's used of a boot when the boots are dated together. No restored time is among it.
-data Clues { least_uptime: Uptime, wake_time: Int?, date: ClockDate? }
-
 data Placement { dating: Dating, slot: Slot }
-
-// Says whether the anchor begins over 2 seconds after each of the boot's restore lines, and the
-// clock didn't just stay at a restored time.
-spec fn follows_restores(boot: Boot, anchor: Stretch, phrases: Phrases) -> Bool {
-  every at in 0..boot.lines.size {
-    if restores.is_restore(boot.lines[at].message, phrases) {
-      at < anchor.first < boot.lines.size
-        and boot.lines[anchor.first].uptime > boot.lines[at].uptime + 2_000_000
-        and not clock.stays_restored(boot.lines, boot.lines[at])
-    }
-  }
-}
-
-// Says whether the slot is from a dated boot's latest start to its earliest end.
-spec fn spans(slot: Slot, boot: Boot, anchor: Stretch) -> Bool {
-  slot.start is some(start) and clock.is_least_span(boot, anchor, start, start + slot.length)
-}
-
-spec fn is_least_uptime(length: Int, boot: Boot) -> Bool {
-  every line in boot.lines { could_count(line.uptime, length) }
-    and any line in boot.lines { is_least(line.uptime, length) }
-}
 
 // An undated boot never takes up more than the least of its uptime.
 spec fn has_right_slot(entry: Entry) -> Bool {
@@ -181,53 +153,6 @@ pub proof fn line_bounds_hold(
   claim if entries[at].time_of(index) is :between(bounds) { timeline.is_within(written, bounds) }
 
   possible_starts_are_allowed(entries, starts)
-}
-
-// Says whether the boot's clock began at this time, and not at one that it restored. After a
-// restore line, that takes a change of the clock before the restore was over.
-spec fn woke_at(boot: Boot, woke: Int, phrases: Phrases) -> Bool {
-  woke == boot.lines[0].calendar - boot.lines[0].uptime and every at, line in boot.lines {
-    if restores.is_restore(line.message, phrases) and every earlier in 0..at {
-      not restores.is_restore(boot.lines[earlier].message, phrases)
-    } {
-      any jump in 0..boot.lines.size {
-        clock.changes_at(boot.lines, 0, jump) and boot.lines[jump].uptime <= line.uptime + 2_000_000
-      }
-    }
-  }
-}
-
-spec fn never_restores(boot: Boot, phrases: Phrases) -> Bool {
-  every line in boot.lines { not restores.is_restore(line.message, phrases) }
-}
-
-fn examine(boot: Boot, believable: Period, phrases: Phrases) -> Clues {
-  claim is_least_uptime(result.least_uptime, boot)
-  claim if result.date is some(date) {
-    clock.is_anchor(boot, date.anchor, believable)
-      and follows_restores(boot, date.anchor, phrases)
-      and spans(date.slot, boot, date.anchor)
-  }
-
-  claim if result.wake_time is some(woke) { woke_at(boot, woke, phrases) }
-
-  // A boot that restores nothing offers the date of its last believable stretch.
-  claim if never_restores(boot, phrases) {
-    result.wake_time is not none and every stretch in clock.stretches(boot) {
-      if believable.has(boot.lines[stretch.first].calendar) {
-        result.date is some(date) and stretch.first <= date.anchor.first
-      }
-    }
-  }
-
-  restore_lines = restores.find(boot, phrases)
-  date = clock.find_anchor(boot, believable, restore_lines).map(anchor => {
-    span = clock.least_span(boot, anchor)
-    ClockDate { anchor, slot: Slot { length: span.to - span.from, start: span.from } }
-  })
-
-  wake_time = clock.wake_time(boot, believable, restore_lines)
-  Clues { least_uptime: drift.least(boot.uptime()), wake_time, date }
 }
 
 spec fn count_near(wake_times: [Int], woke: Int) -> Int {
