@@ -1,5 +1,6 @@
-// Puts together all that can be worked out about each boot.
-part history_lemmas
+// Builds the history, which has all that can be worked out about each boot. `clues` examines each
+// one's clock, and `placing` dates them together.
+part history_proofs
 
 import ./boots { Boot }
 import ./choices { Choices }
@@ -88,44 +89,6 @@ spec fn is_on_timeline(entries: [Entry]) -> Bool {
   every entry in entries { has_right_slot(entry) }
     and timeline.fit_together(slots)
     and timeline.are_bounds(slots, entries.map(entry => start_bounds(entry.dating, entry.slot)))
-}
-
-spec fn anchor_of(dating: Dating) -> Stretch? {
-  if dating is :dated(anchor) { anchor } else { none }
-}
-
-// Says whether the boots could have started at these times. One more time is the last boot's end.
-spec fn could_have_run(entries: [Entry], starts: [Int]) -> Bool {
-  starts.size == entries.size + 1 and every at, entry in entries {
-    could_run(entry.boot, anchor_of(entry.dating), starts[at], starts[at + 1])
-  }
-}
-
-spec fn allows_all(entries: [Entry], starts: [Int]) -> Bool {
-  starts.size >= entries.size and every at, entry in entries {
-    entry.dating is :dated(_)
-      or timeline.is_within(starts[at], start_bounds(entry.dating, entry.slot))
-  }
-}
-
-// A line's bounds never rule out a time at which it could have been written.
-pub proof fn line_bounds_hold(
-  entries: [Entry],
-  starts: [Int],
-  at: Size,
-  index: Size,
-  written: Int,
-) {
-  require is_on_timeline(entries), could_have_run(entries, starts)
-  require at < entries.size, index < entries[at].boot.lines.size
-  require could_count(entries[at].boot.lines[index].uptime, written - starts[at])
-  require every line in entries[at].boot.lines {
-    could_count(line.uptime - entries[at].boot.lines[index].uptime, starts[at + 1] - written)
-  }
-
-  claim if entries[at].time_of(index) is :between(bounds) { timeline.is_within(written, bounds) }
-
-  possible_starts_are_allowed(entries, starts)
 }
 
 fn failures(entries: [Entry]) -> List<Text?> {
