@@ -38,9 +38,14 @@ pub fn assemble(take files: List<LogFile>, choices: Choices) -> Assembled {
   // Most runs have no guesses, and go round once. A try that fails drops at least one guess, none
   // is ever added, and a try with none can't fail. So this ends.
   loop {
+    invariant files == old files
+
     // 3. Complete the cut lines, in a copy, since the files may be needed for another try.
     is_guessing = guesses.any(own => not own.is_empty())
     tried = if is_guessing { cut_lines.complete(files, guesses) } else { replace(edit files, []) }
+
+    spec completed = tried
+    prove every at, file in old files { cut_lines.are_lines_of(file, completed[at].lines) }
 
     // 4. Work out which dates can show overlap. That may take a draft of pass 5.
     believable = find_overlap_period(tried, arrangement, choices)
@@ -185,6 +190,8 @@ fn join_rotations(
     merged = overlap.merge(pieces, :rotations, believable, known_false, edit doubts)
     prove every file in whole {
       if has_run(parts, file.lines) { holds_run(merged.lines, file.lines) }
+    } by {
+      overlap.holds_their_runs(merged.lines, parts, file.lines)
     }
 
     joined.push(merged)

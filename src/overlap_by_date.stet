@@ -51,8 +51,15 @@ fn Indexed.may_have(self, other: Indexed, at: Size) -> Bool {
 
 // Lays `later` over this piece from position `at`.
 fn Indexed.splice(edit self, take later: Indexed, at: Size) {
-  claim holds_run(@piece.lines, old @piece.lines)
-  claim holds_run(@piece.lines, (old later).piece.lines)
+  claim every run: List<Line> {
+    if holds_run(old @piece.lines, run) or holds_run((old later).piece.lines, run) {
+      holds_run(@piece.lines, run)
+    }
+  } by {
+    matching.holds_inner_run(@piece.lines, old @piece.lines, run)
+    matching.holds_inner_run(@piece.lines, (old later).piece.lines, run)
+  }
+
   claim every line in @piece.lines {
     (old @piece.lines).has(line) or (old later).piece.lines.has(line)
   }
@@ -150,22 +157,42 @@ fn doubt_about(name: Str, earlier: Indexed, later: Indexed, at: Size) -> Doubt? 
   if carries_on { none } else { :counted_once(name, shared) }
 }
 
-spec fn pieces_of(all: [Indexed]) -> [Piece] { all.map(each => each.piece) }
+spec fn any_holds(all: [Indexed], run: [Line]) -> Bool {
+  any each in all { holds_run(each.piece.lines, run) }
+}
+
+spec fn any_has(all: [Indexed], line: Line) -> Bool {
+  any each in all { each.piece.lines.has(line) }
+}
 
 // Joins the file to each known piece that it overlaps, from the newest back. The whole takes the
 // place of the oldest of them, or goes last if there's none.
 fn add_file(edit known: List<Indexed>, take file: Indexed, rules: Rules, edit doubts: List<Doubt>) {
-  claim has_run(pieces_of(known), (old file).piece.lines)
-  claim every each in old known { has_run(pieces_of(known), each.piece.lines) }
+  claim every run: List<Line> {
+    if any_holds(old known, run) or holds_run((old file).piece.lines, run) { any_holds(known, run) }
+  }
+
   claim every each in known {
-    every line in each.piece.lines {
-      has_line(pieces_of(old known), line) or (old file).piece.lines.has(line)
-    }
+    every line in each.piece.lines { any_has(old known, line) or (old file).piece.lines.has(line) }
   }
 
   name = file.piece.name
   var joined = file, place = known.size
   for index in reverse 0..known.size {
+    invariant every run: List<Line> {
+      if any_holds(old known, run) or holds_run((old file).piece.lines, run) {
+        any_holds(known, run) or holds_run(joined.piece.lines, run)
+      }
+    }
+
+    invariant every each in known {
+      every line in each.piece.lines { any_has(old known, line) }
+    }
+
+    invariant every line in joined.piece.lines {
+      any_has(old known, line) or (old file).piece.lines.has(line)
+    }
+
     fit = find_fit(known[index], joined, place == index + 1, rules) else continue
     other = known.remove(index)
     var (earlier, later) = if fit.is_new_later { (other, joined) } else { (joined, other) }
@@ -194,11 +221,23 @@ fn join_dated(
   ends = dated_ends(files, rules.believable, first_trues)
   var known = List<Indexed>()
   for count, file in take files {
+    invariant every done in (old files)[..count] { any_holds(known, done.lines) }
+    invariant every each in known {
+      every line in each.piece.lines { has_line(old files, line) }
+    }
+
+    proof matching.holds_itself(file.lines)
     indexed = Indexed(file, rules.believable, first_trues[count], ends)
     add_file(edit known, indexed, rules, edit doubts)
   }
 
   var pieces = List<Piece>()
-  for each in take known { pieces.push(take each.piece) }
+  spec all = known
+  for count, each in take known {
+    invariant pieces == all[..count].map(done => done.piece)
+
+    pieces.push(take each.piece)
+  }
+
   pieces
 }
