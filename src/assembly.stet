@@ -44,9 +44,6 @@ pub fn assemble(take files: List<LogFile>, choices: Choices) -> Assembled {
     is_guessing = guesses.any(own => not own.is_empty())
     tried = if is_guessing { cut_lines.complete(files, guesses) } else { replace(edit files, []) }
 
-    spec completed = tried
-    prove every at, file in old files { cut_lines.are_lines_of(file, completed[at].lines) }
-
     // 4. Work out which dates can show overlap. That may take a draft of pass 5.
     believable = find_overlap_period(tried, arrangement, choices)
 

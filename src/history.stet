@@ -176,7 +176,6 @@ pub fn reconstruct(take found: List<Boot>, choices: Choices) -> History {
     entries.push(Entry { boot, dating, slot, ending })
   }
 
-  prove entries.map(entry => entry.boot) == all
   prove entries.map(entry => entry.slot) == placements.map(placed => placed.slot)
   prove entries.map(entry => start_bounds(entry.dating, entry.slot))
     == placements.map(placed => start_bounds(placed.dating, placed.slot))

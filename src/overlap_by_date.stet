@@ -56,6 +56,7 @@ fn Indexed.splice(edit self, take later: Indexed, at: Size) {
       holds_run(@piece.lines, run)
     }
   } by {
+    // The result holds both pieces, and so any run that either held.
     matching.holds_inner_run(@piece.lines, old @piece.lines, run)
     matching.holds_inner_run(@piece.lines, (old later).piece.lines, run)
   }
