@@ -22,10 +22,13 @@ echo '2027-01-05T10:00:00Z [5] hello' | gzip > log.gz
 expect_exit 0 "$PROGRAM" log.gz
 expect_text out hello
 
-# README.md's example.
+# README.md's examples.
 project=$(dirname "$0")/..
 expect_exit 0 "$PROGRAM" --not-after 2027-12-31 "$project"/example/syslog*
 sed -n '/^    BOOT /,/^    Clocks /s/^\(    \)\{0,1\}//p' "$project/README.md" | diff - out
+expect_exit 0 "$PROGRAM" --not-after 2027-12-31 --lines "$project"/example/syslog*
+head -3 out > first
+sed -n '/^    \$ .* --lines example/,/^$/s/^    \([0-9]\)/\1/p' "$project/README.md" | diff - first
 
 expect_exit 2 "$PROGRAM" missing
 expect_text err 'no such file or folder'
